@@ -1,0 +1,21 @@
+# Notes
+
+## Open questions
+SPEC.md leaves these open. Each has the answer that the program uses today.
+- **How faint is a crack?** Its depth is measured where it's easiest to cross, from the lower of the
+  two regions' peaks. So a crack that fades out along part of its length counts as faint. A mean
+  along the whole crack would be the other choice.
+- **Do pixels that meet at a corner touch?** No, only those that share a side.
+- **What is water?** Every pixel at or below one brightness, which the user can choose.
+- **Which formats?** Binary PGM comes in. The labels go out as a 32-bit TIFF, since a huge picture
+  has more floes than a PGM could number.
+
+## Rules that must always hold
+1. Every ice pixel belongs to exactly one floe, and water belongs to none.
+2. Every floe is one connected piece.
+3. Regions merge only when the crack between them is fainter than the limit. A chain of faint
+   cracks never joins two peaks that a deep crack divides.
+4. Floes that touch are left apart only if the crack between them is at least as deep as the limit.
+5. Tile size and thread count never change the labels or the table.
+6. The table describes exactly the floes in the labeled picture.
+7. A damaged picture is refused, and no output ever replaces the picture or another output.
