@@ -1,0 +1,82 @@
+// Gray pictures, and the binary PGM files that they're read from.
+must not panic
+
+// Labels and distances have 32 bits.
+pub const max_pixels = 0xffff_ffff
+
+pub type Length = Int where 1 <= it <= max_pixels
+pub type Coordinate = Int where 0 <= it < max_pixels
+
+// `samples` has the rows from top to bottom. A pixel takes one byte, or two with the high one first
+// if `white`, the brightest value allowed, is over 255.
+pub data Picture { width: Length, height: Length, white: u16, samples: [u8] }
+  where width * height <= max_pixels, samples.size == width * height * sample_size(white)
+
+pub table Damage | message: LogLine {
+  not_pgm        | "it isn't a binary PGM picture, which starts with P5"
+  bad_header     | "its header needs a width, a height, and a white level from 1 to 65,535"
+  too_large      | "it has more than 4,294,967,295 pixels"
+  cut_short      | "it ends before its last pixel"
+  extra_bytes    | "it has data after its last pixel"
+  too_bright     | "it has a pixel that's brighter than its white level"
+}
+
+const whitespace = ascii_set(" \t\n\r\u{b}\u{c}")
+const line_ends = ascii_set("\n\r")
+const digits = ascii_set("0123456789")
+
+fn sample_size(white: u16) -> Int {
+  if white > 255 { 2 } else { 1 }
+}
+
+pub fn parse_pgm(file: [u8]) -> Picture fails Damage {
+  after_magic = file.strip_prefix("P5") else fail :not_pgm
+  (width, after_width) = header_number(after_magic)
+  (height, after_height) = header_number(after_width)
+  (declared_white, after_white) = header_number(after_height)
+  white = u16.of(declared_white) else fail :bad_header
+  if width > max_pixels or height > max_pixels / width { fail :too_large }
+
+  // Just one byte ends the header, since the first pixel may look like a space.
+  header_end = skip_comment(after_white)
+  if header_end.is_empty() or not whitespace.has(header_end[0]) { fail :bad_header }
+  samples = header_end[1..]
+
+  size = width * height * sample_size(white)
+  if samples.size < size { fail :cut_short }
+  if samples.size > size { fail :extra_bytes }
+  if has_sample_above(samples, white) { fail :too_bright }
+  Picture { width, height, white, samples }
+}
+
+// Reads a positive number that follows whitespace or comments. Returns it, and the bytes after it.
+fn header_number(bytes: [u8]) -> (Int, [u8]) fails Damage {
+  claim if succeeds { result.0 >= 1 }
+
+  var rest = skip_comment(bytes)
+  if rest.is_empty() or not whitespace.has(rest[0]) { fail :bad_header }
+  while not rest.is_empty() and whitespace.has(rest[0]) { rest = skip_comment(rest[1..]) }
+
+  end = rest.skip(0, digits)
+  number = rest[..end].parse_digits(10) else fail :bad_header
+  if number < 1 { fail :bad_header }
+  (number, rest[end..])
+}
+
+// If the bytes start with a comment, skips up to the end of its line.
+fn skip_comment(bytes: [u8]) -> [u8] {
+  if bytes.starts_with("#") { bytes[bytes.find_in_or_end(line_ends)..] } else { bytes }
+}
+
+simd fn has_sample_above(samples: [u8], white: u16) -> Bool {
+  if white == 255 or white == 65_535 { return false }
+
+  var brightest: u16 = 0
+  if sample_size(white) == 1 {
+    for sample in samples { brightest = max(brightest, sample) }
+  } else {
+    for i in 0..samples.size / 2 { brightest = max(brightest, samples.load_be16(2 * i)) }
+  }
+
+  brightest > white
+}
