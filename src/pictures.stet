@@ -29,6 +29,24 @@ fn sample_size(white: u16) -> Int {
   if white > 255 { 2 } else { 1 }
 }
 
+// Reads a run of pixels, from the one numbered `first`. Those no brighter than `water` become 0.
+pub simd fn Picture.read_ice(self, first: Size, water: u16, edit levels: [u16]) {
+  require first + levels.size <= @width * @height
+
+  size = sample_size(@white)
+  run = @samples[first * size..(first + levels.size) * size]
+  if size == 1 {
+    for i in 0..levels.size {
+      levels[i] = if run[i] > water { run[i] } else { 0 }
+    }
+  } else {
+    for i in 0..levels.size {
+      sample = (u16(run[2 * i]) << 8) | run[2 * i + 1]
+      levels[i] = if sample > water { sample } else { 0 }
+    }
+  }
+}
+
 pub fn parse_pgm(file: [u8]) -> Picture fails Damage {
   after_magic = file.strip_prefix("P5") else fail :not_pgm
   (width, after_width) = header_number(after_magic)

@@ -1,0 +1,36 @@
+type Small = Int where 1 <= it <= 12
+
+test "each pixel is in exactly one tile" (width: Small, height: Small, tile_size: Small) {
+  grid = Grid { width, height, tile_size }
+  var counts = List.filled(width * height, 0)
+  for number in 0..grid.tile_count() {
+    tile = grid.tile(number)
+    for y in tile.top..tile.top + tile.height {
+      for x in tile.left..tile.left + tile.width { counts[y * width + x] += 1 }
+    }
+  }
+
+  expect counts.all(count => count == 1)
+}
+
+test "a tile's neighbors are those that share an edge with it" {
+  grid = Grid { width: 5, height: 3, tile_size: 2 }
+  expect Side.all.map(side => grid.neighbor(0, side)) == [none, none, 1, 3]
+  expect Side.all.map(side => grid.neighbor(2, side)) == [none, 1, none, 5]
+  expect Side.all.map(side => grid.neighbor(3, side)) == [0, none, 4, none]
+  expect Side.all.map(side => grid.neighbor(4, side)) == [1, 3, 5, none]
+}
+
+test "levels include the margin, and are 0 for water and beyond the picture" {
+  picture = Picture { width: 5, height: 1, white: 255, samples: [9, 5, 6, 7, 8] }
+  tile = Tile { left: 1, top: 0, width: 1, height: 1 }
+  levels = tile.levels(picture, 5)
+  expect levels[10..15] == [0, 9, 0, 6, 7]
+  expect levels.count(level => level > 0) == 3
+}
+
+test "a 16-bit pixel has its high byte first" {
+  picture = Picture { width: 2, height: 1, white: 999, samples: [1, 2, 0, 200] }
+  tile = Tile { left: 0, top: 0, width: 2, height: 1 }
+  expect tile.levels(picture, 200)[tile.cell(0, 0)..tile.cell(2, 0)] == [258, 0]
+}
