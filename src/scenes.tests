@@ -1,0 +1,48 @@
+// Small pictures for tests.
+import random
+import ./pictures { Picture }
+
+pub data Scene { width: Size, height: Size, white: u16, brightness: List<u16> }
+
+// Makes a scene from rows of digits, in which a dot is 0.
+pub fn drawn(rows: [Str]) -> Scene {
+  brightness = rows.flat_map(row => row.bytes.map(digit => u16(digit.to_digit(10) else 0)))
+  Scene { width: rows[0].size, height: rows.size, white: 9, brightness }
+}
+
+// Makes a scene that's anywhere from pure noise to a few winding plateaus. It has few levels, so
+// that ties are common, and they may be at the top of the 16-bit range.
+pub fn generated(seed: u64, max_side: Size) -> Scene {
+  var rng = random.new(seed)
+  width = 1 + rng.below(max_side)
+  height = 1 + rng.below(max_side)
+  white = u16([1, 2, 4, 9, 30, 255, 300, 65_535][rng.below(8)])
+  darkest_ice = max(Int(white) - [3, 12, 40][rng.below(3)], 1)
+  water_percent = [0, 5, 30][rng.below(3)]
+  copy_percent = [0, 50, 90][rng.below(3)]
+
+  var brightness = List<u16>()
+  for at in 0..width * height {
+    earlier = at - [1, width][rng.below(2)]
+    level = if earlier >= 0 and rng.below(100) < copy_percent {
+      brightness[earlier]
+    } else if rng.below(100) < water_percent {
+      0
+    } else {
+      u16(darkest_ice + rng.below(Int(white) - darkest_ice + 1))
+    }
+
+    brightness.push(level)
+  }
+
+  Scene { width, height, white, brightness }
+}
+
+pub fn Scene.with_picture<R: Owned>(self, f: fn(Picture) -> R) -> R {
+  var samples = List<u8>()
+  for level in @brightness {
+    if @white > 255 { samples.put_be16(level) } else { samples.push(u8(level)) }
+  }
+
+  f(Picture { width: @width, height: @height, white: @white, samples })
+}
