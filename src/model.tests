@@ -33,3 +33,37 @@ pub fn distances(scene: Scene, water: u16) -> List<Int?> {
 
   found
 }
+
+// Returns each pixel's basin, as the first pixel of the peak that it climbs to. Water has none.
+pub fn basins(scene: Scene, water: u16) -> List<Int?> {
+  levels = scene.brightness
+  to_exit = distances(scene, water)
+  var peak_of = List<Int?>.filled(levels.size, none)
+  for first in 0..levels.size {
+    var stack: List<Int> = [first]
+    while stack.pop() is some(at) {
+      if to_exit[at] is not none or peak_of[at] is not none { continue }
+      peak_of[at] = first
+      stack.append(ice_around(scene, water, at).filter(other => levels[other] == levels[at]))
+    }
+  }
+
+  List<Int?>.filled_by(levels.size, start => {
+    var at: Int = start
+    while step(scene, water, to_exit, at) is some(next) { at = next }
+    peak_of[at]
+  })
+}
+
+// Returns the pixel that this one climbs to, or none for water or a peak.
+pub fn step(scene: Scene, water: u16, to_exit: [Int?], at: Int) -> Int? {
+  levels = scene.brightness
+  if levels[at] <= water { return none }
+  distance = try to_exit[at]
+  around = ice_around(scene, water, at)
+  if distance == 0 {
+    around.filter(other => around.all(rival => levels[rival] <= levels[other]))[0]
+  } else {
+    around.filter(other => levels[other] == levels[at] and to_exit[other] == distance - 1)[0]
+  }
+}
