@@ -67,3 +67,35 @@ pub fn step(scene: Scene, water: u16, to_exit: [Int?], at: Int) -> Int? {
     around.filter(other => levels[other] == levels[at] and to_exit[other] == distance - 1)[0]
   }
 }
+
+// Returns each pixel's label.
+pub fn labels(scene: Scene, water: u16, crack_limit: Int) -> List<u32> {
+  levels = scene.brightness
+  var crossings = List<(Int, Int, Int)>()
+  for at, level in levels {
+    for other in ice_around(scene, water, at) {
+      if level > water and other > at {
+        crossings.push((Int(min(level, levels[other])), at, other))
+      }
+    }
+  }
+
+  // A region is named by a pixel of its peak. The sort is stable, so ties stay in reading order.
+  var region_of = basins(scene, water)
+  for (level, at, other) in crossings.sorted_by(crossing => -crossing.0) {
+    (some(a), some(b)) = (region_of[at], region_of[other]) else panic("ice has a basin")
+    (lower, higher) = if levels[a] < levels[b] { (a, b) } else { (b, a) }
+    if a == b or Int(levels[lower]) - level >= crack_limit { continue }
+    for edit region in region_of {
+      if region == lower { region = higher }
+    }
+  }
+
+  var label_of = Map<Int, u32>(), found = List<u32>()
+  for region in region_of {
+    next_label = u32(label_of.size + 1)
+    found.push(if region is some(peak) { label_of.get_or_insert(peak, next_label) } else { 0 })
+  }
+
+  found
+}
