@@ -48,3 +48,96 @@ test "labels match the model's" (seed: u64, water: Bool, limit: SmallLimit, tile
   level = if water { scene.white - min(scene.white, 8) } else { 0 }
   expect separated(scene, level, limit, tile_size).labels() == model.labels(scene, level, limit)
 }
+
+// The tests below look for harm in the answer itself, without asking how it should be worked out.
+
+// Returns the pixels that can be reached from `start` over ice that `allows` accepts.
+fn reachable(scene: Scene, start: Int, allows: fn(Int) -> Bool) -> List<Int> {
+  var seen = Set<Int>(), stack: List<Int> = [start]
+  while stack.pop() is some(at) {
+    if seen.has(at) or not allows(at) { continue }
+    seen.add(at)
+    stack.append(model.ice_around(scene, 0, at))
+  }
+
+  seen.keys()
+}
+
+fn peaks_by_label(scene: Scene, labels: [u32]) -> Map<u32, Int> {
+  var peaks = Map<u32, Int>()
+  for at, label in labels {
+    edit peak = peaks.get_or_insert(label, 0)
+    peak = max(peak, Int(scene.brightness[at]))
+  }
+
+  peaks
+}
+
+test "ice and only ice is in a floe, which is connected and is measured as it's labeled" (
+  seed: u64,
+  limit: SmallLimit,
+  tile_size: SmallTile,
+) {
+  scene = scenes.generated(seed, 24)
+  found = separated(scene, 0, limit, tile_size)
+  labels = found.labels()
+  for at, label in labels {
+    expect (label > 0) == (scene.brightness[at] > 0)
+    expect label <= found.shapes.size
+  }
+
+  for i, shape in found.shapes {
+    first = labels.find(u32(i + 1)) else panic("a floe has no pixels")
+    pixels = reachable(scene, first, at => labels[at] == i + 1)
+    expect pixels.size == labels.count(label => label == i + 1)
+
+    xs = pixels.map(at => u32(at % scene.width)).sorted()
+    ys = pixels.map(at => u32(at / scene.width)).sorted()
+    expect shape == Shape {
+      pixels: u32(pixels.size),
+      first_x: u32(first % scene.width),
+      left: xs[0],
+      top: ys[0],
+      right: xs[xs.size - 1],
+      bottom: ys[ys.size - 1],
+      sum_of_x: u64(xs.sum()),
+      sum_of_y: u64(ys.sum()),
+    }
+  }
+}
+
+test "no deep crack is inside a floe" (seed: u64, limit: SmallLimit, tile_size: SmallTile) {
+  scene = scenes.generated(seed, 10)
+  levels = scene.brightness
+  labels = separated(scene, 0, limit, tile_size).labels()
+  peaks = peaks_by_label(scene, labels)
+  for start, label in labels {
+    if label == 0 { continue }
+    around = reachable(scene, start, at => {
+      labels[at] == label and Int(levels[start]) - levels[at] < limit
+    })
+
+    expect around.any(at => levels[at] == peaks[label])
+  }
+}
+
+test "no faint crack is between two floes" (seed: u64, limit: SmallLimit, tile_size: SmallTile) {
+  scene = scenes.generated(seed, 40)
+  levels = scene.brightness
+  labels = separated(scene, 0, limit, tile_size).labels()
+  peaks = peaks_by_label(scene, labels)
+  for at, label in labels {
+    for other in model.ice_around(scene, 0, at) {
+      if label == 0 or labels[other] == label { continue }
+      expect min(peaks[label], peaks[labels[other]]) - min(levels[at], levels[other]) >= limit
+    }
+  }
+}
+
+test "tile size changes nothing" (seed: u64, limit: SmallLimit, tile_size: SmallTile) {
+  scene = scenes.generated(seed, 80)
+  whole = separated(scene, 0, limit, 80)
+  tiled = separated(scene, 0, limit, tile_size)
+  expect tiled.labels() == whole.labels()
+  expect tiled.shapes == whole.shapes
+}
