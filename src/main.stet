@@ -1,19 +1,46 @@
-// The command: it reads a picture, and reports on it.
+// The command: it reads a picture, divides it into floes, and writes the results.
 import cli
+import cores
 import io
-import ./pictures
+import ./floes
+import ./pictures { Picture }
+import ./sizes
+import ./tiles { TileSize }
 
-// Divides a picture of sea ice into floes.
+type Threads = Int where it >= 1
+type PixelSize = F64 where 0.0 < it < 1e100, "must be a positive length"
+
+// Divides a picture of sea ice into floes, and prints a table of their sizes.
 data Options {
-  picture: cli.FileOrDash,  // a binary PGM file, or - for standard input
+  picture: cli.FileOrDash,      // a binary PGM file, or - for standard input
+  water: u16?,                  // the brightest level that's water (default: half of white)
+  crack_limit: u16?,            // merge across cracks less deep than this (default: white / 8)
+  pixel_size: PixelSize = 1.0,  // the length of a pixel's side, for areas and diameters
+  tile: TileSize = 256,         // the length of a tile's side, in pixels
+  threads: Threads?,            // the most threads to use (default: one for each core)
 }
 
 Options is cli.Cli { picture as "PICTURE" }
 
-fn run(options: Options) {
+fn settings_for(options: Options, picture: Picture) -> floes.Settings {
+  floes.Settings {
+    water: options.water else picture.white / 2,
+    // A crack is at least 1 deep, so limits of 0 and 1 both merge nothing.
+    crack_limit: max(options.crack_limit else picture.white / 8, 1),
+    tile_size: options.tile,
+  }
+}
+
+fn find_floes(options: Options) -> floes.Floes {
   file = io.reader_or_stdin(options.picture.path()).read_all()
   picture = pictures.parse_pgm(file)
-  Console.print("{picture.width} by {picture.height} pixels")
+  floes.separate(picture, settings_for(options, picture))
+}
+
+fn run(options: Options) {
+  if options.threads is some(threads) { cores.at_most(threads) }
+  found = find_floes(options)
+  io.with_stdout(add => sizes.write_table(found, options.pixel_size, add))
 }
 
 fn main() -> u8 {

@@ -8,11 +8,40 @@ fn with_tool(scene: fn()) {
   scenarios.run(main, autostart: false, files: [("pair.pgm", pair)], scene)
 }
 
+const heading = "floe,pixels,area,diameter,center_x,center_y,left,top,width,height,clipped\n"
+const one_floe = "{heading}1,10,10.0000,3.5682,2.00,0.50,0,0,5,2,1\n"
+
+const two_floes =
+  "{heading}1,6,6.0000,2.7640,1.00,0.50,0,0,3,2,1\n2,4,4.0000,2.2568,3.50,0.50,3,0,2,2,1\n"
+
 test "reads a file or standard input" with scenarios {
   with_tool(() => {
-    expect run_command("pair.pgm") == CommandResult { stdout: "6 by 2 pixels\n" }
-    expect run_command("-", input: pair) == CommandResult { stdout: "6 by 2 pixels\n" }
+    expect run_command("pair.pgm") == CommandResult { stdout: one_floe }
+    expect run_command("-", input: pair) == CommandResult { stdout: one_floe }
   })
+}
+
+test "the options choose what's water, and which cracks divide" with scenarios {
+  with_tool(() => {
+    expect run_command("pair.pgm --crack-limit 11").stdout == one_floe
+    expect run_command("pair.pgm --crack-limit 10").stdout == two_floes
+    expect run_command("pair.pgm --crack-limit 0 --tile 1 --threads 3").stdout == two_floes
+    expect run_command("pair.pgm --water 122").stdout == heading
+    expect run_command("pair.pgm --water 121 --pixel-size 10").stdout
+      == "{heading}1,1,100.0000,11.2838,1.00,0.00,1,0,1,1,1\n"
+  })
+}
+
+test "by default, water is up to half of white, and the limit is an eighth of it" with scenarios {
+  with_tool(() => {
+    rows = run_command("-", input: "P5 9 1 127\nzlz?zkz?@").stdout.lines().size - 1
+    expect rows == 1 + 2 + 1
+  })
+}
+
+test "refuses options that are out of range" with scenarios {
+  option = each("--tile 0", "--threads 0", "--water 65536", "--pixel-size 0", "--pixel-size nan")
+  with_tool(() => { expect run_command("pair.pgm {option}").exit_code == 2 })
 }
 
 test "refuses a picture that's damaged or missing" with scenarios {

@@ -1,0 +1,33 @@
+import ./scenes { Scene }
+
+fn table_of(scene: Scene, pixel_size: F64) -> Text {
+  settings = floes.Settings { water: 0, crack_limit: 1, tile_size: 64 }
+  found = scene.with_picture(picture => floes.separate(picture, settings))
+  var table = List<u8>()
+  write_table(found, pixel_size, bytes => table.extend(bytes)) catch _ { panic("it can't fail") }
+  table.into_text_lossy()
+}
+
+test "each floe has a row, and those at any edge are marked as clipped" {
+  scene = scenes.drawn(["...9..", "......", "9.55.9", "..5...", "....9."])
+  expect table_of(scene, 0.5).lines()[1..] == [
+    "1,1,0.2500,0.5642,3.00,0.00,3,0,1,1,1",
+    "2,1,0.2500,0.5642,0.00,2.00,0,2,1,1,1",
+    "3,3,0.7500,0.9772,2.33,2.33,2,2,2,2,0",
+    "4,1,0.2500,0.5642,5.00,2.00,5,2,1,1,1",
+    "5,1,0.2500,0.5642,4.00,4.00,4,4,1,1,1",
+  ]
+}
+
+expect table_of(scenes.drawn(["..."]), 1.0) == heading
+
+test "no row is lost between batches" {
+  set_time_limit(120s)
+  count = rows_per_batch + rows_per_chunk + 1
+  table = table_of(scenes.drawn(["9.".repeat(count)]), 1.0)
+  rows = table.lines()[1..]
+  expect rows.size == count
+  for i, row in rows {
+    expect row.starts_with("{i + 1},1,1.0000,1.1284,{2 * i}.00,")
+  }
+}
