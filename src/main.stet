@@ -4,6 +4,7 @@ import cores
 import io
 import ./floes
 import ./pictures { Picture }
+import ./rasters
 import ./sizes
 import ./tiles { TileSize }
 
@@ -13,6 +14,7 @@ type PixelSize = F64 where 0.0 < it < 1e100, "must be a positive length"
 // Divides a picture of sea ice into floes, and prints a table of their sizes.
 data Options {
   picture: cli.FileOrDash,      // a binary PGM file, or - for standard input
+  labels: cli.File?,            // save each pixel's floe number here, as a 32-bit TIFF
   water: u16?,                  // the brightest level that's water (default: half of white)
   crack_limit: u16?,            // merge across cracks less deep than this (default: white / 8)
   pixel_size: PixelSize = 1.0,  // the length of a pixel's side, for areas and diameters
@@ -37,9 +39,26 @@ fn find_floes(options: Options) -> floes.Floes {
   floes.separate(picture, settings_for(options, picture))
 }
 
+// The user named one file for two jobs.
+type SameFile {}
+
+fn refuse_overwrites(options: Options) {
+  files = [options.picture.file(), options.labels].filter_map(file => file)
+  for i, file in files {
+    for earlier in files[..i] {
+      if io.is_same_file(earlier.path(), file.path()) { fail SameFile {} }
+    }
+  }
+}
+
 fn run(options: Options) {
+  refuse_overwrites(options)
   if options.threads is some(threads) { cores.at_most(threads) }
   found = find_floes(options)
+  if options.labels is some(file) {
+    io.save_or_print(file.path(), add => rasters.write_labels(found, add))
+  }
+
   io.with_stdout(add => sizes.write_table(found, options.pixel_size, add))
 }
 
@@ -48,6 +67,7 @@ fn main() -> u8 {
   run(options) catch e {
     return match e {
       pictures.Damage(damage) => io.report(1, "floes: can't use the picture: {damage.message}")
+      SameFile(_) => io.report(2, "floes: the picture and each output need a file of their own")
       io.Error(error) => io.report(3, "floes: {error}")
     }
   }

@@ -1,5 +1,7 @@
 // These tests run the real main on a simulated machine.
-import server/scenarios { CommandResult, run_command }
+import server/scenarios {
+  CommandResult, check_all_or_nothing, read_file, read_file_bytes, run_command,
+}
 
 // Two floes with peaks of 122 ("z") and 120 ("x"), a crack of 110 ("n"), and water of 32 (" ").
 const pair = "P5 6 2 127\nyznxw yynww "
@@ -53,5 +55,25 @@ test "refuses a picture that's damaged or missing" with scenarios {
 
     expect run_command("x.pgm")
       == CommandResult { exit_code: 3, stderr: "floes: \"x.pgm\": no such file or folder\n" }
+  })
+}
+
+test "saves the labels" with scenarios {
+  with_tool(() => {
+    expect run_command("pair.pgm --crack-limit 10 --labels out.tif")
+      == CommandResult { stdout: two_floes }
+    file = read_file_bytes("out.tif") else panic("it wasn't saved")
+    expect file.last_items(48).load_le32s(label => label) == [1, 1, 1, 2, 2, 0, 1, 1, 1, 2, 2, 0]
+  })
+}
+
+test "whatever fails, the labels are saved whole or not at all" with scenarios {
+  with_tool(() => check_all_or_nothing("pair.pgm --labels out.tif"))
+}
+
+test "an output never replaces the picture" with scenarios {
+  with_tool(() => {
+    expect run_command("pair.pgm --labels ./pair.pgm").exit_code == 2
+    expect read_file("pair.pgm") == pair
   })
 }

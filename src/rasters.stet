@@ -1,0 +1,88 @@
+// The labeled picture, as a TIFF with an unsigned 32-bit label for each pixel.
+import io
+import ./floes { Floes }
+import ./pictures { Length, max_pixels }
+
+// Rows are encoded in parallel, in bands of about this size.
+const band_bytes = 4 << 20
+
+pub fn write_labels(found: Floes, add: fn([u8]) fails io.Error) {
+  add(tiff_header(found.grid.width, found.grid.height))
+  write_rows(found, 4, add, (labels, edit bytes) => {
+    for x, label in labels { bytes.store_le32(4 * x, label) }
+  })
+}
+
+inline fn write_rows(
+  found: Floes,
+  pixel_bytes: Size,
+  add: fn([u8]) fails io.Error,
+  encode: pure fn([u32], edit [u8]),
+) {
+  row_bytes = found.grid.width * pixel_bytes
+  band_rows = min(band_bytes.ceil_div(row_bytes), found.grid.height)
+  var band = List<u8>.filled(band_rows * row_bytes, 0)
+  for top in 0..found.grid.height by band_rows {
+    band.truncate((found.grid.height - top) * row_bytes)
+    band.parallel_chunks(row_bytes, (start, edit bytes) => {
+      var labels = List<u32>.filled(found.grid.width, 0)
+      found.read_row(top + start / row_bytes, edit labels)
+      encode(labels, edit bytes)
+    })
+
+    add(band)
+  }
+}
+
+// The pixels start here, after the header and its padding.
+const tiff_header_size = 256
+
+table FieldType | code: u16 {
+  short         | 3
+  long          | 4
+  long8         | 16
+}
+
+// Describes one uncompressed strip. A file that's too large for 32-bit offsets is a BigTIFF.
+fn tiff_header(width: Length, height: Length) -> List<u8> {
+  require width * height <= max_pixels
+
+  strip_size = 4 * width * height
+  is_big = tiff_header_size + strip_size > 0xffff_ffff
+  offset: FieldType = if is_big { :long8 } else { :long }
+  fields: List<(u16, FieldType, Int)> = [
+    (256, :long, width),              // ImageWidth
+    (257, :long, height),             // ImageLength
+    (258, :short, 32),                // BitsPerSample
+    (259, :short, 1),                 // Compression: none
+    (262, :short, 1),                 // PhotometricInterpretation: black is zero
+    (273, offset, tiff_header_size),  // StripOffsets
+    (277, :short, 1),                 // SamplesPerPixel
+    (278, :long, height),             // RowsPerStrip
+    (279, offset, strip_size),        // StripByteCounts
+    (339, :short, 1),                 // SampleFormat: unsigned
+  ]
+
+  // The byte order and the version, then where the fields are, and how many.
+  var header = copy "II".bytes
+  if is_big {
+    header.extend([43, 0, 8, 0, 0, 0])
+    header.put_le64(16)
+    header.put_le64(u64(fields.size))
+  } else {
+    header.put_le16(42)
+    header.put_le32(8)
+    header.put_le16(u16(fields.size))
+  }
+
+  for (tag, kind, value) in fields {
+    header.put_le16(tag)
+    header.put_le16(kind.code)
+    for number in [1, value] {
+      if is_big { header.put_le64(u64(number)) } else { header.put_le32(u32(number)) }
+    }
+  }
+
+  header.grow_to(tiff_header_size, 0)  // The first zeros say that there's no second picture.
+  header
+}
