@@ -18,4 +18,4 @@ SPEC.md leaves these open. Each has the answer that the program uses today.
 4. Floes that touch are left apart only if the crack between them is at least as deep as the limit.
 5. Tile size and thread count never change the labels or the table.
 6. The table describes exactly the floes in the labeled picture.
-7. A damaged picture is refused, and no output ever replaces the picture or another output.
+7. A damaged picture is refused, and an output never replaces another file that the command names.

@@ -15,6 +15,7 @@ type PixelSize = F64 where 0.0 < it < 1e100, "must be a positive length"
 data Options {
   picture: cli.FileOrDash,      // a binary PGM file, or - for standard input
   labels: cli.File?,            // save each pixel's floe number here, as a 32-bit TIFF
+  preview: cli.File?,           // save the floes in color here, as a PPM
   water: u16?,                  // the brightest level that's water (default: half of white)
   crack_limit: u16?,            // merge across cracks less deep than this (default: white / 8)
   pixel_size: PixelSize = 1.0,  // the length of a pixel's side, for areas and diameters
@@ -43,10 +44,13 @@ fn find_floes(options: Options) -> floes.Floes {
 type SameFile {}
 
 fn refuse_overwrites(options: Options) {
-  files = [options.picture.file(), options.labels].filter_map(file => file)
+  files = [options.picture.file(), options.labels, options.preview].filter_map(file => file)
   for i, file in files {
     for earlier in files[..i] {
-      if io.is_same_file(earlier.path(), file.path()) { fail SameFile {} }
+      // The second test covers two outputs that don't exist yet.
+      if io.is_same_file(file.path(), earlier.path()) or io.is_within(file.path(), earlier.path()) {
+        fail SameFile {}
+      }
     }
   }
 }
@@ -57,6 +61,10 @@ fn run(options: Options) {
   found = find_floes(options)
   if options.labels is some(file) {
     io.save_or_print(file.path(), add => rasters.write_labels(found, add))
+  }
+
+  if options.preview is some(file) {
+    io.save_or_print(file.path(), add => rasters.write_preview(found, add))
   }
 
   io.with_stdout(add => sizes.write_table(found, options.pixel_size, add))

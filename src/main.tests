@@ -74,6 +74,17 @@ test "whatever fails, the labels are saved whole or not at all" with scenarios {
 test "an output never replaces the picture" with scenarios {
   with_tool(() => {
     expect run_command("pair.pgm --labels ./pair.pgm").exit_code == 2
+    expect run_command("pair.pgm --preview pair.pgm").exit_code == 2
     expect read_file("pair.pgm") == pair
+  })
+}
+
+test "one output never replaces the other" with scenarios {
+  with_tool(() => {
+    expect run_command("pair.pgm --labels out --preview ./out").exit_code == 2
+    expect read_file_bytes("out") is none
+    expect run_command("pair.pgm --labels out --preview out.ppm").exit_code == 0
+    expect read_file_bytes("out")?.starts_with("II") == true
+    expect read_file_bytes("out.ppm")?.starts_with("P6") == true
   })
 }

@@ -1,4 +1,5 @@
-// The labeled picture, as a TIFF with an unsigned 32-bit label for each pixel.
+// The labeled picture: as a TIFF with an unsigned 32-bit label for each pixel, and in color as a
+// PPM.
 import io
 import ./floes { Floes }
 import ./pictures { Length, max_pixels }
@@ -12,6 +13,28 @@ pub fn write_labels(found: Floes, add: fn([u8]) fails io.Error) {
     for x, label in labels { bytes.store_le32(4 * x, label) }
   })
 }
+
+pub fn write_preview(found: Floes, add: fn([u8]) fails io.Error) {
+  add("P6\n{found.grid.width} {found.grid.height}\n255\n")
+  write_rows(found, 3, add, (labels, edit bytes) => {
+    for x, label in labels { bytes[3 * x..3 * x + 3].copy_from(color(label)) }
+  })
+}
+
+const water_color: [u8; 3] = [10, 22, 40]
+
+// Floes get light colors, scattered by a hash so that neighbors seldom look alike.
+fn color(label: u32) -> [u8; 3] {
+  // No floe can be mistaken for water.
+  claim if label == 0 { result == water_color } else { result.all(channel => channel >= 80) }
+
+  if label == 0 { return water_color }
+  product = label *% 0x9e37_79b1
+  hash = (product ^ (product >> 15)) *% 0x85eb_ca6b
+  [lightened(u8.wrap(hash >> 24)), lightened(u8.wrap(hash >> 16)), lightened(u8.wrap(hash >> 8))]
+}
+
+fn lightened(channel: u8) -> u8 { u8(80 + Int(channel) * 11 / 16) }
 
 inline fn write_rows(
   found: Floes,

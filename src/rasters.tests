@@ -53,3 +53,11 @@ test "a file of 4 GiB or more is a BigTIFF" {
   expect [256, 257, 273, 279].map(tag => fields[tag])
     == [65_535, 65_537, header.size, 4 * 65_535 * 65_537]
 }
+
+test "the preview has a color for each floe, and one for water" {
+  var file = List<u8>()
+  write_preview(separated(["9.9", "9.."]), bytes => file.extend(bytes))
+  (first, second, water) = (color(1), color(2), water_color)
+  expect first != second
+  expect file == concat(["P6\n3 2\n255\n", first, water, second, first, water, water])
+}
