@@ -1,0 +1,83 @@
+#!/usr/bin/env python3
+"""Runs the built program, $PROGRAM, on real threads and on large pictures."""
+import array
+import collections
+import csv
+import hashlib
+import os
+import subprocess
+import sys
+
+sys.dont_write_bytecode = True
+import sea_ice
+
+PATCH = sea_ice.make_patch()
+
+
+def save(name, patch, width, height):
+    with open(name, "wb") as out:
+        sea_ice.write_pgm(out, patch, width, height)
+
+
+def run(*args):
+    command = [os.environ["PROGRAM"], *map(str, args)]
+    return subprocess.run(command, stdout=subprocess.PIPE, check=True).stdout
+
+
+def last_bytes(name, count):
+    with open(name, "rb") as file:
+        return file.read()[-count:]
+
+
+def sizes(table):
+    return {int(row["floe"]): int(row["pixels"]) for row in csv.DictReader(table.decode().split())}
+
+
+def outputs_agree():
+    """The picture is large enough that each output is written in several bands."""
+    pixels = 1901 * 1303
+    save("sea.pgm", PATCH, 1901, 1303)
+    table = run("sea.pgm", "--labels", "labels.tif", "--preview", "preview.ppm")
+    labels = array.array("I", last_bytes("labels.tif", 4 * pixels))
+    assert [label > 0 for label in labels] == [level > 127 for level in last_bytes("sea.pgm", pixels)]
+    assert collections.Counter(label for label in labels if label) == sizes(table)
+
+    preview = last_bytes("preview.ppm", 3 * pixels)
+    colored = set(zip(labels, preview[0::3], preview[1::3], preview[2::3]))
+    assert len(colored) == len(sizes(table)) + 1
+
+
+def tiles_and_threads_change_nothing(patch, *options):
+    save("sea.pgm", patch, 1500, 1100)
+    results = set()
+    for tile, threads in [(32768, 1), (256, 1), (256, 4), (7, 4), (61, 2), (333, 3)]:
+        table = run("sea.pgm", "--labels", "labels.tif", "--tile", tile, "--threads", threads, *options)
+        results.add((table, hashlib.sha256(last_bytes("labels.tif", 4 * 1500 * 1100)).digest()))
+    assert len(results) == 1, options
+
+
+def winding_plateau_is_split_in_the_middle():
+    """Its path crosses a tile's edge thousands of times, and has a peak at each end."""
+    side = 2001
+    turns = [b"\0" * (side - 1) + b"\xc8", b"\xc8" + b"\0" * (side - 1)]
+    rows = [bytearray(turns[y // 2 % 2] if y % 2 else b"\xc8" * side) for y in range(side)]
+    rows[0][0] = rows[-1][-1] = 255
+    save("winding.pgm", rows, side, side)
+    length = 1001 * side + 1000
+    assert sizes(run("winding.pgm")) == {1: length // 2 + 1, 2: length // 2}
+
+
+def large_picture_loses_no_ice():
+    copies = 15
+    save("large.pgm", PATCH, copies * sea_ice.PATCH, copies * sea_ice.PATCH)
+    found = sizes(run("large.pgm"))
+    assert sum(found.values()) == copies**2 * sum(level > 127 for row in PATCH for level in row)
+    assert len(found) > 65535
+
+
+outputs_agree()
+tiles_and_threads_change_nothing(PATCH)
+tiles_and_threads_change_nothing(PATCH, "--crack-limit", 4)
+tiles_and_threads_change_nothing([bytes(v & 0xE0 for v in row) for row in PATCH], "--water", 0)
+winding_plateau_is_split_in_the_middle()
+large_picture_loses_no_ice()
