@@ -109,7 +109,7 @@ fn divide_tile(
 }
 
 // Pieces of one flat peak meet at the peak's own level, so they merge whatever the limit is.
-fn crossings_inside(
+simd fn crossings_inside(
   tile: Tile,
   picture_width: Size,
   levels: [u16],
@@ -117,16 +117,21 @@ fn crossings_inside(
 ) -> List<Crossing> {
   var crossings = List<Crossing>()
   for y in 0..tile.height {
-    for x in 0..tile.width {
-      cell = tile.cell(x, y)
-      pixel = (tile.top + y) * picture_width + tile.left + x
-      for is_downward in [false, true] {
-        other = cell + if is_downward { tile.stride() } else { 1 }
-        (a, b) = (piece_of[cell], piece_of[other])
-        if a == b or a == 0 or b == 0 { continue }
-        rank = merging.rank(min(levels[cell], levels[other]), pixel, is_downward)
-        crossings.push(Crossing { a, b, rank })
-      }
+    first_pixel = (tile.top + y) * picture_width + tile.left
+    for is_downward in [false, true] {
+      offset = if is_downward { tile.stride() } else { 1 }
+      near = levels[tile.cell(0, y)..]
+      far = near[offset..]
+      tile.search_row(
+        piece_of,
+        y,
+        offset,
+        (a, b) => (a != b) & (min(a, b) != 0),
+        (x, a, b) => {
+          rank = merging.rank(min(near[x], far[x]), first_pixel + x, is_downward)
+          crossings.push(Crossing { a, b, rank })
+        },
+      )
     }
   }
 

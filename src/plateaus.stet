@@ -32,22 +32,23 @@ pub fn measure(picture: Picture, water: u16, grid: Grid) -> List<List<u32>> {
 
 // Measures the ways off that stay inside the tile, or end one step outside it. The margin is left
 // at 0, which keeps the search out of it.
-fn measure_alone(tile: Tile, levels: [u16]) -> List<u32> {
+simd fn measure_alone(tile: Tile, levels: [u16]) -> List<u32> {
   stride = tile.stride()
   exits = exit_levels(levels, stride)
   var distances = List<u32>.filled(levels.size, 0)
-  var beside_exits = List<u32>.filled(tile.width * tile.height, 0), count = 0
+  var beside_exits = List<u32>()
   for y in 0..tile.height {
     start = tile.cell(0, y)
-    edit row = distances[start..start + tile.width]
-    find_flat_pixels(levels, exits, start, stride, edit row)
-    for x, distance in row {
-      beside_exits[count] = u32(start + x)
-      count += Int(distance == 1)
-    }
+    find_flat_pixels(levels, exits, start, stride, edit distances[start..start + tile.width])
+    tile.search_row(
+      distances,
+      y,
+      0,
+      (distance, _) => distance == 1,
+      (x, _, _) => { beside_exits.push(u32(start + x)) },
+    )
   }
 
-  beside_exits.truncate(count)
   spread(edit distances, stride, beside_exits, [])
   distances
 }

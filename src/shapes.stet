@@ -55,17 +55,26 @@ fn run_of_pixels(left: Int, count: Int, y: Int) -> Shape {
   }
 }
 
-// Returns the shape of each of a tile's regions, in the picture's coordinates.
-pub fn measure(tile: Tile, region_of: [u32], region_count: Size) -> List<Shape> {
+// Returns the shape of each of a tile's regions, in the picture's coordinates. Region 0, which
+// has the water and the margin, is left empty.
+pub simd fn measure(tile: Tile, region_of: [u32], region_count: Size) -> List<Shape> {
   var shapes = List.filled(region_count, Shape {})
   for y in 0..tile.height {
-    row = region_of[tile.cell(0, y)..tile.cell(tile.width, y)]
+    // The margin ends the last run of ice.
     var start = 0
-    for x in 1..=row.size {
-      if x < row.size and row[x] == row[start] { continue }
-      shapes[row[start]].add(run_of_pixels(tile.left + start, x - start, tile.top + y))
-      start = x
-    }
+    tile.search_row(
+      region_of,
+      y,
+      1,
+      (region, next) => region != next,
+      (x, region, _) => {
+        if region != 0 {
+          shapes[region].add(run_of_pixels(tile.left + start, x + 1 - start, tile.top + y))
+        }
+
+        start = x + 1
+      },
+    )
   }
 
   shapes

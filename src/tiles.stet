@@ -2,10 +2,15 @@
 //
 // Each list of values for a tile has a *cell* for each of its pixels, row by row, and for a margin
 // around them. So a pixel's neighbors are at fixed offsets, even at the tile's edge.
+import masks
 import ./pictures { Coordinate, Length, Picture }
 
 // Wide enough to tell whether a pixel just outside the tile has a brighter neighbor.
 const margin = 2
+
+// Rows are searched in blocks of this many cells. A list has that many spare cells at its end, so
+// that a block can run past the last row.
+const block_size = 32
 
 // A cell's index has to fit in 32 bits.
 pub type TileSize = Int where 1 <= it <= 32_768
@@ -49,7 +54,7 @@ pub fn Grid.neighbor(self, number: Size, side: Side) -> Size? {
 }
 
 pub fn Tile.stride(self) -> Int { @width + 2 * margin }
-pub fn Tile.cell_count(self) -> Int { @stride() * (@height + 2 * margin) }
+pub fn Tile.cell_count(self) -> Int { @stride() * (@height + 2 * margin) + block_size }
 
 // The coordinates count from the tile's first pixel.
 pub fn Tile.cell(self, x: Int, y: Int) -> Int { (y + margin) * @stride() + x + margin }
@@ -75,6 +80,30 @@ pub fn Tile.edge_cell(self, side: Side, along: Int) -> Int {
     :left => @cell(0, along)
     :right => @cell(@width - 1, along)
     :down => @cell(along, @height - 1)
+  }
+}
+
+// Calls `visit(x, here, beyond)` for each pixel of a row whose value, and that of the cell `offset`
+// further on, pass `is_wanted`. Testing a block at a time saves an unpredictable branch per pixel.
+pub inline fn Tile.search_row(
+  self,
+  cells: [u32],
+  y: Int,
+  offset: Int,
+  is_wanted: fn(u32, u32) -> Bool,
+  visit: fn(Int, u32, u32),
+) {
+  for start in 0..@width by block_size {
+    cell = @cell(start, y)
+    here = cells[cell..cell + block_size]
+    beyond = cells[cell + offset..cell + offset + block_size]
+    in_row = (u64(1) << min(@width - start, block_size)) - 1
+    var found = u64(masks.bitmask_x32(k => is_wanted(here[k], beyond[k]))) & in_row
+    while found != 0 {
+      k = masks.first_set_bit(found)
+      visit(start + k, here[k], beyond[k])
+      found = masks.clear_first_set_bit(found)
+    }
   }
 }
 
