@@ -17,20 +17,30 @@ pub fn climb(tile: Tile, levels: [u16], distances: [u32]) -> Pieces {
   var steps = List<u32>.filled(levels.size, 0)
   for y in 0..tile.height {
     start = tile.cell(0, y)
-    choose_steps(levels, distances, start, tile.stride(), edit steps[start..start + tile.width])
+    edit row = steps[start..start + tile.width]
+    choose_steps(levels, distances, start, tile.stride(), u32(tile.cell(0, 0)), edit row)
   }
 
   var steps_out = List<List<Bool>>()
   for side in Side.all { steps_out.push(stop_at_edge(tile, side, edit steps)) }
 
   forests.Trees { roots, tree_of } = forests.number_trees(steps)
-  Pieces { piece_of: tree_of, peaks: roots.map(root => levels[root]), steps_out }
+  peaks = roots.map(root => if root == 0 { 0 } else { levels[root] })
+  Pieces { piece_of: tree_of, peaks, steps_out }
 }
 
 // Finds the cell that each pixel of a row steps to. That's the first neighbor in reading order that
 // is the brightest, on a slope, or is nearer to the exit, on a plateau. On a flat peak it's the
-// pixel above or to the left, which can't go in a circle. Water steps to cell 0.
-simd fn choose_steps(levels: [u16], distances: [u32], start: Size, stride: Size, edit row: [u32]) {
+// pixel above or to the left, which can't go in a circle. It's never above the top row, or each
+// column of a wide peak would be a piece of its own. Water steps to cell 0.
+simd fn choose_steps(
+  levels: [u16],
+  distances: [u32],
+  start: Size,
+  stride: Size,
+  first_cell: u32,
+  edit row: [u32],
+) {
   require distances.size == levels.size, levels.size <= 0xffff_ffff
   require 1 <= stride <= start, start + row.size + stride <= levels.size
 
@@ -45,7 +55,8 @@ simd fn choose_steps(levels: [u16], distances: [u32], start: Size, stride: Size,
     goal = max(max(max(levels[up], levels[down]), max(levels[left], levels[right])), level)
     is_on_slope = distance == 0
     is_on_peak = distance == no_exit
-    goes_up = (levels[up] == goal) & (is_on_slope | is_on_peak | (distances[up] < distance))
+    rises_on_peak = is_on_peak & (u32(up) >= first_cell)
+    goes_up = (levels[up] == goal) & (is_on_slope | rises_on_peak | (distances[up] < distance))
     goes_left = (levels[left] == goal) & (is_on_slope | is_on_peak | (distances[left] < distance))
     goes_right = (levels[right] == goal) & (is_on_slope | (distances[right] < distance))
     goes_down = (levels[down] == goal) & (is_on_slope | (distances[down] < distance))

@@ -20,6 +20,11 @@ test "a plateau is shared between its exits, and the middle goes to the first" {
   expect pieces.peaks == [0, 7, 9, 3]
 }
 
+test "a tile in the middle of a flat peak is one piece" {
+  grid = Grid { width: 9, height: 9, tile_size: 3 }
+  expect climbed(scenes.drawn(List.filled(9, "555555555"[..])), grid, 4).peaks == [0, 5]
+}
+
 test "a tile's pixels climb as the model's do" (seed: u64, tile_size: SmallTile, choice: u16) {
   scene = scenes.generated(seed, 20)
   grid = Grid { width: scene.width, height: scene.height, tile_size }
