@@ -19,7 +19,7 @@ data Options {
   water: u16?,                  // the brightest level that's water (default: half of white)
   crack_limit: u16?,            // merge across cracks less deep than this (default: white / 8)
   pixel_size: PixelSize = 1.0,  // the length of a pixel's side, for areas and diameters
-  tile: TileSize = 256,         // the length of a tile's side, in pixels
+  tile: TileSize = 512,         // the length of a tile's side, in pixels
   threads: Threads?,            // the most threads to use (default: one for each core)
 }
 
