@@ -9,7 +9,7 @@ import ./sizes
 import ./tiles { TileSize }
 
 type Threads = Int where it >= 1
-type PixelSize = F64 where 0.0 < it < 1e100, "must be a positive length"
+type PixelSize = F64 where 0.0 < it < 1e100, "must be above 0 and below 1e100"
 
 // Divides a picture of sea ice into floes, and prints a table of their sizes.
 data Options {
@@ -64,6 +64,7 @@ fn run(options: Options) {
   }
 
   if options.preview is some(file) {
+    refuse_overwrites(options)  // A link that led nowhere before may now lead to the labels.
     io.save_or_print(file.path(), add => rasters.write_preview(found, add))
   }
 

@@ -67,6 +67,15 @@ def winding_plateau_is_split_in_the_middle():
     assert sizes(run("winding.pgm")) == {1: length // 2 + 1, 2: length // 2}
 
 
+def preview_never_replaces_labels_through_a_link():
+    save("small.pgm", PATCH, 20, 20)
+    os.symlink("new.tif", "link")
+    command = [os.environ["PROGRAM"], "small.pgm", "--labels", "new.tif", "--preview", "link"]
+    assert subprocess.run(command, capture_output=True).returncode == 2
+    with open("new.tif", "rb") as file:
+        assert file.read(2) == b"II"
+
+
 def large_picture_loses_no_ice():
     copies = 15
     save("large.pgm", PATCH, copies * sea_ice.PATCH, copies * sea_ice.PATCH)
@@ -80,4 +89,5 @@ tiles_and_threads_change_nothing(PATCH)
 tiles_and_threads_change_nothing(PATCH, "--crack-limit", 4)
 tiles_and_threads_change_nothing([bytes(v & 0xE0 for v in row) for row in PATCH], "--water", 0)
 winding_plateau_is_split_in_the_middle()
+preview_never_replaces_labels_through_a_link()
 large_picture_loses_no_ice()
