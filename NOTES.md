@@ -19,3 +19,14 @@ SPEC.md leaves these open. Each has the answer that the program uses today.
 5. Tile size and thread count never change the labels or the table.
 6. The table describes exactly the floes in the labeled picture.
 7. A damaged picture is refused, and an output never replaces another file that the command names.
+
+## Other rules
+- A crossing is a pair of pixels that share a side, and it's as bright as the darker of them.
+- A pixel with several equally good steps takes the first of up, left, right and down.
+- Equally bright crossings are taken in reading order, so a low bump in a deep crack joins the side
+  whose brightest crossing comes first.
+- A flat peak is always one basin, so touching floes with no darker crack between them stay one floe.
+- A picture is refused if it has bytes after its last pixel, or a pixel above its declared white.
+- Each output file is saved whole or not at all: the labels first, then the preview, then the table
+  is printed. If one fails, the earlier ones stay.
+- Two floes may get similar colors in the preview. Only the labels tell them apart for certain.
