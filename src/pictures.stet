@@ -48,6 +48,8 @@ pub simd fn Picture.read_ice(self, first: Size, water: u16, edit levels: [u16]) 
 }
 
 pub fn parse_pgm(file: [u8]) -> Picture fails Damage {
+  claim never panics
+
   after_magic = file.strip_prefix("P5") else fail :not_pgm
   (width, after_width) = header_number(after_magic)
   (height, after_height) = header_number(after_width)
