@@ -1,7 +1,8 @@
-"""Makes a synthetic picture of sea ice: python3 sea_ice.py WIDTH HEIGHT > sea.pgm
+"""Makes a synthetic picture of sea ice: python3 sea_ice.py WIDTH HEIGHT [KIND] > sea.pgm
 
 Rounded floes of many sizes are pressed together, with cracks of varying depth, some open water and
 sensor noise. A picture that's larger than one patch repeats it, with no visible join.
+KIND is 8-bit (the default), 16-bit, or overexposed, which makes the floes' tops flat.
 """
 import math
 import random
@@ -26,8 +27,8 @@ def scatter_floes(rng):
     return disks
 
 
-def make_patch(noise=5):
-    rng = random.Random(1)
+def make_scene(rng):
+    """Returns each pixel's brightness, before the sensor adds its noise and rounds it."""
     rows = [[WATER] * PATCH for _ in range(PATCH)]
     for x, y, radius in scatter_floes(rng):
         white = rng.uniform(205, 240)
@@ -42,15 +43,28 @@ def make_patch(noise=5):
                 if inside > 0:
                     level = white - 85 * math.exp(-inside / (2 + radius / 4))
                     row[(x + dx) % PATCH] = max(row[(x + dx) % PATCH], level)
-    return [bytes(round(level) + rng.randint(-noise, noise) for level in row) for row in rows]
+    return rows
 
 
-def write_pgm(out, patch, width, height):
-    out.write(b"P5\n%d %d\n255\n" % (width, height))
-    rows = [(row * (width // len(row) + 1))[:width] for row in patch[:height]]
+def make_patch(kind="8-bit", noise=5):
+    rng = random.Random(1)
+    sample = {
+        "8-bit": lambda level: bytes([round(level) + rng.randint(-noise, noise)]),
+        "16-bit": lambda level: round(257 * (level + rng.uniform(-noise, noise))).to_bytes(2, "big"),
+        "overexposed": lambda level: bytes([min(round(1.35 * level) + rng.randint(-noise, noise), 255)]),
+    }[kind]
+    return [b"".join(map(sample, row)) for row in make_scene(rng)]
+
+
+def write_pgm(out, patch, width, height, white=255):
+    out.write(b"P5\n%d %d\n%d\n" % (width, height, white))
+    size = width * (2 if white > 255 else 1)
+    rows = [(row * (size // len(row) + 1))[:size] for row in patch[:height]]
     for y in range(height):
         out.write(rows[y % len(rows)])
 
 
 if __name__ == "__main__":
-    write_pgm(sys.stdout.buffer, make_patch(), int(sys.argv[1]), int(sys.argv[2]))
+    kind = sys.argv[3] if len(sys.argv) > 3 else "8-bit"
+    white = 65535 if kind == "16-bit" else 255
+    write_pgm(sys.stdout.buffer, make_patch(kind), int(sys.argv[1]), int(sys.argv[2]), white)
