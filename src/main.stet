@@ -6,8 +6,9 @@ import ./floes
 import ./pictures { Picture }
 import ./rasters
 import ./sizes
-import ./tiles { TileSize }
+import ./tiles
 
+type TileSize = Int where 1 <= it <= 32_768
 type Threads = Int where it >= 1
 type PixelSize = F64 where 0.0 < it < 1e100, "must be above 0 and below 1e100"
 
@@ -19,7 +20,7 @@ data Options {
   water: u16?,                  // the brightest level that's water (default: half of white)
   crack_limit: u16?,            // merge across cracks less deep than this (default: white / 8)
   pixel_size: PixelSize = 1.0,  // the length of a pixel's side, for areas and diameters
-  tile: TileSize = 512,         // the length of a tile's side, in pixels
+  tile: TileSize = 252,         // the longest that a tile's side may be, in pixels
   threads: Threads?,            // the most threads to use (default: one for each core)
 }
 
@@ -30,7 +31,7 @@ fn settings_for(options: Options, picture: Picture) -> floes.Settings {
     water: options.water else picture.white / 2,
     // A crack is at least 1 deep, so limits of 0 and 1 both merge nothing.
     crack_limit: max(options.crack_limit else picture.white / 8, 1),
-    tile_size: options.tile,
+    tile_size: min(options.tile, tiles.max_tile_size),
   }
 }
 

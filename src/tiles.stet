@@ -12,8 +12,9 @@ const margin = 2
 // that a block can run past the last row.
 const block_size = 32
 
-// A cell's index has to fit in 32 bits.
-pub type TileSize = Int where 1 <= it <= 32_768
+// With its margin, the largest tile has 65,536 cells.
+pub const max_tile_size = 252
+pub type TileSize = Int where 1 <= it <= max_tile_size
 
 // These are in reading order, which is the order that breaks ties between a pixel's neighbors.
 pub type Side = up | left | right | down
@@ -35,7 +36,7 @@ pub fn Grid.tile_count(self) -> Int { @columns() * @rows() }
 
 pub fn Grid.tile(self, number: Size) -> Tile {
   require number < @tile_count()
-  claim result.left + result.width <= @width and result.top + result.height <= @height
+  tested claim result.left + result.width <= @width and result.top + result.height <= @height
 
   left = number % @columns() * @tile_size
   top = number / @columns() * @tile_size
@@ -73,14 +74,19 @@ pub fn Tile.edge_length(self, side: Side) -> TileSize {
   if side is :up | :down { @width } else { @height }
 }
 
-// Returns the cell of a pixel on the tile's edge, counting from the left or the top.
-pub fn Tile.edge_cell(self, side: Side, along: Int) -> Int {
+// Returns the coordinates in the tile of a pixel on its edge, counting from the left or the top.
+pub inline fn Tile.edge_pixel(self, side: Side, along: Int) -> (Int, Int) {
   match side {
-    :up => @cell(along, 0)
-    :left => @cell(0, along)
-    :right => @cell(@width - 1, along)
-    :down => @cell(along, @height - 1)
+    :up => (along, 0)
+    :left => (0, along)
+    :right => (@width - 1, along)
+    :down => (along, @height - 1)
   }
+}
+
+pub fn Tile.edge_cell(self, side: Side, along: Int) -> Int {
+  (x, y) = @edge_pixel(side, along)
+  @cell(x, y)
 }
 
 // Calls `visit(x, here, beyond)` for each pixel of a row whose value, and that of the cell `offset`

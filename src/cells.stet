@@ -1,0 +1,120 @@
+// How a tile's pixels are laid out for the work on it.
+//
+// A *plane* has a *cell* for each of the tile's pixels, row by row, and for a margin around them.
+// Rows are always 256 cells apart, so a pixel's neighbors are at fixed offsets, any u16 is a valid
+// index, and several planes fit in the processor's cache. Planes are reused from tile to tile, so
+// whatever lies beyond the margin is left over from an earlier one.
+import ./pictures { Picture }
+import ./tiles { Side, Tile }
+
+pub const stride = 256
+
+// Wide enough to tell whether a pixel just outside the tile has a brighter neighbor.
+pub const margin = 2
+
+pub const plane_size = stride * stride
+pub type Plane = [u16; plane_size]
+
+// A *block* is a part of a row that's worked on as one vector.
+pub const block_size = 32
+pub type Block = [u16; block_size]
+pub type BlockStart = Int where stride <= it <= plane_size - stride - block_size
+
+// The coordinates count from the tile's first pixel.
+pub fn cell(x: Int, y: Int) -> Int { (y + margin) * stride + x + margin }
+
+pub fn x_of(cell: u16) -> Int { cell % stride - margin }
+pub fn y_of(cell: u16) -> Int { cell / stride - margin }
+
+// What to add to a cell to get its neighbor on that side.
+pub table offset(side: Side) -> Int {
+  :up    => -stride
+  :left  => -1
+  :right => 1
+  :down  => stride
+}
+
+// Returns the cell of a pixel on the tile's edge, counting from the left or the top.
+pub inline fn edge_cell(tile: Tile, side: Side, along: Int) -> Int {
+  (x, y) = tile.edge_pixel(side, along)
+  cell(x, y)
+}
+
+// How many cells of each row are in blocks. Those cover the margin too.
+pub fn row_size(tile: Tile) -> Int { (tile.width + 2 * margin).round_up(block_size) }
+
+// Visits the blocks of the tile's rows in reading order, with `extra_rows` above and below.
+pub inline fn each_block(tile: Tile, extra_rows: Int, visit: fn(BlockStart)) {
+  size = row_size(tile)
+  for row in margin - extra_rows..margin + tile.height + extra_rows {
+    for column in 0..size by block_size { visit(row * stride + column) }
+  }
+}
+
+pub inline fn load(plane: Plane, start: Int) -> Block {
+  var block = [u16(0); block_size]
+  for k in 0..block_size { block[k] = plane[start + k] }
+  block
+}
+
+pub inline fn store(edit plane: Plane, start: Int, block: Block) {
+  for k in 0..block_size { plane[start + k] = block[k] }
+}
+
+// Sets the margin's rows to 0.
+pub fn clear_margin_rows(tile: Tile, edit plane: Plane) {
+  for row in [0, 1, margin + tile.height, margin + tile.height + 1] {
+    plane[row * stride..(row + 1) * stride].fill(0)
+  }
+}
+
+// For each byte, the positions of the bits that are set.
+const set_bits: [[u16; 8]; 256] = find_set_bits()
+
+fn find_set_bits() -> [[u16; 8]; 256] {
+  var positions = [[u16(0); 8]; 256]
+  for byte in 0..256 {
+    for i, bit in [0, 1, 2, 3, 4, 5, 6, 7].filter(bit => (byte >> bit) & 1 == 1) {
+      positions[byte][i] = u16(bit)
+    }
+  }
+
+  positions
+}
+
+// Adds the cells of a block that `mask` has a bit for to the first `count` in `list`, and may
+// overwrite the next eight. It takes no branch, since noise makes any branch unpredictable.
+pub inline fn list_cells(edit list: Plane, edit count: Int, start: BlockStart, mask: u32) {
+  edit room = list[count..count + block_size]
+  var first = [u16(start); 8], used = 0
+  for part in 0..4 {
+    byte = u8.wrap(mask >> (8 * part))
+    var found = [u16(0); 8]
+    for k in 0..8 { found[k] = first[k] +% set_bits[byte][k] }
+    for k in 0..8 { room[used + k] = found[k] }
+    for k in 0..8 { first[k] = first[k] +% 8 }
+    used += byte.count_ones()
+  }
+
+  count += used
+}
+
+// Gives each cell its *level*, which is its brightness if it's ice. Water is 0, and so is anything
+// outside the picture. Pixels that are no brighter than `water` are water.
+pub fn read_levels(picture: Picture, tile: Tile, water: u16, edit levels: Plane) {
+  from_x = max(tile.left - margin, 0)
+  count = min(tile.left + tile.width + margin, picture.width) - from_x
+  for y in -margin..tile.height + margin {
+    edit row = levels[cell(-margin, y)..cell(tile.width + margin, y)]
+    is_in_picture = 0 <= tile.top + y < picture.height
+    if not is_in_picture or count < row.size { row.fill(0) }
+    if is_in_picture {
+      start = from_x - tile.left + margin
+      picture.read_ice(
+        (tile.top + y) * picture.width + from_x,
+        water,
+        edit row[start..start + count],
+      )
+    }
+  }
+}

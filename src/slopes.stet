@@ -1,0 +1,143 @@
+// Finds the step that each ice pixel of a tile takes as it climbs.
+//
+// On a slope that's to the brightest neighbor. A pixel is *flat* if it's ice and has no brighter
+// neighbor, and a *plateau* is a connected area of ice at one level. Its *exits* are the pixels of
+// it that aren't flat. A flat pixel's *distance* is the number of steps across its plateau to the
+// nearest exit, and it steps to a neighbor that's nearer. Ties go to the first in reading order.
+import masks
+import ./cells { Plane, block_size, load, stride }
+import ./tiles { Side, Tile }
+
+// A step's low bits are one of these. Water and the margin have `no_step`.
+pub const no_step: u16 = 0
+pub const step_up: u16 = 1
+pub const step_left: u16 = 2
+pub const step_right: u16 = 3
+pub const step_down: u16 = 4
+pub const stay: u16 = 5
+pub const direction_bits: u16 = 7
+
+// This is added to the step of a flat pixel that has found no exit, and so is on a peak. It steps
+// up if that's level, which can't go in a circle, and otherwise stays.
+pub const on_peak: u16 = 8
+
+pub fn step_toward(side: Side) -> u16 { u16(Int(side) + 1) }
+
+// A flat pixel just outside the tile, on a plateau that has an exit.
+pub data Shortcut { cell: u16, distance: u32 }
+
+// Finds the steps on slopes and beside exits, and takes every other flat pixel to be on a peak.
+// `exits` gets the level of each exit, and 0 elsewhere. `front` gets the pixels beside exits whose
+// plateau goes on, and the result is how many there are.
+pub simd fn first_steps(
+  tile: Tile,
+  levels: Plane,
+  edit exits: Plane,
+  edit steps: Plane,
+  edit front: Plane,
+) -> Int {
+  cells.each_block(tile, 1, at => {
+    level = load(levels, at)
+    brightest = brightest_around(levels, at)
+    var exit = [u16(0); block_size]
+    for k in 0..block_size {
+      exit[k] = if brightest[k] > level[k] { level[k] } else { 0 }
+    }
+
+    cells.store(edit exits, at, exit)
+  })
+
+  // Keeps the levels of the tile's own columns, and makes the margin look like water.
+  var inside = [u16(0); stride + block_size]
+  inside[cells.margin..cells.margin + tile.width].fill(0xffff)
+
+  cells.clear_margin_rows(tile, edit steps)
+  var count = 0
+  cells.each_block(tile, 0, at => {
+    var level = load(levels, at)
+    for k in 0..block_size { level[k] &= inside[at % stride + k] }
+    (up, left) = (load(levels, at - stride), load(levels, at - 1))
+    (right, down) = (load(levels, at + 1), load(levels, at + stride))
+    (exit_up, exit_left) = (load(exits, at - stride), load(exits, at - 1))
+    (exit_right, exit_down) = (load(exits, at + 1), load(exits, at + stride))
+
+    var step = [u16(0); block_size], spreads_at = [u16(0); block_size]
+    for k in 0..block_size {
+      goal = max(max(up[k], down[k]), max(left[k], right[k]))
+      var on_slope = step_down
+      on_slope = if right[k] == goal { step_right } else { on_slope }
+      on_slope = if left[k] == goal { step_left } else { on_slope }
+      on_slope = if up[k] == goal { step_up } else { on_slope }
+
+      var on_flat = if up[k] == level[k] { on_peak | step_up } else { on_peak | stay }
+      on_flat = if exit_down[k] == level[k] { step_down } else { on_flat }
+      on_flat = if exit_right[k] == level[k] { step_right } else { on_flat }
+      on_flat = if exit_left[k] == level[k] { step_left } else { on_flat }
+      on_flat = if exit_up[k] == level[k] { step_up } else { on_flat }
+
+      chosen = if goal > level[k] { on_slope } else { on_flat }
+      step[k] = if level[k] == 0 { no_step } else { chosen }
+
+      // A neighbor's level is cancelled by its exit level, unless it's flat.
+      flat_above_or_below = max(up[k] ^ exit_up[k], down[k] ^ exit_down[k])
+      flat_beside = max(left[k] ^ exit_left[k], right[k] ^ exit_right[k])
+      is_beside_exit = (goal == level[k]) & (on_flat < on_peak)
+      spreads_at[k] = if is_beside_exit { max(flat_above_or_below, flat_beside) } else { 0 }
+    }
+
+    cells.store(edit steps, at, step)
+    spreads = masks.bitmask_x32(k => (spreads_at[k] == level[k]) & (level[k] != 0))
+    cells.list_cells(edit front, edit count, at, spreads)
+  })
+
+  count
+}
+
+inline fn brightest_around(levels: Plane, at: cells.BlockStart) -> cells.Block {
+  (up, left) = (load(levels, at - stride), load(levels, at - 1))
+  (right, down) = (load(levels, at + 1), load(levels, at + stride))
+  var brightest = [u16(0); block_size]
+  for k in 0..block_size {
+    brightest[k] = max(max(up[k], down[k]), max(left[k], right[k]))
+  }
+
+  brightest
+}
+
+// Finds the rest of the steps on plateaus, by a breadth-first search from the first `count` cells
+// of `queue`, whose distance is 1, and from the shortcuts, which come nearest first. Two flat
+// pixels that touch are level with each other, so this needn't look at the levels.
+pub fn cross_plateaus(edit steps: Plane, edit queue: Plane, count: Int, shortcuts: [Shortcut]) {
+  var start = 0, end = count, distance = 1, used = 0
+  loop {
+    while used < shortcuts.size and shortcuts[used].distance == distance {
+      queue[end] = shortcuts[used].cell
+      end += 1
+      used += 1
+    }
+
+    if start == end {
+      if used == shortcuts.size { return }
+      distance = shortcuts[used].distance
+      continue
+    }
+
+    // A pixel keeps the first step that it's offered, so this order breaks the ties.
+    front_end = end
+    for side in Side.all {
+      (step, offset) = (step_toward(side), cells.offset(side))
+      for i in start..front_end {
+        cell = u16(queue[i] - offset)
+        is_new = steps[cell] >= on_peak
+
+        // This replaces only a step that has `on_peak`, and takes no branch.
+        steps[cell] = min(steps[cell], step | (u16(not is_new) * on_peak))
+        queue[end] = cell
+        end += Int(is_new)
+      }
+    }
+
+    start = front_end
+    distance += 1
+  }
+}

@@ -1,0 +1,37 @@
+// Takes one tile of a scene through the first stages, for the tests of the later ones.
+import ./cells { Plane, plane_size }
+import ./model
+import ./scenes { Scene }
+import ./slopes { Shortcut }
+import ./tiles { Side, Tile }
+
+// A plane with something left over in it, as after another tile.
+pub fn used_plane() -> Box<Plane> { Box.of([u16(9); plane_size]) }
+
+// Returns the tile's shortcuts by the model's distances, nearest first.
+pub fn shortcuts(scene: Scene, tile: Tile) -> List<Shortcut> {
+  to_exit = model.distances(scene, 0)
+  var found = List<Shortcut>()
+  for side in Side.all {
+    for along in 0..tile.edge_length(side) {
+      cell = u16(cells.edge_cell(tile, side, along) + cells.offset(side))
+      (x, y) = (tile.left + cells.x_of(cell), tile.top + cells.y_of(cell))
+      if not (0 <= x < scene.width and 0 <= y < scene.height) { continue }
+      if to_exit[y * scene.width + x] is some(distance) and distance > 0 {
+        found.push(Shortcut { cell, distance: u32(distance) })
+      }
+    }
+  }
+
+  found.sorted_by(shortcut => shortcut.distance)
+}
+
+pub data Sloped { levels: Box<Plane>, steps: Box<Plane> }
+
+pub fn sloped(scene: Scene, tile: Tile) -> Sloped {
+  var levels = used_plane(), exits = used_plane(), steps = used_plane(), queue = used_plane()
+  scene.with_picture(picture => cells.read_levels(picture, tile, 0, edit levels))
+  count = slopes.first_steps(tile, levels, edit exits, edit steps, edit queue)
+  slopes.cross_plateaus(edit steps, edit queue, count, shortcuts(scene, tile))
+  Sloped { levels, steps }
+}
