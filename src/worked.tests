@@ -1,6 +1,7 @@
 // Takes one tile of a scene through the first stages, for the tests of the later ones.
 import ./cells { Plane, plane_size }
 import ./model
+import ./pieces
 import ./scenes { Scene }
 import ./slopes { Shortcut }
 import ./tiles { Side, Tile }
@@ -34,4 +35,19 @@ pub fn sloped(scene: Scene, tile: Tile) -> Sloped {
   count = slopes.first_steps(tile, levels, edit exits, edit steps, edit queue)
   slopes.cross_plateaus(edit steps, edit queue, count, shortcuts(scene, tile))
   Sloped { levels, steps }
+}
+
+pub data Climbed {
+  levels: Box<Plane>,
+  steps: Box<Plane>,
+  seams: List<List<u16>>,
+  piece_of: Box<Plane>,
+  peaks: List<u16>,
+}
+
+pub fn climbed(scene: Scene, tile: Tile) -> Climbed {
+  var work = sloped(scene, tile), piece_of = used_plane(), scratch = used_plane()
+  seams = Side.all.map(side => pieces.cut_off(tile, side, edit work.levels, edit work.steps))
+  peaks = pieces.find(tile, work.levels, work.steps, edit piece_of, edit scratch)
+  Climbed { levels: work.levels, steps: work.steps, seams, piece_of, peaks }
 }
