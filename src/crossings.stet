@@ -1,0 +1,142 @@
+// Finds the crossings between a tile's pieces that can matter.
+//
+// The merging rule never merges across the lowest-ranked crossing on a loop: by its turn the rest
+// of the loop has either joined both sides, or shown that both are deep. So each square of four
+// pixels rules out one of its crossings, which leaves about a third of them.
+import masks
+import ./cells { Block, Plane, block_size, load, stride }
+import ./pieces { max_pieces, no_crack }
+import ./slopes { on_peak }
+import ./tiles { Tile }
+
+// A crossing inside a tile. From the highest bit down it has its level, its place counted
+// backward, and the regions on its two sides. So links compare as their crossings rank.
+pub type Link = u64
+
+const region_bits = 15
+const place_shift = 2 * region_bits
+const last_place = 2 * cells.plane_size - 1
+const level_shift = 48
+
+const row_blocks = stride / block_size
+
+// The crossing goes from `cell` to the one on its right or below it.
+inline fn link(level: u16, cell: u16, is_downward: Bool, a: u16, b: u16) -> Link {
+  place = last_place - 2 * Int(cell) - Int(is_downward)
+  between((u64(level) << level_shift) | (u64(place) << place_shift), a, b)
+}
+
+// Returns the same crossing, with other regions on its sides.
+pub inline fn between(link: Link, a: u16, b: u16) -> Link {
+  (link & ~u64((1 << place_shift) - 1)) | (u64(a) << region_bits) | u64(b)
+}
+
+pub inline fn sides(link: Link) -> (u16, u16) {
+  (u16((link >> region_bits) & (max_pieces - 1)), u16(link & (max_pieces - 1)))
+}
+
+pub inline fn level(link: Link) -> u16 { u16(link >> level_shift) }
+
+// Returns the link's first cell, and whether the second is below it.
+pub fn place(link: Link) -> (u16, Bool) {
+  number = last_place - Int((link >> place_shift) & last_place)
+  (u16(number / 2), number % 2 == 1)
+}
+
+// Puts the links at the start of `links`, which grows if it has to, and returns how many there are.
+// Every side of the tile has to be cut off. `across` and `down` are scratch space.
+pub fn find(
+  tile: Tile,
+  levels: Plane,
+  steps: Plane,
+  piece_of: Plane,
+  edit across: Plane,
+  edit down: Plane,
+  edit links: List<Link>,
+) -> Int {
+  (across_count, down_count) = list_candidates(tile, levels, piece_of, edit across, edit down)
+  links.grow_to(across_count + down_count, 0)
+
+  edit across_links = links[..across_count]
+  for i, cell in across[..across_count] {
+    next = cell +% 1
+
+    // Pieces of a flat peak have no crack between them, so they may merge even if they're open.
+    is_on_peak = u16(steps[cell] & steps[next] >= on_peak)
+    height = max(min(levels[cell], levels[next]), is_on_peak * no_crack)
+    across_links[i] = link(height, cell, false, piece_of[cell], piece_of[next])
+  }
+
+  edit down_links = links[across_count..across_count + down_count]
+  for i, cell in down[..down_count] {
+    next = cell +% stride
+    down_links[i] =
+      link(min(levels[cell], levels[next]), cell, true, piece_of[cell], piece_of[next])
+  }
+
+  across_count + down_count
+}
+
+// Lists the cells whose crossing to the right, and those whose crossing down, isn't ruled out.
+// Each lane has the square whose top left corner is its cell.
+simd fn list_candidates(
+  tile: Tile,
+  levels: Plane,
+  piece_of: Plane,
+  edit across: Plane,
+  edit down: Plane,
+) -> (Int, Int) {
+  var inside = [u32(0); row_blocks]
+  var lowest_from_above = [u32(0); row_blocks]
+  var lowest_from_left: u32 = 0
+  for column in cells.margin..cells.margin + tile.width {
+    inside[column / block_size] |= u32(1) << (column % block_size)
+  }
+
+  var across_count = 0, down_count = 0
+  cells.each_block(tile, 0, at => {
+    top = side_levels(levels, piece_of, at, at + 1)
+    left = side_levels(levels, piece_of, at, at + stride)
+    right = side_levels(levels, piece_of, at + 1, at + stride + 1)
+    bottom = side_levels(levels, piece_of, at + stride, at + stride + 1)
+    var lowest = [u16(0); block_size]
+    for k in 0..block_size {
+      lowest[k] = min(min(top[k], left[k]), min(right[k], bottom[k]))
+    }
+
+    // Among equals, the last in reading order ranks lowest.
+    drops_bottom = masks.bitmask_x32(k => bottom[k] == lowest[k])
+    drops_right = masks.bitmask_x32(k => right[k] == lowest[k]) & ~drops_bottom
+    is_left_lowest = masks.bitmask_x32(k => left[k] == lowest[k])
+    drops_left = is_left_lowest & ~(drops_bottom | drops_right)
+    keeps_top = is_left_lowest | drops_bottom | drops_right
+
+    block = at % stride / block_size
+    piece = load(piece_of, at)
+    (next_piece, piece_below) = (load(piece_of, at + 1), load(piece_of, at + stride))
+    crosses_top = masks.bitmask_x32(k => (piece[k] != next_piece[k]) & (top[k] != 0))
+    crosses_left = masks.bitmask_x32(k => (piece[k] != piece_below[k]) & (left[k] != 0))
+    found_across = crosses_top & keeps_top & ~lowest_from_above[block] & inside[block]
+    dropped_down = drops_left | (drops_right <<% 1) | lowest_from_left
+    found_down = crosses_left & ~dropped_down & inside[block]
+    lowest_from_above[block] = drops_bottom
+    lowest_from_left = drops_right >> (block_size - 1)
+
+    cells.list_cells(edit across, edit across_count, at, found_across)
+    cells.list_cells(edit down, edit down_count, at, found_down)
+  })
+
+  (across_count, down_count)
+}
+
+// Returns the levels of the crossings between two blocks. Within a piece there's no crack.
+inline fn side_levels(levels: Plane, piece_of: Plane, a: Int, b: Int) -> Block {
+  (level_a, level_b) = (load(levels, a), load(levels, b))
+  (piece_a, piece_b) = (load(piece_of, a), load(piece_of, b))
+  var found = [u16(0); block_size]
+  for k in 0..block_size {
+    found[k] = if piece_a[k] == piece_b[k] { no_crack } else { min(level_a[k], level_b[k]) }
+  }
+
+  found
+}
