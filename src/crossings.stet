@@ -21,7 +21,7 @@ const level_shift = 48
 const row_blocks = stride / block_size
 
 // The crossing goes from `cell` to the one on its right or below it.
-inline fn link(level: u16, cell: u16, is_downward: Bool, a: u16, b: u16) -> Link {
+pub inline fn link(level: u16, cell: u16, is_downward: Bool, a: u16, b: u16) -> Link {
   place = last_place - 2 * Int(cell) - Int(is_downward)
   between((u64(level) << level_shift) | (u64(place) << place_shift), a, b)
 }
