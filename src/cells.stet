@@ -68,11 +68,13 @@ pub fn clear_margin_rows(tile: Tile, edit plane: Plane) {
   }
 }
 
-// For each byte, the positions of the bits that are set.
-const set_bits: [[u16; 8]; 256] = find_set_bits()
+type Bit = u16 where it < 8
 
-fn find_set_bits() -> [[u16; 8]; 256] {
-  var positions = [[u16(0); 8]; 256]
+// For each byte, the positions of the bits that are set.
+const set_bits: [[Bit; 8]; 256] = find_set_bits()
+
+fn find_set_bits() -> [[Bit; 8]; 256] {
+  var positions: [[Bit; 8]; 256] = [[0; 8]; 256]
   for byte in 0..256 {
     for i, bit in [0, 1, 2, 3, 4, 5, 6, 7].filter(bit => (byte >> bit) & 1 == 1) {
       positions[byte][i] = u16(bit)
@@ -86,13 +88,12 @@ fn find_set_bits() -> [[u16; 8]; 256] {
 // overwrite the next eight. It takes no branch, since noise makes any branch unpredictable.
 pub inline fn list_cells(edit list: Plane, edit count: Int, start: BlockStart, mask: u32) {
   edit room = list[count..count + block_size]
-  var first = [u16(start); 8], used = 0
+  var used = 0
   for part in 0..4 {
     byte = u8.wrap(mask >> (8 * part))
     var found = [u16(0); 8]
-    for k in 0..8 { found[k] = first[k] +% set_bits[byte][k] }
+    for k in 0..8 { found[k] = u16(start) + (u16(8 * part) + set_bits[byte][k]) }
     for k in 0..8 { room[used + k] = found[k] }
-    for k in 0..8 { first[k] = first[k] +% 8 }
     used += byte.count_ones()
   }
 

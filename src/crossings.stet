@@ -59,7 +59,7 @@ pub fn find(
 
   edit across_links = links[..across_count]
   for i, cell in across[..across_count] {
-    next = cell +% 1
+    next = cell + 1
 
     // Pieces of a flat peak have no crack between them, so they may merge even if they're open.
     is_on_peak = u16(steps[cell] & steps[next] >= on_peak)
@@ -69,7 +69,7 @@ pub fn find(
 
   edit down_links = links[across_count..across_count + down_count]
   for i, cell in down[..down_count] {
-    next = cell +% stride
+    next = cell + stride
     down_links[i] =
       link(min(levels[cell], levels[next]), cell, true, piece_of[cell], piece_of[next])
   }

@@ -57,7 +57,7 @@ pub simd fn find(
   // Summits that are side by side on a flat peak start one piece.
   var peaks = List<u16>.filled(summits + 1, 0), last = 0
   for cell in scratch[..summits] {
-    last += Int(min(steps[cell], steps[cell -% 1]) != on_peak | stay)
+    last += Int(min(steps[cell], steps[cell - 1]) != on_peak | stay)
     piece_of[cell] = u16(last)
     peaks[last] = levels[cell]
   }
