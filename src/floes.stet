@@ -1,12 +1,15 @@
 // Divides a picture into floes. Each tile is divided by itself as far as it can be, and the regions
 // that are left are then merged across the seams between tiles.
 import parallel
-import ./basins
+import ./cells
+import ./crossings
 import ./merging { Crossing, Limit, Regions }
 import ./pictures { Picture }
+import ./parts { Part, Workspace }
 import ./plateaus
+import ./runs { Runs }
 import ./shapes { Shape }
-import ./tiles { Grid, Side, Tile, TileSize }
+import ./tiles { Grid, Side, TileSize }
 
 pub data Settings { water: u16, crack_limit: Limit, tile_size: TileSize }
 
@@ -14,31 +17,26 @@ pub data Settings { water: u16, crack_limit: Limit, tile_size: TileSize }
 pub type Floes {
   pub readonly grid: Grid,
   pub readonly shapes: List<Shape>,  // the first is for label 1
-  region_of: List<List<u32>>,        // for each tile's cells
+  runs: List<Runs>,                  // for each tile
   label_of: List<List<u32>>,         // for each tile's regions
 }
 
-// What a tile passes on to the merge across seams. Its region 0 is the water.
-data Summary {
-  peaks: List<u16>,
-  shapes: List<Shape>,
-  crossings: List<Crossing>,
-  edges: List<List<EdgePixel>>,  // for each side
-}
-
-data EdgePixel { region: u32, level: u16, steps_out: Bool }
+const tiles_per_workspace = 32
 
 pub fn separate(picture: Picture, settings: Settings) -> Floes {
   grid = Grid { width: picture.width, height: picture.height, tile_size: settings.tile_size }
 
-  // Each tile's distances are overwritten with its regions, since they're most of the memory in
-  // use.
-  var cells = plateaus.measure(picture, settings.water, grid)
-  var summaries =
-    List.filled(cells.size, Summary { peaks: [], shapes: [], crossings: [], edges: [] })
-  parallel.each_index(cells.size, number => {
-    summaries[number] = divide_tile(picture, settings, grid, number, edit cells[number])
-  })
+  shortcuts = plateaus.measure(picture, settings.water, grid)
+  summaries = parallel
+    .filled_by(grid.tile_count().ceil_div(tiles_per_workspace), batch => {
+      var workspace = Workspace.new()
+      first = batch * tiles_per_workspace
+      List.filled_by(min(tiles_per_workspace, grid.tile_count() - first), i => {
+        tile = grid.tile(first + i)
+        workspace.divide(picture, tile, settings.water, settings.crack_limit, shortcuts[first + i])
+      })
+    })
+    .flatten()
 
   starts = region_starts(summaries)
   var regions = all_regions(grid, summaries, starts)
@@ -50,96 +48,25 @@ pub fn separate(picture: Picture, settings: Settings) -> Floes {
     })
   })
 
-  Floes { grid, shapes: floe_shapes, region_of: cells, label_of }
+  Floes { grid, shapes: floe_shapes, runs: summaries.map(part => part.runs), label_of }
 }
 
 // Fills `labels` with those of one row of the picture.
 pub fn Floes.read_row(self, y: Size, edit labels: [u32]) {
   require y < @grid.height, labels.size == @grid.width
 
+  var bytes = List<u8>.filled(4 * (@grid.width + runs.longest), 0)
   first = y / @grid.tile_size * @grid.columns()
   for number in first..first + @grid.columns() {
     tile = @grid.tile(number)
-    label_of = @label_of[number]
-    regions = @region_of[number][tile.cell(0, y - tile.top)..tile.cell(tile.width, y - tile.top)]
-    edit part = labels[tile.left..tile.left + tile.width]
-    for x, region in regions { part[x] = label_of[region] }
-  }
-}
-
-// `cells` has the tile's distances at first, and is left with the region of each cell.
-fn divide_tile(
-  picture: Picture,
-  settings: Settings,
-  grid: Grid,
-  number: Size,
-  edit cells: [u32],
-) -> Summary {
-  tile = grid.tile(number)
-  levels = tile.levels(picture, settings.water)
-  pieces = basins.climb(tile, levels, cells)
-
-  var is_open = List.filled(pieces.peaks.size, false)
-  for side in Side.all {
-    if grid.neighbor(number, side) is none { continue }
-    for along in 0..tile.edge_length(side) {
-      is_open[pieces.piece_of[tile.edge_cell(side, along)]] = true
-    }
+    @runs[number].paint_row(y - tile.top, @label_of[number], edit bytes[4 * tile.left..])
   }
 
-  crossings = crossings_inside(tile, picture.width, levels, pieces.piece_of)
-  var regions = Regions { peaks: pieces.peaks, is_open, crossings }
-  region_of_piece = regions.merge(settings.crack_limit)
-  for cell, piece in pieces.piece_of { cells[cell] = region_of_piece[piece] }
-
-  edges = Side.all.map(side => {
-    List.filled_by(tile.edge_length(side), along => {
-      cell = tile.edge_cell(side, along)
-      steps_out = pieces.steps_out[Int(side)][along]
-      EdgePixel { region: cells[cell], level: levels[cell], steps_out }
-    })
-  })
-
-  Summary {
-    peaks: regions.peaks,
-    shapes: shapes.measure(tile, cells, regions.peaks.size),
-    crossings: regions.undecided_crossings(settings.crack_limit),
-    edges,
-  }
-}
-
-// Pieces of one flat peak meet at the peak's own level, so they merge whatever the limit is.
-simd fn crossings_inside(
-  tile: Tile,
-  picture_width: Size,
-  levels: [u16],
-  piece_of: [u32],
-) -> List<Crossing> {
-  var crossings = List<Crossing>()
-  for y in 0..tile.height {
-    first_pixel = (tile.top + y) * picture_width + tile.left
-    for is_downward in [false, true] {
-      offset = if is_downward { tile.stride() } else { 1 }
-      near = levels[tile.cell(0, y)..]
-      far = near[offset..]
-      tile.search_row(
-        piece_of,
-        y,
-        offset,
-        (a, b) => (a != b) & (min(a, b) != 0),
-        (x, a, b) => {
-          rank = merging.rank(min(near[x], far[x]), first_pixel + x, is_downward)
-          crossings.push(Crossing { a, b, rank })
-        },
-      )
-    }
-  }
-
-  crossings
+  for x, edit label in labels { label = bytes.load_le32(4 * x) }
 }
 
 // Returns how many regions of ice come before each tile's.
-fn region_starts(summaries: [Summary]) -> List<u32> {
+fn region_starts(summaries: [Part]) -> List<u32> {
   var starts = List<u32>(), count = 0
   for summary in summaries {
     starts.push(u32(count))
@@ -154,51 +81,49 @@ fn in_picture(start: u32, region: u32) -> u32 {
   if region == 0 { 0 } else { start + region }
 }
 
-fn all_regions(grid: Grid, summaries: [Summary], starts: [u32]) -> Regions {
-  var peaks: List<u16> = [0], crossings = List<Crossing>()
+fn all_regions(grid: Grid, summaries: [Part], starts: [u32]) -> Regions {
+  var peaks: List<u16> = [0], found = List<Crossing>()
   for number, summary in summaries {
     peaks.extend(summary.peaks[1..])
-    for Crossing { a, b, rank } in summary.crossings {
-      crossings.push(Crossing { a: starts[number] + a, b: starts[number] + b, rank })
+    tile = grid.tile(number)
+    for link in summary.links {
+      (a, b) = crossings.sides(link)
+      (cell, is_downward) = crossings.place(link)
+      pixel = (tile.top + cells.y_of(cell)) * grid.width + tile.left + cells.x_of(cell)
+      rank = merging.rank(crossings.level(link), pixel, is_downward)
+      found.push(Crossing { a: starts[number] + a, b: starts[number] + b, rank })
     }
 
-    add_seam(grid, summaries, starts, number, :right, edit crossings)
-    add_seam(grid, summaries, starts, number, :down, edit crossings)
+    add_seam(grid, summaries, starts, number, :right, edit found)
+    add_seam(grid, summaries, starts, number, :down, edit found)
   }
 
-  Regions { is_open: List.filled(peaks.size, false), peaks, crossings }
+  Regions { is_open: List.filled(peaks.size, false), peaks, crossings: found }
 }
 
 // Adds the crossings from a tile to the one on its right or below it.
 fn add_seam(
   grid: Grid,
-  summaries: [Summary],
+  summaries: [Part],
   starts: [u32],
   number: Size,
   side: Side,
-  edit crossings: List<Crossing>,
+  edit found: List<Crossing>,
 ) {
   neighbor = grid.neighbor(number, side) else return
   tile = grid.tile(number)
   is_downward = side == :down
   far_edge = summaries[neighbor].edges[Int(side.opposite())]
-  for along, near in summaries[number].edges[Int(side)] {
-    far = far_edge[along]
-    if near.region == 0 or far.region == 0 { continue }
-
-    // Where a path crosses the seam there's no crack at all. No peak is above the highest level, so
-    // such pieces always merge, and do so before any crack is judged.
-    level = if near.steps_out or far.steps_out {
-      u16.max_value()
-    } else {
-      min(near.level, far.level)
-    }
+  near_edge = summaries[number].edges[Int(side)]
+  for along, near_level in near_edge.levels {
+    level = max(near_level, far_edge.levels[along])
+    if level == 0 { continue }
 
     (x, y) = if is_downward { (along, tile.height - 1) } else { (tile.width - 1, along) }
     rank = merging.rank(level, (tile.top + y) * grid.width + tile.left + x, is_downward)
-    crossings.push(Crossing {
-      a: starts[number] + near.region,
-      b: starts[neighbor] + far.region,
+    found.push(Crossing {
+      a: starts[number] + near_edge.regions[along],
+      b: starts[neighbor] + far_edge.regions[along],
       rank,
     })
   }
@@ -206,7 +131,7 @@ fn add_seam(
 
 // Returns the label of each merged region, and the shapes in the order of their labels.
 fn label_floes(
-  summaries: [Summary],
+  summaries: [Part],
   starts: [u32],
   floe_of: [u32],
   count: Size,

@@ -1,139 +1,107 @@
-// Finds the way off each plateau, which is a connected area of ice at one level.
+// Measures the distances on plateaus that cross the edges of tiles, by exchanging borders.
 //
-// A pixel is *flat* if it's ice and has no brighter neighbor. Its *distance* is the number of steps
-// across its plateau to the nearest pixel that does have one. Every other pixel's distance is 0.
+// slopes.stet says what a flat pixel and its distance are. Here every other pixel's distance is 0.
 // Two flat pixels that touch must be level with each other, so once the first step is known, the
-// search needs only the distances, and never looks at the picture again.
+// search needs only to know which pixels are flat, and never looks at the picture again.
+import masks
 import parallel
+import ./cells { Plane, block_size, plane_size }
 import ./pictures { Picture }
+import ./slopes { Shortcut }
 import ./tiles { Grid, Side, Tile }
 
 // The distance on a plateau that's a peak.
-pub const no_exit: u32 = 0xffff_ffff
+const no_exit: u32 = 0xffff_ffff
 
-// A shorter way off a plateau, through a neighboring tile.
-data Shortcut { cell: u32, distance: u32 }
+// A tile's distances take 4 bytes a pixel, so they're worked out afresh at each of its first few
+// visits. Only a winding plateau needs more, and then they're kept.
+const visits_before_keeping = 3
 
-// Returns the distances for each tile's cells. The cells just outside each edge have the
-// neighboring tile's.
-pub fn measure(picture: Picture, water: u16, grid: Grid) -> List<List<u32>> {
-  var distances = parallel.filled_by(grid.tile_count(), number => {
-    tile = grid.tile(number)
-    measure_alone(tile, tile.levels(picture, water))
+// What's known about one tile's plateaus.
+pub type Plateaus {
+  far_from_exits: List<u32> = [],  // for each block, the flat pixels that aren't beside an exit
+  beside_exits: List<u16> = [],    // the cells that a search of those starts from
+  edges: List<List<u32>> = [],     // for each side, its pixels' distances so far
+  visits: Int = 0,
+  distances: List<u32> = [],  // see `index`
+}
+
+// Space to work in, which is reused from tile to tile.
+pub data Planes {
+  levels: Plane = [0; plane_size],
+  exits: Plane = [0; plane_size],
+  steps: Plane = [0; plane_size],
+  front: Plane = [0; plane_size],
+}
+
+const tiles_per_batch = 32
+
+// Returns each tile's shortcuts, nearest first.
+pub fn measure(picture: Picture, water: u16, grid: Grid) -> List<List<Shortcut>> {
+  var all = List.filled(grid.tile_count(), Plateaus {})
+  all.parallel_chunks(tiles_per_batch, (first, edit batch) => {
+    var planes = Box.of(Planes {})
+    for i, edit found in batch {
+      found = find(picture, grid.tile(first + i), water, edit planes)
+    }
   })
 
+  settle(grid, all)
+}
+
+// Measures the ways off that stay inside the tile, or end one step outside it.
+pub simd fn find(picture: Picture, tile: Tile, water: u16, edit planes: Planes) -> Plateaus {
+  cells.read_levels(picture, tile, water, edit planes.levels)
+  count =
+    slopes.first_steps(tile, planes.levels, edit planes.exits, edit planes.steps, edit planes.front)
+  var far_from_exits = List<u32>()
+  cells.each_block(tile, 0, at => {
+    far_from_exits.push(masks.bitmask_x32(k => planes.steps[at + k] >= slopes.on_peak))
+  })
+
+  edges = Side.all.map(side => {
+    List<u32>.filled_by(tile.edge_length(side), along => {
+      cell = cells.edge_cell(tile, side, along)
+      is_flat = planes.levels[cell] != planes.exits[cell]
+      if planes.steps[cell] >= slopes.on_peak { no_exit } else { u32(is_flat) }
+    })
+  })
+
+  var found = Plateaus { far_from_exits, beside_exits: planes.front[..count].list(), edges }
+  found.follow(tile, [])
+  found
+}
+
+// Takes what `find` returned for each tile, and returns each tile's shortcuts, nearest first.
+pub fn settle(grid: Grid, take all: List<Plateaus>) -> List<List<Shortcut>> {
   // Distances only fall, and they stop at the shortest, whatever the tiles are.
-  var waiting = List<Size>.filled_by(grid.tile_count(), number => number)
-  while not waiting.is_empty() { waiting = exchange_borders(grid, waiting, edit distances) }
+  var waiting = List<Size>.filled_by(all.size, number => number)
+  while not waiting.is_empty() { waiting = exchange_borders(grid, waiting, edit all) }
 
-  fill_margins(grid, edit distances)
-  distances
+  parallel.filled_by(all.size, number => read_borders(grid, number, all).shortcuts)
 }
 
-// Measures the ways off that stay inside the tile, or end one step outside it. The margin is left
-// at 0, which keeps the search out of it.
-simd fn measure_alone(tile: Tile, levels: [u16]) -> List<u32> {
-  stride = tile.stride()
-  exits = exit_levels(levels, stride)
-  var distances = List<u32>.filled(levels.size, 0)
-  var beside_exits = List<u32>()
-  for y in 0..tile.height {
-    start = tile.cell(0, y)
-    find_flat_pixels(levels, exits, start, stride, edit distances[start..start + tile.width])
-    tile.search_row(
-      distances,
-      y,
-      0,
-      (distance, _) => distance == 1,
-      (x, _, _) => { beside_exits.push(u32(start + x)) },
-    )
-  }
-
-  spread(edit distances, stride, beside_exits, [])
-  distances
-}
-
-// Returns the level of each cell that has a brighter neighbor, and 0 for the others.
-simd fn exit_levels(levels: [u16], stride: Size) -> List<u16> {
-  var exits = List<u16>.filled(levels.size, 0)
-  for cell in stride..levels.size - stride {
-    across = max(levels[cell - 1], levels[cell + 1])
-    brightest = max(across, max(levels[cell - stride], levels[cell + stride]))
-    exits[cell] = if brightest > levels[cell] { levels[cell] } else { 0 }
-  }
-
-  exits
-}
-
-// Gives each flat pixel of a row the distance 1 if it's beside an exit, and otherwise `no_exit`.
-simd fn find_flat_pixels(levels: [u16], exits: [u16], start: Size, stride: Size, edit row: [u32]) {
-  require exits.size == levels.size, 1 <= stride <= start, start + row.size + stride <= levels.size
-
-  for x in 0..row.size {
-    cell = start + x
-    level = levels[cell]
-    is_beside_exit = (exits[cell - stride] == level)
-      | (exits[cell - 1] == level)
-      | (exits[cell + 1] == level)
-      | (exits[cell + stride] == level)
-    row[x] = if exits[cell] == level { 0 } else if is_beside_exit { 1 } else { no_exit }
-  }
-}
-
-// A breadth-first search from cells whose distance is 1, and from shortcuts, nearest first.
-fn spread(
-  edit distances: [u32],
-  stride: Size,
-  take beside_exits: List<u32>,
-  shortcuts: [Shortcut],
-) {
-  var front = beside_exits, next_front = List<u32>(), distance: u32 = 1, used = 0
-  while not front.is_empty() or used < shortcuts.size {
-    distance = if front.is_empty() { shortcuts[used].distance } else { distance + 1 }
-    for from in front {
-      cell = Int(from)
-      for neighbor in [cell - stride, cell - 1, cell + 1, cell + stride] {
-        lower(edit distances, neighbor, distance, edit next_front)
-      }
-    }
-
-    while used < shortcuts.size and shortcuts[used].distance == distance {
-      lower(edit distances, shortcuts[used].cell, distance, edit next_front)
-      used += 1
-    }
-
-    swap(edit front, edit next_front)
-    next_front.clear()
-  }
-}
-
-inline fn lower(edit distances: [u32], cell: Int, distance: u32, edit lowered: List<u32>) {
-  if distance < distances[cell] {
-    distances[cell] = distance
-    lowered.push(u32(cell))
-  }
-}
-
-data Update { number: Size, shortcuts: List<Shortcut>, distances: List<u32> }
+data Update { number: Size, shortcuts: List<Shortcut>, plateaus: Plateaus }
 
 // Each waiting tile reads its neighbors' edges, and follows the shortcuts that they offer. Returns
 // the tiles that have to look again. Only those are visited, as a winding plateau takes many
 // rounds.
-fn exchange_borders(grid: Grid, waiting: [Size], edit distances: [List<u32>]) -> List<Size> {
-  found = parallel.map(waiting, number => find_shortcuts(grid, number, distances))
+fn exchange_borders(grid: Grid, waiting: [Size], edit all: [Plateaus]) -> List<Size> {
+  found = parallel.map(waiting, number => read_borders(grid, number, all))
   var updates = List<Update>()
-  for i, shortcuts in take found {
-    if shortcuts.is_empty() { continue }
-    updates.push(Update { number: waiting[i], shortcuts, distances: distances[waiting[i]].take() })
+  for i, borders in take found {
+    if not borders.has_shorter { continue }
+    plateaus = replace(edit all[waiting[i]], Plateaus {})
+    updates.push(Update { number: waiting[i], shortcuts: borders.shortcuts, plateaus })
   }
 
   updates.parallel_each((_, edit update) => {
-    spread(edit update.distances, grid.tile(update.number).stride(), [], update.shortcuts)
+    update.plateaus.follow(grid.tile(update.number), update.shortcuts)
   })
 
   var affected = Set<Size>()
   for edit update in updates {
-    distances[update.number] = update.distances.take()
+    swap(edit all[update.number], edit update.plateaus)
     for side in Side.all {
       if grid.neighbor(update.number, side) is some(neighbor) { affected.add(neighbor) }
     }
@@ -142,40 +110,94 @@ fn exchange_borders(grid: Grid, waiting: [Size], edit distances: [List<u32>]) ->
   affected.keys()
 }
 
-// Returns a tile's shortcuts, nearest first.
-fn find_shortcuts(grid: Grid, number: Size, distances: [List<u32>]) -> List<Shortcut> {
+// A tile's shortcuts, nearest first, and whether any is shorter than the way that it knows.
+data Borders { shortcuts: List<Shortcut> = [], has_shorter: Bool = false }
+
+fn read_borders(grid: Grid, number: Size, all: [Plateaus]) -> Borders {
   tile = grid.tile(number)
-  var shortcuts = List<Shortcut>()
+  var borders = Borders {}
   for side in Side.all {
-    for along, beyond in border(grid, number, side, distances) {
-      cell = tile.edge_cell(side, along)
-      if 0 < beyond < no_exit and beyond + 1 < distances[number][cell] {
-        shortcuts.push(Shortcut { cell: u32(cell), distance: beyond + 1 })
-      }
+    neighbor = grid.neighbor(number, side) else continue
+    own = all[number].edges[Int(side)]
+    for along, distance in all[neighbor].edges[Int(side.opposite())] {
+      if (distance == 0) | (distance >= own[along]) { continue }
+      cell = u16(cells.edge_cell(tile, side, along) + cells.offset(side))
+      borders.shortcuts.push(Shortcut { cell, distance })
+      if distance + 1 < own[along] { borders.has_shorter = true }
     }
   }
 
-  shortcuts.sort_by(shortcut => shortcut.distance)
-  shortcuts
+  borders.shortcuts.sort_by(shortcut => shortcut.distance)
+  borders
 }
 
-// Returns the distances just beyond one side of a tile. There are none at the picture's edge.
-fn border(grid: Grid, number: Size, side: Side, distances: [List<u32>]) -> List<u32> {
-  neighbor = grid.neighbor(number, side) else return []
-  tile = grid.tile(neighbor)
-  facing = side.opposite()
-  cells = distances[neighbor]
-  List.filled_by(tile.edge_length(facing), along => cells[tile.edge_cell(facing, along)])
+// Where a cell is in a tile's distances. They're laid out like a plane with no room to spare, and
+// the margin is left at 0, which keeps the search out of it.
+fn index(tile: Tile, cell: Int) -> Int {
+  cell / cells.stride * row_size(tile) + cell % cells.stride
 }
 
-fn fill_margins(grid: Grid, edit distances: [List<u32>]) {
+fn row_size(tile: Tile) -> Int { tile.width + 2 * cells.margin }
+
+// Brings the edges up to date with all of the tile's shortcuts.
+fn Plateaus.follow(edit self, tile: Tile, shortcuts: [Shortcut]) {
+  var front = List<u32>()
+  if @distances.is_empty() {
+    @distances = unsearched(tile, @far_from_exits)
+    front = @beside_exits.map(cell => u32(index(tile, cell)))
+  }
+
+  spread(tile, edit @distances, front, shortcuts)
   for side in Side.all {
-    borders = parallel.filled_by(distances.size, number => border(grid, number, side, distances))
-    distances.parallel_each((number, edit cells) => {
-      tile = grid.tile(number)
-      for along, distance in borders[number] {
-        cells[tile.edge_cell(side, along) + tile.offset(side)] = distance
+    for along, edit distance in @edges[Int(side)] {
+      found = @distances[index(tile, cells.edge_cell(tile, side, along))]
+      distance = max(min(distance, 1), found)
+    }
+  }
+
+  @visits += 1
+  if @visits <= visits_before_keeping { @distances = [] }
+}
+
+// Gives the pixels that are far from exits the distance `no_exit`, and the rest 0.
+simd fn unsearched(tile: Tile, far_from_exits: [u32]) -> List<u32> {
+  size = row_size(tile) * (tile.height + 2 * cells.margin) + block_size
+  var distances = List<u32>.filled(size, 0), block = 0
+  cells.each_block(tile, 0, at => {
+    mask = far_from_exits[block]
+    edit lanes = distances[index(tile, at)..index(tile, at) + block_size]
+    for k in 0..block_size {
+      lanes[k] = if mask & (u32(1) << k) != 0 { no_exit } else { 0 }
+    }
+
+    block += 1
+  })
+
+  distances
+}
+
+// A breadth-first search from pixels whose distance is 1, and from shortcuts, nearest first.
+fn spread(tile: Tile, edit distances: [u32], take beside_exits: List<u32>, shortcuts: [Shortcut]) {
+  stride = row_size(tile)
+  var front = beside_exits, next_front = List<u32>(), distance: u32 = 1, used = 0
+  while not front.is_empty() or used < shortcuts.size {
+    if front.is_empty() { distance = shortcuts[used].distance }
+    while used < shortcuts.size and shortcuts[used].distance == distance {
+      front.push(u32(index(tile, shortcuts[used].cell)))
+      used += 1
+    }
+
+    distance += 1
+    for from in front {
+      for neighbor in [Int(from) - stride, Int(from) - 1, Int(from) + 1, Int(from) + stride] {
+        if distance < distances[neighbor] {
+          distances[neighbor] = distance
+          next_front.push(u32(neighbor))
+        }
       }
-    })
+    }
+
+    swap(edit front, edit next_front)
+    next_front.clear()
   }
 }

@@ -1,18 +1,34 @@
 import ./model
 import ./scenes { Scene }
+import ./worked
 
 type SmallTile = Int where 1 <= it <= 12
 
-// Returns the distances in reading order, with none for a peak.
+// Returns the distances in reading order, with none for a peak. It works them out from each tile's
+// shortcuts alone, so those have to be right too.
 fn measured(scene: Scene, tile_size: SmallTile) -> List<Int?> {
   grid = Grid { width: scene.width, height: scene.height, tile_size }
-  distances = scene.with_picture(picture => measure(picture, 0, grid))
-  List<Int?>.filled_by(scene.brightness.size, at => {
-    (x, y) = (at % scene.width, at / scene.width)
-    number = y / tile_size * grid.columns() + x / tile_size
-    distance = distances[number][grid.tile(number).cell(x % tile_size, y % tile_size)]
-    if distance == no_exit { none } else { Int(distance) }
-  })
+  shortcuts = scene.with_picture(picture => measure(picture, 0, grid))
+  to_exit = model.distances(scene, 0)
+  var found = List<Int?>.filled(scene.brightness.size, none), planes = Box.of(Planes {})
+  for number in 0..grid.tile_count() {
+    tile = grid.tile(number)
+    expect Set.of(worked.shortcuts(scene, to_exit, tile)).has_all(Set.of(shortcuts[number]))
+    var plateaus = scene.with_picture(picture => find(picture, tile, 0, edit planes))
+    plateaus.visits = visits_before_keeping
+    plateaus.follow(tile, shortcuts[number])
+    for y in 0..tile.height {
+      for x in 0..tile.width {
+        cell = cells.cell(x, y)
+        is_flat = planes.levels[cell] != planes.exits[cell]
+        distance = max(plateaus.distances[index(tile, cell)], u32(is_flat))
+        at = (tile.top + y) * scene.width + tile.left + x
+        if distance != no_exit { found[at] = Int(distance) }
+      }
+    }
+  }
+
+  found
 }
 
 test "a plateau is measured from its nearer exit, and a peak has none" {

@@ -20,17 +20,3 @@ test "a tile's neighbors are those that share an edge with it" {
   expect Side.all.map(side => grid.neighbor(3, side)) == [0, none, 4, none]
   expect Side.all.map(side => grid.neighbor(4, side)) == [1, 3, 5, none]
 }
-
-test "levels include the margin, and are 0 for water and beyond the picture" {
-  picture = Picture { width: 5, height: 1, white: 255, samples: [9, 5, 6, 7, 8] }
-  tile = Tile { left: 1, top: 0, width: 1, height: 1 }
-  levels = tile.levels(picture, 5)
-  expect levels[10..15] == [0, 9, 0, 6, 7]
-  expect levels.count(level => level > 0) == 3
-}
-
-test "a 16-bit pixel has its high byte first" {
-  picture = Picture { width: 2, height: 1, white: 999, samples: [1, 2, 0, 200] }
-  tile = Tile { left: 0, top: 0, width: 2, height: 1 }
-  expect tile.levels(picture, 200)[tile.cell(0, 0)..tile.cell(2, 0)] == [258, 0]
-}

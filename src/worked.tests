@@ -10,8 +10,7 @@ import ./tiles { Side, Tile }
 pub fn used_plane() -> Box<Plane> { Box.of([u16(9); plane_size]) }
 
 // Returns the tile's shortcuts by the model's distances, nearest first.
-pub fn shortcuts(scene: Scene, tile: Tile) -> List<Shortcut> {
-  to_exit = model.distances(scene, 0)
+pub fn shortcuts(scene: Scene, to_exit: [Int?], tile: Tile) -> List<Shortcut> {
   var found = List<Shortcut>()
   for side in Side.all {
     for along in 0..tile.edge_length(side) {
@@ -33,7 +32,8 @@ pub fn sloped(scene: Scene, tile: Tile) -> Sloped {
   var levels = used_plane(), exits = used_plane(), steps = used_plane(), queue = used_plane()
   scene.with_picture(picture => cells.read_levels(picture, tile, 0, edit levels))
   count = slopes.first_steps(tile, levels, edit exits, edit steps, edit queue)
-  slopes.cross_plateaus(edit steps, edit queue, count, shortcuts(scene, tile))
+  found = shortcuts(scene, model.distances(scene, 0), tile)
+  slopes.cross_plateaus(edit steps, edit queue, count, found)
   Sloped { levels, steps }
 }
 
