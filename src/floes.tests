@@ -9,9 +9,10 @@ fn separated(scene: Scene, water: u16, crack_limit: Limit, tile_size: TileSize) 
 }
 
 fn Floes.labels(self) -> List<u32> {
-  var labels = List<u32>.filled(@grid.width * @grid.height, 0)
-  for y in 0..@grid.height { @read_row(y, edit labels.chunk(y, @grid.width)) }
-  labels
+  var painter = bands.Painter.new([]), bytes = List<u8>()
+  for band in @bands { painter.paint(band, piece => bytes.extend(piece)) }
+  bytes.extend(painter.rest())
+  bytes.load_le32s(label => label)
 }
 
 // Checks a drawn picture against drawn labels, at every tile size.

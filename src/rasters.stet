@@ -1,24 +1,38 @@
 // The labeled picture: as a TIFF with an unsigned 32-bit label for each pixel, and in color as a
 // PPM.
 import io
+import ./bands { Painter }
 import ./floes { Floes }
 import ./pictures { Length, max_pixels }
 
-// Rows are encoded in parallel, in bands of about this size.
-const band_bytes = 4 << 20
-
 pub fn write_labels(found: Floes, add: fn([u8]) fails io.Error) {
-  add(tiff_header(found.grid.width, found.grid.height))
-  write_rows(found, 4, add, (labels, edit bytes) => {
-    for x, label in labels { bytes.store_le32(4 * x, label) }
-  })
+  var painter = Painter.new(tiff_header(found.grid.width, found.grid.height))
+  for band in found.bands { painter.paint(band, add) }
+  add(painter.rest())
 }
 
+// Each region is painted with its color and a spare byte, which is then dropped.
 pub fn write_preview(found: Floes, add: fn([u8]) fails io.Error) {
   add("P6\n{found.grid.width} {found.grid.height}\n255\n")
-  write_rows(found, 3, add, (labels, edit bytes) => {
-    for x, label in labels { bytes[3 * x..3 * x + 3].copy_from(color(label)) }
-  })
+  var painter = Painter.new([])
+  for band in found.bands {
+    var colored = copy band
+    for edit tile in colored.tiles {
+      for edit label in tile.labels { label = u32(color(label).load_le64_padded()) }
+    }
+
+    painter.paint(colored, pixels => add(without_spare_bytes(pixels)))
+  }
+
+  add(without_spare_bytes(painter.rest()))
+}
+
+fn without_spare_bytes(pixels: [u8]) -> List<u8> {
+  count = pixels.size / 4
+  var packed = List<u8>.filled(3 * count + 1, 0)
+  for i in 0..count { packed.store_le32(3 * i, pixels.load_le32(4 * i)) }
+  packed.truncate(3 * count)
+  packed
 }
 
 const water_color: [u8; 3] = [10, 22, 40]
@@ -35,27 +49,6 @@ fn color(label: u32) -> [u8; 3] {
 }
 
 fn lightened(channel: u8) -> u8 { u8(80 + Int(channel) * 11 / 16) }
-
-inline fn write_rows(
-  found: Floes,
-  pixel_bytes: Size,
-  add: fn([u8]) fails io.Error,
-  encode: pure fn([u32], edit [u8]),
-) {
-  row_bytes = found.grid.width * pixel_bytes
-  band_rows = min(band_bytes.ceil_div(row_bytes), found.grid.height)
-  var band = List<u8>.filled(band_rows * row_bytes, 0)
-  for top in 0..found.grid.height by band_rows {
-    band.truncate((found.grid.height - top) * row_bytes)
-    band.parallel_chunks(row_bytes, (start, edit bytes) => {
-      var labels = List<u32>.filled(found.grid.width, 0)
-      found.read_row(top + start / row_bytes, edit labels)
-      encode(labels, edit bytes)
-    })
-
-    add(band)
-  }
-}
 
 // The pixels start here, after the header and its padding.
 const tiff_header_size = 256
