@@ -1,13 +1,16 @@
-// Divides a picture into floes. Each tile is divided by itself as far as it can be, and the regions
-// that are left are then merged across the seams between tiles.
-import parallel
+// Divides a picture into floes. Threads divide its tiles as far as they can be by themselves, and
+// the regions that are left are merged across the seams between tiles, from the top down.
+import cores
 import ./bands { Band }
+import ./batches { Batch }
+import ./cells
 import ./merging { Limit }
-import ./parts { Workspace }
-import ./pictures { Picture }
+import ./parts { Part, Workspace }
 import ./plateaus
 import ./seams { Survey }
 import ./shapes { Shape }
+import ./slopes { Shortcut }
+import ./sources { Source }
 import ./tiles { Grid, TileSize }
 
 pub data Settings { water: u16, crack_limit: Limit, tile_size: TileSize }
@@ -15,25 +18,81 @@ pub data Settings { water: u16, crack_limit: Limit, tile_size: TileSize }
 // Labels count from 1, in the reading order of each floe's first pixel. Water's label is 0.
 pub data Floes { grid: Grid, shapes: List<Shape>, bands: List<Band> }
 
-const tiles_per_workspace = 32
+// Batches are finished in any order, and wait here for their turn in the survey.
+type Progress { survey: Survey, early: Map<Size, List<Part>> = Map() }
 
-pub fn separate(picture: Picture, settings: Settings) -> Floes {
-  grid = Grid { width: picture.width, height: picture.height, tile_size: settings.tile_size }
-  shortcuts = plateaus.measure(picture, settings.water, grid)
-  batches = parallel.filled_by(grid.tile_count().ceil_div(tiles_per_workspace), batch => {
-    var workspace = Workspace.new()
-    first = batch * tiles_per_workspace
-    List.filled_by(min(tiles_per_workspace, grid.tile_count() - first), i => {
-      tile = grid.tile(first + i)
-      workspace.divide(picture, tile, settings.water, settings.crack_limit, shortcuts[first + i])
+locked port Surveying = Progress { hand_in, take_shapes }
+
+// Returns the bands that this batch completes. So those of later batches come later in the picture.
+fn Progress.hand_in(edit self, first_tile: Size, take found: List<Part>) -> List<Band> {
+  @early[first_tile] = found
+  while @early.swap_remove(@survey.tiles_added) is some(next) {
+    for part in take next { @survey.add(part) }
+  }
+
+  var finished = List<Band>()
+  while @survey.next_band() is some(band) { finished.push(band) }
+  finished
+}
+
+fn Progress.take_shapes(edit self) -> List<Shape> { @survey.take_shapes() }
+
+pub fn separate(source: Source, settings: Settings) -> Floes {
+  grid = Grid {
+    width: source.header.width,
+    height: source.header.height,
+    tile_size: settings.tile_size,
+  }
+
+  jobs = batches.cut(grid, cells.margin)
+  source.while_unchanged(() => {
+    shortcuts = measure_plateaus(source, settings.water, grid, jobs)
+    with Surveying = Progress { survey: Survey.new(grid, settings.crack_limit) } {
+      finished = cores.fold(
+        jobs,
+        :in_order,
+        List<Band>(),
+        batch => {
+          Surveying.hand_in(batch.first_tile, divide(source, settings, grid, batch, shortcuts))
+        },
+        (edit all, take more) => all.append(more),
+      )
+
+      Floes { grid, shapes: Surveying.take_shapes(), bands: finished }
+    }
+  })
+}
+
+// Returns each tile's shortcuts.
+fn measure_plateaus(source: Source, water: u16, grid: Grid, jobs: [Batch]) -> List<List<Shortcut>> {
+  found = cores.map(jobs, batch => {
+    var planes = Box.of(plateaus.Planes {})
+    source.with_window(batch.window, window => {
+      List.filled_by(batch.tile_count, i => {
+        tile = window.locate(grid.tile(batch.first_tile + i))
+        plateaus.find(window.picture, tile, water, edit planes)
+      })
     })
   })
 
-  var survey = Survey.new(grid, settings.crack_limit), finished = List<Band>()
-  for batch in take batches {
-    for part in take batch { survey.add(part) }
-    while survey.next_band() is some(band) { finished.push(band) }
-  }
+  var all = List<plateaus.Plateaus>()
+  for some_tiles in take found { all.append(some_tiles) }
+  plateaus.settle(grid, all)
+}
 
-  Floes { grid, shapes: survey.ledger.shapes, bands: finished }
+fn divide(
+  source: Source,
+  settings: Settings,
+  grid: Grid,
+  batch: Batch,
+  shortcuts: [List<Shortcut>],
+) -> List<Part> {
+  var workspace = Workspace.new()
+  source.with_window(batch.window, window => {
+    List.filled_by(batch.tile_count, i => {
+      number = batch.first_tile + i
+      tile = grid.tile(number)
+      workspace.divide(window, tile, settings.water, settings.crack_limit, shortcuts[number])
+    })
+  })
 }

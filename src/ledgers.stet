@@ -11,7 +11,7 @@ pub type Ledger {
   entries: List<u32> = [0],
   pub readonly labeled: Size = 1,
   unlabeled_shapes: Deque<Shape> = Deque(),
-  pub readonly shapes: List<Shape> = [],  // the first is for label 1
+  shapes: List<Shape> = [],  // the first is for label 1
 }
 
 pub fn Ledger.new() -> Ledger { Ledger {} }
@@ -70,6 +70,8 @@ pub fn Ledger.label(self, id: u32) -> u32 {
 
   @entries[id]
 }
+
+pub fn Ledger.take_shapes(edit self) -> List<Shape> { @shapes.take() }
 
 test "labels wait for regions that may merge, but not for the oldest" {
   var ledger = Ledger.new()

@@ -3,9 +3,10 @@ import cli
 import cores
 import io
 import ./floes
-import ./pictures { Picture }
+import ./pictures { Header }
 import ./rasters
 import ./sizes
+import ./sources
 import ./tiles
 
 type TileSize = Int where 1 <= it <= 32_768
@@ -26,19 +27,18 @@ data Options {
 
 Options is cli.Cli { picture as "PICTURE" }
 
-fn settings_for(options: Options, picture: Picture) -> floes.Settings {
+fn settings_for(options: Options, header: Header) -> floes.Settings {
   floes.Settings {
-    water: options.water else picture.white / 2,
+    water: options.water else header.white / 2,
     // A crack is at least 1 deep, so limits of 0 and 1 both merge nothing.
-    crack_limit: max(options.crack_limit else picture.white / 8, 1),
+    crack_limit: max(options.crack_limit else header.white / 8, 1),
     tile_size: min(options.tile, tiles.max_tile_size),
   }
 }
 
 fn find_floes(options: Options) -> floes.Floes {
-  file = io.reader_or_stdin(options.picture.path()).read_all()
-  picture = pictures.parse_pgm(file)
-  floes.separate(picture, settings_for(options, picture))
+  source = sources.open(options.picture.path())
+  floes.separate(source, settings_for(options, source.header))
 }
 
 // The user named one file for two jobs.

@@ -58,6 +58,25 @@ test "refuses a picture that's damaged or missing" with scenarios {
   })
 }
 
+test "a file is checked for each kind of damage, however long its header is" with scenarios {
+  comment = "#".repeat(each(1, 4080, 4086, 40_000))
+  with_tool(() => {
+    for (rest, problem) in [
+      ("2 1 100\naa", ""),
+      ("2 1 100\naz", "it has a pixel that's brighter than its white level"),
+      ("2 1 100\na", "it ends before its last pixel"),
+      ("2 1 100\naaa", "it has data after its last pixel"),
+      ("2 1 100000\naa", "its header needs a width, a height, and a white level from 1 to 65,535"),
+    ] {
+      scenarios.write_file("in.pgm", "P5 {comment}\n{rest}")
+      result = run_command("in.pgm")
+      expect result.exit_code == Int(problem != "")
+      expect result.stderr
+        == if problem == "" { "" } else { "floes: can't use the picture: {problem}\n" }
+    }
+  })
+}
+
 test "saves the labels" with scenarios {
   with_tool(() => {
     expect run_command("pair.pgm --crack-limit 10 --labels out.tif")

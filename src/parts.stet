@@ -3,12 +3,11 @@ import ./cells { Plane, plane_size }
 import ./crossings { Link }
 import ./joining
 import ./merging { Limit }
-import ./pictures { Picture }
 import ./pieces
 import ./runs { Runs }
 import ./shapes { Shape }
 import ./slopes { Shortcut }
-import ./tiles { Side, Tile }
+import ./tiles { Side, Tile, Window }
 
 // What a tile passes on to the merge across seams. Its region 0 is the water.
 pub data Part {
@@ -40,14 +39,14 @@ pub fn Workspace.new() -> Workspace {
 // `shortcuts` has the distances of the flat pixels just outside the tile, nearest first.
 pub fn Workspace.divide(
   edit self,
-  picture: Picture,
+  window: Window,
   tile: Tile,
   water: u16,
   limit: Limit,
   shortcuts: [Shortcut],
 ) -> Part {
   edit planes = @planes
-  cells.read_levels(picture, tile, water, edit planes.levels)
+  cells.read_levels(window.picture, window.locate(tile), water, edit planes.levels)
   count = slopes.first_steps(
     tile,
     planes.levels,
@@ -64,7 +63,7 @@ pub fn Workspace.divide(
   for side in Side.all {
     for along, level in seams[Int(side)] {
       edit ceiling = ceilings[planes.piece_of[cells.edge_cell(tile, side, along)]]
-      ceiling = max(ceiling, u16(level != 0) * picture.white)
+      ceiling = max(ceiling, u16(level != 0) * window.picture.white)
     }
   }
 

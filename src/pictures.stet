@@ -25,7 +25,7 @@ const whitespace = ascii_set(" \t\n\r\u{b}\u{c}")
 const line_ends = ascii_set("\n\r")
 const digits = ascii_set("0123456789")
 
-fn sample_size(white: u16) -> Int {
+pub fn sample_size(white: u16) -> Int {
   if white > 255 { 2 } else { 1 }
 }
 
@@ -47,7 +47,12 @@ pub simd fn Picture.read_ice(self, first: Size, water: u16, edit levels: [u16]) 
   }
 }
 
-pub fn parse_pgm(file: [u8]) -> Picture fails Damage {
+// What a file says before its pixels, which takes `size` bytes.
+pub data Header { width: Length, height: Length, white: u16, size: Size }
+  where width * height <= max_pixels
+
+// Only the header has to be in `file`.
+pub fn parse_header(file: [u8]) -> Header fails Damage {
   claim never panics
 
   after_magic = file.strip_prefix("P5") else fail :not_pgm
@@ -60,18 +65,29 @@ pub fn parse_pgm(file: [u8]) -> Picture fails Damage {
   // Just one byte ends the header, since the first pixel may look like a space.
   header_end = skip_comment(after_white)
   if header_end.is_empty() or not whitespace.has(header_end[0]) { fail :bad_header }
-  samples = header_end[1..]
+  Header { width, height, white, size: file.size - header_end.size + 1 }
+}
 
-  size = width * height * sample_size(white)
-  if samples.size < size { fail :cut_short }
-  if samples.size > size { fail :extra_bytes }
-  if has_sample_above(samples, white) { fail :too_bright }
-  Picture { width, height, white, samples }
+pub fn Header.check_file_size(self, file_size: Size) fails Damage {
+  claim never panics
+
+  size = @size + @width * @height * sample_size(@white)
+  if file_size < size { fail :cut_short }
+  if file_size > size { fail :extra_bytes }
+}
+
+pub fn may_be_too_bright(white: u16) -> Bool { white != 255 and white != 65_535 }
+
+// `samples` is any run of whole pixels.
+pub fn check_brightness(samples: [u8], white: u16) fails Damage {
+  claim never panics
+
+  if may_be_too_bright(white) and has_sample_above(samples, white) { fail :too_bright }
 }
 
 // Reads a positive number that follows whitespace or comments. Returns it, and the bytes after it.
 fn header_number(bytes: [u8]) -> (Int, [u8]) fails Damage {
-  claim if succeeds { result.0 >= 1 }
+  claim if succeeds { result.0 >= 1 and result.1.size <= bytes.size }
 
   var rest = skip_comment(bytes)
   if rest.is_empty() or not whitespace.has(rest[0]) { fail :bad_header }
@@ -85,12 +101,12 @@ fn header_number(bytes: [u8]) -> (Int, [u8]) fails Damage {
 
 // If the bytes start with a comment, skips up to the end of its line.
 fn skip_comment(bytes: [u8]) -> [u8] {
+  claim result.size <= bytes.size
+
   if bytes.starts_with("#") { bytes[bytes.find_in_or_end(line_ends)..] } else { bytes }
 }
 
 simd fn has_sample_above(samples: [u8], white: u16) -> Bool {
-  if white == 255 or white == 65_535 { return false }
-
   var brightest: u16 = 0
   if sample_size(white) == 1 {
     for sample in samples { brightest = max(brightest, sample) }

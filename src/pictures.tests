@@ -1,3 +1,11 @@
+fn parse_pgm(file: [u8]) -> Picture {
+  header = parse_header(file)
+  header.check_file_size(file.size)
+  samples = file[header.size..]
+  check_brightness(samples, header.white)
+  Picture { width: header.width, height: header.height, white: header.white, samples }
+}
+
 test "reads a header with comments" {
   file = "P5 # radar\n# second line\r\n3\t1\n255# last\n ab".bytes
   expect parse_pgm(file) == Picture { width: 3, height: 1, white: 255, samples: " ab" }

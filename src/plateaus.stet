@@ -34,21 +34,6 @@ pub data Planes {
   front: Plane = [0; plane_size],
 }
 
-const tiles_per_batch = 32
-
-// Returns each tile's shortcuts, nearest first.
-pub fn measure(picture: Picture, water: u16, grid: Grid) -> List<List<Shortcut>> {
-  var all = List.filled(grid.tile_count(), Plateaus {})
-  all.parallel_chunks(tiles_per_batch, (first, edit batch) => {
-    var planes = Box.of(Planes {})
-    for i, edit found in batch {
-      found = find(picture, grid.tile(first + i), water, edit planes)
-    }
-  })
-
-  settle(grid, all)
-}
-
 // Measures the ways off that stay inside the tile, or end one step outside it.
 pub simd fn find(picture: Picture, tile: Tile, water: u16, edit planes: Planes) -> Plateaus {
   cells.read_levels(picture, tile, water, edit planes.levels)

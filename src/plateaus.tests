@@ -8,9 +8,14 @@ type SmallTile = Int where 1 <= it <= 12
 // shortcuts alone, so those have to be right too.
 fn measured(scene: Scene, tile_size: SmallTile) -> List<Int?> {
   grid = Grid { width: scene.width, height: scene.height, tile_size }
-  shortcuts = scene.with_picture(picture => measure(picture, 0, grid))
+  var planes = Box.of(Planes {})
+  alone = List.filled_by(grid.tile_count(), number => {
+    scene.with_picture(picture => find(picture, grid.tile(number), 0, edit planes))
+  })
+
+  shortcuts = settle(grid, alone)
   to_exit = model.distances(scene, 0)
-  var found = List<Int?>.filled(scene.brightness.size, none), planes = Box.of(Planes {})
+  var found = List<Int?>.filled(scene.brightness.size, none)
   for number in 0..grid.tile_count() {
     tile = grid.tile(number)
     expect Set.of(worked.shortcuts(scene, to_exit, tile)).has_all(Set.of(shortcuts[number]))

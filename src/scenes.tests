@@ -1,6 +1,7 @@
 // Small pictures for tests.
 import random
 import ./pictures { Picture }
+import ./sources { Source }
 
 pub data Scene { width: Size, height: Size, white: u16, brightness: List<u16> }
 
@@ -38,11 +39,19 @@ pub fn generated(seed: u64, max_side: Size) -> Scene {
   Scene { width, height, white, brightness }
 }
 
-pub fn Scene.with_picture<R: Owned>(self, f: fn(Picture) -> R) -> R {
+fn Scene.samples(self) -> List<u8> {
   var samples = List<u8>()
   for level in @brightness {
     if @white > 255 { samples.put_be16(level) } else { samples.push(u8(level)) }
   }
 
-  f(Picture { width: @width, height: @height, white: @white, samples })
+  samples
+}
+
+pub fn Scene.with_picture<R: Owned>(self, f: fn(Picture) -> R) -> R {
+  f(Picture { width: @width, height: @height, white: @white, samples: @samples() })
+}
+
+pub fn Scene.source(self) -> Source {
+  sources.of_bytes(concat(["P5 {@width} {@height} {@white}\n", @samples()]))
 }

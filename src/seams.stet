@@ -18,7 +18,7 @@ pub type Survey {
   parts: List<Part> = [],  // of the band that's being collected
   unfinished: Unfinished = Unfinished {},
   waiting: Deque<Waiting> = Deque(),
-  pub readonly ledger: Ledger = Ledger.new(),
+  ledger: Ledger = Ledger.new(),
 }
 
 // Region 0 is the water.
@@ -54,6 +54,9 @@ pub fn Survey.next_band(edit self) -> Band? {
 
   band
 }
+
+// Returns the floes' shapes in the order of their labels, after the last tile.
+pub fn Survey.take_shapes(edit self) -> List<Shape> { @ledger.take_shapes() }
 
 fn Survey.merge_band(edit self) {
   var found = @parts.take(), earlier = replace(edit @unfinished, Unfinished {})

@@ -1,5 +1,5 @@
 // How a picture is cut into tiles.
-import ./pictures { Coordinate, Length }
+import ./pictures { Coordinate, Length, Picture }
 
 // With its margin, the largest tile has 65,536 cells.
 pub const max_tile_size = 252
@@ -18,6 +18,16 @@ pub table Side.opposite(self) -> Side {
 // Tiles are numbered in reading order. Those in the last row and column may be smaller.
 pub data Grid { width: Length, height: Length, tile_size: TileSize }
 pub data Tile { left: Coordinate, top: Coordinate, width: TileSize, height: TileSize }
+
+pub data Area { left: Coordinate, top: Coordinate, width: Length, height: Length }
+
+// A part of the picture that has been read, as a picture of its own, and where that begins.
+pub data Window { left: Coordinate, top: Coordinate, picture: Picture }
+
+// Returns one of the whole picture's tiles, as it lies in the window.
+pub fn Window.locate(self, tile: Tile) -> Tile {
+  Tile { ..tile, left: tile.left - @left, top: tile.top - @top }
+}
 
 pub fn Grid.columns(self) -> Length { @width.ceil_div(@tile_size) }
 pub fn Grid.rows(self) -> Length { @height.ceil_div(@tile_size) }
