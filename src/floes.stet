@@ -1,6 +1,7 @@
 // Divides a picture into floes. Threads divide its tiles as far as they can be by themselves, and
 // the regions that are left are merged across the seams between tiles, from the top down.
 import cores
+import io
 import ./bands { Band }
 import ./batches { Batch }
 import ./cells
@@ -16,6 +17,7 @@ import ./tiles { Grid, TileSize }
 pub data Settings { water: u16, crack_limit: Limit, tile_size: TileSize }
 
 // Labels count from 1, in the reading order of each floe's first pixel. Water's label is 0.
+// `shapes` is in the order of the labels, and `bands` is empty if they weren't kept.
 pub data Floes { grid: Grid, shapes: List<Shape>, bands: List<Band> }
 
 // Batches are finished in any order, and wait here for their turn in the survey.
@@ -37,7 +39,20 @@ fn Progress.hand_in(edit self, first_tile: Size, take found: List<Part>) -> List
 
 fn Progress.take_shapes(edit self) -> List<Shape> { @survey.take_shapes() }
 
-pub fn separate(source: Source, settings: Settings) -> Floes {
+// Keeps the whole labeled picture if `keeps_bands` is true.
+pub fn separate(source: Source, settings: Settings, keeps_bands: Bool) -> Floes {
+  separate_into(source, settings, keeps_bands, (), (_, _) => {}).0
+}
+
+// Also calls `write` with each band in order, as soon as its labels are certain. That may be on any
+// thread, so what it writes to is passed along as `output`, and returned at the end.
+pub inline fn separate_into<T: Owned>(
+  source: Source,
+  settings: Settings,
+  keeps_bands: Bool,
+  take output: T,
+  write: concurrent fn(edit T, Band) fails io.Error,
+) -> (Floes, T) {
   grid = Grid {
     width: source.header.width,
     height: source.header.height,
@@ -45,23 +60,28 @@ pub fn separate(source: Source, settings: Settings) -> Floes {
   }
 
   jobs = batches.cut(grid, cells.margin)
-  source.while_unchanged(() => {
-    shortcuts = measure_plateaus(source, settings.water, grid, jobs)
-    with Surveying = Progress { survey: Survey.new(grid, settings.crack_limit) } {
-      finished = cores.fold(
-        jobs,
-        :in_order,
-        List<Band>(),
-        batch => {
-          Surveying.hand_in(batch.first_tile, divide(source, settings, grid, batch, shortcuts))
-        },
-        (edit all, take more) => all.append(more),
-      )
+  shortcuts = measure_plateaus(source, settings.water, grid, jobs)
+  with Surveying = Progress { survey: Survey.new(grid, settings.crack_limit) } {
+    Written { output: written, kept } = take cores.fold(
+      jobs,
+      :in_order,
+      Written { output, kept: [] },
+      batch => Surveying.hand_in(
+        batch.first_tile,
+        divide(source, settings, grid, batch, shortcuts),
+      ),
+      (edit so_far, take finished) => {
+        for band in finished { write(edit so_far.output, band) }
+        if keeps_bands { so_far.kept.append(finished) }
+      },
+    )
 
-      Floes { grid, shapes: Surveying.take_shapes(), bands: finished }
-    }
-  })
+    source.check_unchanged()
+    (Floes { grid, shapes: Surveying.take_shapes(), bands: kept }, written)
+  }
 }
+
+data Written<T> { output: T, kept: List<Band> }
 
 // Returns each tile's shortcuts.
 fn measure_plateaus(source: Source, water: u16, grid: Grid, jobs: [Batch]) -> List<List<Shortcut>> {

@@ -5,7 +5,7 @@ type SmallTile = Int where 1 <= it <= 26
 type SmallLimit = Int where 1 <= it <= 14
 
 fn separated(scene: Scene, water: u16, crack_limit: Limit, tile_size: TileSize) -> Floes {
-  separate(scene.source(), Settings { water, crack_limit, tile_size })
+  separate(scene.source(), Settings { water, crack_limit, tile_size }, true)
 }
 
 fn Floes.labels(self) -> List<u32> {

@@ -1,12 +1,14 @@
 // The command: it reads a picture, divides it into floes, and writes the results.
 import cli
 import cores
+import file_changes { Writer }
 import io
-import ./floes
+import ./bands { Painter }
+import ./floes { Floes, Settings }
 import ./pictures { Header }
 import ./rasters
 import ./sizes
-import ./sources
+import ./sources { Source }
 import ./tiles
 
 type TileSize = Int where 1 <= it <= 32_768
@@ -27,8 +29,8 @@ data Options {
 
 Options is cli.Cli { picture as "PICTURE" }
 
-fn settings_for(options: Options, header: Header) -> floes.Settings {
-  floes.Settings {
+fn settings_for(options: Options, header: Header) -> Settings {
+  Settings {
     water: options.water else header.white / 2,
     // A crack is at least 1 deep, so limits of 0 and 1 both merge nothing.
     crack_limit: max(options.crack_limit else header.white / 8, 1),
@@ -36,9 +38,49 @@ fn settings_for(options: Options, header: Header) -> floes.Settings {
   }
 }
 
-fn find_floes(options: Options) -> floes.Floes {
-  source = sources.open(options.picture.path())
-  floes.separate(source, settings_for(options, source.header))
+data LabelFile { writer: Writer, painter: Painter }
+
+// Writes each band while the ones below it are being divided, which keeps the disk busy throughout.
+fn stream_labels(
+  source: Source,
+  settings: Settings,
+  keeps_bands: Bool,
+  edit writer: Writer,
+) -> Floes {
+  painter = rasters.label_painter(source.header.width, source.header.height)
+  (found, file) = take floes.separate_into(
+    source,
+    settings,
+    keeps_bands,
+    LabelFile { writer: writer.take(), painter },
+    (edit output, band) => output.painter.paint(band, bytes => output.writer.add(bytes)),
+  )
+
+  writer = take file.writer
+  writer.add(file.painter.rest())
+  found
+}
+
+fn find_and_save_labels(
+  source: Source,
+  settings: Settings,
+  keeps_bands: Bool,
+  path: Path,
+) -> Floes {
+  var streamed: Floes? = none, has_begun = false
+  file_changes.save_by_writer(path, (edit writer) => {
+    has_begun = true
+    streamed = stream_labels(source, settings, keeps_bands, edit writer)
+  }) catch error {
+    if has_begun { fail error }
+  }
+
+  if take streamed is some(found) { return found }
+
+  // A Writer can't be had for a pipe or a device. If it was refused for another reason, so is this.
+  found = floes.separate(source, settings, keeps_bands: true)
+  io.save_or_print(path, add => rasters.write_labels(found, add))
+  found
 }
 
 // The user named one file for two jobs.
@@ -59,9 +101,13 @@ fn refuse_overwrites(options: Options) {
 fn run(options: Options) {
   refuse_overwrites(options)
   if options.threads is some(threads) { cores.at_most(threads) }
-  found = find_floes(options)
-  if options.labels is some(file) {
-    io.save_or_print(file.path(), add => rasters.write_labels(found, add))
+  source = sources.open(options.picture.path())
+  settings = settings_for(options, source.header)
+  keeps_bands = options.preview is not none
+  found = if options.labels is some(file) {
+    find_and_save_labels(source, settings, keeps_bands, file.path())
+  } else {
+    floes.separate(source, settings, keeps_bands)
   }
 
   if options.preview is some(file) {

@@ -5,8 +5,13 @@ import ./bands { Painter }
 import ./floes { Floes }
 import ./pictures { Length, max_pixels }
 
+// Returns a painter that makes a TIFF of the bands that it's given.
+pub fn label_painter(width: Length, height: Length) -> Painter {
+  Painter.new(tiff_header(width, height))
+}
+
 pub fn write_labels(found: Floes, add: fn([u8]) fails io.Error) {
-  var painter = Painter.new(tiff_header(found.grid.width, found.grid.height))
+  var painter = label_painter(found.grid.width, found.grid.height)
   for band in found.bands { painter.paint(band, add) }
   add(painter.rest())
 }

@@ -2,7 +2,7 @@ import ./scenes
 
 fn separated(rows: [Str]) -> Floes {
   settings = floes.Settings { water: 0, crack_limit: 1, tile_size: 2 }
-  floes.separate(scenes.drawn(rows).source(), settings)
+  floes.separate(scenes.drawn(rows).source(), settings, true)
 }
 
 // Reads a TIFF's fields, each of which has one value, by the offsets in the file.

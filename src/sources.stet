@@ -2,12 +2,13 @@
 // in memory.
 import cores
 import io
+import system { Stat }
 import ./pictures { Header, Picture }
 import ./tiles { Area, Window }
 
 pub type Source { pub readonly header: Header, stored: Stored }
 
-type Stored = file(io.File) | memory(List<u8>)
+type Stored = file(io.File, opened: Stat) | memory(List<u8>)
 
 // Nearly every header fits in this.
 const first_read_bytes = 4096
@@ -35,7 +36,8 @@ pub fn of_bytes(take file: List<u8>) -> Source {
 }
 
 fn of_file(take file: io.File) -> Source {
-  size = file.size()
+  opened = file.stat()
+  size = opened.size
   header = read_header(file, size)
   header.check_file_size(size)
   if pictures.may_be_too_bright(header.white) {
@@ -47,7 +49,7 @@ fn of_file(take file: io.File) -> Source {
     })
   }
 
-  Source { header, stored: :file(file) }
+  Source { header, stored: :file(file, opened) }
 }
 
 // Comments can make a header any length, so one that seems damaged may only need more of the file.
@@ -67,12 +69,11 @@ fn read_exact(file: io.File, at: Size, size: Size) -> List<u8> {
   file.read_exact(at, size) else fail file.error(:changed)
 }
 
-// Calls `f`, and fails if the picture changed meanwhile, since its windows might not fit together.
-pub fn Source.while_unchanged<T: Owned>(self, f: fn() -> T fails io.Error) -> T {
-  match @stored {
-    :file(file) => file.fail_if_changed(f)
-    :memory(_) => f()
-  }
+// Fails if the picture has changed since it was opened, as its windows might not fit together.
+pub fn Source.check_unchanged(self) {
+  :file(file, opened) = @stored else return
+  now = file.stat()
+  if (now.size, now.modified) != (opened.size, opened.modified) { fail file.error(:changed) }
 }
 
 pub inline fn Source.with_window<T: Owned>(self, area: Area, f: fn(Window) -> T) -> T {
@@ -91,7 +92,7 @@ fn Source.read_area(self, area: Area) -> List<u8> {
     at = @header.size + ((area.top + y) * @header.width + area.left) * sample_size
     edit row = samples.chunk(y, samples.size / reads)
     match @stored {
-      :file(file) => if file.read_at(at, edit row) < row.size { fail file.error(:changed) }
+      :file(file, _) => if file.read_at(at, edit row) < row.size { fail file.error(:changed) }
       :memory(bytes) => row.copy_from(bytes[at..at + row.size])
     }
   }

@@ -76,6 +76,18 @@ def preview_never_replaces_labels_through_a_link():
         assert file.read(2) == b"II"
 
 
+def streams_get_what_files_do():
+    save("sea.pgm", PATCH, 901, 603)
+    table = run("sea.pgm", "--labels", "labels.tif")
+    with open("sea.pgm", "rb") as picture, open("labels.tif", "rb") as labels:
+        expected = (labels.read() + table, b"")
+        command = [os.environ["PROGRAM"], "-", "--labels", "/dev/stdout"]
+        for source in [{"stdin": picture}, {"input": last_bytes("sea.pgm", 1 << 30)}]:
+            done = subprocess.run(command, capture_output=True, check=True, **source)
+            assert (done.stdout, done.stderr) == expected
+    assert run("sea.pgm", "--labels", "/dev/null") == table
+
+
 def large_picture_loses_no_ice():
     copies = 15
     save("large.pgm", PATCH, copies * sea_ice.PATCH, copies * sea_ice.PATCH)
@@ -90,4 +102,5 @@ tiles_and_threads_change_nothing(PATCH, "--crack-limit", 4)
 tiles_and_threads_change_nothing([bytes(v & 0xE0 for v in row) for row in PATCH], "--water", 0)
 winding_plateau_is_split_in_the_middle()
 preview_never_replaces_labels_through_a_link()
+streams_get_what_files_do()
 large_picture_loses_no_ice()
