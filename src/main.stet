@@ -1,9 +1,9 @@
 // The command: it reads a picture, divides it into floes, and writes the results.
 import cli
 import cores
-import file_changes { Writer }
 import io
 import ./bands { Painter }
+import ./drafts { Draft }
 import ./floes { Floes, Settings }
 import ./pictures { Header }
 import ./rasters
@@ -38,26 +38,25 @@ fn settings_for(options: Options, header: Header) -> Settings {
   }
 }
 
-data LabelFile { writer: Writer, painter: Painter }
+data LabelFile { painter: Painter, written: Size = 0 }
 
 // Writes each band while the ones below it are being divided, which keeps the disk busy throughout.
-fn stream_labels(
-  source: Source,
-  settings: Settings,
-  keeps_bands: Bool,
-  edit writer: Writer,
-) -> Floes {
-  painter = rasters.label_painter(source.header.width, source.header.height)
-  (found, file) = take floes.separate_into(
+fn stream_labels(source: Source, settings: Settings, keeps_bands: Bool, draft: Draft) -> Floes {
+  start = LabelFile { painter: rasters.label_painter(source.header.width, source.header.height) }
+  (found, end) = take floes.separate_into(
     source,
     settings,
     keeps_bands,
-    LabelFile { writer: writer.take(), painter },
-    (edit output, band) => output.painter.paint(band, bytes => output.writer.add(bytes)),
+    start,
+    (edit file, band) => {
+      file.painter.paint(band, bytes => {
+        draft.write_at(file.written, bytes)
+        file.written += bytes.size
+      })
+    },
   )
 
-  writer = take file.writer
-  writer.add(file.painter.rest())
+  draft.write_at(end.written, end.painter.rest())
   found
 }
 
@@ -67,17 +66,11 @@ fn find_and_save_labels(
   keeps_bands: Bool,
   path: Path,
 ) -> Floes {
-  var streamed: Floes? = none, has_begun = false
-  file_changes.save_by_writer(path, (edit writer) => {
-    has_begun = true
-    streamed = stream_labels(source, settings, keeps_bands, edit writer)
-  }) catch error {
-    if has_begun { fail error }
-  }
-
+  size = rasters.label_file_size(source.header.width, source.header.height)
+  streamed = drafts.save(path, size, draft => stream_labels(source, settings, keeps_bands, draft))
   if take streamed is some(found) { return found }
 
-  // A Writer can't be had for a pipe or a device. If it was refused for another reason, so is this.
+  // This handles every other kind of path, or says what's wrong with it.
   found = floes.separate(source, settings, keeps_bands: true)
   io.save_or_print(path, add => rasters.write_labels(found, add))
   found
@@ -86,16 +79,17 @@ fn find_and_save_labels(
 // The user named one file for two jobs.
 type SameFile {}
 
+fn refuse_same_file(first: Path?, second: Path?) {
+  (some(earlier), some(file)) = (first, second) else return
+
+  // The second test covers two outputs that don't exist yet.
+  if io.is_same_file(file, earlier) or io.is_within(file, earlier) { fail SameFile {} }
+}
+
 fn refuse_overwrites(options: Options) {
-  files = [options.picture.file(), options.labels, options.preview].filter_map(file => file)
-  for i, file in files {
-    for earlier in files[..i] {
-      // The second test covers two outputs that don't exist yet.
-      if io.is_same_file(file.path(), earlier.path()) or io.is_within(file.path(), earlier.path()) {
-        fail SameFile {}
-      }
-    }
-  }
+  refuse_same_file(options.picture.path(), options.labels?.path())
+  refuse_same_file(options.picture.path(), options.preview?.path())
+  refuse_same_file(options.labels?.path(), options.preview?.path())
 }
 
 fn run(options: Options) {

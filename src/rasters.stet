@@ -5,6 +5,10 @@ import ./bands { Painter }
 import ./floes { Floes }
 import ./pictures { Length, max_pixels }
 
+pub fn label_file_size(width: Length, height: Length) -> Size {
+  tiff_header_size + 4 * width * height
+}
+
 // Returns a painter that makes a TIFF of the bands that it's given.
 pub fn label_painter(width: Length, height: Length) -> Painter {
   Painter.new(tiff_header(width, height))
