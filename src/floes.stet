@@ -4,10 +4,10 @@ import cores
 import io
 import ./bands { Band }
 import ./batches { Batch }
-import ./cells
 import ./merging { Limit }
 import ./parts { Part, Workspace }
 import ./plateaus
+import ./probes
 import ./seams { Survey }
 import ./shapes { Shape }
 import ./slopes { Shortcut }
@@ -20,14 +20,15 @@ pub data Settings { water: u16, crack_limit: Limit, tile_size: TileSize }
 // `shapes` is in the order of the labels, and `bands` is empty if they weren't kept.
 pub data Floes { grid: Grid, shapes: List<Shape>, bands: List<Band> }
 
-// Batches are finished in any order, and wait here for their turn in the survey.
-type Progress { survey: Survey, early: Map<Size, List<Part>> = Map() }
+// Batches are finished in any order, and wait in `early` for their turn in the survey. The work
+// stalls if one can't be divided until the plateaus have been measured.
+type Progress { survey: Survey, early: Map<Size, List<Part>> = Map(), has_stalled: Bool = false }
 
-locked port Surveying = Progress { hand_in, take_shapes }
+locked port Surveying = Progress { hand_in, is_stalled, resume, take_shapes }
 
 // Returns the bands that this batch completes. So those of later batches come later in the picture.
-fn Progress.hand_in(edit self, first_tile: Size, take found: List<Part>) -> List<Band> {
-  @early[first_tile] = found
+fn Progress.hand_in(edit self, first_tile: Size, take found: List<Part>?) -> List<Band> {
+  if take found is some(divided) { @early[first_tile] = divided } else { @has_stalled = true }
   while @early.swap_remove(@survey.tiles_added) is some(next) {
     for part in take next { @survey.add(part) }
   }
@@ -35,6 +36,15 @@ fn Progress.hand_in(edit self, first_tile: Size, take found: List<Part>) -> List
   var finished = List<Band>()
   while @survey.next_band() is some(band) { finished.push(band) }
   finished
+}
+
+fn Progress.is_stalled(self) -> Bool { @has_stalled }
+
+// Returns the number of the tile to go on from.
+fn Progress.resume(edit self) -> Size {
+  @early.clear()
+  @has_stalled = false
+  @survey.tiles_added
 }
 
 fn Progress.take_shapes(edit self) -> List<Shape> { @survey.take_shapes() }
@@ -59,25 +69,33 @@ pub inline fn separate_into<T: Owned>(
     tile_size: settings.tile_size,
   }
 
-  jobs = batches.cut(grid, cells.margin)
-  shortcuts = measure_plateaus(source, settings.water, grid, jobs)
+  jobs = batches.cut(grid, probes.reach)
   with Surveying = Progress { survey: Survey.new(grid, settings.crack_limit) } {
-    Written { output: written, kept } = take cores.fold(
-      jobs,
-      :in_order,
-      Written { output, kept: [] },
-      batch => Surveying.hand_in(
-        batch.first_tile,
-        divide(source, settings, grid, batch, shortcuts),
-      ),
-      (edit so_far, take finished) => {
-        for band in finished { write(edit so_far.output, band) }
-        if keeps_bands { so_far.kept.append(finished) }
-      },
-    )
+    var written = Written { output, kept: [] }, shortcuts: List<List<Shortcut>>? = none
+
+    // The second time round, if there is one, the shortcuts are known and nothing can stall.
+    loop {
+      next_tile = Surveying.resume()
+      written = cores.fold(
+        jobs[jobs.partition_point(batch => batch.first_tile < next_tile)..],
+        :in_order,
+        written,
+        batch => {
+          if Surveying.is_stalled() { return List<Band>() }
+          Surveying.hand_in(batch.first_tile, divide(source, settings, grid, batch, shortcuts))
+        },
+        (edit so_far, take finished) => {
+          for band in finished { write(edit so_far.output, band) }
+          if keeps_bands { so_far.kept.append(finished) }
+        },
+      )
+
+      if not Surveying.is_stalled() { break }
+      shortcuts = measure_plateaus(source, settings.water, grid, jobs)
+    }
 
     source.check_unchanged()
-    (Floes { grid, shapes: Surveying.take_shapes(), bands: kept }, written)
+    (Floes { grid, shapes: Surveying.take_shapes(), bands: take written.kept }, take written.output)
   }
 }
 
@@ -105,14 +123,17 @@ fn divide(
   settings: Settings,
   grid: Grid,
   batch: Batch,
-  shortcuts: [List<Shortcut>],
-) -> List<Part> {
-  var workspace = Workspace.new()
+  shortcuts: List<List<Shortcut>>?,
+) -> List<Part>? {
+  var workspace = Workspace.new(), found = List<Part>()
   source.with_window(batch.window, window => {
-    List.filled_by(batch.tile_count, i => {
-      number = batch.first_tile + i
+    for number in batch.first_tile..batch.first_tile + batch.tile_count {
+      known: [Shortcut]? = if shortcuts is some(all) { all[number][..] } else { none }
       tile = grid.tile(number)
-      workspace.divide(window, tile, settings.water, settings.crack_limit, shortcuts[number])
-    })
+      part = workspace.divide(window, tile, settings.water, settings.crack_limit, known) else break
+      found.push(part)
+    }
   })
+
+  if found.size == batch.tile_count { found } else { none }
 }

@@ -44,6 +44,14 @@ test "a winding peak is one floe" {
 
 test "a flat crack is split down its middle" { expect_labels(["93333339"], 2, ["11112222"]) }
 
+test "a plateau that's too long to probe is split in the middle, wherever the work has got to" {
+  (flat, water) = ("3".repeat(30), ".".repeat(62))
+  rows = ["9.{flat}{flat}".replace("3", "."), water, water, water, "9{flat}{flat}9", water]
+  labels = separated(scenes.drawn(rows.map(row => row[..])), 0, 2, each(1, 2, 5, 31)).labels()
+  expect labels[..2] == [1, 0]
+  expect labels.chunk(4, 62) == List.filled_by(62, x => u32(2 + x / 31))
+}
+
 test "labels match the model's" (seed: u64, water: Bool, limit: SmallLimit, tile_size: SmallTile) {
   scene = scenes.generated(seed, 24)
   level = if water { scene.white - min(scene.white, 8) } else { 0 }

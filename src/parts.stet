@@ -4,6 +4,7 @@ import ./crossings { Link }
 import ./joining
 import ./merging { Limit }
 import ./pieces
+import ./probes
 import ./runs { Runs }
 import ./shapes { Shape }
 import ./slopes { Shortcut }
@@ -36,17 +37,19 @@ pub fn Workspace.new() -> Workspace {
   Workspace { planes: Box.of(Planes {}), tables: Box.of(joining.Tables {}), links: [] }
 }
 
-// `shortcuts` has the distances of the flat pixels just outside the tile, nearest first.
+// `known` has the tile's shortcuts, nearest first. Without it they're probed for, and the result is
+// none if that fails.
 pub fn Workspace.divide(
   edit self,
   window: Window,
   tile: Tile,
   water: u16,
   limit: Limit,
-  shortcuts: [Shortcut],
-) -> Part {
+  known: [Shortcut]?,
+) -> Part? {
   edit planes = @planes
-  cells.read_levels(window.picture, window.locate(tile), water, edit planes.levels)
+  in_window = window.locate(tile)
+  cells.read_levels(window.picture, in_window, water, edit planes.levels)
   count = slopes.first_steps(
     tile,
     planes.levels,
@@ -54,6 +57,12 @@ pub fn Workspace.divide(
     edit planes.steps,
     edit planes.scratch,
   )
+
+  shortcuts = if known is some(found) {
+    found.list()
+  } else {
+    try probes.find_shortcuts(window.picture, in_window, planes.levels, planes.steps)
+  }
 
   slopes.cross_plateaus(edit planes.steps, edit planes.scratch, count, shortcuts)
   seams = Side.all.map(side => pieces.cut_off(tile, side, edit planes.levels, edit planes.steps))

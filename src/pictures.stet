@@ -29,6 +29,13 @@ pub fn sample_size(white: u16) -> Int {
   if white > 255 { 2 } else { 1 }
 }
 
+// Anything outside the picture is black.
+pub inline fn Picture.brightness(self, x: Int, y: Int) -> u16 {
+  if not (0 <= x < @width and 0 <= y < @height) { return 0 }
+  at = y * @width + x
+  if sample_size(@white) == 1 { @samples[at] } else { @samples.load_be16(2 * at) }
+}
+
 // Reads a run of pixels, from the one numbered `first`. Those no brighter than `water` become 0.
 pub simd fn Picture.read_ice(self, first: Size, water: u16, edit levels: [u16]) {
   require first + levels.size <= @width * @height
