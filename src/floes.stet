@@ -49,6 +49,16 @@ fn Progress.resume(edit self) -> Size {
 
 fn Progress.take_shapes(edit self) -> List<Shape> { @survey.take_shapes() }
 
+// What a thread needs for a batch. Clearing that much memory is slow, so they're passed around.
+data Desk { workspace: Workspace, samples: List<u8> }
+
+type SpareDesks { desks: List<Desk> = [] }
+
+locked port Desks = SpareDesks { borrow, give_back }
+
+fn SpareDesks.borrow(edit self) -> Desk? { @desks.pop() }
+fn SpareDesks.give_back(edit self, take desk: Desk) { @desks.push(desk) }
+
 // Keeps the whole labeled picture if `keeps_bands` is true.
 pub fn separate(source: Source, settings: Settings, keeps_bands: Bool) -> Floes {
   separate_into(source, settings, keeps_bands, (), (_, _) => {}).0
@@ -70,7 +80,8 @@ pub inline fn separate_into<T: Owned>(
   }
 
   jobs = batches.cut(grid, probes.reach)
-  with Surveying = Progress { survey: Survey.new(grid, settings.crack_limit) } {
+  with Surveying = Progress { survey: Survey.new(grid, settings.crack_limit) },
+      Desks = SpareDesks {} {
     var written = Written { output, kept: [] }, shortcuts: List<List<Shortcut>>? = none
 
     // The second time round, if there is one, the shortcuts are known and nothing can stall.
@@ -104,8 +115,8 @@ data Written<T> { output: T, kept: List<Band> }
 // Returns each tile's shortcuts.
 fn measure_plateaus(source: Source, water: u16, grid: Grid, jobs: [Batch]) -> List<List<Shortcut>> {
   found = cores.map(jobs, batch => {
-    var planes = Box.of(plateaus.Planes {})
-    source.with_window(batch.window, window => {
+    var planes = Box.of(plateaus.Planes {}), samples = List<u8>()
+    source.with_window(batch.window, edit samples, window => {
       List.filled_by(batch.tile_count, i => {
         tile = window.locate(grid.tile(batch.first_tile + i))
         plateaus.find(window.picture, tile, water, edit planes)
@@ -125,15 +136,18 @@ fn divide(
   batch: Batch,
   shortcuts: List<List<Shortcut>>?,
 ) -> List<Part>? {
-  var workspace = Workspace.new(), found = List<Part>()
-  source.with_window(batch.window, window => {
+  var desk = Desks.borrow() else Desk { workspace: Workspace.new(), samples: [] }
+  var found = List<Part>()
+  source.with_window(batch.window, edit desk.samples, window => {
     for number in batch.first_tile..batch.first_tile + batch.tile_count {
       known: [Shortcut]? = if shortcuts is some(all) { all[number][..] } else { none }
       tile = grid.tile(number)
-      part = workspace.divide(window, tile, settings.water, settings.crack_limit, known) else break
+      part =
+        desk.workspace.divide(window, tile, settings.water, settings.crack_limit, known) else break
       found.push(part)
     }
   })
 
+  Desks.give_back(desk)
   if found.size == batch.tile_count { found } else { none }
 }

@@ -21,6 +21,8 @@ pub table Damage | message: LogLine {
   too_bright     | "it has a pixel that's brighter than its white level"
 }
 
+const rows_ahead = 6
+
 const whitespace = ascii_set(" \t\n\r\u{b}\u{c}")
 const line_ends = ascii_set("\n\r")
 const digits = ascii_set("0123456789")
@@ -41,6 +43,11 @@ pub simd fn Picture.read_ice(self, first: Size, water: u16, edit levels: [u16]) 
   require first + levels.size <= @width * @height
 
   size = sample_size(@white)
+
+  // The processor can't tell that a tile's next rows are wanted, as they're so far apart.
+  ahead = (first + rows_ahead * @width) * size
+  for offset in 0..levels.size * size + 64 by 64 { @samples.prefetch(ahead + offset) }
+
   run = @samples[first * size..(first + levels.size) * size]
   if size == 1 {
     for i in 0..levels.size {

@@ -123,6 +123,12 @@ fn Tally.shape(self, tile: Tile) -> Shape {
 // up to `longest` pixels after the row, so paint tiles from left to right.
 pub simd fn Runs.paint_row(self, y: Int, value_of: [u32], edit bytes: [u8]) {
   (first, end) = (Int(@row_starts[y]), Int(@row_starts[y + 1]) - 1)
+
+  // The next row is wanted only after every other tile's, so the processor won't fetch it unasked.
+  @starts.prefetch(end + 64)
+  @regions.prefetch(end + 32)
+  @regions.prefetch(end + 64)
+
   regions = @regions[first..end]
   for i, x in @starts[first..end] {
     value = value_of[regions[i]]

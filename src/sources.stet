@@ -76,15 +76,23 @@ pub fn Source.check_unchanged(self) {
   if (now.size, now.modified) != (opened.size, opened.modified) { fail file.error(:changed) }
 }
 
-pub inline fn Source.with_window<T: Owned>(self, area: Area, f: fn(Window) -> T) -> T {
-  samples = @read_area(area)
+// `buffer` is scratch space, and grows if it has to.
+pub inline fn Source.with_window<T: Owned>(
+  self,
+  area: Area,
+  edit buffer: List<u8>,
+  f: fn(Window) -> T,
+) -> T {
+  size = area.width * area.height * pictures.sample_size(@header.white)
+  buffer.grow_to(size, 0)
+  @read_area(area, edit buffer[..size])
+  samples = buffer[..size]
   picture = Picture { width: area.width, height: area.height, white: @header.white, samples }
   f(Window { left: area.left, top: area.top, picture })
 }
 
-fn Source.read_area(self, area: Area) -> List<u8> {
+fn Source.read_area(self, area: Area, edit samples: [u8]) {
   sample_size = pictures.sample_size(@header.white)
-  var samples = List<u8>.filled(area.width * area.height * sample_size, 0)
 
   // Whole rows lie end to end, so one read gets them all.
   reads = if area.width == @header.width { 1 } else { area.height }
@@ -96,6 +104,4 @@ fn Source.read_area(self, area: Area) -> List<u8> {
       :memory(bytes) => row.copy_from(bytes[at..at + row.size])
     }
   }
-
-  samples
 }
