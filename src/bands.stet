@@ -14,7 +14,7 @@ pub type Painter { bytes: List<u8>, size: Size }
 
 // The output starts with `header`, so that the pieces line up with the pages of a file.
 pub fn Painter.new(header: [u8]) -> Painter {
-  var bytes = List<u8>.filled(piece_bytes + 4 * (tiles.max_tile_size + runs.longest), 0)
+  var bytes = List<u8>.filled(piece_bytes + runs.painting_room, 0)
   bytes[..header.size].copy_from(header)
   Painter { bytes, size: header.size }
 }

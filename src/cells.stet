@@ -12,13 +12,14 @@ pub const stride = 256
 // Wide enough to tell whether a pixel just outside the tile has a brighter neighbor.
 pub const margin = 2
 
-pub const plane_size = stride * stride
+// There's a spare row, so that any u16 has a neighbor below it and on its right.
+pub const plane_size = stride * (stride + 1)
 pub type Plane = [u16; plane_size]
 
 // A *block* is a part of a row that's worked on as one vector.
 pub const block_size = 32
 pub type Block = [u16; block_size]
-pub type BlockStart = Int where stride <= it <= plane_size - stride - block_size
+pub type BlockStart = Int where stride <= it <= stride * (stride - 1) - block_size
 
 // The coordinates count from the tile's first pixel.
 pub fn cell(x: Int, y: Int) -> Int { (y + margin) * stride + x + margin }

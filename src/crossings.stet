@@ -3,6 +3,7 @@
 // The merging rule never merges across the lowest-ranked crossing on a loop: by its turn the rest
 // of the loop has either joined both sides, or shown that both are deep. So each square of four
 // pixels rules out one of its crossings, which leaves about a third of them.
+import hint
 import masks
 import ./cells { Block, Plane, block_size, load, stride }
 import ./pieces { max_pieces, no_crack }
@@ -13,9 +14,8 @@ import ./tiles { Tile }
 // backward, and the regions on its two sides. So links compare as their crossings rank.
 pub type Link = u64
 
-const region_bits = 15
-const place_shift = 2 * region_bits
-const last_place = 2 * cells.plane_size - 1
+const place_shift = 31
+const last_place = 2 * stride * stride - 1
 const level_shift = 48
 
 const row_blocks = stride / block_size
@@ -23,16 +23,24 @@ const row_blocks = stride / block_size
 // The crossing goes from `cell` to the one on its right or below it.
 pub inline fn link(level: u16, cell: u16, is_downward: Bool, a: u16, b: u16) -> Link {
   place = last_place - 2 * Int(cell) - Int(is_downward)
-  between((u64(level) << level_shift) | (u64(place) << place_shift), a, b)
+  (u64(level) << level_shift) | (u64(place) << place_shift) | (u64(a) << 16) | u64(b)
 }
 
 // Returns the same crossing, with other regions on its sides.
 pub inline fn between(link: Link, a: u16, b: u16) -> Link {
-  (link & ~u64((1 << place_shift) - 1)) | (u64(a) << region_bits) | u64(b)
+  (link & ~u64((1 << place_shift) - 1)) | (u64(a) << 16) | u64(b)
 }
 
 pub inline fn sides(link: Link) -> (u16, u16) {
-  (u16((link >> region_bits) & (max_pieces - 1)), u16(link & (max_pieces - 1)))
+  (u16((link >> 16) & (max_pieces - 1)), u16(link & 0xffff))
+}
+
+// Each region's brightest crossing.
+pub type Best = [Link; 1 << 16]
+
+pub inline fn note_best(edit best: Best, link: Link, a: u16, b: u16) {
+  best[a] = max(best[a], link)
+  best[b] = max(best[b], link)
 }
 
 pub inline fn level(link: Link) -> u16 { u16(link >> level_shift) }
@@ -44,7 +52,8 @@ pub fn place(link: Link) -> (u16, Bool) {
 }
 
 // Puts the links at the start of `links`, which grows if it has to, and returns how many there are.
-// Every side of the tile has to be cut off. `across` and `down` are scratch space.
+// It also notes them in `best`. Every side of the tile has to be cut off. `across` and `down` are
+// scratch space.
 pub fn find(
   tile: Tile,
   levels: Plane,
@@ -53,28 +62,60 @@ pub fn find(
   edit across: Plane,
   edit down: Plane,
   edit links: List<Link>,
+  edit best: Best,
 ) -> Int {
   (across_count, down_count) = list_candidates(tile, levels, piece_of, edit across, edit down)
   links.grow_to(across_count + down_count, 0)
 
-  edit across_links = links[..across_count]
-  for i, cell in across[..across_count] {
-    next = cell + 1
+  add_links(
+    levels,
+    steps,
+    piece_of,
+    across[..across_count],
+    false,
+    edit links[..across_count],
+    edit best,
+  )
+  count = across_count + down_count
+  add_links(
+    levels,
+    steps,
+    piece_of,
+    down[..down_count],
+    true,
+    edit links[across_count..count],
+    edit best,
+  )
+  count
+}
 
-    // Pieces of a flat peak have no crack between them, so they may merge even if they're open.
-    is_on_peak = u16(steps[cell] & steps[next] >= on_peak)
-    height = max(min(levels[cell], levels[next]), is_on_peak * no_crack)
-    across_links[i] = link(height, cell, false, piece_of[cell], piece_of[next])
+inline fn add_links(
+  levels: Plane,
+  steps: Plane,
+  piece_of: Plane,
+  from: [u16],
+  is_downward: Bool,
+  edit links: [Link],
+  edit best: Best,
+) {
+  require links.size == from.size
+
+  for i, cell in from {
+    next = Int(cell) + if is_downward { stride } else { 1 }
+    var height = min(levels[cell], levels[next])
+
+    // Pieces of a flat peak have no crack between them, so they may merge even if they're open. No
+    // such crossing is downward, as a flat peak's pixels step up.
+    if not is_downward and steps[cell] & steps[next] & on_peak != 0 {
+      hint.cold_path()
+      height = no_crack
+    }
+
+    (a, b) = (piece_of[cell], piece_of[next])
+    found = link(height, cell, is_downward, a, b)
+    links[i] = found
+    note_best(edit best, found, a, b)
   }
-
-  edit down_links = links[across_count..across_count + down_count]
-  for i, cell in down[..down_count] {
-    next = cell + stride
-    down_links[i] =
-      link(min(levels[cell], levels[next]), cell, true, piece_of[cell], piece_of[next])
-  }
-
-  across_count + down_count
 }
 
 // Lists the cells whose crossing to the right, and those whose crossing down, isn't ruled out.
@@ -95,6 +136,16 @@ simd fn list_candidates(
 
   var across_count = 0, down_count = 0
   cells.each_block(tile, 0, at => {
+    block = at % stride / block_size
+    piece = load(piece_of, at)
+    (next_piece, piece_below) = (load(piece_of, at + 1), load(piece_of, at + stride))
+    changes_across = masks.bitmask_x32(k => piece[k] != next_piece[k])
+    changes_down = masks.bitmask_x32(k => piece[k] != piece_below[k])
+    if changes_across | changes_down == 0 {
+      (lowest_from_above[block], lowest_from_left) = (0, 0)
+      return
+    }
+
     top = side_levels(levels, piece_of, at, at + 1)
     left = side_levels(levels, piece_of, at, at + stride)
     right = side_levels(levels, piece_of, at + 1, at + stride + 1)
@@ -111,11 +162,8 @@ simd fn list_candidates(
     drops_left = is_left_lowest & ~(drops_bottom | drops_right)
     keeps_top = is_left_lowest | drops_bottom | drops_right
 
-    block = at % stride / block_size
-    piece = load(piece_of, at)
-    (next_piece, piece_below) = (load(piece_of, at + 1), load(piece_of, at + stride))
-    crosses_top = masks.bitmask_x32(k => (piece[k] != next_piece[k]) & (top[k] != 0))
-    crosses_left = masks.bitmask_x32(k => (piece[k] != piece_below[k]) & (left[k] != 0))
+    crosses_top = changes_across & masks.bitmask_x32(k => top[k] != 0)
+    crosses_left = changes_down & masks.bitmask_x32(k => left[k] != 0)
     found_across = crosses_top & keeps_top & ~lowest_from_above[block] & inside[block]
     dropped_down = drops_left | (drops_right <<% 1) | lowest_from_left
     found_down = crosses_left & ~dropped_down & inside[block]

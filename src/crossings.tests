@@ -51,7 +51,17 @@ test "only crossings that close a loop are left out" (seed: u64, size: SmallTile
   }
 
   var across = worked.used_plane(), down = worked.used_plane(), links = List<Link>()
-  count = find(tile, work.levels, work.steps, work.piece_of, edit across, edit down, edit links)
+  var best = Box.of([Link(0); 1 << 16])
+  count = find(
+    tile,
+    work.levels,
+    work.steps,
+    work.piece_of,
+    edit across,
+    edit down,
+    edit links,
+    edit best,
+  )
   expect Set.of(all).has_all(Set.of(links[..count]))
   expect spanning(links[..count], work.peaks.size) == spanning(all, work.peaks.size)
 }

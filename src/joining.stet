@@ -3,7 +3,7 @@
 // It's the method of merging.stet, in a form that suits a tile's small numbers. In each round every
 // region whose own brightest crossing is faint for its *ceiling* merges across it. That's its peak,
 // or white if it's open, since the peak that it belongs to may then be in another tile.
-import ./crossings { Link }
+import ./crossings { Best, Link }
 import ./merging { Limit }
 import ./pieces { max_pieces }
 
@@ -12,7 +12,7 @@ type Table = [u16; 1 << 16]
 
 // Space to work in, which is reused from tile to tile.
 pub data Tables {
-  best: [Link; max_pieces] = [0; max_pieces],
+  best: Best = [0; 1 << 16],
   parents: Table = [0; 1 << 16],
   numbers: Table = [0; 1 << 16],
   ceilings: Table = [0; 1 << 16],
@@ -22,7 +22,8 @@ pub data Tables {
 // that aren't the brightest.
 pub data Joined { region_of: List<u16>, peaks: List<u16>, links: List<Link> }
 
-// Piece 0 has no links, and stays region 0. `links` is used up.
+// Piece 0 has no links, and stays region 0. `links` is used up. `tables.best` has to have them
+// noted in it, and is left clear.
 pub fn join(
   peaks: [u16],
   take ceilings: List<u16>,
@@ -30,12 +31,10 @@ pub fn join(
   limit: Limit,
   edit tables: Tables,
 ) -> Joined {
-  tables.best[..peaks.size].fill(0)
-  note_best(links, edit tables.best)
-
   var rounds = List<List<u16>>(), link_count = links.size
   loop {
     choose_parents(tables.best[..ceilings.size], ceilings, limit, edit tables.parents)
+    tables.best[..ceilings.size].fill(0)
     count = number_roots(ceilings.size, edit tables.parents, edit tables.numbers)
     if count == ceilings.size { break }
 
@@ -50,7 +49,6 @@ pub fn join(
     rounds.push(tables.parents[..ceilings.size].list())
     ceilings.truncate(count)
     ceilings.copy_from(tables.ceilings[..count])
-    tables.best[..count].fill(0)
     link_count = renumber(edit links[..link_count], tables.parents, edit tables.best)
   }
 
@@ -123,7 +121,7 @@ fn flatten(size: Int, edit parents: Table) {
 
 // Gives the links their regions' new numbers, and finds each region's brightest. Moves those that
 // are still between two regions to the front, and returns how many there are.
-fn renumber(edit links: [Link], numbers: Table, edit best: [Link; max_pieces]) -> Int {
+fn renumber(edit links: [Link], numbers: Table, edit best: Best) -> Int {
   var kept = 0
   for i in 0..links.size {
     (a, b) = crossings.sides(links[i])
@@ -132,16 +130,12 @@ fn renumber(edit links: [Link], numbers: Table, edit best: [Link; max_pieces]) -
     kept += Int(new_a != new_b)
   }
 
-  note_best(links[..kept], edit best)
-  kept
-}
-
-inline fn note_best(links: [Link], edit best: [Link; max_pieces]) {
-  for link in links {
+  for link in links[..kept] {
     (a, b) = crossings.sides(link)
-    best[a] = max(best[a], link)
-    best[b] = max(best[b], link)
+    crossings.note_best(edit best, link, a, b)
   }
+
+  kept
 }
 
 // Peaks only rise, so a crack that's deep now stays deep. A small cache of the pairs that have been

@@ -10,6 +10,18 @@ fn as_crossing(link: Link, region_of: [u16]) -> Crossing {
   Crossing { a: region_of[a], b: region_of[b], rank }
 }
 
+fn join_links(peaks: [u16], ceilings: [u16], take links: List<Link>, limit: Limit) -> Joined {
+  var tables = Box.of(Tables {})
+  for link in links {
+    (a, b) = crossings.sides(link)
+    crossings.note_best(edit tables.best, link, a, b)
+  }
+
+  joined = join(peaks, ceilings, edit links, limit, edit tables)
+  expect tables.best[..peaks.size].all(link => link == 0)
+  joined
+}
+
 // Merges everything, and names each region's group by its first member.
 fn groups(peaks: [u16], found: [Crossing], region_of: [u16], limit: Limit) -> List<Int?> {
   between_two = found.filter(crossing => crossing.a != crossing.b)
@@ -39,17 +51,15 @@ test "joining a part first changes no merge" (seed: u64) {
 
   unchanged = List.filled_by(count, region => u16(region))
   all = (links + held_back).map(link => as_crossing(link, unchanged))
-  var tables = Box.of(Tables {})
-  joined = join(peaks, ceilings, edit links, limit, edit tables)
+  joined = join_links(peaks, ceilings, links, limit)
   rest = joined.links.map(link => as_crossing(link, unchanged))
     + held_back.map(link => as_crossing(link, joined.region_of))
   expect groups(joined.peaks, rest, joined.region_of, limit) == groups(peaks, all, unchanged, limit)
 }
 
 test "an open region merges only across a crack that's faint for white" {
-  var tables = Box.of(Tables {})
-  var links: List<Link> = [crossings.link(12, 0, false, 1, 2), crossings.link(11, 1, false, 2, 3)]
-  joined = join([0, 13, 12, 12], [0, white, white, white], edit links, 4, edit tables)
+  links: List<Link> = [crossings.link(12, 0, false, 1, 2), crossings.link(11, 1, false, 2, 3)]
+  joined = join_links([0, 13, 12, 12], [0, white, white, white], links, 4)
   expect joined.region_of == [0, 1, 1, 2]
   expect joined.peaks == [0, 13, 12]
   expect joined.links == [crossings.link(11, 1, false, 1, 2)]

@@ -84,6 +84,7 @@ pub fn Workspace.divide(
     edit planes.scratch,
     edit planes.more_scratch,
     edit @links,
+    edit @tables.best,
   )
 
   joined = joining.join(peaks, ceilings, edit @links[..link_count], limit, edit @tables)

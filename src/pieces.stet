@@ -41,7 +41,7 @@ pub simd fn find(
   edit scratch: Plane,
 ) -> List<u16> {
   cells.clear_margin_rows(tile, edit piece_of)
-  var summits = 0
+  var summits = 0, unfinished = List<cells.BlockStart>()
   cells.each_block(tile, 0, at => {
     step = load(steps, at)
     var piece = [u16(0); block_size]
@@ -50,6 +50,9 @@ pub simd fn find(
     }
 
     cells.store(edit piece_of, at, piece)
+    if masks.bitmask_x32(k => step[k] != slopes.no_step) == 0 { return }
+
+    unfinished.push(at)
     stays = masks.bitmask_x32(k => step[k] & direction_bits == stay)
     cells.list_cells(edit scratch, edit summits, at, stays)
   })
@@ -57,25 +60,19 @@ pub simd fn find(
   // Summits that are side by side on a flat peak start one piece.
   var peaks = List<u16>.filled(summits + 1, 0), last = 0
   for cell in scratch[..summits] {
-    last += Int(min(steps[cell], steps[cell - 1]) != on_peak | stay)
+    last += Int(steps[cell] & steps[Int(cell) - 1] != on_peak | stay)
     piece_of[cell] = u16(last)
     peaks[last] = levels[cell]
   }
 
   peaks.truncate(last + 1)
 
-  var count = 0
-  cells.each_block(tile, 0, at => {
-    scratch[count] = u16(at)
-    count += 1
-  })
-
   for _ in 0..max_sweeps {
-    count = sweep(steps, edit piece_of, edit scratch[..count])
-    scratch[..count].reverse()
+    unfinished.truncate(sweep(steps, edit piece_of, edit unfinished))
+    unfinished.reverse()
   }
 
-  for start in scratch[..count] {
+  for start in unfinished {
     for cell in start..start + block_size {
       if piece_of[cell] == unknown { follow_path(steps, edit piece_of, u16(cell)) }
     }
@@ -86,12 +83,12 @@ pub simd fn find(
 
 // Gives each cell in these blocks the piece of the cell that it steps to. Moves the blocks that
 // aren't finished to the front, and returns how many there are.
-simd fn sweep(steps: Plane, edit piece_of: Plane, edit starts: [u16]) -> Int {
+simd fn sweep(steps: Plane, edit piece_of: Plane, edit starts: [cells.BlockStart]) -> Int {
   // Each block is stored after the next is loaded, since a load that overlaps a part of a recent
   // store has to wait for it. The first store goes to the margin.
   var finished = [u16(0); block_size], finished_at = 0, kept = 0
   for i in 0..starts.size {
-    at: cells.BlockStart = starts[i]
+    at = starts[i]
     step = load(steps, at)
     (up, left) = (load(piece_of, at - stride), load(piece_of, at - 1))
     (right, down) = (load(piece_of, at + 1), load(piece_of, at + stride))
@@ -106,7 +103,7 @@ simd fn sweep(steps: Plane, edit piece_of: Plane, edit starts: [u16]) -> Int {
     }
 
     (finished, finished_at) = (piece, at)
-    starts[kept] = u16(at)
+    starts[kept] = at
     kept += Int(masks.bitmask_x32(k => piece[k] == unknown) != 0)
   }
 

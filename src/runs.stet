@@ -4,8 +4,10 @@ import ./cells { Plane, block_size, load, margin, stride }
 import ./shapes { Shape }
 import ./tiles { Tile }
 
-// No run is longer than this, so each can be painted by stores of one size, with no branch.
-pub const longest = block_size
+// Runs are painted in strokes of this many pixels, which for most takes one, and so no branch.
+const stroke = 32
+
+pub const painting_room = 4 * (stride + stroke)
 
 // A run lasts until the next one starts. Each row ends with a run of water just past the tile.
 pub data Runs {
@@ -51,7 +53,7 @@ simd fn look_up(tile: Tile, region_of: Plane, edit plane: Plane) {
 
 // Lists the first cell of each run, and returns where each row's begin.
 simd fn list_starts(tile: Tile, region_of: Plane, edit starts: Plane) -> List<u16> {
-  var forced = [u32(1); stride / block_size], allowed = [u32(0); stride / block_size]
+  var forced = [u32(0); stride / block_size], allowed = [u32(0); stride / block_size]
   for column in margin..=margin + tile.width {
     allowed[column / block_size] |= u32(1) << (column % block_size)
   }
@@ -65,7 +67,8 @@ simd fn list_starts(tile: Tile, region_of: Plane, edit starts: Plane) -> List<u1
     (region, before) = (load(region_of, at), load(region_of, at - 1))
     changes = masks.bitmask_x32(k => region[k] != before[k])
     block = at % stride / block_size
-    cells.list_cells(edit starts, edit count, at, (changes | forced[block]) & allowed[block])
+    found = (changes | forced[block]) & allowed[block]
+    if found != 0 { cells.list_cells(edit starts, edit count, at, found) }
     row_starts[at / stride - margin + 1] = u16(count)
   })
 
@@ -74,7 +77,7 @@ simd fn list_starts(tile: Tile, region_of: Plane, edit starts: Plane) -> List<u1
 
 // A region's measurements in cells. `sums` has its pixels, the sum of their rows and twice the sum
 // of their columns in one number, so that a run takes one addition.
-data Tally { sums: u64 = 0, first: u16 = 0xffff, last: u16 = 0, left: u16 = 0xffff, right: u16 = 0 }
+data Tally { sums: u64 = 0, first: u16 = 0xffff, last: u16 = 0, left: u16 = 0xffff, end: u32 = 0 }
 
 const sum_bits = 24
 
@@ -85,16 +88,15 @@ fn measure(tile: Tile, bounds: [u16], regions: [u16], region_count: Size) -> Lis
   var tallies = List.filled(region_count, Tally {})
   for i, region in regions {
     cell = bounds[i]
-    length = bounds[i + 1] - cell
-    (left, row) = (cell % stride, cell / stride)
-    right = left + length - 1
-    each_pixel = (u64(1) << (2 * sum_bits)) | (u64(row) << sum_bits) | (u64(left) + right)
+    length = u64(bounds[i + 1] - cell)
+    (left, row) = (u64(cell % stride), u64(cell / stride))
+    end = left + length
     edit tally = tallies[region]
-    tally.sums += each_pixel * u64(length)
+    tally.sums += ((u64(1) << (2 * sum_bits)) + (row << sum_bits) + left + end) * length
     tally.first = min(tally.first, cell)
     tally.last = cell
-    tally.left = min(tally.left, left)
-    tally.right = max(tally.right, right)
+    tally.left = min(tally.left, u16(left))
+    tally.end = max(tally.end, u32(end))
   }
 
   List.filled_by(region_count, region => {
@@ -105,14 +107,14 @@ fn measure(tile: Tile, bounds: [u16], regions: [u16], region_count: Size) -> Lis
 fn Tally.shape(self, tile: Tile) -> Shape {
   pixels = Int(@sums >> (2 * sum_bits))
   sum_of_rows = Int(@sums >> sum_bits) % (1 << sum_bits)
-  sum_of_columns = Int(@sums % (1 << sum_bits)) / 2
+  sum_of_columns = (Int(@sums % (1 << sum_bits)) - pixels) / 2
   (left, top) = (tile.left - margin, tile.top - margin)
   Shape {
     pixels: u32(pixels),
     first_x: u32(left + @first % stride),
     left: u32(left + @left),
     top: u32(top + @first / stride),
-    right: u32(left + @right),
+    right: u32(left + @end - 1),
     bottom: u32(top + @last / stride),
     sum_of_x: u64(sum_of_columns + left * pixels),
     sum_of_y: u64(sum_of_rows + top * pixels),
@@ -120,19 +122,20 @@ fn Tally.shape(self, tile: Tile) -> Shape {
 }
 
 // Paints row `y` with each region's value, as four bytes with the lowest first. It also overwrites
-// up to `longest` pixels after the row, so paint tiles from left to right.
+// up to a stroke of pixels after the row, so paint tiles from left to right. `bytes` needs
+// `painting_room` for that.
 pub simd fn Runs.paint_row(self, y: Int, value_of: [u32], edit bytes: [u8]) {
   (first, end) = (Int(@row_starts[y]), Int(@row_starts[y + 1]) - 1)
-
-  // The next row is wanted only after every other tile's, so the processor won't fetch it unasked.
-  @starts.prefetch(end + 64)
-  @regions.prefetch(end + 32)
-  @regions.prefetch(end + 64)
-
-  regions = @regions[first..end]
-  for i, x in @starts[first..end] {
-    value = value_of[regions[i]]
-    edit run = bytes[4 * Int(x)..4 * (Int(x) + longest)]
-    for k in 0..longest { run.store_le32(4 * k, value) }
+  starts = @starts[first..end + 1]
+  edit row = bytes[..painting_room]
+  for i, region in @regions[first..end] {
+    value = value_of[region]
+    var x = Int(starts[i])
+    loop {
+      edit pixels = row[4 * x..4 * (x + stroke)]
+      for k in 0..stroke { pixels.store_le32(4 * k, value) }
+      x += stroke
+      if x >= starts[i + 1] { break }
+    }
   }
 }

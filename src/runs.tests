@@ -44,7 +44,7 @@ test "painting the runs gives back the regions" (seed: u64) {
   }
 
   (runs, _) = traced(tile, regions, 2)
-  var bytes = List<u8>.filled(4 * (tile.width + longest), 9)
+  var bytes = List<u8>.filled(painting_room, 9)
   for y in 0..tile.height {
     runs.paint_row(y, [0, 0x1234_5678], edit bytes)
     expect bytes[..4 * tile.width].load_le32s(value => value)

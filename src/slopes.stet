@@ -87,7 +87,7 @@ pub simd fn first_steps(
 
     cells.store(edit steps, at, step)
     spreads = masks.bitmask_x32(k => (spreads_at[k] == level[k]) & (level[k] != 0))
-    cells.list_cells(edit front, edit count, at, spreads)
+    if spreads != 0 { cells.list_cells(edit front, edit count, at, spreads) }
   })
 
   count
