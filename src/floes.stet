@@ -4,27 +4,27 @@ import cores
 import io
 import ./bands { Band }
 import ./batches { Batch }
+import ./censuses { Census }
 import ./merging { Limit }
 import ./parts { Part, Workspace }
 import ./plateaus
 import ./probes
 import ./seams { Survey }
-import ./shapes { Shape }
 import ./slopes { Shortcut }
 import ./sources { Source }
 import ./tiles { Grid, TileSize }
 
 pub data Settings { water: u16, crack_limit: Limit, tile_size: TileSize }
 
-// Labels count from 1, in the reading order of each floe's first pixel. Water's label is 0.
-// `shapes` is in the order of the labels, and `bands` is empty if they weren't kept.
-pub data Floes { grid: Grid, shapes: List<Shape>, bands: List<Band> }
+// Labels count from 1, in the reading order of each floe's first pixel. Water's label is 0. `bands`
+// is empty if they weren't kept.
+pub data Floes { grid: Grid, census: Census, bands: List<Band> }
 
 // Batches are finished in any order, and wait in `early` for their turn in the survey. The work
 // stalls if one can't be divided until the plateaus have been measured.
 type Progress { survey: Survey, early: Map<Size, List<Part>> = Map(), has_stalled: Bool = false }
 
-locked port Surveying = Progress { hand_in, is_stalled, resume, take_shapes }
+locked port Surveying = Progress { hand_in, is_stalled, resume, take_census }
 
 // Returns the bands that this batch completes. So those of later batches come later in the picture.
 fn Progress.hand_in(edit self, first_tile: Size, take found: List<Part>?) -> List<Band> {
@@ -47,7 +47,7 @@ fn Progress.resume(edit self) -> Size {
   @survey.tiles_added
 }
 
-fn Progress.take_shapes(edit self) -> List<Shape> { @survey.take_shapes() }
+fn Progress.take_census(edit self) -> Census { @survey.take_census() }
 
 // What a thread needs for a batch. Clearing that much memory is slow, so they're passed around.
 data Desk { workspace: Workspace, samples: List<u8> }
@@ -106,7 +106,7 @@ pub inline fn separate_into<T: Owned>(
     }
 
     source.check_unchanged()
-    (Floes { grid, shapes: Surveying.take_shapes(), bands: take written.kept }, take written.output)
+    (Floes { grid, census: Surveying.take_census(), bands: take written.kept }, take written.output)
   }
 }
 

@@ -1,5 +1,6 @@
 import ./model
 import ./scenes { Scene }
+import ./shapes { Shape }
 
 type SmallTile = Int where 1 <= it <= 26
 type SmallLimit = Int where 1 <= it <= 14
@@ -13,6 +14,10 @@ fn Floes.labels(self) -> List<u32> {
   for band in @bands { painter.paint(band, piece => bytes.extend(piece)) }
   bytes.extend(painter.rest())
   bytes.load_le32s(label => label)
+}
+
+fn Floes.shapes(self) -> List<Shape> {
+  List.filled_by(@census.page_count(), number => @census.page(number)).flatten()
 }
 
 // Checks a drawn picture against drawn labels, at every tile size.
@@ -92,10 +97,10 @@ test "ice and only ice is in a floe, which is connected and is measured as it's 
   labels = found.labels()
   for at, label in labels {
     expect (label > 0) == (scene.brightness[at] > 0)
-    expect label <= found.shapes.size
+    expect label <= found.census.size
   }
 
-  for i, shape in found.shapes {
+  for i, shape in found.shapes() {
     first = labels.find(u32(i + 1)) else panic("a floe has no pixels")
     pixels = reachable(scene, first, at => labels[at] == i + 1)
     expect pixels.size == labels.count(label => label == i + 1)
@@ -148,5 +153,5 @@ test "tile size changes nothing" (seed: u64, limit: SmallLimit, tile_size: Small
   whole = separated(scene, 0, limit, 80)
   tiled = separated(scene, 0, limit, tile_size)
   expect tiled.labels() == whole.labels()
-  expect tiled.shapes == whole.shapes
+  expect tiled.shapes() == whole.shapes()
 }

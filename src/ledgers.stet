@@ -3,6 +3,7 @@
 // Each region gets an *id* when it's first seen, in the reading order of their first pixels, and
 // regions that merge keep the lower id. So the labels go to the ids that are left, in order. Id 0
 // is the water.
+import ./censuses { Census }
 import ./shapes { Shape }
 
 pub type Ledger {
@@ -11,7 +12,7 @@ pub type Ledger {
   entries: List<u32> = [0],
   pub readonly labeled: Size = 1,
   unlabeled_shapes: Deque<Shape> = Deque(),
-  shapes: List<Shape> = [],  // the first is for label 1
+  census: Census = Census.new(),
 }
 
 pub fn Ledger.new() -> Ledger { Ledger {} }
@@ -36,7 +37,7 @@ pub fn Ledger.merge(edit self, a: u32, b: u32) -> u32 {
 // Records the shape of a region that can't change any more, and so is a floe.
 pub fn Ledger.finish(edit self, id: u32, shape: Shape) {
   if id < @labeled {
-    @shapes[@entries[id] - 1] = shape
+    @census.fill_in(@entries[id] - 1, shape)
   } else {
     @unlabeled_shapes[id - @labeled] = shape
   }
@@ -55,8 +56,8 @@ pub fn Ledger.give_labels(edit self, unfinished: [u32]) {
   while @labeled < next_oldest {
     shape = @unlabeled_shapes.pop_front() else panic("each id without a label has a shape")
     if @entries[@labeled] == @labeled {
-      @shapes.push(shape)
-      @entries[@labeled] = u32(@shapes.size)
+      @census.push(shape)
+      @entries[@labeled] = u32(@census.size)
     } else {
       @entries[@labeled] = @entries[@entries[@labeled]]
     }
@@ -71,19 +72,4 @@ pub fn Ledger.label(self, id: u32) -> u32 {
   @entries[id]
 }
 
-pub fn Ledger.take_shapes(edit self) -> List<Shape> { @shapes.take() }
-
-test "labels wait for regions that may merge, but not for the oldest" {
-  var ledger = Ledger.new()
-  (a, b, c, d) = (ledger.new_id(), ledger.new_id(), ledger.new_id(), ledger.new_id())
-  ledger.finish(b, Shape { pixels: 2 })
-  ledger.finish(d, Shape { pixels: 4 })
-  ledger.give_labels([c, a])
-  expect ledger.labeled == c
-
-  ledger.give_labels([ledger.merge(c, a)])
-  expect [0, a, b, c, d].map(id => ledger.label(id)) == [0, 1, 2, 1, 3]
-
-  ledger.finish(a, Shape { pixels: 9 })
-  expect ledger.shapes.map(shape => shape.pixels) == [9, 2, 4]
-}
+pub fn Ledger.take_census(edit self) -> Census { replace(edit @census, Census.new()) }

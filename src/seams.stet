@@ -4,6 +4,7 @@
 // that does. Only those are carried on to the next band.
 import ./bands { Band, LabeledTile }
 import ./cells
+import ./censuses { Census }
 import ./crossings
 import ./ledgers { Ledger }
 import ./merging { Crossing, Limit, Regions }
@@ -55,8 +56,8 @@ pub fn Survey.next_band(edit self) -> Band? {
   band
 }
 
-// Returns the floes' shapes in the order of their labels, after the last tile.
-pub fn Survey.take_shapes(edit self) -> List<Shape> { @ledger.take_shapes() }
+// Call this after the last tile.
+pub fn Survey.take_census(edit self) -> Census { @ledger.take_census() }
 
 fn Survey.merge_band(edit self) {
   var found = @parts.take(), earlier = replace(edit @unfinished, Unfinished {})

@@ -2,6 +2,7 @@
 import io
 import math { pi }
 import parallel
+import ./censuses { page_size }
 import ./floes { Floes }
 import ./shapes { Shape }
 import ./tiles { Grid }
@@ -9,41 +10,80 @@ import ./tiles { Grid }
 const heading = "floe,pixels,area,diameter,center_x,center_y,left,top,width,height,clipped\n"
 
 // Rows are formatted in parallel, a batch at a time, so that the whole text is never in memory.
-const rows_per_chunk = 1024
-const rows_per_batch = 64 * rows_per_chunk
+const pages_per_batch = 32
 
 // `pixel_size` is the length of a pixel's side, in the unit of the areas and diameters.
 pub fn write_table(found: Floes, pixel_size: F64, add: fn([u8]) fails io.Error) {
   add(heading)
-  for start in 0..found.shapes.size by rows_per_batch {
-    end = min(start + rows_per_batch, found.shapes.size)
-    chunks = parallel.filled_by((end - start).ceil_div(rows_per_chunk), chunk => {
-      first = start + chunk * rows_per_chunk
-      var text = ""
-      for i in first..min(first + rows_per_chunk, end) {
-        add_row(edit text, i + 1, found.shapes[i], found.grid, pixel_size)
+  for start in 0..found.census.page_count() by pages_per_batch {
+    pages = parallel.filled_by(min(pages_per_batch, found.census.page_count() - start), i => {
+      var rows = List<u8>()
+      for row, shape in found.census.page(start + i) {
+        add_row(edit rows, (start + i) * page_size + row + 1, shape, found.grid, pixel_size)
       }
 
-      text
+      rows
     })
 
-    for text in chunks { add(text) }
+    for rows in pages { add(rows) }
   }
 }
 
-fn add_row(edit text: Text, label: Int, shape: Shape, grid: Grid, pixel_size: F64) {
+fn add_row(edit row: List<u8>, label: Int, shape: Shape, grid: Grid, pixel_size: F64) {
   pixels = F64(shape.pixels)
   area = pixels * pixel_size * pixel_size
-  diameter = 2.0 * (area / pi).sqrt()
-  text.add("{label},{shape.pixels},{area.to_fixed(4)},{diameter.to_fixed(4)},")
+  add_whole(edit row, label)
+  add_whole(edit row, shape.pixels)
+  add_fixed(edit row, area, 4)
+  add_fixed(edit row, 2.0 * (area / pi).sqrt(), 4)
+  add_fixed(edit row, F64(shape.sum_of_x) / pixels, 2)
+  add_fixed(edit row, F64(shape.sum_of_y) / pixels, 2)
+  add_whole(edit row, shape.left)
+  add_whole(edit row, shape.top)
+  add_whole(edit row, Int(shape.right - shape.left) + 1)
+  add_whole(edit row, Int(shape.bottom - shape.top) + 1)
+  row.extend(if is_clipped(shape, grid) { "1\n" } else { "0\n" })
+}
 
-  center_x = F64(shape.sum_of_x) / pixels
-  center_y = F64(shape.sum_of_y) / pixels
-  text.add("{center_x.to_fixed(2)},{center_y.to_fixed(2)},")
+// The four digits of each number below 10,000, with the first in the lowest byte.
+const digit_groups: List<u32> =
+  List.filled_by(10_000, number => number.zero_pad(4).bytes.load_le32(0))
 
-  width = shape.right - shape.left + 1
-  height = shape.bottom - shape.top + 1
-  text.add("{shape.left},{shape.top},{width},{height},{Int(is_clipped(shape, grid))}\n")
+inline fn add_digits(edit row: List<u8>, number: Size) {
+  if number >= 100_000_000 {
+    row.extend_number(number, 10)
+    return
+  }
+
+  digits = u64(digit_groups[number / 10_000]) | (u64(digit_groups[number % 10_000]) << 32)
+  leading_zeros = min((digits ^ 0x3030_3030_3030_3030).trailing_zeros() / 8, 7)
+  row.put_le64(digits >> (8 * leading_zeros))
+  row.truncate(row.size - leading_zeros)
+}
+
+inline fn add_whole(edit row: List<u8>, number: Size) {
+  add_digits(edit row, number)
+  row.push(',')
+}
+
+// Adds what `to_fixed` would, and a comma. Scaling a number this small is off by far less than a
+// hundredth, so it can change the rounding only near a tie.
+inline fn add_fixed(edit row: List<u8>, number: F64, places: Int) {
+  require places is 2 | 4
+
+  scale = if places == 2 { 100 } else { 10_000 }
+  scaled = number * F64(scale)
+  rounded = (scaled + 0.5).floor()
+  if (scaled - rounded).abs() < 0.49 and rounded.to_int(0, 1 << 40) is some(digits) {
+    add_digits(edit row, digits / scale)
+    row.push('.')
+    row.put_le32(digit_groups[digits % scale] >> (8 * (4 - places)))
+    row.truncate(row.size - (4 - places))
+  } else {
+    row.extend(number.to_fixed(places))
+  }
+
+  row.push(',')
 }
 
 // A floe that touches the picture's edge may be larger than it looks.

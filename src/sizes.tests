@@ -21,9 +21,30 @@ test "each floe has a row, and those at any edge are marked as clipped" {
 
 expect table_of(scenes.drawn(["..."]), 1.0) == heading
 
+test "whole numbers are written in full" (number: u32, shift: u8) {
+  var row = List<u8>()
+  add_whole(edit row, number >> (shift % 32))
+  expect row == "{number >> (shift % 32)},".bytes
+}
+
+test "decimals are rounded as to_fixed rounds them" (top: u32, bottom: u16, exponent: u8) {
+  for number in [
+    F64(top) / F64(Int(bottom) + 1),
+    F64(top) / 200.0,
+    F64(top) / 20_000.0,
+    F64(top) * 10.0.powi(Int(exponent) - 20),
+  ] {
+    for places in [2, 4] {
+      var row = List<u8>()
+      add_fixed(edit row, number, places)
+      expect row == "{number.to_fixed(places)},".bytes
+    }
+  }
+}
+
 test "no row is lost between batches" {
   set_time_limit(120s)
-  count = rows_per_batch + rows_per_chunk + 1
+  count = (pages_per_batch + 1) * page_size + 1
   table = table_of(scenes.drawn(["9.".repeat(count)]), 1.0)
   rows = table.lines()[1..]
   expect rows.size == count
