@@ -9,6 +9,7 @@ import ./merging { Limit }
 import ./parts { Part, Workspace }
 import ./plateaus
 import ./probes
+import ./relays { Relay, Turn }
 import ./seams { Survey }
 import ./slopes { Shortcut }
 import ./sources { Source }
@@ -20,34 +21,7 @@ pub data Settings { water: u16, crack_limit: Limit, tile_size: TileSize }
 // is empty if they weren't kept.
 pub data Floes { grid: Grid, census: Census, bands: List<Band> }
 
-// Batches are finished in any order, and wait in `early` for their turn in the survey. The work
-// stalls if one can't be divided until the plateaus have been measured.
-type Progress { survey: Survey, early: Map<Size, List<Part>> = Map(), has_stalled: Bool = false }
-
-locked port Surveying = Progress { hand_in, is_stalled, resume, take_census }
-
-// Returns the bands that this batch completes. So those of later batches come later in the picture.
-fn Progress.hand_in(edit self, first_tile: Size, take found: List<Part>?) -> List<Band> {
-  if take found is some(divided) { @early[first_tile] = divided } else { @has_stalled = true }
-  while @early.swap_remove(@survey.tiles_added) is some(next) {
-    for part in take next { @survey.add(part) }
-  }
-
-  var finished = List<Band>()
-  while @survey.next_band() is some(band) { finished.push(band) }
-  finished
-}
-
-fn Progress.is_stalled(self) -> Bool { @has_stalled }
-
-// Returns the number of the tile to go on from.
-fn Progress.resume(edit self) -> Size {
-  @early.clear()
-  @has_stalled = false
-  @survey.tiles_added
-}
-
-fn Progress.take_census(edit self) -> Census { @survey.take_census() }
+locked port Surveying = Relay { hand_in, hand_back, is_stalled, resume, take_census }
 
 // What a thread needs for a batch. Clearing that much memory is slow, so they're passed around.
 data Desk { workspace: Workspace, samples: List<u8> }
@@ -80,8 +54,7 @@ pub inline fn separate_into<T: Owned>(
   }
 
   jobs = batches.cut(grid, probes.reach)
-  with Surveying = Progress { survey: Survey.new(grid, settings.crack_limit) },
-      Desks = SpareDesks {} {
+  with Surveying = Relay.new(Survey.new(grid, settings.crack_limit)), Desks = SpareDesks {} {
     var written = Written { output, kept: [] }, shortcuts: List<List<Shortcut>>? = none
 
     // The second time round, if there is one, the shortcuts are known and nothing can stall.
@@ -93,7 +66,7 @@ pub inline fn separate_into<T: Owned>(
         written,
         batch => {
           if Surveying.is_stalled() { return List<Band>() }
-          Surveying.hand_in(batch.first_tile, divide(source, settings, grid, batch, shortcuts))
+          survey(batch, divide(source, settings, grid, batch, shortcuts))
         },
         (edit so_far, take finished) => {
           for band in finished { write(edit so_far.output, band) }
@@ -111,6 +84,21 @@ pub inline fn separate_into<T: Owned>(
 }
 
 data Written<T> { output: T, kept: List<Band> }
+
+// Hands in a batch, and returns the bands that this completes, which come after any earlier
+// batch's.
+fn survey(batch: Batch, take found: List<Part>?) -> List<Band> {
+  var turn = Surveying.hand_in(batch.first_tile, found), finished = List<Band>()
+  while turn.take() is some(taken) {
+    Turn { survey: held, batch: next } = take taken
+    var adding = held
+    for part in take next { adding.add(part) }
+    while adding.next_band() is some(band) { finished.push(band) }
+    turn = Surveying.hand_back(adding)
+  }
+
+  finished
+}
 
 // Returns each tile's shortcuts.
 fn measure_plateaus(source: Source, water: u16, grid: Grid, jobs: [Batch]) -> List<List<Shortcut>> {

@@ -63,6 +63,14 @@ test "labels match the model's" (seed: u64, water: Bool, limit: SmallLimit, tile
   expect separated(scene, level, limit, tile_size).labels() == model.labels(scene, level, limit)
 }
 
+test "threads may finish their batches in any order" (seed: u64, tile_size: SmallTile) {
+  scene = scenes.generated(seed, 12)
+  expected = model.labels(scene, 0, 2)
+  simulate(() => {
+    expect separated(scene, 0, 2, 1 + tile_size % 4).labels() == expected
+  })
+}
+
 // The tests below look for harm in the answer itself, without asking how it should be worked out.
 
 // Returns the pixels that can be reached from `start` over ice that `allows` accepts.
