@@ -3,7 +3,7 @@
 import ./tiles { Area, Grid }
 
 // A batch has about this many pixels, which is enough to pay for its reads and its workspace.
-const batch_pixels = 2 << 20
+const batch_pixels = 1 << 20
 
 // Very small tiles take far more memory than their pixels.
 const max_tiles = 512

@@ -8,13 +8,16 @@ import system { Disk, FileId, FsError, OpenFile }
 import tasks
 import unix { FileInfo }
 
-const pause_between_syncs = 20ms
+const pause_between_syncs = 4ms
 
 // A file under a temporary name, which any thread may write to.
 pub data Draft { file: FileId, name: Text }
 
 pub fn Draft.write_at(self, at: Size, bytes: [u8]) {
   if Disk.write_at(@file, at, bytes) is :failed(reason) { fail io.Error { path: @name, reason } }
+
+  // The task that syncs may be on this core.
+  _ = tasks.yield_now()
 }
 
 // Has `fill` write a file of `size` bytes, and returns its result once that's durable at `path`.

@@ -60,7 +60,8 @@ pub fn Survey.next_band(edit self) -> Band? {
 pub fn Survey.take_census(edit self) -> Census { @ledger.take_census() }
 
 fn Survey.merge_band(edit self) {
-  var found = @parts.take(), earlier = replace(edit @unfinished, Unfinished {})
+  found = @parts.take()
+  var earlier = replace(edit @unfinished, Unfinished {})
   first_tile = @tiles_added - found.size
 
   // The regions from earlier bands come first, and then each tile's, whose water is left unused.
@@ -100,12 +101,16 @@ fn Survey.merge_band(edit self) {
   @ledger.give_labels(@unfinished.ids[1..])
 
   var labeled = List<LabeledTile>()
-  for i, edit part in found {
+  for i, part in take found {
     own = merged[starts[i]..starts[i] + part.peaks.size]
-    edge = replace(edit part.edges[Int(Side.down)], Edge { regions: [], levels: [] })
+    edge = part.edges[Int(Side.down)]
     @unfinished.edges.push(LowerEdge { edge, numbers: own.map(region => numbers[region]) })
     width = @grid.tile(first_tile + i).width
-    labeled.push(LabeledTile { width, runs: part.runs, labels: own.map(region => ids[region]) })
+    labeled.push(LabeledTile {
+      width,
+      runs: take part.runs,
+      labels: own.map(region => ids[region]),
+    })
   }
 
   band = Band { height: @grid.tile(first_tile).height, tiles: labeled }
