@@ -3,7 +3,6 @@
 // The merging rule never merges across the lowest-ranked crossing on a loop: by its turn the rest
 // of the loop has either joined both sides, or shown that both are deep. So each square of four
 // pixels rules out one of its crossings, which leaves about a third of them.
-import hint
 import masks
 import ./cells { Block, Plane, block_size, load, stride }
 import ./pieces { max_pieces, no_crack }
@@ -106,10 +105,7 @@ inline fn add_links(
 
     // Pieces of a flat peak have no crack between them, so they may merge even if they're open. No
     // such crossing is downward, as a flat peak's pixels step up.
-    if not is_downward and steps[cell] & steps[next] & on_peak != 0 {
-      hint.cold_path()
-      height = no_crack
-    }
+    if not is_downward and steps[cell] & steps[next] & on_peak != 0 { height = no_crack }
 
     (a, b) = (piece_of[cell], piece_of[next])
     found = link(height, cell, is_downward, a, b)

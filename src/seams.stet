@@ -6,7 +6,7 @@ import ./bands { Band, LabeledTile }
 import ./cells
 import ./censuses { Census }
 import ./crossings
-import ./ledgers { Ledger }
+import ./ledgers { InUse, Ledger }
 import ./merging { Crossing, Limit, Regions }
 import ./parts { Edge, Part }
 import ./shapes { Shape }
@@ -33,8 +33,9 @@ data Unfinished {
 // `numbers` has the unfinished region that each of the tile's own is a part of.
 data LowerEdge { edge: Edge, numbers: List<u32> }
 
-// A band that has ids where its labels will be. They're all below `id_count`.
-data Waiting { band: Band, id_count: Size }
+// A band that has ids where its labels will be. They're all below `id_count`, and later bands
+// have only those that are `in_use`.
+data Waiting { band: Band, id_count: Size, in_use: InUse }
 
 pub fn Survey.new(grid: Grid, limit: Limit) -> Survey { Survey { grid, limit } }
 
@@ -48,11 +49,13 @@ pub fn Survey.add(edit self, take part: Part) {
 // Returns the next band, if all of its labels are certain. After the last tile they all are.
 pub fn Survey.next_band(edit self) -> Band? {
   if (try @waiting.first()).id_count > @ledger.labeled { return none }
-  var band = (try @waiting.pop_front()).band
+  next = try @waiting.pop_front()
+  var band = take next.band
   for edit tile in band.tiles {
     for edit label in tile.labels { label = @ledger.label(label) }
   }
 
+  @ledger.keep_only(next.in_use)
   band
 }
 
@@ -98,7 +101,7 @@ fn Survey.merge_band(edit self) {
 
   ids = @assign_ids(earlier.ids, merged, totals)
   numbers = @carry_on(regions, totals, ids)
-  @ledger.give_labels(@unfinished.ids[1..])
+  in_use = @ledger.give_labels(@unfinished.ids[1..])
 
   var labeled = List<LabeledTile>()
   for i, part in take found {
@@ -114,7 +117,7 @@ fn Survey.merge_band(edit self) {
   }
 
   band = Band { height: @grid.tile(first_tile).height, tiles: labeled }
-  @waiting.push_back(Waiting { band, id_count: @ledger.id_count() })
+  @waiting.push_back(Waiting { band, id_count: @ledger.id_count(), in_use })
 }
 
 // `start` is the number in the band of the tile's region 0.
