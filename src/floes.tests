@@ -63,6 +63,15 @@ test "labels match the model's" (seed: u64, water: Bool, limit: SmallLimit, tile
   expect separated(scene, level, limit, tile_size).labels() == model.labels(scene, level, limit)
 }
 
+test "sea ice matches the model, in tiles that are as wide or as tall as can be" (seed: u64) {
+  set_time_limit(120s)
+  (width, height) = [(270, 9), (9, 270), (70, 40)][seed % 3]
+  (white, gain) = [(255, 100), (65_535, 100), (255, 135)][seed / 3 % 3]
+  scene = scenes.sea_ice(seed, width, height, u16(white), gain)
+  (water, limit) = (u16(white / 2), white / 8)
+  expect separated(scene, water, limit, 252).labels() == model.labels(scene, water, limit)
+}
+
 test "threads may finish their batches in any order" (seed: u64, tile_size: SmallTile) {
   scene = scenes.generated(seed, 12)
   expected = model.labels(scene, 0, 2)

@@ -39,6 +39,27 @@ pub fn generated(seed: u64, max_side: Size) -> Scene {
   Scene { width, height, white, brightness }
 }
 
+// Makes touching domes of ice with sensor noise. A gain of over 100 percent flattens their tops.
+pub fn sea_ice(seed: u64, width: Size, height: Size, white: u16, gain: Int) -> Scene {
+  var rng = random.new(seed)
+  domes = List.filled_by(1 + width * height / 150, _ => {
+    (rng.below(width), rng.below(height), 3 + rng.below(12), 190 + rng.below(50))
+  })
+
+  noise = Int(white) * (1 + rng.below(10)) / 255
+  brightness = List.filled_by(width * height, at => {
+    var level = 35
+    for (x, y, radius, top) in domes {
+      level =
+        max(level, top - 90 * ((at % width - x).pow(2) + (at / width - y).pow(2)) / radius.pow(2))
+    }
+
+    u16(min(level * gain * white / 25_500 + rng.below(noise + 1), white))
+  })
+
+  Scene { width, height, white, brightness }
+}
+
 fn Scene.samples(self) -> List<u8> {
   var samples = List<u8>()
   for level in @brightness {

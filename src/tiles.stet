@@ -35,7 +35,7 @@ pub fn Grid.tile_count(self) -> Int { @columns() * @rows() }
 
 pub fn Grid.tile(self, number: Size) -> Tile {
   require number < @tile_count()
-  tested claim result.left + result.width <= @width and result.top + result.height <= @height
+  claim result.left + result.width <= @width and result.top + result.height <= @height
 
   left = number % @columns() * @tile_size
   top = number / @columns() * @tile_size

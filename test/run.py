@@ -14,9 +14,9 @@ import sea_ice
 PATCH = sea_ice.make_patch()
 
 
-def save(name, patch, width, height):
+def save(name, patch, width, height, white=255):
     with open(name, "wb") as out:
-        sea_ice.write_pgm(out, patch, width, height)
+        sea_ice.write_pgm(out, patch, width, height, white)
 
 
 def run(*args):
@@ -47,8 +47,8 @@ def outputs_agree():
     assert len(colored) == len(sizes(table)) + 1
 
 
-def tiles_and_threads_change_nothing(patch, *options):
-    save("sea.pgm", patch, 1500, 1100)
+def tiles_and_threads_change_nothing(patch, *options, white=255):
+    save("sea.pgm", patch, 1500, 1100, white)
     results = set()
     for tile, threads in [(32768, 1), (256, 1), (256, 4), (7, 4), (61, 2), (333, 3)]:
         table = run("sea.pgm", "--labels", "labels.tif", "--tile", tile, "--threads", threads, *options)
@@ -88,6 +88,28 @@ def streams_get_what_files_do():
     assert run("sea.pgm", "--labels", "/dev/null") == table
 
 
+def labels_replace_a_file_as_any_save_does():
+    save("small.pgm", PATCH, 20, 20)
+    os.mkdir("out")
+    with open("out/labels.tif", "w") as file:
+        file.write("old" * 1000)
+    os.chmod("out/labels.tif", 0o640)
+    os.symlink("labels.tif", "out/link")
+    for name in ["out/labels.tif", "out/link"]:
+        run("small.pgm", "--labels", name)
+        status = os.stat("out/labels.tif")
+        assert (status.st_mode & 0o777, status.st_size) == (0o640, 256 + 4 * 20 * 20)
+        assert sorted(os.listdir("out")) == ["labels.tif", "link"] and os.path.islink("out/link")
+
+
+def tiles_hold_the_most_pieces_that_they_can():
+    """Every other pixel is a peak, with cracks between them that are all deep or all faint."""
+    for dark, floes in [(b"\x80", 600 * 600 // 2), (b"\xf0", 1)]:
+        save("board.pgm", [b"\xff" + dark, dark + b"\xff"], 600, 600)
+        found = sizes(run("board.pgm"))
+        assert (len(found), sum(found.values())) == (floes, 600 * 600)
+
+
 def large_picture_loses_no_ice():
     copies = 15
     save("large.pgm", PATCH, copies * sea_ice.PATCH, copies * sea_ice.PATCH)
@@ -100,7 +122,11 @@ outputs_agree()
 tiles_and_threads_change_nothing(PATCH)
 tiles_and_threads_change_nothing(PATCH, "--crack-limit", 4)
 tiles_and_threads_change_nothing([bytes(v & 0xE0 for v in row) for row in PATCH], "--water", 0)
+tiles_and_threads_change_nothing(sea_ice.make_patch("16-bit"), white=65535)
+tiles_and_threads_change_nothing(sea_ice.make_patch("overexposed"))
 winding_plateau_is_split_in_the_middle()
 preview_never_replaces_labels_through_a_link()
 streams_get_what_files_do()
+labels_replace_a_file_as_any_save_does()
+tiles_hold_the_most_pieces_that_they_can()
 large_picture_loses_no_ice()

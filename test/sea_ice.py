@@ -4,6 +4,8 @@ Rounded floes of many sizes are pressed together, with cracks of varying depth, 
 sensor noise. A picture that's larger than one patch repeats it, with no visible join.
 KIND is 8-bit (the default), 16-bit, or overexposed, which makes the floes' tops flat.
 """
+import copy
+import functools
 import math
 import random
 import sys
@@ -27,8 +29,10 @@ def scatter_floes(rng):
     return disks
 
 
-def make_scene(rng):
-    """Returns each pixel's brightness, before the sensor adds its noise and rounds it."""
+@functools.cache
+def make_scene():
+    """Returns each pixel's brightness before the sensor's noise, and the generator for that."""
+    rng = random.Random(1)
     rows = [[WATER] * PATCH for _ in range(PATCH)]
     for x, y, radius in scatter_floes(rng):
         white = rng.uniform(205, 240)
@@ -43,17 +47,18 @@ def make_scene(rng):
                 if inside > 0:
                     level = white - 85 * math.exp(-inside / (2 + radius / 4))
                     row[(x + dx) % PATCH] = max(row[(x + dx) % PATCH], level)
-    return rows
+    return rows, rng
 
 
 def make_patch(kind="8-bit", noise=5):
-    rng = random.Random(1)
+    rows, rng = make_scene()
+    rng = copy.copy(rng)
     sample = {
         "8-bit": lambda level: bytes([round(level) + rng.randint(-noise, noise)]),
         "16-bit": lambda level: round(257 * (level + rng.uniform(-noise, noise))).to_bytes(2, "big"),
         "overexposed": lambda level: bytes([min(round(1.35 * level) + rng.randint(-noise, noise), 255)]),
     }[kind]
-    return [b"".join(map(sample, row)) for row in make_scene(rng)]
+    return [b"".join(map(sample, row)) for row in rows]
 
 
 def write_pgm(out, patch, width, height, white=255):
