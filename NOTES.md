@@ -27,6 +27,10 @@ SPEC.md leaves these open. Each has the answer that the program uses today.
   whose brightest crossing comes first.
 - A flat peak is always one basin, so touching floes with no darker crack between them stay one floe.
 - A picture is refused if it has bytes after its last pixel, or a pixel above its declared white.
+- A picture file whose size or modification time changes during the run is refused, and nothing is
+  saved or printed.
+- The labels' whole size is set aside on the disk at the start, under a hidden name. A run that's
+  killed leaves that file behind until the next save of the same labels.
 - Each output file is saved whole or not at all: the labels first, then the preview, then the table
   is printed. If one fails, the earlier ones stay.
 - Two floes may get similar colors in the preview. Only the labels tell them apart for certain.
