@@ -27,6 +27,11 @@ pub fn cell(x: Int, y: Int) -> Int { (y + margin) * stride + x + margin }
 pub fn x_of(cell: u16) -> Int { cell % stride - margin }
 pub fn y_of(cell: u16) -> Int { cell / stride - margin }
 
+// Whether a cell has one of the tile's own pixels.
+pub spec fn is_inside(tile: Tile, cell: Int) -> Bool {
+  margin <= cell % stride < margin + tile.width and margin <= cell / stride < margin + tile.height
+}
+
 // What to add to a cell to get its neighbor on that side.
 pub table offset(side: Side) -> Int {
   :up    => -stride

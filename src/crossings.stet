@@ -5,6 +5,8 @@
 // pixels rules out one of its crossings, which leaves about a third of them.
 import masks
 import ./cells { Block, Plane, block_size, load, stride }
+import ./merging
+import ./pictures { Length }
 import ./pieces { max_pieces, no_crack }
 import ./slopes { on_peak }
 import ./tiles { Tile }
@@ -21,12 +23,16 @@ const row_blocks = stride / block_size
 
 // The crossing goes from `cell` to the one on its right or below it.
 pub inline fn link(level: u16, cell: u16, is_downward: Bool, a: u16, b: u16) -> Link {
+  claim if a < max_pieces { has_parts(result, level, (cell, is_downward), (a, b)) }
+
   place = last_place - 2 * Int(cell) - Int(is_downward)
   (u64(level) << level_shift) | (u64(place) << place_shift) | (u64(a) << 16) | u64(b)
 }
 
 // Returns the same crossing, with other regions on its sides.
 pub inline fn between(link: Link, a: u16, b: u16) -> Link {
+  claim if a < max_pieces { has_parts(result, level(link), place(link), (a, b)) }
+
   (link & ~u64((1 << place_shift) - 1)) | (u64(a) << 16) | u64(b)
 }
 
@@ -48,6 +54,27 @@ pub inline fn level(link: Link) -> u16 { u16(link >> level_shift) }
 pub fn place(link: Link) -> (u16, Bool) {
   number = last_place - Int((link >> place_shift) & last_place)
   (u16(number / 2), number % 2 == 1)
+}
+
+spec fn has_parts(link: Link, height: u16, start: (u16, Bool), regions: (u16, u16)) -> Bool {
+  level(link) == height and place(link) == start and sides(link) == regions
+}
+
+// Returns the rank in the whole picture of one of a tile's links.
+pub fn rank(link: Link, tile: Tile, picture_width: Length) -> u64 {
+  (cell, is_downward) = place(link)
+  pixel = (tile.top + cells.y_of(cell)) * picture_width + tile.left + cells.x_of(cell)
+  merging.rank(level(link), pixel, is_downward)
+}
+
+// A tile takes its crossings in the order that they have in the whole picture, whichever regions
+// are on their sides.
+pub proof fn links_compare_as_ranks(first: Link, second: Link, tile: Tile, picture_width: Length) {
+  require tile.left + tile.width <= picture_width
+  require (tile.top + tile.height) * picture_width <= pictures.max_pixels
+  require cells.is_inside(tile, place(first).0), cells.is_inside(tile, place(second).0)
+  require place(first) != place(second)
+  claim (first < second) == (rank(first, tile, picture_width) < rank(second, tile, picture_width))
 }
 
 // Puts the links at the start of `links`, which grows if it has to, and returns how many there are.

@@ -3,7 +3,6 @@
 // A region is *unfinished* while it touches the ice below the last band, or might merge with one
 // that does. Only those are carried on to the next band.
 import ./bands { Band, LabeledTile }
-import ./cells
 import ./censuses { Census }
 import ./crossings
 import ./ledgers { InUse, Ledger }
@@ -124,9 +123,7 @@ fn Survey.merge_band(edit self) {
 fn add_links(grid: Grid, tile: Tile, part: Part, start: u32, edit found: List<Crossing>) {
   for link in part.links {
     (a, b) = crossings.sides(link)
-    (cell, is_downward) = crossings.place(link)
-    pixel = (tile.top + cells.y_of(cell)) * grid.width + tile.left + cells.x_of(cell)
-    rank = merging.rank(crossings.level(link), pixel, is_downward)
+    rank = crossings.rank(link, tile, grid.width)
     found.push(Crossing { a: start + a, b: start + b, rank })
   }
 }
