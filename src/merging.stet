@@ -8,13 +8,17 @@
 // Doing so early changes no other decision: the region has no earlier crossing, and its peak is too
 // low to make any of its neighbor's earlier crossings deep. So such merges can be made in any
 // order, and once none are left, the rule has nothing more to merge.
-import ./forests
+import ./charts { Chart, Contact }
+import ./forests { as_ints }
 import ./pictures { Coordinate }
 
 pub type Limit = Int where 1 <= it <= 65_535
 
 // Two pixels that share a side and are in different regions. No two crossings have the same rank.
-pub data Crossing { a: u32, b: u32, rank: u64 }
+pub data Crossing { a: u32, b: u32, rank: Rank }
+
+// 0 stands for no crossing.
+pub type Rank = u64 where it > 0
 
 // A region is *open* if it may have crossings that aren't listed. It doesn't choose a region to
 // merge with, though others may choose it.
@@ -31,7 +35,7 @@ pub fn rank(level: u16, pixel: Coordinate, is_downward: Bool) -> u64 {
   u64(Int(level) * (1 << place_bits) + last_place - 2 * pixel - Int(is_downward))
 }
 
-fn level_of(rank: u64) -> Int { Int(rank >> place_bits) }
+pub fn level_of(rank: u64) -> Int { Int(rank >> place_bits) }
 
 // The order of crossings depends on the picture alone, and has no ties.
 pub proof fn ranks_are_in_order(
@@ -51,31 +55,102 @@ pub proof fn ranks_are_in_order(
 
 fn is_faint(peak: u16, rank: u64, limit: Limit) -> Bool { Int(peak) - level_of(rank) < limit }
 
-// Makes every merge that's certain, and returns each region's new number. A region 0 that has no
-// crossings stays region 0.
+pub spec fn Crossing.contact(self) -> Contact {
+  Contact { a: @a, b: @b, level: level_of(@rank), place: last_place - @rank % (1 << place_bits) }
+}
+
+pub spec fn contacts(crossings: [Crossing]) -> [Contact] {
+  crossings.map(crossing => crossing.contact())
+}
+
+pub spec fn Regions.chart(self) -> Chart {
+  Chart { peaks: @peaks, is_open: @is_open, contacts: contacts(@crossings) }
+}
+
+// Makes every merge that's certain, and returns each region's new number.
 pub fn Regions.merge(edit self, limit: Limit) -> List<u32> {
+  claim charts.is_fair_merge((old self).chart(), @chart(), as_ints(result), limit)
+  claim @chart().is_settled(limit)
+
   var rounds = List<List<u32>>()
+  spec start = @chart()
+  spec var so_far = range_list(0, @peaks.size)
+  proof if start.is_valid() { charts.merging_nothing_is_fair(start, limit) }
   while @choose_merges(limit) is some(parents) {
+    invariant if start.is_valid() {
+      charts.is_fair_merge(start, @chart(), so_far, limit)
+    } else {
+      @chart() == start
+    }
+
+    invariant every region, number in so_far { number == after_rounds(rounds, region) }
+    invariant so_far.size == (rounds.first()?.size else @peaks.size)
+
+    spec before = @chart()
+    spec choices = as_ints(parents)
     trees = forests.number_trees(parents)
     @combine(trees)
+    spec numbers = as_ints(trees.tree_of)
+    proof charts.a_round_is_fair(before, @chart(), choices, as_ints(trees.roots), numbers, limit)
+    proof charts.two_fair_merges_make_one(start, before, @chart(), so_far, numbers, limit)
+    spec so_far = charts.followed_by(so_far, numbers)
     rounds.push(trees.tree_of)
   }
 
   var final_numbers = List.filled_by(@peaks.size, region => u32(region))
-  while rounds.pop() is some(numbers) { final_numbers = numbers.map(next => final_numbers[next]) }
+  while rounds.pop() is some(numbers) {
+    invariant so_far.size == (rounds.first()?.size else final_numbers.size)
+    invariant every region, number in so_far {
+      final_numbers.get(after_rounds(rounds, region)) is some(found) and found == number
+    }
+
+    final_numbers = numbers.map(next => final_numbers[next])
+  }
+
+  prove as_ints(final_numbers) == so_far
   final_numbers
+}
+
+spec fn after_rounds(rounds: [List<u32>], region: Int) -> Int {
+  last = rounds.last() else return region
+  if last.get(after_rounds(rounds[..rounds.size - 1], region)) is some(number) {
+    number
+  } else {
+    -1
+  }
 }
 
 // Returns a forest in which each region that's sure to merge points across its brightest crossing,
 // or none if there's no such region.
 fn Regions.choose_merges(self, limit: Limit) -> List<u32>? {
+  claim @chart().is_valid()
+  claim if result is some(parents) {
+    parents.size == @peaks.size
+      and every region, parent in parents { @chart().may_choose(region, parent, limit) }
+  } else {
+    @chart().is_settled(limit)
+  }
+
   var chosen = List<u64>.filled(@peaks.size, 0)
-  for crossing in @crossings {
+  for done, crossing in @crossings {
+    invariant chosen.size == @peaks.size
+    invariant every earlier in @crossings[..done] {
+      max(earlier.a, earlier.b) < chosen.size
+        and earlier.rank <= min(chosen[earlier.a], chosen[earlier.b])
+    }
+
     chosen[crossing.a] = max(chosen[crossing.a], crossing.rank)
     chosen[crossing.b] = max(chosen[crossing.b], crossing.rank)
   }
 
+  spec brightest = chosen
   for region, edit best in chosen {
+    invariant every other, rank in chosen {
+      waits = other < region
+        and (@chart().opens(other) or not is_faint(@peaks[other], brightest[other], limit))
+      rank == if waits { 0 } else { brightest[other] }
+    }
+
     if @is_open[region] | (not is_faint(@peaks[region], best, limit)) { best = 0 }
   }
 
@@ -84,9 +159,15 @@ fn Regions.choose_merges(self, limit: Limit) -> List<u32>? {
   // If both regions chose the same crossing, only one of them may point at the other.
   var parents = List.filled_by(@peaks.size, region => u32(region))
   for crossing in @crossings {
+    invariant parents.size == @peaks.size
+    invariant every region, parent in parents { @chart().may_choose(region, parent, limit) }
+
+    prove @chart().contacts.has(crossing.contact())
     if chosen[crossing.a] == crossing.rank {
+      prove @chart().may_merge(crossing.a, crossing.contact(), limit)
       parents[crossing.a] = crossing.b
     } else if chosen[crossing.b] == crossing.rank {
+      prove @chart().may_merge(crossing.b, crossing.contact(), limit)
       parents[crossing.b] = crossing.a
     }
   }
@@ -96,27 +177,94 @@ fn Regions.choose_merges(self, limit: Limit) -> List<u32>? {
 
 // Makes each tree one region.
 fn Regions.combine(edit self, trees: forests.Trees) {
+  proved require trees.tree_of.size == @peaks.size
+  proved require every tree, root in trees.roots {
+    root < trees.tree_of.size and trees.tree_of[root] == tree
+  }
+
+  proved require every region, tree in trees.tree_of {
+    tree < trees.roots.size and if @chart().opens(region) { trees.roots[tree] == region }
+  }
+
+  claim charts.is_merge((old self).chart(), @chart(), as_ints(trees.tree_of))
+
+  spec numbers = as_ints(trees.tree_of)
   var peaks = List<u16>.filled(trees.roots.size, 0)
-  for region, tree in trees.tree_of { peaks[tree] = max(peaks[tree], @peaks[region]) }
+  for region, tree in trees.tree_of {
+    invariant peaks.size == trees.roots.size
+    invariant every done in 0..region { @peaks[done] <= peaks[numbers[done]] }
+    invariant every number, peak in peaks {
+      peak == 0 or charts.has_peak(@peaks, numbers, number, peak)
+    }
+
+    peaks[tree] = max(peaks[tree], @peaks[region])
+  }
+
+  prove every number, peak in peaks {
+    numbers[trees.roots[number]] == number and charts.has_peak(@peaks, numbers, number, peak)
+  }
+
+  prove charts.keeps_peaks(@peaks, peaks, numbers)
   @peaks = peaks
   @is_open = trees.roots.map(root => @is_open[root])  // An open region is always a root.
+  renumber(edit @crossings, trees.tree_of)
+  proof charts.renumbering_keeps_contacts(contacts(old @crossings), numbers)
+}
+
+// Gives the crossings their regions' new numbers, and drops those that are now inside a region.
+fn renumber(edit crossings: List<Crossing>, numbers: [u32]) {
+  claim contacts(crossings) == charts.renumbered(contacts(old crossings), as_ints(numbers))
 
   var kept = 0
-  for i in 0..@crossings.size {
-    crossing = @crossings[i]
-    (a, b) = (trees.tree_of[crossing.a], trees.tree_of[crossing.b])
-    @crossings[kept] = Crossing { a, b, rank: crossing.rank }
+  for i in 0..crossings.size {
+    invariant 0 <= kept <= i and crossings.size == old crossings.size
+    invariant every later in i..crossings.size { crossings[later] == (old crossings)[later] }
+    invariant contacts(crossings[..kept])
+      == charts.renumbered(contacts(old crossings)[..i], as_ints(numbers))
+
+    crossing = crossings[i]
+    (a, b) = (numbers[crossing.a], numbers[crossing.b])
+    crossings[kept] = Crossing { a, b, rank: crossing.rank }
     kept += Int(a != b)
   }
 
-  @crossings.truncate(kept)
+  crossings.truncate(kept)
+}
+
+pub spec fn Crossing.sides(self) -> (u32, u32) { (min(@a, @b), max(@a, @b)) }
+
+spec fn Regions.has_crossing(self, sides: (u32, u32), rank: u64) -> Bool {
+  any crossing in @crossings { crossing.sides() == sides and crossing.rank == rank }
+}
+
+spec fn Regions.is_undecided(self, crossing: Crossing, limit: Int) -> Bool {
+  crossing.sides().1 < @peaks.size
+    and min(@peaks[crossing.a], @peaks[crossing.b]) - level_of(crossing.rank) < limit
 }
 
 // Returns the crossings that could still merge two regions: the brightest between each pair, if
 // it's faint. Peaks only rise, so a crack that's deep now stays deep.
 pub fn Regions.undecided_crossings(self, limit: Limit) -> List<Crossing> {
-  var brightest = Map<(u32, u32), u64>()
-  for Crossing { a, b, rank } in @crossings {
+  claim every crossing in @crossings {
+    if @is_undecided(crossing, limit) {
+      any kept in result {
+        kept.sides() == crossing.sides() and kept.rank >= crossing.rank
+      }
+    }
+  }
+
+  claim every kept in result { @has_crossing(kept.sides(), kept.rank) }
+
+  var brightest = Map<(u32, u32), Rank>()
+  for done, Crossing { a, b, rank } in @crossings {
+    invariant every earlier in @crossings[..done] {
+      if @is_undecided(earlier, limit) {
+        brightest.get(earlier.sides()) is some(best) and best >= earlier.rank
+      }
+    }
+
+    invariant every sides, best in brightest { sides.0 <= sides.1 and @has_crossing(sides, best) }
+
     if not is_faint(min(@peaks[a], @peaks[b]), rank, limit) { continue }
     edit best = brightest.get_or_insert((min(a, b), max(a, b)), rank)
     best = max(best, rank)
