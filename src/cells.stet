@@ -4,6 +4,8 @@
 // Rows are always 256 cells apart, so a pixel's neighbors are at fixed offsets, any u16 is a valid
 // index, and several planes fit in the processor's cache. Planes are reused from tile to tile, so
 // whatever lies beyond the margin is left over from an earlier one.
+part proofs/cells
+
 import ./pictures { Picture }
 import ./tiles { Side, Tile }
 
@@ -58,17 +60,30 @@ pub inline fn each_block(tile: Tile, extra_rows: Int, visit: fn(BlockStart)) {
 }
 
 pub inline fn load(plane: Plane, start: Int) -> Block {
+  claim 0 <= start <= plane_size - block_size
+  claim every k in 0..block_size { result[k] == plane[start + k] }
+
   var block = [u16(0); block_size]
   for k in 0..block_size { block[k] = plane[start + k] }
   block
 }
 
 pub inline fn store(edit plane: Plane, start: Int, block: Block) {
+  claim every cell in 0..plane_size {
+    plane[cell]
+      == if start <= cell < start + block_size { block[cell - start] } else { (old plane)[cell] }
+  }
+
   for k in 0..block_size { plane[start + k] = block[k] }
 }
 
 // Sets the margin's rows to 0.
 pub fn clear_margin_rows(tile: Tile, edit plane: Plane) {
+  claim every cell in 0..(tile.height + 2 * margin) * stride {
+    plane[cell]
+      == if margin <= cell / stride < margin + tile.height { (old plane)[cell] } else { 0 }
+  }
+
   for row in [0, 1, margin + tile.height, margin + tile.height + 1] {
     plane[row * stride..(row + 1) * stride].fill(0)
   }
@@ -90,28 +105,71 @@ fn find_set_bits() -> [[Bit; 8]; 256] {
   positions
 }
 
+pub spec fn has_bit(mask: u32, k: Int) -> Bool { 0 <= k < block_size and (mask >> k) & 1 == 1 }
+
+// `cells` has the cells of a block that the first `size` bits of `mask` stand for, in order.
+pub spec fn lists_bits(cells: [u16], start: Int, mask: u32, size: Int) -> Bool {
+  opaque
+
+  is_rising(cells)
+    and (every cell in cells { cell - start < size and has_bit(mask, cell - start) })
+    and every k in 0..size {
+      if has_bit(mask, k) { is_listed(cells, start + k) }
+    }
+}
+
+pub spec fn is_listed(cells: [u16], cell: Int) -> Bool {
+  any listed in cells { listed == cell }
+}
+
+pub spec fn is_rising(cells: [u16]) -> Bool {
+  every j in 0..cells.size {
+    every i in 0..j { cells[i] < cells[j] }
+  }
+}
+
 // Adds the cells of a block that `mask` has a bit for to the first `count` in `list`, and may
 // overwrite the next eight. It takes no branch, since noise makes any branch unpredictable.
 pub inline fn list_cells(edit list: Plane, edit count: Int, start: BlockStart, mask: u32) {
+  claim 0 <= old count <= count <= old count + block_size <= plane_size
+  claim every i in 0..old count { list[i] == (old list)[i] }
+  claim lists_bits(list[old count..count], start, mask, block_size)
+
   edit room = list[count..count + block_size]
   var used = 0
   for part in 0..4 {
+    invariant 0 <= used <= 8 * part and lists_bits(room[..used], start, mask, 8 * part)
+
+    spec before = room[..used]
     byte = u8.wrap(mask >> (8 * part))
     var found = [u16(0); 8]
     for k in 0..8 { found[k] = u16(start) + (u16(8 * part) + set_bits[byte][k]) }
     for k in 0..8 { room[used + k] = found[k] }
     used += byte.count_ones()
+    proof a_byte_is_listed(before, room[..used], start, mask, part, byte)
   }
 
   count += used
 }
 
+spec fn has_row(picture: Picture, tile: Tile, water: u16, levels: Plane, y: Int) -> Bool {
+  require -margin <= y < tile.height + margin
+
+  every x in -margin..tile.width + margin {
+    levels[cell(x, y)] == pictures.ice_level(picture.pixel(tile.left + x, tile.top + y), water)
+  }
+}
+
 // Gives each cell its *level*, which is its brightness if it's ice. Water is 0, and so is anything
 // outside the picture. Pixels that are no brighter than `water` are water.
 pub fn read_levels(picture: Picture, tile: Tile, water: u16, edit levels: Plane) {
+  claim every y in -margin..tile.height + margin { has_row(picture, tile, water, levels, y) }
+
   from_x = max(tile.left - margin, 0)
   count = min(tile.left + tile.width + margin, picture.width) - from_x
   for y in -margin..tile.height + margin {
+    invariant every done in -margin..y { has_row(picture, tile, water, levels, done) }
+
     edit row = levels[cell(-margin, y)..cell(tile.width + margin, y)]
     is_in_picture = 0 <= tile.top + y < picture.height
     if not is_in_picture or count < row.size { row.fill(0) }

@@ -32,15 +32,36 @@ pub fn sample_size(white: u16) -> Int {
 }
 
 // Anything outside the picture is black.
+pub spec fn Picture.pixel(self, x: Int, y: Int) -> Int {
+  opaque
+
+  if 0 <= x < @width and 0 <= y < @height { sample_at(@samples, @white, y * @width + x) } else { 0 }
+}
+
 pub inline fn Picture.brightness(self, x: Int, y: Int) -> u16 {
+  claim result == @pixel(x, y)
+
   if not (0 <= x < @width and 0 <= y < @height) { return 0 }
   at = y * @width + x
   if sample_size(@white) == 1 { @samples[at] } else { @samples.load_be16(2 * at) }
 }
 
+// The pixel with this number, in any run of whole pixels.
+pub spec fn sample_at(samples: [u8], white: u16, number: Int) -> Int {
+  if white <= 255 { return samples.get(number) else 0 }
+  256 * (samples.get(2 * number) else 0) + (samples.get(2 * number + 1) else 0)
+}
+
+pub spec fn ice_level(brightness: Int, water: u16) -> Int {
+  if brightness > water { brightness } else { 0 }
+}
+
 // Reads a run of pixels, from the one numbered `first`. Those no brighter than `water` become 0.
 pub simd fn Picture.read_ice(self, first: Size, water: u16, edit levels: [u16]) {
   require first + levels.size <= @width * @height
+  claim every i, level in levels {
+    level == ice_level(sample_at(@samples, @white, first + i), water)
+  }
 
   size = sample_size(@white)
 
