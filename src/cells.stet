@@ -30,8 +30,9 @@ pub fn x_of(cell: u16) -> Int { cell % stride - margin }
 pub fn y_of(cell: u16) -> Int { cell / stride - margin }
 
 // Whether a cell has one of the tile's own pixels.
-pub spec fn is_inside(tile: Tile, cell: Int) -> Bool {
-  margin <= cell % stride < margin + tile.width and margin <= cell / stride < margin + tile.height
+pub fn is_inside(tile: Tile, cell: Int) -> Bool {
+  margin * stride <= cell < (margin + tile.height) * stride
+    and margin <= cell % stride < margin + tile.width
 }
 
 // What to add to a cell to get its neighbor on that side.
@@ -51,8 +52,14 @@ pub inline fn edge_cell(tile: Tile, side: Side, along: Int) -> Int {
 // How many cells of each row are in blocks. Those cover the margin too.
 pub fn row_size(tile: Tile) -> Int { (tile.width + 2 * margin).round_up(block_size) }
 
+// Whether a cell is in a block of the tile's rows, or of `extra_rows` above and below them.
+pub spec fn is_in_blocks(tile: Tile, extra_rows: Int, cell: Int) -> Bool {
+  (margin - extra_rows) * stride <= cell < (margin + tile.height + extra_rows) * stride
+    and cell % stride / block_size * block_size < tile.width + 2 * margin
+}
+
 // Visits the blocks of the tile's rows in reading order, with `extra_rows` above and below.
-pub inline fn each_block(tile: Tile, extra_rows: Int, visit: fn(BlockStart)) {
+pub inline fn each_block(tile: Tile, extra_rows: Int, visit: fn(Int)) {
   size = row_size(tile)
   for row in margin - extra_rows..margin + tile.height + extra_rows {
     for column in 0..size by block_size { visit(row * stride + column) }

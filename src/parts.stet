@@ -64,7 +64,14 @@ pub fn Workspace.divide(
     try probes.find_shortcuts(window.picture, in_window, planes.levels, planes.steps)
   }
 
-  slopes.cross_plateaus(edit planes.steps, edit planes.scratch, count, shortcuts)
+  slopes.cross_plateaus(
+    tile,
+    proof_only(planes.levels),
+    edit planes.steps,
+    edit planes.scratch,
+    count,
+    shortcuts,
+  )
   seams = Side.all.map(side => pieces.cut_off(tile, side, edit planes.levels, edit planes.steps))
   peaks = pieces.find(tile, planes.levels, planes.steps, edit planes.piece_of, edit planes.scratch)
 

@@ -13,7 +13,7 @@ fn probed(scene: Scene, tile: Tile) -> Box<Plane>? {
   count = slopes.first_steps(tile, levels, edit exits, edit steps, edit queue)
   shortcuts = try scene.with_picture(picture => find_shortcuts(picture, tile, levels, steps))
   expect Set.of(worked.shortcuts(scene, model.distances(scene, 0), tile)).has_all(Set.of(shortcuts))
-  slopes.cross_plateaus(edit steps, edit queue, count, shortcuts)
+  slopes.cross_plateaus(tile, proof_only(levels), edit steps, edit queue, count, shortcuts)
   steps
 }
 

@@ -5,7 +5,7 @@
 // it that aren't flat. A flat pixel's *distance* is the number of steps across its plateau to the
 // nearest exit, and it steps to a neighbor that's nearer. Ties go to the first in reading order.
 import masks
-import ./cells { Plane, block_size, load, stride }
+import ./cells { Plane, block_size, is_in_blocks, is_inside, load, plane_size, stride }
 import ./tiles { Side, Tile }
 
 // A step's low bits are one of these. Water and the margin have `no_step`.
@@ -26,6 +26,56 @@ pub fn step_toward(side: Side) -> u16 { u16(Int(side) + 1) }
 // A flat pixel just outside the tile, on a plateau that has an exit.
 pub data Shortcut { cell: u16, distance: u32 }
 
+// The cell that a step leads to.
+pub spec fn target(cell: Int, step: u16) -> Int {
+  match step & direction_bits {
+    1 => cell - stride
+    2 => cell - 1
+    3 => cell + 1
+    4 => cell + stride
+    else => cell
+  }
+}
+
+pub spec fn is_ice(tile: Tile, levels: Plane, cell: Int) -> Bool {
+  is_inside(tile, cell) and levels[cell] != 0
+}
+
+pub spec fn is_flat(tile: Tile, levels: Plane, cell: Int) -> Bool {
+  is_ice(tile, levels, cell)
+    and max(levels[cell - stride], levels[cell + stride]) <= levels[cell]
+    and max(levels[cell - 1], levels[cell + 1]) <= levels[cell]
+}
+
+// All of the tile's ice has a step, nothing else does, and no step in the tile goes downhill.
+pub spec fn is_sound(tile: Tile, levels: Plane, cell: Int, step: u16) -> Bool {
+  opaque
+
+  if not is_ice(tile, levels, cell) { return step == no_step }
+  if step == on_peak | stay {
+    return is_flat(tile, levels, cell) and levels[cell - stride] < levels[cell]
+  }
+
+  if step == on_peak | step_up {
+    return is_flat(tile, levels, cell) and levels[cell - stride] == levels[cell]
+  }
+
+  next = target(cell, step)
+  step_up <= step <= step_down and if is_inside(tile, next) { levels[next] >= levels[cell] }
+}
+
+pub spec fn are_sound(tile: Tile, levels: Plane, steps: Plane) -> Bool {
+  every cell in 0..plane_size {
+    if is_in_blocks(tile, cells.margin, cell) { is_sound(tile, levels, cell, steps[cell]) }
+  }
+}
+
+spec fn holds_flats(tile: Tile, levels: Plane, queue: Plane, count: Int) -> Bool {
+  every i in 0..min(count, plane_size) {
+    if is_inside(tile, queue[i]) { is_flat(tile, levels, queue[i]) }
+  }
+}
+
 // Finds the steps on slopes and beside exits, and takes every other flat pixel to be on a peak.
 // `exits` gets the level of each exit, and 0 elsewhere. `front` gets the pixels beside exits whose
 // plateau goes on, and the result is how many there are.
@@ -36,7 +86,16 @@ pub simd fn first_steps(
   edit steps: Plane,
   edit front: Plane,
 ) -> Int {
+  claim are_sound(tile, levels, steps)
+  claim holds_flats(tile, levels, front, result)
+
   cells.each_block(tile, 1, at => {
+    invariant every cell in 0..plane_size {
+      if cell < at and is_in_blocks(tile, 1, cell) {
+        exits[cell] == 0 or exits[cell] == levels[cell]
+      }
+    }
+
     level = load(levels, at)
     brightest = brightest_around(levels, at)
     var exit = [u16(0); block_size]
@@ -54,6 +113,14 @@ pub simd fn first_steps(
   cells.clear_margin_rows(tile, edit steps)
   var count = 0
   cells.each_block(tile, 0, at => {
+    invariant every cell in 0..plane_size {
+      if is_in_blocks(tile, cells.margin, cell) and (cell < at or not is_in_blocks(tile, 0, cell)) {
+        is_sound(tile, levels, cell, steps[cell])
+      }
+    }
+
+    invariant holds_flats(tile, levels, front, count)
+
     var level = load(levels, at)
     for k in 0..block_size { level[k] &= inside[at % stride + k] }
     (up, left) = (load(levels, at - stride), load(levels, at - 1))
@@ -107,10 +174,25 @@ inline fn brightest_around(levels: Plane, at: cells.BlockStart) -> cells.Block {
 // Finds the rest of the steps on plateaus, by a breadth-first search from the first `count` cells
 // of `queue`, whose distance is 1, and from the shortcuts, which come nearest first. Two flat
 // pixels that touch are level with each other, so this needn't look at the levels.
-pub fn cross_plateaus(edit steps: Plane, edit queue: Plane, count: Int, shortcuts: [Shortcut]) {
+pub fn cross_plateaus(
+  tile: Tile,
+  levels: ProofOnly<Plane>,
+  edit steps: Plane,
+  edit queue: Plane,
+  count: Int,
+  shortcuts: [Shortcut],
+) {
+  require shortcuts.all(shortcut => not is_inside(tile, shortcut.cell))
+  proved require are_sound(tile, levels, steps), holds_flats(tile, levels, queue, count)
+  claim are_sound(tile, levels, steps)
+
   var start = 0, end = count, distance = 1, used = 0
   loop {
+    invariant are_sound(tile, levels, steps) and holds_flats(tile, levels, queue, end)
+
     while used < shortcuts.size and shortcuts[used].distance == distance {
+      invariant holds_flats(tile, levels, queue, end)
+
       queue[end] = shortcuts[used].cell
       end += 1
       used += 1
@@ -125,8 +207,16 @@ pub fn cross_plateaus(edit steps: Plane, edit queue: Plane, count: Int, shortcut
     // A pixel keeps the first step that it's offered, so this order breaks the ties.
     front_end = end
     for side in Side.all {
+      invariant front_end <= end
+        and are_sound(tile, levels, steps)
+        and holds_flats(tile, levels, queue, end)
+
       (step, offset) = (step_toward(side), cells.offset(side))
       for i in start..front_end {
+        invariant front_end <= end
+          and are_sound(tile, levels, steps)
+          and holds_flats(tile, levels, queue, end)
+
         cell = u16(queue[i] - offset)
         is_new = steps[cell] >= on_peak
 

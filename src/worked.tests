@@ -33,7 +33,7 @@ pub fn sloped(scene: Scene, tile: Tile) -> Sloped {
   scene.with_picture(picture => cells.read_levels(picture, tile, 0, edit levels))
   count = slopes.first_steps(tile, levels, edit exits, edit steps, edit queue)
   found = shortcuts(scene, model.distances(scene, 0), tile)
-  slopes.cross_plateaus(edit steps, edit queue, count, found)
+  slopes.cross_plateaus(tile, proof_only(levels), edit steps, edit queue, count, found)
   Sloped { levels, steps }
 }
 
