@@ -30,9 +30,15 @@ pub fn x_of(cell: u16) -> Int { cell % stride - margin }
 pub fn y_of(cell: u16) -> Int { cell / stride - margin }
 
 // Whether a cell has one of the tile's own pixels.
-pub fn is_inside(tile: Tile, cell: Int) -> Bool {
+pub spec fn is_inside(tile: Tile, cell: Int) -> Bool {
   margin * stride <= cell < (margin + tile.height) * stride
     and margin <= cell % stride < margin + tile.width
+}
+
+pub fn is_outside(tile: Tile, cell: u16) -> Bool {
+  claim result == not is_inside(tile, cell)
+
+  not (0 <= x_of(cell) < tile.width and 0 <= y_of(cell) < tile.height)
 }
 
 // What to add to a cell to get its neighbor on that side.

@@ -72,7 +72,7 @@ pub fn Workspace.divide(
     count,
     shortcuts,
   )
-  seams = Side.all.map(side => pieces.cut_off(tile, side, edit planes.levels, edit planes.steps))
+  seams = pieces.cut_out(tile, edit planes.levels, edit planes.steps)
   peaks = pieces.find(tile, planes.levels, planes.steps, edit planes.piece_of, edit planes.scratch)
 
   var ceilings = copy peaks

@@ -2,9 +2,11 @@
 //
 // A path stops at the tile's edge, and a flat peak may have several summits, so what this finds are
 // *pieces* of basins. Merging puts them together. Piece 0 is the water, and has the margin too.
+part proofs/pieces
+
 import masks
-import ./cells { Plane, block_size, load, stride }
-import ./slopes { direction_bits, on_peak, stay }
+import ./cells { Plane, block_size, is_in_blocks, is_inside, load, plane_size, stride }
+import ./slopes { direction_bits, is_ice, on_peak, stay, target }
 import ./tiles { Side, Tile }
 
 // Where a path crosses a seam there's no crack at all. No peak is above this level, so pieces that
@@ -21,8 +23,20 @@ const max_sweeps = 12
 
 // Returns the level of the crossing from each pixel on this side to the next tile, which is 0 at
 // water. Paths then stop at that side, and the margin there is water.
-pub inline fn cut_off(tile: Tile, side: Side, edit levels: Plane, edit steps: Plane) -> List<u16> {
+inline fn cut_off(tile: Tile, side: Side, edit levels: Plane, edit steps: Plane) -> List<u16> {
+  proved require are_sound(tile, levels, steps)
+  claim are_sound(tile, levels, steps) and is_cut_off(tile, side, levels, steps)
+  claim only_cuts(tile, old levels, old steps, levels, steps)
+
   List.filled_by(tile.edge_length(side), along => {
+    invariant are_sound(tile, levels, steps)
+      and only_cuts(tile, old levels, old steps, levels, steps)
+    invariant every cell in 0..plane_size {
+      if is_on_edge(tile, side, cell) and position(side, cell) < along {
+        stops_at(side, levels, steps, cell)
+      }
+    }
+
     cell = cells.edge_cell(tile, side, along)
     beyond = replace(edit levels[cell + cells.offset(side)], 0)
     step = steps[cell]
@@ -30,6 +44,38 @@ pub inline fn cut_off(tile: Tile, side: Side, edit levels: Plane, edit steps: Pl
     steps[cell] = step + leaves * (stay - slopes.step_toward(side))
     max(min(levels[cell], beyond), leaves * no_crack)
   })
+}
+
+// Cuts off every side, and returns what `cut_off` does for each.
+pub inline fn cut_out(tile: Tile, edit levels: Plane, edit steps: Plane) -> List<List<u16>> {
+  proved require slopes.are_sound(tile, levels, steps)
+  claim is_cut_out(tile, levels, steps)
+  claim every cell in 0..plane_size {
+    if is_inside(tile, cell) { levels[cell] == (old levels)[cell] }
+  }
+
+  up = cut_off(tile, :up, edit levels, edit steps)
+  left = cut_off(tile, :left, edit levels, edit steps)
+  right = cut_off(tile, :right, edit levels, edit steps)
+  down = cut_off(tile, :down, edit levels, edit steps)
+  [up, left, right, down]
+}
+
+// The tile's ice, and nothing else, is in a piece other than 0, and is no brighter than its peak.
+pub spec fn cover_the_ice(tile: Tile, levels: Plane, piece_of: Plane, peaks: [u16]) -> Bool {
+  every cell in 0..plane_size {
+    if is_in_blocks(tile, cells.margin, cell) {
+      may_hold(tile, levels, peaks, cell, piece_of[cell])
+    }
+  }
+}
+
+spec fn may_hold(tile: Tile, levels: Plane, peaks: [u16], cell: Int, piece: u16) -> Bool {
+  if is_ice(tile, levels, cell) {
+    0 < piece < peaks.size and levels[cell] <= peaks[piece]
+  } else {
+    piece == 0
+  }
 }
 
 // Fills in each cell's piece, once every side is cut off. Returns each piece's highest level.
@@ -40,9 +86,74 @@ pub simd fn find(
   edit piece_of: Plane,
   edit scratch: Plane,
 ) -> List<u16> {
+  proved require is_cut_out(tile, levels, steps)
+  claim 1 <= result.size <= max_pieces and cover_the_ice(tile, levels, piece_of, result)
+
+  // A pixel is in the same piece as the one that it steps to.
+  claim every cell in 0..plane_size {
+    if is_inside(tile, cell) { piece_of[target(cell, steps[cell])] == piece_of[cell] }
+  }
+
+  proof cutting_out_keeps_paths_inside(tile, levels, steps)
+  (summit_count, blocks) =
+    list_summits(tile, proof_only(levels), steps, edit piece_of, edit scratch)
+  peaks = number_summits(tile, levels, steps, scratch[..summit_count], edit piece_of)
+
+  var unfinished = blocks
+  spec climb = Climb { tile, levels, steps, peaks }
+  for _ in 0..max_sweeps {
+    invariant climb.allows(piece_of)
+      and are_blocks(tile, unfinished)
+      and leaves_only(tile, piece_of, unfinished)
+
+    unfinished.truncate(sweep(proof_only(climb), steps, edit piece_of, edit unfinished))
+    proof blocks_may_be_reversed(tile, piece_of, unfinished)
+    unfinished.reverse()
+  }
+
+  for i, start in unfinished {
+    invariant climb.allows(piece_of) and leaves_only(tile, piece_of, unfinished[i..])
+
+    for cell in start..start + block_size {
+      invariant climb.allows(piece_of) and leaves_only(tile, piece_of, unfinished[i..])
+      invariant every done in start..cell { piece_of[done] != unknown }
+
+      if piece_of[cell] == unknown {
+        follow_path(proof_only(climb), steps, edit piece_of, u16(cell))
+      }
+    }
+  }
+
+  peaks
+}
+
+// Makes the piece of all the ice unknown, and lists the cells where paths end. Returns how many
+// there are, and the blocks that have ice.
+inline fn list_summits(
+  tile: Tile,
+  levels: ProofOnly<Plane>,
+  steps: Plane,
+  edit piece_of: Plane,
+  edit summits: Plane,
+) -> (Int, List<cells.BlockStart>) {
+  proved require all_climb(tile, levels, steps)
+  claim 0 <= result.0 <= plane_size and lists_summits(tile, steps, summits[..result.0], plane_size)
+  claim is_all_unknown(tile, levels, piece_of)
+  claim are_blocks(tile, result.1) and leaves_only(tile, piece_of, result.1)
+
   cells.clear_margin_rows(tile, edit piece_of)
-  var summits = 0, unfinished = List<cells.BlockStart>()
+  var count = 0, blocks = List<cells.BlockStart>()
   cells.each_block(tile, 0, at => {
+    invariant every cell in 0..plane_size {
+      if is_in_blocks(tile, cells.margin, cell) and (cell < at or not is_in_blocks(tile, 0, cell)) {
+        piece_of[cell] == (if is_ice(tile, levels, cell) { unknown } else { 0 })
+          and if is_ice(tile, levels, cell) { has_block(blocks, cell) }
+      }
+    }
+
+    invariant are_blocks(tile, blocks) and every start in blocks { start < at }
+    invariant 0 <= count <= plane_size and lists_summits(tile, steps, summits[..count], at)
+
     step = load(steps, at)
     var piece = [u16(0); block_size]
     for k in 0..block_size {
@@ -52,14 +163,52 @@ pub simd fn find(
     cells.store(edit piece_of, at, piece)
     if masks.bitmask_x32(k => step[k] != slopes.no_step) == 0 { return }
 
-    unfinished.push(at)
+    blocks.push(at)
     stays = masks.bitmask_x32(k => step[k] & direction_bits == stay)
-    cells.list_cells(edit scratch, edit summits, at, stays)
+    spec earlier = summits[..count]
+    cells.list_cells(edit summits, edit count, at, stays)
+    proof a_block_of_summits_is_listed(tile, steps, earlier, summits[..count], at, stays)
   })
 
-  // Summits that are side by side on a flat peak start one piece.
-  var peaks = List<u16>.filled(summits + 1, 0), last = 0
-  for cell in scratch[..summits] {
+  (count, blocks)
+}
+
+// Gives each summit a piece, and returns the pieces' peaks. Summits that are side by side on a flat
+// peak start one piece.
+inline fn number_summits(
+  tile: Tile,
+  levels: Plane,
+  steps: Plane,
+  summits: [u16],
+  edit piece_of: Plane,
+) -> List<u16> {
+  proved require is_cut_out(tile, levels, steps), lists_summits(tile, steps, summits, plane_size)
+  proved require is_all_unknown(tile, levels, piece_of)
+  claim 1 <= result.size <= max_pieces
+    and Climb { tile, levels, steps, peaks: result }.allows(piece_of)
+  claim every cell in 0..plane_size {
+    if piece_of[cell] == unknown { (old piece_of)[cell] == unknown }
+  }
+
+  proof summits_are_few(tile, levels, steps, summits)
+
+  var peaks = List<u16>.filled(summits.size + 1, 0), last = 0
+  for i, cell in summits {
+    invariant 0 <= last <= i and peaks.size == summits.size + 1
+    invariant if i > 0 { last > 0 and peaks[last] == levels[summits[i - 1]] }
+    invariant Climb { tile, levels, steps, peaks: peaks[..last + 1] }.allows(piece_of)
+    invariant every other in 0..plane_size {
+      if piece_of[other] == unknown { (old piece_of)[other] == unknown }
+    }
+
+    invariant every later in summits[i..] { piece_of[later] == unknown }
+
+    prove if steps[cell] & steps[Int(cell) - 1] == on_peak | stay {
+      i > 0 and levels[summits[i - 1]] == levels[cell]
+    } by {
+      a_flat_peak_is_listed_in_a_row(tile, levels, steps, summits, i)
+    }
+
     last += Int(steps[cell] & steps[Int(cell) - 1] != on_peak | stay)
     piece_of[cell] = u16(last)
     peaks[last] = levels[cell]
@@ -67,27 +216,44 @@ pub simd fn find(
 
   peaks.truncate(last + 1)
 
-  for _ in 0..max_sweeps {
-    unfinished.truncate(sweep(steps, edit piece_of, edit unfinished))
-    unfinished.reverse()
-  }
-
-  for start in unfinished {
-    for cell in start..start + block_size {
-      if piece_of[cell] == unknown { follow_path(steps, edit piece_of, u16(cell)) }
-    }
-  }
-
   peaks
 }
 
 // Gives each cell in these blocks the piece of the cell that it steps to. Moves the blocks that
 // aren't finished to the front, and returns how many there are.
-simd fn sweep(steps: Plane, edit piece_of: Plane, edit starts: [cells.BlockStart]) -> Int {
+simd fn sweep(
+  climb: ProofOnly<Climb>,
+  steps: Plane,
+  edit piece_of: Plane,
+  edit starts: [cells.BlockStart],
+) -> Int {
+  proved require climb.follows(steps), climb.allows(piece_of)
+  proved require are_blocks(climb.tile, starts), leaves_only(climb.tile, piece_of, starts)
+  claim climb.allows(piece_of) and 0 <= result <= starts.size
+  claim are_blocks(climb.tile, starts[..result])
+    and leaves_only(climb.tile, piece_of, starts[..result])
+
   // Each block is stored after the next is loaded, since a load that overlaps a part of a recent
   // store has to wait for it. The first store goes to the margin.
   var finished = [u16(0); block_size], finished_at = 0, kept = 0
   for i in 0..starts.size {
+    invariant 0 <= kept <= i
+      and climb.allows(piece_of)
+      and climb.may_store(piece_of, finished_at, finished)
+    invariant finished_at == if i == 0 { 0 } else { (old starts)[i - 1] }
+    invariant every later in i..starts.size {
+      starts[later] == (old starts)[later] and every j in 0..kept { starts[j] != starts[later] }
+    }
+
+    invariant are_blocks(climb.tile, starts[..kept])
+    invariant every cell in 0..plane_size {
+      if is_inside(climb.tile, cell)
+          and once_stored(piece_of, finished_at, finished, cell) == unknown {
+        has_block_among(starts, 0, kept, cell) or has_block_among(old starts, i, starts.size, cell)
+      }
+    }
+
+    spec before = piece_of
     at = starts[i]
     step = load(steps, at)
     (up, left) = (load(piece_of, at - stride), load(piece_of, at - 1))
@@ -102,24 +268,62 @@ simd fn sweep(steps: Plane, edit piece_of: Plane, edit starts: [cells.BlockStart
       piece[k] = if direction == slopes.step_down { down[k] } else { piece[k] }
     }
 
+    prove every k in 0..block_size { piece[k] == before[target(at + k, steps[at + k])] }
+    proof a_block_may_be_stored(climb, before, piece_of, finished_at, finished)
+    proof a_block_may_follow_its_steps(climb, before, piece_of, at, piece)
     (finished, finished_at) = (piece, at)
     starts[kept] = at
     kept += Int(masks.bitmask_x32(k => piece[k] == unknown) != 0)
   }
 
+  spec before_last = piece_of
   cells.store(edit piece_of, finished_at, finished)
+  proof a_block_may_be_stored(climb, before_last, piece_of, finished_at, finished)
   kept
 }
 
 const offsets = [0, -stride, -1, 1, stride, 0, 0, 0]
 
 // Walks to a cell whose piece is known, and gives that to every cell on the way.
-inline fn follow_path(steps: Plane, edit piece_of: Plane, start: u16) {
+inline fn follow_path(climb: ProofOnly<Climb>, steps: Plane, edit piece_of: Plane, start: u16) {
+  proved require climb.follows(steps),
+    climb.allows(piece_of),
+    is_ice(climb.tile, climb.levels, start)
+  claim climb.allows(piece_of)
+    and keeps_known(old piece_of, piece_of)
+    and piece_of[start] != unknown
+
   var end = start
-  while piece_of[end] == unknown { end = u16(end + offsets[steps[end] & direction_bits]) }
+  spec var path: List<u16> = [start]
+  while piece_of[end] == unknown {
+    invariant path.size > 0 and path[0] == start and path[path.size - 1] == end
+    invariant every passed in path { is_ice(climb.tile, climb.levels, passed) }
+    invariant every i in 0..path.size - 1 {
+      piece_of[path[i]] == unknown and path[i + 1] == target(path[i], steps[path[i]])
+    }
+
+    end = u16(end + offsets[steps[end] & direction_bits])
+    spec path = path + [end]
+  }
 
   var cell = start
+  spec var walked = 0
   while cell != end {
+    invariant 0 <= walked < path.size
+      and cell == path[walked]
+      and keeps_known(old piece_of, piece_of)
+    invariant walked == 0 or piece_of[start] != unknown
+    invariant every other in 0..plane_size {
+      if piece_of[other] != (old piece_of)[other] {
+        is_ice(climb.tile, climb.levels, other)
+          and piece_of[other] == piece_of[end]
+          and climb.levels[other] <= climb.levels[cell]
+          and (target(other, steps[other]) == cell
+            or piece_of[target(other, steps[other])] == piece_of[end])
+      }
+    }
+
+    spec walked += 1
     piece_of[cell] = piece_of[end]
     cell = u16(cell + offsets[steps[cell] & direction_bits])
   }

@@ -182,7 +182,7 @@ pub fn cross_plateaus(
   count: Int,
   shortcuts: [Shortcut],
 ) {
-  require shortcuts.all(shortcut => not is_inside(tile, shortcut.cell))
+  require shortcuts.all(shortcut => cells.is_outside(tile, shortcut.cell))
   proved require are_sound(tile, levels, steps), holds_flats(tile, levels, queue, count)
   claim are_sound(tile, levels, steps)
 

@@ -47,7 +47,7 @@ pub data Climbed {
 
 pub fn climbed(scene: Scene, tile: Tile) -> Climbed {
   var work = sloped(scene, tile), piece_of = used_plane(), scratch = used_plane()
-  seams = Side.all.map(side => pieces.cut_off(tile, side, edit work.levels, edit work.steps))
+  seams = pieces.cut_out(tile, edit work.levels, edit work.steps)
   peaks = pieces.find(tile, work.levels, work.steps, edit piece_of, edit scratch)
   Climbed { levels: work.levels, steps: work.steps, seams, piece_of, peaks }
 }
