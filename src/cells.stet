@@ -20,6 +20,7 @@ pub type Plane = [u16; plane_size]
 
 // A *block* is a part of a row that's worked on as one vector.
 pub const block_size = 32
+pub const row_blocks = stride / block_size
 pub type Block = [u16; block_size]
 pub type BlockStart = Int where stride <= it <= stride * (stride - 1) - block_size
 
@@ -119,6 +120,24 @@ fn find_set_bits() -> [[Bit; 8]; 256] {
 }
 
 pub spec fn has_bit(mask: u32, k: Int) -> Bool { 0 <= k < block_size and (mask >> k) & 1 == 1 }
+
+// Returns a mask for each block of a row, which has the columns in a range.
+pub inline fn column_masks(from: Size, to: Size) -> [u32; row_blocks] {
+  claim every column in 0..stride {
+    has_bit(result[column / block_size], column % block_size) == (from <= column < to)
+  }
+
+  var masks = [u32(0); row_blocks]
+  for column in from..to {
+    invariant every other in 0..stride {
+      has_bit(masks[other / block_size], other % block_size) == (from <= other < column)
+    }
+
+    masks[column / block_size] |= u32(1) << (column % block_size)
+  }
+
+  masks
+}
 
 // `cells` has the cells of a block that the first `size` bits of `mask` stand for, in order.
 pub spec fn lists_bits(cells: [u16], start: Int, mask: u32, size: Int) -> Bool {

@@ -187,3 +187,29 @@ pub spec fn Chart.may_choose(self, region: Int, parent: Int, limit: Int) -> Bool
     contact.touches(region) and contact.touches(parent) and @may_merge(region, contact, limit)
   }
 }
+
+// The crack is faint for the lower of the two peaks, so they may yet merge.
+pub spec fn Contact.is_undecided(self, peaks: [u16], limit: Int) -> Bool {
+  peaks.get(@a) is some(a) and peaks.get(@b) is some(b) and min(a, b) - @level < limit
+}
+
+pub spec fn Contact.sides(self) -> (Int, Int) { (min(@a, @b), max(@a, @b)) }
+
+// One of these is between the same two regions, and ranks at least as high.
+pub spec fn Contact.is_matched_in(self, contacts: [Contact]) -> Bool {
+  any other in contacts { other.sides() == @sides() and not @outranks(other) }
+}
+
+// It may be there with its sides swapped.
+pub spec fn Contact.is_one_of(self, contacts: [Contact]) -> Bool {
+  any other in contacts {
+    other.sides() == @sides() and other.level == @level and other.place == @place
+  }
+}
+
+// `kept` has the best crossing of each pair of regions that may yet merge, and makes none up.
+pub spec fn keeps_undecided(all: [Contact], kept: [Contact], peaks: [u16], limit: Int) -> Bool {
+  (every contact in all {
+    if contact.is_undecided(peaks, limit) { contact.is_matched_in(kept) }
+  }) and every contact in kept { contact.is_one_of(all) }
+}

@@ -4,11 +4,12 @@
 // of the loop has either joined both sides, or shown that both are deep. So each square of four
 // pixels rules out one of its crossings, which leaves about a third of them.
 import masks
-import ./cells { Block, Plane, block_size, load, stride }
+import ./cells { Block, Plane, block_size, load, plane_size, row_blocks, stride }
+import ./charts { Contact }
 import ./merging
 import ./pictures { Length }
 import ./pieces { max_pieces, no_crack }
-import ./slopes { on_peak }
+import ./slopes { is_ice, on_peak }
 import ./tiles { Tile }
 
 // A crossing inside a tile. From the highest bit down it has its level, its place counted
@@ -18,8 +19,6 @@ pub type Link = u64
 const place_shift = 31
 const last_place = 2 * stride * stride - 1
 const level_shift = 48
-
-const row_blocks = stride / block_size
 
 // The crossing goes from `cell` to the one on its right or below it.
 pub inline fn link(level: u16, cell: u16, is_downward: Bool, a: u16, b: u16) -> Link {
@@ -43,6 +42,35 @@ pub inline fn sides(link: Link) -> (u16, u16) {
 // Each region's brightest crossing.
 pub type Best = [Link; 1 << 16]
 
+pub spec fn touches(link: Link, region: Int) -> Bool {
+  sides(link).0 == region or sides(link).1 == region
+}
+
+// `best` has the highest of each region's links, or 0 if it has none.
+pub spec fn are_noted(links: [Link], best: Best) -> Bool {
+  (every link in links { link <= best[sides(link).0] and link <= best[sides(link).1] })
+    and every region in 0..best.size {
+      best[region] == 0 or (touches(best[region], region) and links.has(best[region]))
+    }
+}
+
+// The same, for links that were noted in a table that wasn't clear.
+spec fn were_noted(links: [Link], before: Best, after: Best) -> Bool {
+  (every link in links {
+    link <= after[sides(link).0] and link <= after[sides(link).1]
+  })
+    and every region in 0..after.size {
+      after[region] == before[region]
+        or (after[region] > before[region]
+          and touches(after[region], region)
+          and links.has(after[region]))
+    }
+}
+
+pub spec fn is_clear(best: Best) -> Bool {
+  every region in 0..best.size { best[region] == 0 }
+}
+
 pub inline fn note_best(edit best: Best, link: Link, a: u16, b: u16) {
   best[a] = max(best[a], link)
   best[b] = max(best[b], link)
@@ -58,6 +86,21 @@ pub fn place(link: Link) -> (u16, Bool) {
 
 spec fn has_parts(link: Link, height: u16, start: (u16, Bool), regions: (u16, u16)) -> Bool {
   level(link) == height and place(link) == start and sides(link) == regions
+}
+
+pub spec fn contact(link: Link) -> Contact {
+  Contact {
+    a: sides(link).0,
+    b: sides(link).1,
+    level: level(link),
+    place: 2 * Int(place(link).0) + Int(place(link).1),
+  }
+}
+
+pub spec fn contacts(links: [Link]) -> [Contact] { links.map(link => contact(link)) }
+
+pub proof fn higher_links_are_never_outranked(lower: Link, higher: Link) {
+  claim if lower <= higher { not contact(lower).outranks(contact(higher)) }
 }
 
 // Returns the rank in the whole picture of one of a tile's links.
@@ -77,6 +120,30 @@ pub proof fn links_compare_as_ranks(first: Link, second: Link, tile: Tile, pictu
   claim (first < second) == (rank(first, tile, picture_width) < rank(second, tile, picture_width))
 }
 
+spec fn is_crossing(
+  tile: Tile,
+  levels: Plane,
+  piece_of: Plane,
+  cell: Int,
+  is_downward: Bool,
+) -> Bool {
+  next = cell + if is_downward { stride } else { 1 }
+  is_ice(tile, levels, cell) and levels[next] != 0 and piece_of[cell] != piece_of[next]
+}
+
+// The link has the pieces of two pixels that share a side, and the darker one's level. Only on a
+// flat peak does it have no crack.
+pub spec fn is_true(link: Link, tile: Tile, levels: Plane, steps: Plane, piece_of: Plane) -> Bool {
+  opaque
+
+  (cell, is_downward) = place(link)
+  next = Int(cell) + if is_downward { stride } else { 1 }
+  is_on_peak = min(steps[cell], steps[next]) >= on_peak
+  is_crossing(tile, levels, piece_of, cell, is_downward)
+    and sides(link) == (piece_of[cell], piece_of[next])
+    and (level(link) == min(levels[cell], levels[next]) or (is_on_peak and level(link) == no_crack))
+}
+
 // Puts the links at the start of `links`, which grows if it has to, and returns how many there are.
 // It also notes them in `best`. Every side of the tile has to be cut off. `across` and `down` are
 // scratch space.
@@ -90,10 +157,19 @@ pub fn find(
   edit links: List<Link>,
   edit best: Best,
 ) -> Int {
+  proved require is_clear(best)
+  proved require every cell in 0..plane_size {
+    if cells.is_inside(tile, cell) { piece_of[cell] < max_pieces }
+  }
+
+  claim 0 <= result <= links.size and are_noted(links[..result], best)
+  claim every found in links[..result] { is_true(found, tile, levels, steps, piece_of) }
+
   (across_count, down_count) = list_candidates(tile, levels, piece_of, edit across, edit down)
   links.grow_to(across_count + down_count, 0)
 
   add_links(
+    proof_only(tile),
     levels,
     steps,
     piece_of,
@@ -104,6 +180,7 @@ pub fn find(
   )
   count = across_count + down_count
   add_links(
+    proof_only(tile),
     levels,
     steps,
     piece_of,
@@ -112,10 +189,12 @@ pub fn find(
     edit links[across_count..count],
     edit best,
   )
+  prove links[..count] == links[..across_count] + links[across_count..count]
   count
 }
 
 inline fn add_links(
+  tile: ProofOnly<Tile>,
   levels: Plane,
   steps: Plane,
   piece_of: Plane,
@@ -125,8 +204,17 @@ inline fn add_links(
   edit best: Best,
 ) {
   require links.size == from.size
+  proved require every cell in from {
+    is_crossing(tile, levels, piece_of, cell, is_downward) and piece_of[cell] < max_pieces
+  }
+
+  claim were_noted(links, old best, best)
+  claim every found in links { is_true(found, tile, levels, steps, piece_of) }
 
   for i, cell in from {
+    invariant were_noted(links[..i], old best, best)
+    invariant every done in 0..i { is_true(links[done], tile, levels, steps, piece_of) }
+
     next = Int(cell) + if is_downward { stride } else { 1 }
     var height = min(levels[cell], levels[next])
 
@@ -141,6 +229,18 @@ inline fn add_links(
   }
 }
 
+spec fn lists_crossings(
+  tile: Tile,
+  levels: Plane,
+  piece_of: Plane,
+  list: Plane,
+  count: Int,
+  is_downward: Bool,
+) -> Bool {
+  0 <= count <= plane_size
+    and every i in 0..count { is_crossing(tile, levels, piece_of, list[i], is_downward) }
+}
+
 // Lists the cells whose crossing to the right, and those whose crossing down, isn't ruled out.
 // Each lane has the square whose top left corner is its cell.
 simd fn list_candidates(
@@ -150,15 +250,17 @@ simd fn list_candidates(
   edit across: Plane,
   edit down: Plane,
 ) -> (Int, Int) {
-  var inside = [u32(0); row_blocks]
+  claim lists_crossings(tile, levels, piece_of, across, result.0, false)
+  claim lists_crossings(tile, levels, piece_of, down, result.1, true)
+
+  inside = cells.column_masks(cells.margin, cells.margin + tile.width)
   var lowest_from_above = [u32(0); row_blocks]
   var lowest_from_left: u32 = 0
-  for column in cells.margin..cells.margin + tile.width {
-    inside[column / block_size] |= u32(1) << (column % block_size)
-  }
-
   var across_count = 0, down_count = 0
   cells.each_block(tile, 0, at => {
+    invariant lists_crossings(tile, levels, piece_of, across, across_count, false)
+    invariant lists_crossings(tile, levels, piece_of, down, down_count, true)
+
     block = at % stride / block_size
     piece = load(piece_of, at)
     (next_piece, piece_below) = (load(piece_of, at + 1), load(piece_of, at + stride))
@@ -193,6 +295,20 @@ simd fn list_candidates(
     lowest_from_above[block] = drops_bottom
     lowest_from_left = drops_right >> (block_size - 1)
 
+    prove every k in 0..block_size {
+      cells.has_bit(inside[block], k) == cells.is_inside(tile, at + k)
+    } by {
+      prove (at % stride + k) / block_size == block and (at % stride + k) % block_size == k
+    }
+
+    prove every k in 0..block_size {
+      if cells.has_bit(found_across, k) { is_crossing(tile, levels, piece_of, at + k, false) }
+    }
+
+    prove every k in 0..block_size {
+      if cells.has_bit(found_down, k) { is_crossing(tile, levels, piece_of, at + k, true) }
+    }
+
     cells.list_cells(edit across, edit across_count, at, found_across)
     cells.list_cells(edit down, edit down_count, at, found_down)
   })
@@ -202,6 +318,16 @@ simd fn list_candidates(
 
 // Returns the levels of the crossings between two blocks. Within a piece there's no crack.
 inline fn side_levels(levels: Plane, piece_of: Plane, a: Int, b: Int) -> Block {
+  claim 0 <= min(a, b) and max(a, b) + block_size <= plane_size
+  claim every k in 0..block_size {
+    result[k]
+      == if piece_of[a + k] == piece_of[b + k] {
+        no_crack
+      } else {
+        min(levels[a + k], levels[b + k])
+      }
+  }
+
   (level_a, level_b) = (load(levels, a), load(levels, b))
   (piece_a, piece_b) = (load(piece_of, a), load(piece_of, b))
   var found = [u16(0); block_size]

@@ -231,44 +231,44 @@ fn renumber(edit crossings: List<Crossing>, numbers: [u32]) {
   crossings.truncate(kept)
 }
 
-pub spec fn Crossing.sides(self) -> (u32, u32) { (min(@a, @b), max(@a, @b)) }
-
-spec fn Regions.has_crossing(self, sides: (u32, u32), rank: u64) -> Bool {
-  any crossing in @crossings { crossing.sides() == sides and crossing.rank == rank }
-}
-
-spec fn Regions.is_undecided(self, crossing: Crossing, limit: Int) -> Bool {
-  crossing.sides().1 < @peaks.size
-    and min(@peaks[crossing.a], @peaks[crossing.b]) - level_of(crossing.rank) < limit
-}
-
 // Returns the crossings that could still merge two regions: the brightest between each pair, if
 // it's faint. Peaks only rise, so a crack that's deep now stays deep.
 pub fn Regions.undecided_crossings(self, limit: Limit) -> List<Crossing> {
-  claim every crossing in @crossings {
-    if @is_undecided(crossing, limit) {
-      any kept in result {
-        kept.sides() == crossing.sides() and kept.rank >= crossing.rank
-      }
-    }
-  }
-
-  claim every kept in result { @has_crossing(kept.sides(), kept.rank) }
+  claim charts.keeps_undecided(contacts(@crossings), contacts(result), @peaks, limit)
 
   var brightest = Map<(u32, u32), Rank>()
   for done, Crossing { a, b, rank } in @crossings {
     invariant every earlier in @crossings[..done] {
-      if @is_undecided(earlier, limit) {
+      if earlier.contact().is_undecided(@peaks, limit) {
         brightest.get(earlier.sides()) is some(best) and best >= earlier.rank
       }
     }
 
-    invariant every sides, best in brightest { sides.0 <= sides.1 and @has_crossing(sides, best) }
+    invariant every sides, best in brightest { has_crossing(@crossings, sides, best) }
 
     if not is_faint(min(@peaks[a], @peaks[b]), rank, limit) { continue }
     edit best = brightest.get_or_insert((min(a, b), max(a, b)), rank)
     best = max(best, rank)
   }
 
-  brightest.map(((a, b), rank) => Crossing { a, b, rank })
+  kept = brightest.map(((a, b), rank) => Crossing { a, b, rank })
+  prove every sides, best in brightest { has_crossing(kept, sides, best) }
+  prove every crossing in @crossings {
+    if crossing.contact().is_undecided(@peaks, limit) {
+      crossing.contact().is_matched_in(contacts(kept))
+    }
+  }
+
+  prove every crossing in kept {
+    has_crossing(@crossings, crossing.sides(), crossing.rank)
+      and crossing.contact().is_one_of(contacts(@crossings))
+  }
+
+  kept
+}
+
+spec fn Crossing.sides(self) -> (u32, u32) { (min(@a, @b), max(@a, @b)) }
+
+spec fn has_crossing(crossings: [Crossing], sides: (u32, u32), rank: u64) -> Bool {
+  any crossing in crossings { crossing.sides() == sides and crossing.rank == rank }
 }

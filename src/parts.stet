@@ -24,6 +24,8 @@ pub data Edge { regions: List<u16>, levels: List<u16> }
 
 // Making one of these takes longer than dividing a tile, so it's used for many.
 pub type Workspace { planes: Box<Planes>, tables: Box<joining.Tables>, links: List<Link> }
+  // No tile's links are left behind for the next.
+  claim crossings.is_clear(@tables.best)
 
 data Planes {
   levels: Plane = [0; plane_size],

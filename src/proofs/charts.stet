@@ -242,6 +242,8 @@ proof fn cracks_are_kept_twice(
 
 // The contacts that are still between two regions.
 pub spec fn renumbered(contacts: [Contact], numbers: [Int]) -> [Contact] {
+  claim every moved in result { moved.a != moved.b }
+
   last = contacts.last() else return []
   moved = last.renumbered(numbers)
   rest = renumbered(contacts[..contacts.size - 1], numbers)
