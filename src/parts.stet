@@ -1,5 +1,9 @@
 // Divides one tile by itself, as far as it can be.
+part proofs/parts
+
 import ./cells { Plane, plane_size }
+import ./charts
+import ./pictures
 import ./crossings { Link }
 import ./joining
 import ./merging { Limit }
@@ -17,6 +21,16 @@ pub data Part {
   shapes: List<Shape>,
   links: List<Link>,
   edges: List<Edge>,  // for each side
+}
+
+// Water is in region 0, and ice is in another, whose peak is at least as bright.
+spec fn Part.shows(self, x: Int, y: Int, brightness: Int, water: u16) -> Bool {
+  region = @runs.region_at(x, y) else return false
+  if brightness <= water {
+    region == 0
+  } else {
+    0 < region < @peaks.size and brightness <= @peaks[region]
+  }
 }
 
 // Each pixel's region, and the level of its crossing to the next tile, which is 0 if there's none.
@@ -49,6 +63,15 @@ pub fn Workspace.divide(
   limit: Limit,
   known: [Shortcut]?,
 ) -> Part? {
+  claim if known is not none { result is not none }
+  claim if result is some(part) {
+    every y in 0..tile.height {
+      every x in 0..tile.width {
+        part.shows(x, y, window.pixel(tile.left + x, tile.top + y), water)
+      }
+    }
+  }
+
   edit planes = @planes
   in_window = window.locate(tile)
   cells.read_levels(window.picture, in_window, water, edit planes.levels)
@@ -77,14 +100,7 @@ pub fn Workspace.divide(
   seams = pieces.cut_out(tile, edit planes.levels, edit planes.steps)
   peaks = pieces.find(tile, planes.levels, planes.steps, edit planes.piece_of, edit planes.scratch)
 
-  var ceilings = copy peaks
-  for side in Side.all {
-    for along, level in seams[Int(side)] {
-      edit ceiling = ceilings[planes.piece_of[cells.edge_cell(tile, side, along)]]
-      ceiling = max(ceiling, u16(level != 0) * window.picture.white)
-    }
-  }
-
+  ceilings = ceilings_of(tile, planes.piece_of, peaks, seams, window.picture.white)
   link_count = crossings.find(
     tile,
     planes.levels,
@@ -96,7 +112,12 @@ pub fn Workspace.divide(
     edit @tables.best,
   )
 
+  spec piece_of = planes.piece_of
+  spec chart = joining.chart_of(ceilings, @links[..link_count])
+  proof links_are_on_ice(tile, planes.levels, planes.steps, piece_of, peaks, @links[..link_count])
   joined = joining.join(peaks, ceilings, edit @links[..link_count], limit, edit @tables)
+  proof charts.water_stays_apart(chart, joined.chart, joining.as_ints(joined.region_of), limit)
+  proof regions_cover_the_ice(tile, planes.levels, piece_of, peaks, joined.region_of, joined.peaks)
   (found, shapes) = runs.encode(
     tile,
     edit planes.piece_of,
@@ -104,14 +125,82 @@ pub fn Workspace.divide(
     joined.peaks.size,
     edit planes.scratch,
   )
+  prove every link in joined.links {
+    crossings.contacts(joined.links).has(crossings.contact(link)) and not crossings.touches(link, 0)
+  }
+
+  edges = edges_of(tile, planes.piece_of, seams)
+  part = Part { runs: found, peaks: joined.peaks, shapes, links: joined.links, edges }
+  prove every y in 0..tile.height {
+    every x in 0..tile.width {
+      part.shows(x, y, window.pixel(tile.left + x, tile.top + y), water)
+    }
+  } by {
+    prove cells.is_inside(tile, cells.cell(x, y))
+    prove planes.levels[cells.cell(x, y)]
+      == pictures.ice_level(window.picture.pixel(in_window.left + x, in_window.top + y), water)
+  }
+
+  part
+}
+
+// A piece that touches ice in another tile may be part of a basin whose peak is as high as white.
+inline fn ceilings_of(
+  tile: Tile,
+  piece_of: Plane,
+  peaks: [u16],
+  seams: [List<u16>],
+  white: u16,
+) -> List<u16> {
+  claim result.size == peaks.size and every piece, peak in peaks { peak <= result[piece] }
+  claim every side in Side.all {
+    opens_pieces(tile, side, seams.get(Int(side)) else [], piece_of, result, white)
+  }
+
+  var ceilings = peaks.list()
+  for i, side in Side.all {
+    invariant ceilings.size == peaks.size and every piece, peak in peaks { peak <= ceilings[piece] }
+    invariant every done in Side.all[..i] {
+      opens_pieces(tile, done, seams.get(Int(done)) else [], piece_of, ceilings, white)
+    }
+
+    spec before = ceilings
+    for along, level in seams[Int(side)] {
+      invariant ceilings.size == before.size
+        and every piece, ceiling in before { ceiling <= ceilings[piece] }
+      invariant opens_pieces(tile, side, seams[Int(side)][..along], piece_of, ceilings, white)
+
+      edit ceiling = ceilings[piece_of[cells.edge_cell(tile, side, along)]]
+      ceiling = max(ceiling, u16(level != 0) * white)
+    }
+  }
+
+  ceilings
+}
+
+spec fn opens_pieces(
+  tile: Tile,
+  side: Side,
+  seam: [u16],
+  piece_of: Plane,
+  ceilings: [u16],
+  white: u16,
+) -> Bool {
+  every along in 0..min(seam.size, tile.edge_length(side)) {
+    if seam[along] != 0 {
+      ceilings.get(piece_of[cells.edge_cell(tile, side, along)]) is some(ceiling)
+        and ceiling >= white
+    }
+  }
+}
+
+inline fn edges_of(tile: Tile, region_of: Plane, take seams: List<List<u16>>) -> List<Edge> {
   var edges = List<Edge>()
   for i, levels in take seams {
-    regions = List.filled_by(
-      levels.size,
-      along => planes.piece_of[cells.edge_cell(tile, Side.all[i], along)],
-    )
+    regions =
+      List.filled_by(levels.size, along => region_of[cells.edge_cell(tile, Side.all[i], along)])
     edges.push(Edge { regions, levels })
   }
 
-  Part { runs: found, peaks: joined.peaks, shapes, links: joined.links, edges }
+  edges
 }

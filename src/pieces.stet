@@ -70,6 +70,13 @@ pub spec fn cover_the_ice(tile: Tile, levels: Plane, piece_of: Plane, peaks: [u1
   }
 }
 
+// One of the piece's pixels has this level.
+pub spec fn reaches(tile: Tile, levels: Plane, piece_of: Plane, piece: Int, level: u16) -> Bool {
+  any cell in 0..plane_size {
+    is_inside(tile, cell) and piece_of[cell] == piece and levels[cell] == level
+  }
+}
+
 spec fn may_hold(tile: Tile, levels: Plane, peaks: [u16], cell: Int, piece: u16) -> Bool {
   if is_ice(tile, levels, cell) {
     0 < piece < peaks.size and levels[cell] <= peaks[piece]
@@ -88,6 +95,7 @@ pub simd fn find(
 ) -> List<u16> {
   proved require is_cut_out(tile, levels, steps)
   claim 1 <= result.size <= max_pieces and cover_the_ice(tile, levels, piece_of, result)
+  claim every piece in 1..result.size { reaches(tile, levels, piece_of, piece, result[piece]) }
 
   // A pixel is in the same piece as the one that it steps to.
   claim every cell in 0..plane_size {
@@ -100,8 +108,10 @@ pub simd fn find(
   peaks = number_summits(tile, levels, steps, scratch[..summit_count], edit piece_of)
 
   var unfinished = blocks
+  spec at_summits = piece_of
   spec climb = Climb { tile, levels, steps, peaks }
   for _ in 0..max_sweeps {
+    invariant keeps_known(at_summits, piece_of)
     invariant climb.allows(piece_of)
       and are_blocks(tile, unfinished)
       and leaves_only(tile, piece_of, unfinished)
@@ -112,9 +122,11 @@ pub simd fn find(
   }
 
   for i, start in unfinished {
+    invariant keeps_known(at_summits, piece_of)
     invariant climb.allows(piece_of) and leaves_only(tile, piece_of, unfinished[i..])
 
     for cell in start..start + block_size {
+      invariant keeps_known(at_summits, piece_of)
       invariant climb.allows(piece_of) and leaves_only(tile, piece_of, unfinished[i..])
       invariant every done in start..cell { piece_of[done] != unknown }
 
@@ -184,6 +196,8 @@ inline fn number_summits(
 ) -> List<u16> {
   proved require is_cut_out(tile, levels, steps), lists_summits(tile, steps, summits, plane_size)
   proved require is_all_unknown(tile, levels, piece_of)
+  claim never panics
+  claim every piece in 1..result.size { reaches(tile, levels, piece_of, piece, result[piece]) }
   claim 1 <= result.size <= max_pieces
     and Climb { tile, levels, steps, peaks: result }.allows(piece_of)
   claim every cell in 0..plane_size {
@@ -194,6 +208,10 @@ inline fn number_summits(
 
   var peaks = List<u16>.filled(summits.size + 1, 0), last = 0
   for i, cell in summits {
+    invariant every piece in 1..min(last + 1, peaks.size) {
+      reaches(tile, levels, piece_of, piece, peaks[piece])
+    }
+
     invariant 0 <= last <= i and peaks.size == summits.size + 1
     invariant if i > 0 { last > 0 and peaks[last] == levels[summits[i - 1]] }
     invariant Climb { tile, levels, steps, peaks: peaks[..last + 1] }.allows(piece_of)
@@ -229,7 +247,9 @@ simd fn sweep(
 ) -> Int {
   proved require climb.follows(steps), climb.allows(piece_of)
   proved require are_blocks(climb.tile, starts), leaves_only(climb.tile, piece_of, starts)
-  claim climb.allows(piece_of) and 0 <= result <= starts.size
+  claim climb.allows(piece_of)
+    and keeps_known(old piece_of, piece_of)
+    and 0 <= result <= starts.size
   claim are_blocks(climb.tile, starts[..result])
     and leaves_only(climb.tile, piece_of, starts[..result])
 
@@ -237,6 +257,7 @@ simd fn sweep(
   // store has to wait for it. The first store goes to the margin.
   var finished = [u16(0); block_size], finished_at = 0, kept = 0
   for i in 0..starts.size {
+    invariant keeps_known(old piece_of, piece_of)
     invariant 0 <= kept <= i
       and climb.allows(piece_of)
       and climb.may_store(piece_of, finished_at, finished)

@@ -15,6 +15,45 @@ pub data Shape {
   sum_of_y: u64 = 0,
 }
 
+// A shape whose numbers have no limits, for claims.
+pub spec data Measures {
+  pixels: Int = 0,
+  first_x: Int = largest,
+  left: Int = largest,
+  top: Int = largest,
+  right: Int = 0,
+  bottom: Int = 0,
+  sum_of_x: Int = 0,
+  sum_of_y: Int = 0,
+}
+
+pub spec fn Shape.measures(self) -> Measures {
+  Measures {
+    pixels: @pixels,
+    first_x: @first_x,
+    left: @left,
+    top: @top,
+    right: @right,
+    bottom: @bottom,
+    sum_of_x: Int(@sum_of_x),
+    sum_of_y: Int(@sum_of_y),
+  }
+}
+
+// Pixels are added in reading order.
+pub spec fn Measures.with_pixel(self, x: Int, y: Int) -> Measures {
+  Measures {
+    pixels: @pixels + 1,
+    first_x: if @pixels == 0 { x } else { @first_x },
+    left: if @pixels == 0 { x } else { min(@left, x) },
+    top: if @pixels == 0 { y } else { @top },
+    right: max(@right, x),
+    bottom: y,
+    sum_of_x: @sum_of_x + x,
+    sum_of_y: @sum_of_y + y,
+  }
+}
+
 pub fn Shape.add(edit self, other: Shape) {
   if (other.top, other.first_x) < (@top, @first_x) { (@top, @first_x) = (other.top, other.first_x) }
   @pixels += other.pixels

@@ -24,6 +24,9 @@ pub data Area { left: Coordinate, top: Coordinate, width: Length, height: Length
 // A part of the picture that has been read, as a picture of its own, and where that begins.
 pub data Window { left: Coordinate, top: Coordinate, picture: Picture }
 
+// The coordinates are the whole picture's.
+pub spec fn Window.pixel(self, x: Int, y: Int) -> Int { @picture.pixel(x - @left, y - @top) }
+
 // Returns one of the whole picture's tiles, as it lies in the window.
 pub fn Window.locate(self, tile: Tile) -> Tile {
   Tile { ..tile, left: tile.left - @left, top: tile.top - @top }
