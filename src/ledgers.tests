@@ -1,3 +1,6 @@
+import sim
+import tasks
+
 fn with_pixels(pixels: u32) -> Shape { Shape { pixels, first_x: 0, left: 0, top: 0 } }
 
 test "labels wait for regions that may merge, but not for the oldest" {
@@ -17,4 +20,15 @@ test "labels wait for regions that may merge, but not for the oldest" {
 
   ledger.finish(a, with_pixels(9))
   expect ledger.census.page(0).map(shape => shape.pixels) == [9, 2, 4]
+}
+
+test "asking for a forgotten id stops the run, and doesn't get the oldest floe's label" {
+  var ledger = Ledger.new()
+  (tall, short) = (ledger.new_id(), ledger.new_id())
+  ledger.finish(short, with_pixels(2))
+  ledger.keep_only(ledger.give_labels([tall]))
+  expect ledger.label(tall) == 1
+
+  sim.allow_panics(1)
+  expect tasks.isolated(() => ledger.label(short)) fails tasks.StopReport { .. }
 }

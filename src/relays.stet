@@ -40,6 +40,6 @@ pub fn Relay.resume(edit self) -> Size {
 }
 
 pub fn Relay.take_census(edit self) -> Census {
-  var survey = @survey.take() else panic("no turn is under way")
-  survey.take_census()
+  survey = @survey.take() else panic("no turn is under way")
+  survey.into_census()
 }

@@ -2,6 +2,8 @@
 //
 // A region is *unfinished* while it touches the ice below the last band, or might merge with one
 // that does. Only those are carried on to the next band.
+part proofs/seams
+
 import ./bands { Band, LabeledTile }
 import ./censuses { Census }
 import ./crossings
@@ -20,6 +22,8 @@ pub type Survey {
   waiting: Deque<Waiting> = Deque(),
   ledger: Ledger = Ledger.new(),
 }
+  // No id is forgotten, or is due to be, while anything still needs it.
+  claim forgets_in_turn(@ledger, @unfinished.ids, @waiting.items())
 
 // Region 0 is the water.
 data Unfinished {
@@ -42,72 +46,106 @@ pub fn Survey.new(grid: Grid, limit: Limit) -> Survey { Survey { grid, limit } }
 pub fn Survey.add(edit self, take part: Part) {
   @parts.push(part)
   @tiles_added += 1
-  if @parts.size == @grid.columns() { @merge_band() }
+  if @parts.size < @grid.columns() { return }
+
+  first_tile = @tiles_added - @parts.size
+  spec ids = @unfinished.ids
+  spec ledger = @ledger
+  next = merge_band(@grid, @limit, first_tile, @parts.take(), edit @unfinished, edit @ledger)
+  proof a_band_needs_nothing_forgotten(
+    ledger,
+    @ledger,
+    ids,
+    @unfinished.ids,
+    @waiting.items(),
+    next,
+  )
+  @waiting.push_back(next)
 }
 
 // Returns the next band, if all of its labels are certain. After the last tile they all are.
 pub fn Survey.next_band(edit self) -> Band? {
   if (try @waiting.first()).id_count > @ledger.labeled { return none }
-  next = try @waiting.pop_front()
-  var band = take next.band
-  for edit tile in band.tiles {
-    for edit label in tile.labels { label = @ledger.label(label) }
+  spec queue = @waiting.items()
+  spec ledger = @ledger
+  Waiting { band, in_use, .. } = take try @waiting.pop_front()
+  labeled = with_labels(band, @ledger)
+  @ledger.keep_only(in_use)
+  proof only_the_first_band_needed_them(ledger, @ledger, @unfinished.ids, queue)
+  labeled
+}
+
+// Replaces each id with its label.
+fn with_labels(take band: Band, ledger: Ledger) -> Band {
+  proved require uses_only(band, ledger.kept)
+  claim result.height == old band.height and result.tiles.size == old band.tiles.size
+  claim every i, tile in old band.tiles { is_labeled(tile, result.tiles[i], ledger.given) }
+
+  for i, edit tile in band.tiles {
+    invariant every j, before in old band.tiles {
+      if j < i { is_labeled(before, band.tiles[j], ledger.given) } else { band.tiles[j] == before }
+    }
+
+    give_labels(edit tile.labels, ledger)
   }
 
-  @ledger.keep_only(next.in_use)
   band
 }
 
+spec fn is_labeled(before: LabeledTile, after: LabeledTile, given: [u32]) -> Bool {
+  after.width == before.width
+    and after.runs == before.runs
+    and after.labels.size == before.labels.size
+    and every region, id in before.labels { after.labels[region] == given.get(id) }
+}
+
+inline fn give_labels(edit ids: [u32], ledger: Ledger) {
+  proved require every id in ids { ledger.kept.has(id) }
+  claim every i, id in old ids { ids[i] == ledger.given.get(id) }
+
+  for edit id in ids { id = ledger.label(id) }
+}
+
 // Call this after the last tile.
-pub fn Survey.take_census(edit self) -> Census { @ledger.take_census() }
+pub fn Survey.into_census(take self) -> Census { (take @ledger).into_census() }
 
-fn Survey.merge_band(edit self) {
-  found = @parts.take()
-  var earlier = replace(edit @unfinished, Unfinished {})
-  first_tile = @tiles_added - found.size
+// Merges a band's regions with each other, and with those that were unfinished above it.
+fn merge_band(
+  grid: Grid,
+  limit: Limit,
+  first_tile: Size,
+  take found: List<Part>,
+  edit unfinished: Unfinished,
+  edit ledger: Ledger,
+) -> Waiting {
+  proved require are_ids(unfinished.ids), every id in unfinished.ids { ledger.kept.has(id) }
+  proved require ledger.needs_only(ledger.kept, 0)
+  claim follows_on(old ledger, ledger, old unfinished.ids, unfinished.ids, result)
 
-  // The regions from earlier bands come first, and then each tile's, whose water is left unused.
-  var starts = List<u32>()
-  for part in found {
-    starts.push(u32(earlier.regions.peaks.size))
-    earlier.regions.peaks.extend(part.peaks)
-  }
-
+  var earlier = replace(edit unfinished, Unfinished {})
   edit regions = earlier.regions
-  regions.is_open = List.filled(regions.peaks.size, false)
-  for i, part in found {
-    tile = @grid.tile(first_tile + i)
-    add_links(@grid, tile, part, starts[i], edit regions.crossings)
-    if i > 0 {
-      left = found[i - 1].edges[Int(Side.right)]
-      add_seam(@grid, tile, :left, part, starts[i], left, a => starts[i - 1] + a, edit regions)
-    }
-
-    if earlier.edges.get(i) is some(above) {
-      add_seam(@grid, tile, :up, part, starts[i], above.edge, a => above.numbers[a], edit regions)
-    }
-
-    below = part.edges[Int(Side.down)]
-    for x, region in below.regions { regions.is_open[starts[i] + region] |= below.levels[x] != 0 }
-  }
-
-  merged = regions.merge(@limit)
+  starts = add_parts(grid, first_tile, found, earlier.edges, edit regions)
+  merged = regions.merge(limit)
   var totals = List.filled(regions.peaks.size, Shape {})
   for region, shape in earlier.shapes { totals[merged[region]].add(shape) }
   for i, part in found {
     for region, shape in part.shapes { totals[merged[starts[i] + region]].add(shape) }
   }
 
-  ids = @assign_ids(earlier.ids, merged, totals)
-  numbers = @carry_on(regions, totals, ids)
-  in_use = @ledger.give_labels(@unfinished.ids[1..])
+  ids = assign_ids(grid, earlier.ids, merged, totals, edit ledger)
+  numbers = carry_on(regions, limit, totals, ids, edit unfinished, edit ledger)
+  in_use = ledger.give_labels(unfinished.ids[1..])
 
   var labeled = List<LabeledTile>()
   for i, part in take found {
+    invariant every tile in labeled {
+      every id in tile.labels { ids.has(id) }
+    }
+
     own = merged[starts[i]..starts[i] + part.peaks.size]
     edge = part.edges[Int(Side.down)]
-    @unfinished.edges.push(LowerEdge { edge, numbers: own.map(region => numbers[region]) })
-    width = @grid.tile(first_tile + i).width
+    unfinished.edges.push(LowerEdge { edge, numbers: own.map(region => numbers[region]) })
+    width = grid.tile(first_tile + i).width
     labeled.push(LabeledTile {
       width,
       runs: take part.runs,
@@ -115,8 +153,43 @@ fn Survey.merge_band(edit self) {
     })
   }
 
-  band = Band { height: @grid.tile(first_tile).height, tiles: labeled }
-  @waiting.push_back(Waiting { band, id_count: @ledger.id_count(), in_use })
+  band = Band { height: grid.tile(first_tile).height, tiles: labeled }
+  Waiting { band, id_count: ledger.id_count(), in_use }
+}
+
+// Adds each tile's regions after those from earlier bands, with their crossings. Returns the number
+// that each tile's region 0 gets, which is left unused.
+fn add_parts(
+  grid: Grid,
+  first_tile: Size,
+  found: [Part],
+  edges: [LowerEdge],
+  edit regions: Regions,
+) -> List<u32> {
+  var starts = List<u32>()
+  for part in found {
+    starts.push(u32(regions.peaks.size))
+    regions.peaks.extend(part.peaks)
+  }
+
+  regions.is_open = List.filled(regions.peaks.size, false)
+  for i, part in found {
+    tile = grid.tile(first_tile + i)
+    add_links(grid, tile, part, starts[i], edit regions.crossings)
+    if i > 0 {
+      left = found[i - 1].edges[Int(Side.right)]
+      add_seam(grid, tile, :left, part, starts[i], left, a => starts[i - 1] + a, edit regions)
+    }
+
+    if edges.get(i) is some(above) {
+      add_seam(grid, tile, :up, part, starts[i], above.edge, a => above.numbers[a], edit regions)
+    }
+
+    below = part.edges[Int(Side.down)]
+    for x, region in below.regions { regions.is_open[starts[i] + region] |= below.levels[x] != 0 }
+  }
+
+  starts
 }
 
 // `start` is the number in the band of the tile's region 0.
@@ -163,29 +236,58 @@ inline fn add_seam(
 }
 
 // Returns the id of each merged region. Those with no pixels are water.
-fn Survey.assign_ids(edit self, earlier: [u32], merged: [u32], totals: [Shape]) -> List<u32> {
+fn assign_ids(
+  grid: Grid,
+  earlier: [u32],
+  merged: [u32],
+  totals: [Shape],
+  edit ledger: Ledger,
+) -> List<u32> {
+  proved require are_ids(earlier)
+  claim ledger.extends(old ledger, earlier)
+    and are_known_or_new(result, earlier, (old ledger).end())
+
   var ids = List<u32>.filled(totals.size, 0)
   for region in 1..earlier.size {
+    invariant ledger.extends(old ledger, earlier) and every id in ids { earlier.has(id) }
+
     edit id = ids[merged[region]]
-    id = if id == 0 { earlier[region] } else { @ledger.merge(id, earlier[region]) }
+    id = if id == 0 { earlier[region] } else { ledger.merge(id, earlier[region]) }
   }
 
   var fresh = List<(Int, Int)>()
   for region, shape in totals {
     if ids[region] == 0 and shape.pixels > 0 {
-      fresh.push((Int(shape.top) * @grid.width + shape.first_x, region))
+      fresh.push((Int(shape.top) * grid.width + shape.first_x, region))
     }
   }
 
   fresh.sort_by_int(((first_pixel, _)) => first_pixel)
-  for (_, region) in fresh { ids[region] = @ledger.new_id() }
+  for (_, region) in fresh {
+    invariant ledger.extends(old ledger, earlier)
+      and are_known_or_new(ids, earlier, (old ledger).end())
+
+    ids[region] = ledger.new_id()
+  }
+
   ids
 }
 
-// Keeps the unfinished regions, and returns their numbers among those. The rest are floes, and
+// Puts the unfinished regions in `next`, and returns their numbers there. The rest are floes, and
 // get 0.
-fn Survey.carry_on(edit self, regions: Regions, totals: [Shape], ids: [u32]) -> List<u32> {
-  undecided = regions.undecided_crossings(@limit)
+fn carry_on(
+  regions: Regions,
+  limit: Limit,
+  totals: [Shape],
+  ids: [u32],
+  edit next: Unfinished,
+  edit ledger: Ledger,
+) -> List<u32> {
+  proved require next.ids == [0], every id in ids { ledger.kept.has(id) }
+  claim ledger.extends(old ledger, [])
+  claim are_ids(next.ids) and every id in next.ids { id == 0 or ids.has(id) }
+
+  undecided = regions.undecided_crossings(limit)
   var is_unfinished = copy regions.is_open
   for crossing in undecided {
     (is_unfinished[crossing.a], is_unfinished[crossing.b]) = (true, true)
@@ -193,17 +295,21 @@ fn Survey.carry_on(edit self, regions: Regions, totals: [Shape], ids: [u32]) -> 
 
   var numbers = List<u32>.filled(ids.size, 0)
   for region, id in ids {
+    invariant ledger.extends(old ledger, [])
+    invariant are_ids(next.ids) and every kept in next.ids { kept == 0 or ids.has(kept) }
+
+    if id == 0 { continue }
     if is_unfinished[region] {
-      numbers[region] = u32(@unfinished.ids.size)
-      @unfinished.ids.push(id)
-      @unfinished.shapes.push(totals[region])
-      @unfinished.regions.peaks.push(regions.peaks[region])
-    } else if id != 0 {
-      @ledger.finish(id, totals[region])
+      numbers[region] = u32(next.ids.size)
+      next.ids.push(id)
+      next.shapes.push(totals[region])
+      next.regions.peaks.push(regions.peaks[region])
+    } else {
+      ledger.finish(id, totals[region])
     }
   }
 
-  @unfinished.regions.crossings = undecided.map(crossing => Crossing {
+  next.regions.crossings = undecided.map(crossing => Crossing {
     ..crossing,
     a: numbers[crossing.a],
     b: numbers[crossing.b],

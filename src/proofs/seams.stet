@@ -1,0 +1,111 @@
+part of seams
+
+// The first is the water's id, and no other is.
+spec fn are_ids(ids: [u32]) -> Bool {
+  ids.size > 0 and every region, id in ids { (id == 0) == (region == 0) }
+}
+
+spec fn uses_only(band: Band, in_use: InUse) -> Bool {
+  every tile in band.tiles {
+    every id in tile.labels { in_use.has(id) }
+  }
+}
+
+spec fn is_after(later: Waiting, in_use: InUse) -> Bool {
+  opaque
+
+  uses_only(later.band, in_use) and in_use.has_all(later.in_use)
+}
+
+// These ids are all that's needed by the unfinished regions, and by the merges of ids from `first`
+// on.
+spec fn is_enough(in_use: InUse, first: Int, ledger: Ledger, unfinished: [u32]) -> Bool {
+  opaque
+
+  in_use.rest <= ledger.end()
+    and ledger.needs_only(in_use, first)
+    and every id in unfinished { in_use.has(id) }
+}
+
+// The ledger has all the ids that are needed now. After each waiting band, those that it's going to
+// keep are enough for all that comes later.
+spec fn forgets_in_turn(ledger: Ledger, unfinished: [u32], queue: [Waiting]) -> Bool {
+  are_ids(unfinished)
+    and is_enough(ledger.kept, 0, ledger, unfinished)
+    and every j, waiting in queue {
+      is_after(waiting, ledger.kept)
+        and is_enough(waiting.in_use, waiting.id_count, ledger, unfinished)
+        and every i in 0..j { is_after(waiting, queue[i].in_use) }
+    }
+}
+
+spec fn are_known_or_new(ids: [u32], known: [u32], first_new: Int) -> Bool {
+  every id in ids { known.has(id) or id >= first_new }
+}
+
+// Merging a band used only new ids, and those that were unfinished before it.
+spec fn follows_on(
+  before: Ledger,
+  after: Ledger,
+  earlier: [u32],
+  later: [u32],
+  next: Waiting,
+) -> Bool {
+  after.extends(before, earlier)
+    and are_ids(later)
+    and are_known_or_new(later, earlier, before.end())
+    and (every tile in next.band.tiles { are_known_or_new(tile.labels, earlier, before.end()) })
+    and ledgers.are_the_oldest(next.in_use, later[1..], after.end())
+    and next.id_count == after.end()
+}
+
+proof fn what_was_enough_still_is(
+  before: Ledger,
+  after: Ledger,
+  earlier: [u32],
+  later: [u32],
+  next: Waiting,
+  in_use: InUse,
+  first: Int,
+) {
+  require follows_on(before, after, earlier, later, next), is_enough(in_use, first, before, earlier)
+  claim is_enough(in_use, first, after, later) and is_after(next, in_use)
+
+  prove every id in later { in_use.has(id) }
+}
+
+proof fn a_band_needs_nothing_forgotten(
+  before: Ledger,
+  after: Ledger,
+  earlier: [u32],
+  later: [u32],
+  queue: [Waiting],
+  next: Waiting,
+) {
+  require follows_on(before, after, earlier, later, next), forgets_in_turn(before, earlier, queue)
+  claim forgets_in_turn(after, later, queue + [next])
+
+  what_was_enough_still_is(before, after, earlier, later, next, before.kept, 0)
+  prove every waiting in queue {
+    is_enough(waiting.in_use, waiting.id_count, after, later) and is_after(next, waiting.in_use)
+  } by {
+    what_was_enough_still_is(before, after, earlier, later, next, waiting.in_use, waiting.id_count)
+  }
+
+  prove every i in 1..later.size { later[1..][i - 1] == later[i] and next.in_use.has(later[i]) }
+  prove is_enough(next.in_use, next.id_count, after, later)
+}
+
+proof fn only_the_first_band_needed_them(
+  before: Ledger,
+  after: Ledger,
+  unfinished: [u32],
+  queue: [Waiting],
+) {
+  require forgets_in_turn(before, unfinished, queue), queue.size > 0
+  require queue[0].id_count <= before.labeled,
+    after.kept == queue[0].in_use,
+    after.end() == before.end()
+  require every id in 0..after.end() { after.parent(id) == before.parent(id) }
+  claim forgets_in_turn(after, unfinished, queue[1..])
+}
