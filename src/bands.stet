@@ -6,6 +6,15 @@ import ./tiles { TileSize }
 pub data LabeledTile { width: TileSize, runs: Runs, labels: List<u32> }
 pub data Band { height: TileSize, tiles: List<LabeledTile> }
 
+// The water's label is 0, and no other region's is.
+pub spec fn LabeledTile.labels_only_ice(self) -> Bool {
+  every region, label in @labels { (label == 0) == (region == 0) }
+}
+
+pub spec fn Band.labels_only_ice(self) -> Bool {
+  every tile in @tiles { tile.labels_only_ice() }
+}
+
 // Pixels are passed on in pieces of this size, which stay in the processor's cache.
 const piece_bytes = 256 << 10
 

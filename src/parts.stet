@@ -15,12 +15,22 @@ import ./slopes { Shortcut }
 import ./tiles { Side, Tile, Window }
 
 // What a tile passes on to the merge across seams. Its region 0 is the water.
-pub data Part {
-  runs: Runs,
-  peaks: List<u16>,
-  shapes: List<Shape>,
-  links: List<Link>,
-  edges: List<Edge>,  // for each side
+pub type Part {
+  pub runs: Runs,
+  pub readonly peaks: List<u16>,
+  pub readonly shapes: List<Shape>,
+  pub readonly links: List<Link>,
+  pub readonly edges: List<Edge>,  // for each side
+}
+  // Every region but the water has pixels, and only those regions have crossings.
+  claim @shapes.size == @peaks.size > 0
+  claim every region, shape in @shapes { (shape.pixels == 0) == (region == 0) }
+  claim every link in @links { is_on_ice(link, @peaks.size) }
+  claim every edge in @edges { edge.is_on_ice(@peaks.size) }
+
+spec fn is_on_ice(link: Link, region_count: Int) -> Bool {
+  (a, b) = crossings.sides(link)
+  0 < min(a, b) and max(a, b) < region_count
 }
 
 // Water is in region 0, and ice is in another, whose peak is at least as bright.
@@ -35,6 +45,12 @@ spec fn Part.shows(self, x: Int, y: Int, brightness: Int, water: u16) -> Bool {
 
 // Each pixel's region, and the level of its crossing to the next tile, which is 0 if there's none.
 pub data Edge { regions: List<u16>, levels: List<u16> }
+
+spec fn Edge.is_on_ice(self, region_count: Int) -> Bool {
+  @regions.size == @levels.size and every along, region in @regions {
+    if @levels[along] != 0 { 0 < region < region_count }
+  }
+}
 
 // Making one of these takes longer than dividing a tile, so it's used for many.
 pub type Workspace { planes: Box<Planes>, tables: Box<joining.Tables>, links: List<Link> }
@@ -126,10 +142,17 @@ pub fn Workspace.divide(
     edit planes.scratch,
   )
   prove every link in joined.links {
-    crossings.contacts(joined.links).has(crossings.contact(link)) and not crossings.touches(link, 0)
+    crossings.contacts(joined.links).has(crossings.contact(link))
+      and is_on_ice(link, joined.peaks.size)
   }
 
   edges = edges_of(tile, planes.piece_of, seams)
+  prove every i, edge in edges { edge.is_on_ice(joined.peaks.size) } by {
+    prove every along in 0..edge.levels.size {
+      cells.is_inside(tile, cells.edge_cell(tile, Side.all[i], along))
+    }
+  }
+
   part = Part { runs: found, peaks: joined.peaks, shapes, links: joined.links, edges }
   prove every y in 0..tile.height {
     every x in 0..tile.width {
@@ -195,12 +218,29 @@ spec fn opens_pieces(
 }
 
 inline fn edges_of(tile: Tile, region_of: Plane, take seams: List<List<u16>>) -> List<Edge> {
+  claim result.size == old seams.size
+  claim every i, edge in result {
+    edge.levels == (old seams)[i] and edge.lies_on(tile, i, region_of)
+  }
+
   var edges = List<Edge>()
   for i, levels in take seams {
+    invariant edges.size == i and every done, edge in edges {
+      edge.levels == (old seams)[done] and edge.lies_on(tile, done, region_of)
+    }
+
     regions =
       List.filled_by(levels.size, along => region_of[cells.edge_cell(tile, Side.all[i], along)])
     edges.push(Edge { regions, levels })
   }
 
   edges
+}
+
+spec fn Edge.lies_on(self, tile: Tile, side_number: Int, region_of: Plane) -> Bool {
+  @regions.size == @levels.size and every along, region in @regions {
+    Side.all.get(side_number) is some(side)
+      and (along >= tile.edge_length(side)
+        or region == region_of[cells.edge_cell(tile, side, along)])
+  }
 }

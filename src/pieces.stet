@@ -27,6 +27,7 @@ inline fn cut_off(tile: Tile, side: Side, edit levels: Plane, edit steps: Plane)
   proved require are_sound(tile, levels, steps)
   claim are_sound(tile, levels, steps) and is_cut_off(tile, side, levels, steps)
   claim only_cuts(tile, old levels, old steps, levels, steps)
+  claim is_on_ice(tile, side, levels, result)
 
   List.filled_by(tile.edge_length(side), along => {
     invariant are_sound(tile, levels, steps)
@@ -46,10 +47,19 @@ inline fn cut_off(tile: Tile, side: Side, edit levels: Plane, edit steps: Plane)
   })
 }
 
+// The seam has a level for each pixel on its side, which is 0 at the tile's water.
+pub spec fn is_on_ice(tile: Tile, side: Side, levels: Plane, seam: [u16]) -> Bool {
+  seam.size == tile.edge_length(side) and every along, level in seam {
+    if level != 0 { levels[cells.edge_cell(tile, side, along)] != 0 }
+  }
+}
+
 // Cuts off every side, and returns what `cut_off` does for each.
 pub inline fn cut_out(tile: Tile, edit levels: Plane, edit steps: Plane) -> List<List<u16>> {
   proved require slopes.are_sound(tile, levels, steps)
   claim is_cut_out(tile, levels, steps)
+  claim result.size == Side.all.size
+    and every i, side in Side.all { is_on_ice(tile, side, levels, result[i]) }
   claim every cell in 0..plane_size {
     if is_inside(tile, cell) { levels[cell] == (old levels)[cell] }
   }

@@ -6,7 +6,9 @@ part proofs/seams
 
 import ./bands { Band, LabeledTile }
 import ./censuses { Census }
+import ./charts
 import ./crossings
+import ./forests
 import ./ledgers { InUse, Ledger }
 import ./merging { Crossing, Limit, Regions }
 import ./parts { Edge, Part }
@@ -23,7 +25,8 @@ pub type Survey {
   ledger: Ledger = Ledger.new(),
 }
   // No id is forgotten, or is due to be, while anything still needs it.
-  claim forgets_in_turn(@ledger, @unfinished.ids, @waiting.items())
+  claim @unfinished.is_whole() and forgets_in_turn(@ledger, @unfinished.ids, @waiting.items())
+  claim every next in @waiting.items() { next.band.labels_only_ice() }
 
 // Region 0 is the water.
 data Unfinished {
@@ -65,6 +68,8 @@ pub fn Survey.add(edit self, take part: Part) {
 
 // Returns the next band, if all of its labels are certain. After the last tile they all are.
 pub fn Survey.next_band(edit self) -> Band? {
+  claim if result is some(band) { band.labels_only_ice() }
+
   if (try @waiting.first()).id_count > @ledger.labeled { return none }
   spec queue = @waiting.items()
   spec ledger = @ledger
@@ -119,25 +124,37 @@ fn merge_band(
   edit ledger: Ledger,
 ) -> Waiting {
   proved require are_ids(unfinished.ids), every id in unfinished.ids { ledger.kept.has(id) }
-  proved require ledger.needs_only(ledger.kept, 0)
+  proved require ledger.needs_only(ledger.kept, 0), unfinished.is_whole()
   claim follows_on(old ledger, ledger, old unfinished.ids, unfinished.ids, result)
+  claim unfinished.is_whole() and result.band.labels_only_ice()
+  claim result.band.tiles.size == old found.size
+  claim every i, part in old found { result.band.tiles[i].runs == part.runs }
 
   var earlier = replace(edit unfinished, Unfinished {})
   edit regions = earlier.regions
   starts = add_parts(grid, first_tile, found, earlier.edges, edit regions)
+  spec chart = regions.chart()
   merged = regions.merge(limit)
-  var totals = List.filled(regions.peaks.size, Shape {})
-  for region, shape in earlier.shapes { totals[merged[region]].add(shape) }
-  for i, part in found {
-    for region, shape in part.shapes { totals[merged[starts[i] + region]].add(shape) }
+  prove every start in starts { is_alone(merged, start) } by {
+    unused_water_stays_alone(chart, regions.chart(), merged, limit, start)
   }
 
+  totals = add_up(regions.peaks.size, earlier.shapes, found, starts, merged)
   ids = assign_ids(grid, earlier.ids, merged, totals, edit ledger)
   numbers = carry_on(regions, limit, totals, ids, edit unfinished, edit ledger)
   in_use = ledger.give_labels(unfinished.ids[1..])
 
+  prove every i, part in found {
+    every region in 0..part.peaks.size { (ids[merged[starts[i] + region]] == 0) == (region == 0) }
+  }
+
   var labeled = List<LabeledTile>()
   for i, part in take found {
+    invariant labeled.size == i and unfinished.is_whole()
+    invariant every done, tile in labeled {
+      tile.labels_only_ice() and tile.runs == (old found)[done].runs
+    }
+
     invariant every tile in labeled {
       every id in tile.labels { ids.has(id) }
     }
@@ -157,6 +174,50 @@ fn merge_band(
   Waiting { band, id_count: ledger.id_count(), in_use }
 }
 
+// Returns the shape of each merged region.
+fn add_up(
+  count: Size,
+  earlier: [Shape],
+  found: [Part],
+  starts: [u32],
+  merged: [u32],
+) -> List<Shape> {
+  proved require are_laid_out(found, starts, earlier.size, merged.size),
+    every start in starts { is_alone(merged, start) }
+  proved require every number in merged { number < count }
+  claim result.size == count
+  claim every i, part in found {
+    every region in 0..part.shapes.size {
+      (result[merged[starts[i] + region]].pixels == 0) == (region == 0)
+    }
+  }
+
+  var totals = List.filled(count, Shape {})
+  add_shapes(earlier, merged, edit totals)
+  for i, part in found {
+    invariant totals.size == count and every start in starts { totals[merged[start]].pixels == 0 }
+    invariant every done in 0..i {
+      every region in 1..found[done].shapes.size {
+        totals[merged[starts[done] + region]].pixels > 0
+      }
+    }
+
+    add_shapes(part.shapes, merged[starts[i]..], edit totals)
+  }
+
+  totals
+}
+
+inline fn add_shapes(shapes: [Shape], numbers: [u32], edit totals: [Shape]) {
+  claim were_added(shapes, numbers, old totals, totals)
+
+  for region, shape in shapes {
+    invariant were_added(shapes[..region], numbers, old totals, totals)
+
+    totals[numbers[region]].add(shape)
+  }
+}
+
 // Adds each tile's regions after those from earlier bands, with their crossings. Returns the number
 // that each tile's region 0 gets, which is left unused.
 fn add_parts(
@@ -166,23 +227,53 @@ fn add_parts(
   edges: [LowerEdge],
   edit regions: Regions,
 ) -> List<u32> {
+  proved require are_below(regions.crossings, edges, regions.peaks.size)
+  claim are_laid_out(found, result, old regions.peaks.size, regions.peaks.size)
+  claim avoid(regions.crossings, result)
+
   var starts = List<u32>()
-  for part in found {
+  for i, part in found {
+    invariant are_laid_out(found[..i], starts, old regions.peaks.size, regions.peaks.size)
+
     starts.push(u32(regions.peaks.size))
     regions.peaks.extend(part.peaks)
   }
 
   regions.is_open = List.filled(regions.peaks.size, false)
   for i, part in found {
+    invariant avoid(regions.crossings, starts)
+
+    prove avoids_water(starts, starts[i], part)
+      and if i > 0 { avoids_water(starts, starts[i - 1], found[i - 1]) }
     tile = grid.tile(first_tile + i)
-    add_links(grid, tile, part, starts[i], edit regions.crossings)
+    add_links(grid, tile, part, starts[i], proof_only(starts), edit regions.crossings)
     if i > 0 {
       left = found[i - 1].edges[Int(Side.right)]
-      add_seam(grid, tile, :left, part, starts[i], left, a => starts[i - 1] + a, edit regions)
+      add_seam(
+        grid,
+        tile,
+        :left,
+        part,
+        starts[i],
+        proof_only(starts),
+        left,
+        a => starts[i - 1] + a,
+        edit regions,
+      )
     }
 
     if edges.get(i) is some(above) {
-      add_seam(grid, tile, :up, part, starts[i], above.edge, a => above.numbers[a], edit regions)
+      add_seam(
+        grid,
+        tile,
+        :up,
+        part,
+        starts[i],
+        proof_only(starts),
+        above.edge,
+        a => above.numbers[a],
+        edit regions,
+      )
     }
 
     below = part.edges[Int(Side.down)]
@@ -192,9 +283,21 @@ fn add_parts(
   starts
 }
 
-// `start` is the number in the band of the tile's region 0.
-fn add_links(grid: Grid, tile: Tile, part: Part, start: u32, edit found: List<Crossing>) {
+// `start` is the number in the band of the tile's region 0, and `starts` has every tile's.
+fn add_links(
+  grid: Grid,
+  tile: Tile,
+  part: Part,
+  start: u32,
+  starts: ProofOnly<List<u32>>,
+  edit found: List<Crossing>,
+) {
+  proved require avoids_water(starts, start, part), avoid(found, starts)
+  claim avoid(found, starts)
+
   for link in part.links {
+    invariant avoid(found, starts)
+
     (a, b) = crossings.sides(link)
     rank = crossings.rank(link, tile, grid.width)
     found.push(Crossing { a: start + a, b: start + b, rank })
@@ -209,10 +312,18 @@ inline fn add_seam(
   side: Side,
   part: Part,
   start: u32,
+  starts: ProofOnly<List<u32>>,
   far: Edge,
   number_of: fn(u16) -> u32,
   edit regions: Regions,
 ) {
+  proved require avoids_water(starts, start, part), avoid(regions.crossings, starts)
+  proved require every along, region in far.regions {
+    if far.levels.get(along) != 0 and number_of(region) returns number { not starts.has(number) }
+  }
+
+  claim avoid(regions.crossings, starts)
+
   near = part.edges[Int(side)]
   is_downward = side == :up
   (first_pixel, step) = if is_downward {
@@ -222,9 +333,12 @@ inline fn add_seam(
   }
 
   for along, region in near.regions {
-    level = max(near.levels[along], far.levels[along])
-    if level == 0 { continue }
+    invariant avoid(regions.crossings, starts)
 
+    if near.levels[along] == 0 or far.levels[along] == 0 { continue }
+
+    // The two differ only where one side's path crosses the seam.
+    level = max(near.levels[along], far.levels[along])
     pair = (number_of(far.regions[along]), start + region)
     rank = merging.rank(level, first_pixel + along * step, is_downward)
     if regions.crossings.last() is some(last) and (last.a, last.b) == pair {
@@ -246,9 +360,19 @@ fn assign_ids(
   proved require are_ids(earlier)
   claim ledger.extends(old ledger, earlier)
     and are_known_or_new(result, earlier, (old ledger).end())
+  claim result.size == totals.size
+  claim every number, id in result {
+    if totals[number].pixels > 0 {
+      id != 0
+    } else {
+      id == 0 or is_among(merged, earlier.size, number)
+    }
+  }
 
   var ids = List<u32>.filled(totals.size, 0)
   for region in 1..earlier.size {
+    invariant ids.size == totals.size
+      and every number, id in ids { id == 0 or is_among(merged, earlier.size, number) }
     invariant ledger.extends(old ledger, earlier) and every id in ids { earlier.has(id) }
 
     edit id = ids[merged[region]]
@@ -257,13 +381,27 @@ fn assign_ids(
 
   var fresh = List<(Int, Int)>()
   for region, shape in totals {
+    invariant every entry in fresh { 0 <= entry.1 < totals.size and totals[entry.1].pixels > 0 }
+    invariant every done in 0..region {
+      if ids[done] == 0 and totals[done].pixels > 0 { is_fresh(fresh, 0, done) }
+    }
+
     if ids[region] == 0 and shape.pixels > 0 {
       fresh.push((Int(shape.top) * grid.width + shape.first_x, region))
     }
   }
 
   fresh.sort_by_int(((first_pixel, _)) => first_pixel)
-  for (_, region) in fresh {
+  for i, (_, region) in fresh {
+    invariant ids.size == totals.size
+    invariant every number, id in ids {
+      if totals[number].pixels > 0 {
+        id != 0 or is_fresh(fresh, i, number)
+      } else {
+        id == 0 or is_among(merged, earlier.size, number)
+      }
+    }
+
     invariant ledger.extends(old ledger, earlier)
       and are_known_or_new(ids, earlier, (old ledger).end())
 
@@ -283,8 +421,9 @@ fn carry_on(
   edit next: Unfinished,
   edit ledger: Ledger,
 ) -> List<u32> {
-  proved require next.ids == [0], every id in ids { ledger.kept.has(id) }
+  proved require next == Unfinished {}, every id in ids { ledger.kept.has(id) }
   claim ledger.extends(old ledger, [])
+  claim next.is_whole() and every number in result { number < next.ids.size }
   claim are_ids(next.ids) and every id in next.ids { id == 0 or ids.has(id) }
 
   undecided = regions.undecided_crossings(limit)
@@ -296,6 +435,7 @@ fn carry_on(
   var numbers = List<u32>.filled(ids.size, 0)
   for region, id in ids {
     invariant ledger.extends(old ledger, [])
+    invariant next.is_whole() and every number in numbers { number < next.ids.size }
     invariant are_ids(next.ids) and every kept in next.ids { kept == 0 or ids.has(kept) }
 
     if id == 0 { continue }

@@ -1,5 +1,7 @@
 part of seams
 
+// No id is forgotten too soon.
+
 // The first is the water's id, and no other is.
 spec fn are_ids(ids: [u32]) -> Bool {
   ids.size > 0 and every region, id in ids { (id == 0) == (region == 0) }
@@ -108,4 +110,89 @@ proof fn only_the_first_band_needed_them(
     after.end() == before.end()
   require every id in 0..after.end() { after.parent(id) == before.parent(id) }
   claim forgets_in_turn(after, unfinished, queue[1..])
+}
+
+// Each tile's water keeps the id 0, and its other regions get others.
+
+spec fn Unfinished.is_whole(self) -> Bool {
+  @ids.size == @shapes.size == @regions.peaks.size
+    and are_below(@regions.crossings, @edges, @ids.size)
+}
+
+spec fn are_below(found: [Crossing], edges: [LowerEdge], count: Int) -> Bool {
+  (every crossing in found { crossing.a < count and crossing.b < count }) and every edge in edges {
+    every number in edge.numbers { number < count }
+  }
+}
+
+// The tiles' regions come one after another, between `first` and `end`.
+spec fn are_laid_out(found: [Part], starts: [u32], first: Int, end: Int) -> Bool {
+  starts.size == found.size and first <= end and every j, start in starts {
+    first <= start
+      and start + found[j].peaks.size <= end
+      and every i in 0..j { starts[i] + found[i].peaks.size <= start }
+  }
+}
+
+spec fn avoids_water(starts: [u32], start: Int, part: Part) -> Bool {
+  every other in starts { other <= start or other >= start + part.peaks.size }
+}
+
+spec fn avoid(found: [Crossing], starts: [u32]) -> Bool {
+  every crossing in found { not starts.has(crossing.a) and not starts.has(crossing.b) }
+}
+
+spec fn is_alone(merged: [u32], region: Int) -> Bool {
+  0 <= region < merged.size
+    and every other, number in merged { other == region or number != merged[region] }
+}
+
+proof fn unused_water_stays_alone(
+  before: charts.Chart,
+  after: charts.Chart,
+  merged: [u32],
+  limit: Int,
+  water: Int,
+) {
+  require charts.is_fair_merge(before, after, forests.as_ints(merged), limit)
+  require before.has(water), every contact in before.contacts { not contact.touches(water) }
+  claim is_alone(merged, water)
+
+  shore = charts.Crack { inside: [water], level: -limit }
+  prove merged.size == before.peaks.size
+  prove every other, number in merged {
+    if other != water { number != merged[water] }
+  } by {
+    charts.no_deep_crack_is_bridged(
+      before,
+      after,
+      forests.as_ints(merged),
+      limit,
+      shore,
+      water,
+      other,
+    )
+  }
+}
+
+// A total has pixels if it had some, or if a shape with its number does.
+spec fn were_added(shapes: [Shape], numbers: [u32], before: [Shape], after: [Shape]) -> Bool {
+  shapes.size <= numbers.size
+    and after.size == before.size
+    and (every region, shape in shapes {
+      numbers[region] < after.size and shape.pixels <= after[numbers[region]].pixels
+    })
+    and every number, total in after {
+      total.pixels == before[number].pixels
+        or (total.pixels > before[number].pixels
+          and any region, shape in shapes { numbers[region] == number and shape.pixels > 0 })
+    }
+}
+
+spec fn is_among(merged: [u32], count: Int, number: Int) -> Bool {
+  any region in 0..min(count, merged.size) { merged[region] == number }
+}
+
+spec fn is_fresh(fresh: [(Int, Int)], first: Int, number: Int) -> Bool {
+  any i in max(first, 0)..fresh.size { fresh[i].1 == number }
 }
