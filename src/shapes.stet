@@ -14,6 +14,10 @@ pub data Shape {
   sum_of_x: u64 = 0,
   sum_of_y: u64 = 0,
 }
+  where left <= first_x,
+    pixels == 0 or (left <= right and top <= bottom),
+    u64(left) * pixels <= sum_of_x,
+    u64(top) * pixels <= sum_of_y
 
 // A shape whose numbers have no limits, for claims.
 pub spec data Measures {
@@ -54,14 +58,38 @@ pub spec fn Measures.with_pixel(self, x: Int, y: Int) -> Measures {
   }
 }
 
+spec fn Measures.with_part(self, other: Measures) -> Measures {
+  is_first = @top < other.top or (@top == other.top and @first_x <= other.first_x)
+  Measures {
+    pixels: @pixels + other.pixels,
+    first_x: if is_first { @first_x } else { other.first_x },
+    left: min(@left, other.left),
+    top: min(@top, other.top),
+    right: max(@right, other.right),
+    bottom: max(@bottom, other.bottom),
+    sum_of_x: @sum_of_x + other.sum_of_x,
+    sum_of_y: @sum_of_y + other.sum_of_y,
+  }
+}
+
 pub fn Shape.add(edit self, other: Shape) {
-  if (other.top, other.first_x) < (@top, @first_x) { (@top, @first_x) = (other.top, other.first_x) }
-  @pixels += other.pixels
-  @left = min(@left, other.left)
-  @right = max(@right, other.right)
-  @bottom = max(@bottom, other.bottom)
-  @sum_of_x += other.sum_of_x
-  @sum_of_y += other.sum_of_y
+  require Int(@pixels) + other.pixels <= largest
+  require @sum_of_x <= u64.max_value() - other.sum_of_x,
+    @sum_of_y <= u64.max_value() - other.sum_of_y
+  claim never panics
+  claim @measures() == (old self).measures().with_part(other.measures())
+
+  (top, first_x) = min((@top, @first_x), (other.top, other.first_x))
+  self = Shape {
+    pixels: @pixels + other.pixels,
+    first_x,
+    left: min(@left, other.left),
+    top,
+    right: max(@right, other.right),
+    bottom: max(@bottom, other.bottom),
+    sum_of_x: @sum_of_x + other.sum_of_x,
+    sum_of_y: @sum_of_y + other.sum_of_y,
+  }
 }
 
 // A floe's shape can't depend on which parts the tiles cut it into, or on their order.

@@ -188,8 +188,10 @@ spec fn are_in_the_tile(exact: Measures, tile: Tile) -> Bool {
   min(exact.sum_of_x, exact.sum_of_y) >= 0
     and 0 <= exact.right < right
     and 0 <= exact.bottom < bottom
+    and exact.left * exact.pixels <= exact.sum_of_x
+    and exact.top * exact.pixels <= exact.sum_of_y
     and if exact.pixels != 0 {
-      0 <= exact.left <= exact.first_x < right and 0 <= exact.top < bottom
+      0 <= exact.left <= exact.first_x <= exact.right and 0 <= exact.top <= exact.bottom
     }
 }
 
@@ -202,6 +204,7 @@ proof fn the_sums_fit(tile: Tile, region_of: Plane, region: Int, end: Int) {
     <= column_total(exact, tile)
     <= end / stride * stride * stride + end % stride * (end % stride)
   claim fit_in_a_tally(exact, tile)
+  claim exact.pixels == 0 or exact.bottom <= tile.top + end / stride - margin
 
   if end > 0 { the_sums_fit(tile, region_of, region, end - 1) }
 }
