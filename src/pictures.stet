@@ -1,6 +1,8 @@
 // Gray pictures, and the binary PGM files that they're read from.
 must not panic
 
+import ./pgm { sample_at }
+
 // Labels and distances have 32 bits.
 pub const max_pixels = 0xffff_ffff
 
@@ -46,12 +48,6 @@ pub inline fn Picture.brightness(self, x: Int, y: Int) -> u16 {
   if sample_size(@white) == 1 { @samples[at] } else { @samples.load_be16(2 * at) }
 }
 
-// The pixel with this number, in any run of whole pixels.
-pub spec fn sample_at(samples: [u8], white: u16, number: Int) -> Int {
-  if white <= 255 { return samples.get(number) else 0 }
-  256 * (samples.get(2 * number) else 0) + (samples.get(2 * number + 1) else 0)
-}
-
 pub spec fn ice_level(brightness: Int, water: u16) -> Int {
   if brightness > water { brightness } else { 0 }
 }
@@ -89,22 +85,29 @@ pub data Header { width: Length, height: Length, white: u16, size: Size }
 // Only the header has to be in `file`.
 pub fn parse_header(file: [u8]) -> Header fails Damage {
   claim never panics
+  claim if succeeds { pgm.header(file) == result.declared() } else { pgm.header(file) is none }
+  claim (fails :not_pgm) == not pgm.has_magic(file)
 
-  after_magic = file.strip_prefix("P5") else fail :not_pgm
-  (width, after_width) = header_number(after_magic)
-  (height, after_height) = header_number(after_width)
-  (declared_white, after_white) = header_number(after_height)
+  if not file.starts_with("P5") { fail :not_pgm }
+  (width, after_width) = header_number(file, 2)
+  (height, after_height) = header_number(file, after_width)
+  (declared_white, after_white) = header_number(file, after_height)
   white = u16.of(declared_white) else fail :bad_header
   if width > max_pixels or height > max_pixels / width { fail :too_large }
 
   // Just one byte ends the header, since the first pixel may look like a space.
-  header_end = skip_comment(after_white)
-  if header_end.is_empty() or not whitespace.has(header_end[0]) { fail :bad_header }
-  Header { width, height, white, size: file.size - header_end.size + 1 }
+  last = skip_comment(file, after_white)
+  if last == file.size or not whitespace.has(file[last]) { fail :bad_header }
+  Header { width, height, white, size: last + 1 }
+}
+
+pub spec fn Header.declared(self) -> pgm.Declared {
+  pgm.Declared { width: @width, height: @height, white: @white, size: @size }
 }
 
 pub fn Header.check_file_size(self, file_size: Size) fails Damage {
   claim never panics
+  claim succeeds == (file_size == @declared().file_size())
 
   size = @size + @width * @height * sample_size(@white)
   if file_size < size { fail :cut_short }
@@ -116,37 +119,72 @@ pub fn may_be_too_bright(white: u16) -> Bool { white != 255 and white != 65_535 
 // `samples` is any run of whole pixels.
 pub fn check_brightness(samples: [u8], white: u16) fails Damage {
   claim never panics
+  claim succeeds == pgm.are_dim_enough(samples, white, 0, samples.size / sample_size(white))
 
   if may_be_too_bright(white) and has_sample_above(samples, white) { fail :too_bright }
 }
 
-// Reads a positive number that follows whitespace or comments. Returns it, and the bytes after it.
-fn header_number(bytes: [u8]) -> (Int, [u8]) fails Damage {
-  claim if succeeds { result.0 >= 1 and result.1.size <= bytes.size }
+// Reads a positive number that follows whitespace or comments. Returns it, and where it ends.
+fn header_number(file: [u8], from: Size) -> (Int, Size) fails Damage {
+  require from <= file.size
+  claim if succeeds { result.0 >= 1 and result.1 <= file.size }
+  claim if succeeds {
+    pgm.number(file, from) == pgm.Number { value: result.0, end: result.1 }
+  } else if pgm.number(file, from) is some(number) {
+    number.value > max_pixels
+  }
 
-  var rest = skip_comment(bytes)
-  if rest.is_empty() or not whitespace.has(rest[0]) { fail :bad_header }
-  while not rest.is_empty() and whitespace.has(rest[0]) { rest = skip_comment(rest[1..]) }
+  var start = skip_comment(file, from)
+  if start == file.size or not whitespace.has(file[start]) { fail :bad_header }
+  while start < file.size and whitespace.has(file[start]) {
+    invariant from <= start <= file.size and file.get(start) != '#'
+    invariant pgm.gap_end(file, start, false) == pgm.gap_end(file, from, false) > from
 
-  end = rest.skip(0, digits)
-  number = rest[..end].parse_digits(10) else fail :bad_header
+    start = skip_comment(file, start + 1)
+  }
+
+  end = file.skip(start, digits)
+  prove start == pgm.gap_end(file, from, false) and end == pgm.digits_end(file, start)
+  number = file[start..end].parse_digits(10) else fail :bad_header
   if number < 1 { fail :bad_header }
-  (number, rest[end..])
+  (number, end)
 }
 
-// If the bytes start with a comment, skips up to the end of its line.
-fn skip_comment(bytes: [u8]) -> [u8] {
-  claim result.size <= bytes.size
+// If a comment starts here, skips up to the end of its line.
+fn skip_comment(file: [u8], at: Size) -> Size {
+  require at <= file.size
+  claim at <= result <= file.size
+  claim file.get(result) != '#'
+    and (result == at or result == file.size or whitespace.has(file[result]))
+  claim pgm.gap_end(file, result, false) == pgm.gap_end(file, at, false)
+  claim pgm.header_end(file, result, false) == pgm.header_end(file, at, false)
 
-  if bytes.starts_with("#") { bytes[bytes.find_in_or_end(line_ends)..] } else { bytes }
+  if file.get(at) != '#' { return at }
+  end = at + file[at..].find_in_or_end(line_ends)
+  prove every i in at + 1..end + 1 { pgm.gap_end(file, i, true) == pgm.gap_end(file, at, false) }
+  prove every i in at + 1..end + 1 {
+    pgm.header_end(file, i, true) == pgm.header_end(file, at, false)
+  }
+
+  end
 }
 
 simd fn has_sample_above(samples: [u8], white: u16) -> Bool {
+  claim result != pgm.are_dim_enough(samples, white, 0, samples.size / sample_size(white))
+
   var brightest: u16 = 0
   if sample_size(white) == 1 {
-    for sample in samples { brightest = max(brightest, sample) }
+    for i, sample in samples {
+      invariant (brightest <= white) == pgm.are_dim_enough(samples, white, 0, i)
+
+      brightest = max(brightest, sample)
+    }
   } else {
-    for i in 0..samples.size / 2 { brightest = max(brightest, samples.load_be16(2 * i)) }
+    for i in 0..samples.size / 2 {
+      invariant (brightest <= white) == pgm.are_dim_enough(samples, white, 0, i)
+
+      brightest = max(brightest, samples.load_be16(2 * i))
+    }
   }
 
   brightest > white
