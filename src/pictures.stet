@@ -116,7 +116,6 @@ pub fn Header.check_file_size(self, file_size: Size) fails Damage {
 
 pub fn may_be_too_bright(white: u16) -> Bool { white != 255 and white != 65_535 }
 
-// `samples` is any run of whole pixels.
 pub fn check_brightness(samples: [u8], white: u16) fails Damage {
   claim never panics
   claim succeeds == pgm.are_dim_enough(samples, white, 0, samples.size / sample_size(white))
@@ -169,7 +168,8 @@ fn skip_comment(file: [u8], at: Size) -> Size {
   end
 }
 
-simd fn has_sample_above(samples: [u8], white: u16) -> Bool {
+// `samples` is any run of whole pixels.
+pub simd fn has_sample_above(samples: [u8], white: u16) -> Bool {
   claim result != pgm.are_dim_enough(samples, white, 0, samples.size / sample_size(white))
 
   var brightest: u16 = 0
