@@ -30,6 +30,10 @@ pub fn cell(x: Int, y: Int) -> Int { (y + margin) * stride + x + margin }
 pub fn x_of(cell: u16) -> Int { cell % stride - margin }
 pub fn y_of(cell: u16) -> Int { cell / stride - margin }
 
+pub spec fn coordinates(cell: Int) -> (Int, Int) {
+  (cell % stride - margin, cell / stride - margin)
+}
+
 // Whether a cell has one of the tile's own pixels.
 pub spec fn is_inside(tile: Tile, cell: Int) -> Bool {
   margin * stride <= cell < (margin + tile.height) * stride
@@ -41,6 +45,8 @@ pub fn is_outside(tile: Tile, cell: u16) -> Bool {
 
   not (0 <= x_of(cell) < tile.width and 0 <= y_of(cell) < tile.height)
 }
+
+pub spec fn share_a_side(a: Int, b: Int) -> Bool { (a - b).abs() == 1 or (a - b).abs() == stride }
 
 // What to add to a cell to get its neighbor on that side.
 pub table offset(side: Side) -> Int {

@@ -32,7 +32,7 @@ pub spec fn Chart.has_water(self) -> Bool {
 // but water lies along the line, any level will do, however far below 0.
 pub spec data Crack { inside: List<Int>, level: Int }
 
-spec fn Crack.divides(self, chart: Chart) -> Bool {
+pub spec fn Crack.divides(self, chart: Chart) -> Bool {
   opaque
 
   every contact in chart.contacts {
@@ -40,7 +40,7 @@ spec fn Crack.divides(self, chart: Chart) -> Bool {
   }
 }
 
-spec fn Crack.is_deep_for(self, chart: Chart, region: Int, limit: Int) -> Bool {
+pub spec fn Crack.is_deep_for(self, chart: Chart, region: Int, limit: Int) -> Bool {
   chart.has(region) and (chart.peaks[region] - @level >= limit or chart.opens(region))
 }
 

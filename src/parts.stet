@@ -2,7 +2,7 @@
 part proofs/parts
 
 import ./cells { Plane, plane_size }
-import ./charts
+import ./charts { Crack }
 import ./pictures
 import ./crossings { Link }
 import ./joining
@@ -40,6 +40,58 @@ spec fn Part.shows(self, x: Int, y: Int, brightness: Int, water: u16) -> Bool {
     region == 0
   } else {
     0 < region < @peaks.size and brightness <= @peaks[region]
+  }
+}
+
+// Whether a cell is in the tile, and its pixel is brighter than this.
+spec fn is_above(window: Window, tile: Tile, cell: Int, level: Int) -> Bool {
+  (x, y) = cells.coordinates(cell)
+  cells.is_inside(tile, cell) and window.pixel(tile.left + x, tile.top + y) > level
+}
+
+// Wherever the crack runs between two pixels, one of them is water or no brighter than its level.
+spec fn is_crack(window: Window, tile: Tile, water: u16, crack: Crack) -> Bool {
+  opaque
+
+  level = max(crack.level, water)
+  every a in 0..plane_size {
+    every b in 0..plane_size {
+      if cells.share_a_side(a, b)
+          and is_above(window, tile, a, level)
+          and is_above(window, tile, b, level) {
+        crack.inside.has(a) == crack.inside.has(b)
+      }
+    }
+  }
+}
+
+spec fn Part.region_of(self, cell: Int) -> u16? {
+  @runs.region_at(cells.coordinates(cell).0, cells.coordinates(cell).1)
+}
+
+// Two ice pixels are in different regions if a crack between them is at least `limit` darker than
+// both. A crack that's all water is as dark as you like, so each region is connected.
+spec fn Part.bridges_no_deep_crack(
+  self,
+  window: Window,
+  tile: Tile,
+  water: u16,
+  limit: Limit,
+) -> Bool {
+  opaque
+
+  every crack: Crack {
+    every a in 0..plane_size {
+      every b in 0..plane_size {
+        if is_crack(window, tile, water, crack)
+            and crack.inside.has(a)
+            and not crack.inside.has(b)
+            and is_above(window, tile, a, max(crack.level + limit - 1, water))
+            and is_above(window, tile, b, max(crack.level + limit - 1, water)) {
+          @region_of(a) != @region_of(b)
+        }
+      }
+    }
   }
 }
 
@@ -88,6 +140,8 @@ pub fn Workspace.divide(
     }
   }
 
+  claim if result is some(part) { part.bridges_no_deep_crack(window, tile, water, limit) }
+
   edit planes = @planes
   in_window = window.locate(tile)
   cells.read_levels(window.picture, in_window, water, edit planes.levels)
@@ -129,8 +183,19 @@ pub fn Workspace.divide(
   )
 
   spec piece_of = planes.piece_of
-  spec chart = joining.chart_of(ceilings, @links[..link_count])
-  proof links_are_on_ice(tile, planes.levels, planes.steps, piece_of, peaks, @links[..link_count])
+  spec links = @links[..link_count]
+  spec work = Divided {
+    tile,
+    levels: planes.levels,
+    steps: planes.steps,
+    piece_of,
+    peaks,
+    ceilings,
+    links,
+  }
+
+  spec chart = joining.chart_of(ceilings, links)
+  proof links_are_on_ice(tile, planes.levels, planes.steps, piece_of, peaks, links)
   joined = joining.join(peaks, ceilings, edit @links[..link_count], limit, edit @tables)
   proof charts.water_stays_apart(chart, joined.chart, joining.as_ints(joined.region_of), limit)
   proof regions_cover_the_ice(tile, planes.levels, piece_of, peaks, joined.region_of, joined.peaks)
@@ -140,6 +205,9 @@ pub fn Workspace.divide(
     joined.region_of,
     joined.peaks.size,
     edit planes.scratch,
+  )
+  proof no_crack_in_the_plane_is_bridged(
+    work, joined.chart, joined.region_of, planes.piece_of, limit,
   )
   prove every link in joined.links {
     crossings.contacts(joined.links).has(crossings.contact(link))
@@ -164,6 +232,10 @@ pub fn Workspace.divide(
       == pictures.ice_level(window.picture.pixel(in_window.left + x, in_window.top + y), water)
   }
 
+  proof the_plane_is_the_picture(window, tile, water, planes.levels)
+  proof no_crack_in_the_picture_is_bridged(
+    part, window, tile, water, limit, planes.levels, planes.piece_of,
+  )
   part
 }
 

@@ -6,6 +6,7 @@ part proofs/pieces
 
 import masks
 import ./cells { Plane, block_size, is_in_blocks, is_inside, load, plane_size, stride }
+import ./charts { Crack }
 import ./slopes { direction_bits, is_ice, on_peak, stay, target }
 import ./tiles { Side, Tile }
 
@@ -57,6 +58,7 @@ pub spec fn is_on_ice(tile: Tile, side: Side, levels: Plane, seam: [u16]) -> Boo
 // Cuts off every side, and returns what `cut_off` does for each.
 pub inline fn cut_out(tile: Tile, edit levels: Plane, edit steps: Plane) -> List<List<u16>> {
   proved require slopes.are_sound(tile, levels, steps)
+  proved require every cell in 0..plane_size { not slopes.leaves_its_peak(tile, steps, cell) }
   claim is_cut_out(tile, levels, steps)
   claim result.size == Side.all.size
     and every i, side in Side.all { is_on_ice(tile, side, levels, result[i]) }
@@ -95,6 +97,56 @@ spec fn may_hold(tile: Tile, levels: Plane, peaks: [u16], cell: Int, piece: u16)
   }
 }
 
+// The crack goes around some of the tile's cells, and nowhere between two that are both ice and
+// brighter than its level.
+pub spec fn is_crack(tile: Tile, levels: Plane, crack: Crack) -> Bool {
+  opaque
+
+  every a in 0..plane_size {
+    every b in 0..plane_size {
+      if cells.share_a_side(a, b)
+          and is_ice(tile, levels, a)
+          and is_ice(tile, levels, b)
+          and min(levels[a], levels[b]) > crack.level {
+        crack.inside.has(a) == crack.inside.has(b)
+      }
+    }
+  }
+}
+
+// No crack that's darker than both lies between these two pixels, and nor does water.
+pub spec fn are_joined(tile: Tile, levels: Plane, a: Int, b: Int) -> Bool {
+  opaque
+
+  is_ice(tile, levels, a) and is_ice(tile, levels, b) and every crack: Crack {
+    if is_crack(tile, levels, crack) and min(levels[a], levels[b]) > crack.level {
+      crack.inside.has(a) == crack.inside.has(b)
+    }
+  }
+}
+
+// No piece has a crack in it, and a pixel that's marked as on a peak is as high as its piece's.
+pub spec fn are_whole(
+  tile: Tile,
+  levels: Plane,
+  steps: Plane,
+  piece_of: Plane,
+  peaks: [u16],
+) -> Bool {
+  opaque
+
+  every a in 0..plane_size {
+    if is_ice(tile, levels, a) {
+      (if steps[a] >= on_peak { peaks.get(piece_of[a]) == levels[a] })
+        and every b in 0..plane_size {
+          if is_ice(tile, levels, b) and piece_of[a] == piece_of[b] {
+            are_joined(tile, levels, a, b)
+          }
+        }
+    }
+  }
+}
+
 // Fills in each cell's piece, once every side is cut off. Returns each piece's highest level.
 pub simd fn find(
   tile: Tile,
@@ -107,6 +159,8 @@ pub simd fn find(
   claim 1 <= result.size <= max_pieces and cover_the_ice(tile, levels, piece_of, result)
   claim every piece in 1..result.size { reaches(tile, levels, piece_of, piece, result[piece]) }
 
+  claim are_whole(tile, levels, steps, piece_of, result)
+
   // A pixel is in the same piece as the one that it steps to.
   claim every cell in 0..plane_size {
     if is_inside(tile, cell) { piece_of[target(cell, steps[cell])] == piece_of[cell] }
@@ -115,11 +169,11 @@ pub simd fn find(
   proof cutting_out_keeps_paths_inside(tile, levels, steps)
   (summit_count, blocks) =
     list_summits(tile, proof_only(levels), steps, edit piece_of, edit scratch)
-  peaks = number_summits(tile, levels, steps, scratch[..summit_count], edit piece_of)
+  (peaks, tops) = number_summits(tile, levels, steps, scratch[..summit_count], edit piece_of)
 
   var unfinished = blocks
   spec at_summits = piece_of
-  spec climb = Climb { tile, levels, steps, peaks }
+  spec climb = Climb { tile, levels, steps, peaks, tops }
   for _ in 0..max_sweeps {
     invariant keeps_known(at_summits, piece_of)
     invariant climb.allows(piece_of)
@@ -146,6 +200,7 @@ pub simd fn find(
     }
   }
 
+  proof finished_pieces_are_whole(climb, piece_of)
   peaks
 }
 
@@ -195,21 +250,21 @@ inline fn list_summits(
   (count, blocks)
 }
 
-// Gives each summit a piece, and returns the pieces' peaks. Summits that are side by side on a flat
-// peak start one piece.
+// Gives each summit a piece, and returns the pieces' peaks and first summits. Summits that are side
+// by side on a flat peak start one piece.
 inline fn number_summits(
   tile: Tile,
   levels: Plane,
   steps: Plane,
   summits: [u16],
   edit piece_of: Plane,
-) -> List<u16> {
+) -> (List<u16>, ProofOnly<List<Int>>) {
   proved require is_cut_out(tile, levels, steps), lists_summits(tile, steps, summits, plane_size)
   proved require is_all_unknown(tile, levels, piece_of)
   claim never panics
-  claim every piece in 1..result.size { reaches(tile, levels, piece_of, piece, result[piece]) }
-  claim 1 <= result.size <= max_pieces
-    and Climb { tile, levels, steps, peaks: result }.allows(piece_of)
+  claim every piece in 1..result.0.size { reaches(tile, levels, piece_of, piece, result.0[piece]) }
+  claim 1 <= result.0.size <= max_pieces
+    and Climb { tile, levels, steps, peaks: result.0, tops: result.1 }.allows(piece_of)
   claim every cell in 0..plane_size {
     if piece_of[cell] == unknown { (old piece_of)[cell] == unknown }
   }
@@ -217,6 +272,7 @@ inline fn number_summits(
   proof summits_are_few(tile, levels, steps, summits)
 
   var peaks = List<u16>.filled(summits.size + 1, 0), last = 0
+  spec var tops: List<Int> = [0]
   for i, cell in summits {
     invariant every piece in 1..min(last + 1, peaks.size) {
       reaches(tile, levels, piece_of, piece, peaks[piece])
@@ -224,7 +280,9 @@ inline fn number_summits(
 
     invariant 0 <= last <= i and peaks.size == summits.size + 1
     invariant if i > 0 { last > 0 and peaks[last] == levels[summits[i - 1]] }
-    invariant Climb { tile, levels, steps, peaks: peaks[..last + 1] }.allows(piece_of)
+    invariant tops.size == last + 1
+      and if i > 0 { rises_to(tile, levels, summits[i - 1], tops[last]) }
+    invariant Climb { tile, levels, steps, peaks: peaks[..last + 1], tops }.allows(piece_of)
     invariant every other in 0..plane_size {
       if piece_of[other] == unknown { (old piece_of)[other] == unknown }
     }
@@ -232,7 +290,7 @@ inline fn number_summits(
     invariant every later in summits[i..] { piece_of[later] == unknown }
 
     prove if steps[cell] & steps[Int(cell) - 1] == on_peak | stay {
-      i > 0 and levels[summits[i - 1]] == levels[cell]
+      i > 0 and summits[i - 1] == cell - 1 and levels[summits[i - 1]] == levels[cell]
     } by {
       a_flat_peak_is_listed_in_a_row(tile, levels, steps, summits, i)
     }
@@ -240,11 +298,13 @@ inline fn number_summits(
     last += Int(steps[cell] & steps[Int(cell) - 1] != on_peak | stay)
     piece_of[cell] = u16(last)
     peaks[last] = levels[cell]
+    spec tops = if last < tops.size { tops } else { tops + [Int(cell)] }
+    proof a_step_up_rises(tile, levels, cell, cell - 1)
+    prove rises_to(tile, levels, cell, tops[last])
   }
 
   peaks.truncate(last + 1)
-
-  peaks
+  (peaks, proof_only(tops))
 }
 
 // Gives each cell in these blocks the piece of the cell that it steps to. Moves the blocks that
@@ -346,15 +406,15 @@ inline fn follow_path(climb: ProofOnly<Climb>, steps: Plane, edit piece_of: Plan
     invariant walked == 0 or piece_of[start] != unknown
     invariant every other in 0..plane_size {
       if piece_of[other] != (old piece_of)[other] {
-        is_ice(climb.tile, climb.levels, other)
+        climb.leads_up(other, cell)
           and piece_of[other] == piece_of[end]
-          and climb.levels[other] <= climb.levels[cell]
           and (target(other, steps[other]) == cell
             or piece_of[target(other, steps[other])] == piece_of[end])
       }
     }
 
     spec walked += 1
+    proof a_step_up_rises(climb.tile, climb.levels, cell, target(cell, steps[cell]))
     piece_of[cell] = piece_of[end]
     cell = u16(cell + offsets[steps[cell] & direction_bits])
   }

@@ -49,7 +49,8 @@ spec fn only_cuts(
     levels[cell] == old_levels[cell] or (levels[cell] == 0 and not is_inside(tile, cell))
   })
     and every cell in 0..plane_size {
-      steps[cell] == old_steps[cell] or steps[cell] & direction_bits == stay
+      steps[cell] == old_steps[cell]
+        or steps[cell] == if old_steps[cell] < on_peak { stay } else { on_peak | stay }
     }
 }
 
@@ -61,6 +62,7 @@ pub spec fn is_cut_out(tile: Tile, levels: Plane, steps: Plane) -> Bool {
     and is_cut_off(tile, :left, levels, steps)
     and is_cut_off(tile, :right, levels, steps)
     and is_cut_off(tile, :down, levels, steps)
+    and every cell in 0..plane_size { not slopes.leaves_its_peak(tile, steps, cell) }
 }
 
 // Ice steps to ice in the tile that's at least as bright, and nothing else steps at all.
@@ -71,9 +73,42 @@ spec fn climbs(tile: Tile, levels: Plane, cell: Int, step: u16) -> Bool {
     and levels[target(cell, step)] >= levels[cell]
 }
 
+spec fn stays_on_a_peak(levels: Plane, steps: Plane, cell: Int) -> Bool {
+  require 0 <= cell < plane_size
+
+  next = target(cell, steps[cell])
+  if steps[cell] >= on_peak {
+    0 <= next < plane_size and steps[next] >= on_peak and levels[next] == levels[cell]
+  }
+}
+
+// The second pixel is joined to the first, and is at least as bright.
+spec fn rises_to(tile: Tile, levels: Plane, from: Int, to: Int) -> Bool {
+  opaque
+
+  is_ice(tile, levels, from)
+    and is_ice(tile, levels, to)
+    and levels[from] <= levels[to]
+    and are_joined(tile, levels, from, to)
+}
+
+proof fn a_step_up_rises(tile: Tile, levels: Plane, from: Int, next: Int) {
+  claim every to in 0..plane_size {
+    if cells.share_a_side(from, next)
+        and is_ice(tile, levels, from)
+        and is_ice(tile, levels, next)
+        and levels[from] <= levels[next]
+        and rises_to(tile, levels, next, to) {
+      rises_to(tile, levels, from, to)
+    }
+  }
+}
+
 spec fn all_climb(tile: Tile, levels: Plane, steps: Plane) -> Bool {
   every cell in 0..plane_size {
-    if is_in_blocks(tile, cells.margin, cell) { climbs(tile, levels, cell, steps[cell]) }
+    if is_in_blocks(tile, cells.margin, cell) {
+      climbs(tile, levels, cell, steps[cell]) and stays_on_a_peak(levels, steps, cell)
+    }
   }
 }
 
@@ -176,7 +211,7 @@ proof fn a_flat_peak_is_listed_in_a_row(
 ) {
   require is_cut_out(tile, levels, steps), lists_summits(tile, steps, summits, plane_size)
   require 0 <= i < summits.size, steps[summits[i]] & steps[summits[i] - 1] == on_peak | stay
-  claim i > 0 and levels[summits[i - 1]] == levels[summits[i]]
+  claim i > 0 and summits[i - 1] == summits[i] - 1 and levels[summits[i - 1]] == levels[summits[i]]
 
   cell = Int(summits[i])
   prove are_sound(tile, levels, steps)
@@ -186,7 +221,7 @@ proof fn a_flat_peak_is_listed_in_a_row(
 
 // Spreading the pieces down from their summits.
 
-spec data Climb { tile: Tile, levels: Plane, steps: Plane, peaks: List<u16> }
+spec data Climb { tile: Tile, levels: Plane, steps: Plane, peaks: List<u16>, tops: List<Int> }
 
 spec fn Climb.follows(self, steps: Plane) -> Bool {
   steps == @steps and @peaks.size <= max_pieces and all_climb(@tile, @levels, steps)
@@ -205,7 +240,11 @@ spec fn Climb.allows_cell(self, piece_of: Plane, cell: Int, piece: u16) -> Bool 
   if not is_ice(@tile, @levels, cell) { return piece == 0 }
   piece == unknown
     or (may_hold(@tile, @levels, @peaks, cell, piece)
-      and piece_of[target(cell, @steps[cell])] == piece)
+      and piece_of[target(cell, @steps[cell])] == piece
+      and (@steps[cell] < on_peak or @peaks[piece] == @levels[cell])
+      and @tops.get(piece) is some(top)
+      and 0 <= top < plane_size
+      and rises_to(@tile, @levels, cell, top))
 }
 
 spec fn keeps_known(before: Plane, after: Plane) -> Bool {
@@ -261,6 +300,7 @@ proof fn a_block_may_follow_its_steps(
       and climbs(climb.tile, climb.levels, cell, climb.steps[cell])
     prove block[cell - at] == before[target(cell, climb.steps[cell])]
     prove climb.allows_cell(before, cell, before[cell])
+    a_step_up_rises(climb.tile, climb.levels, cell, target(cell, climb.steps[cell]))
     prove climb.allows_cell(before, target(cell, climb.steps[cell]), block[cell - at])
   }
 }
@@ -295,4 +335,26 @@ proof fn blocks_may_be_reversed(tile: Tile, piece_of: Plane, starts: [cells.Bloc
   claim are_blocks(tile, starts.reversed()) and leaves_only(tile, piece_of, starts.reversed())
 
   prove every i in 0..starts.size { starts.reversed()[starts.size - 1 - i] == starts[i] }
+}
+
+// Any piece that may hold the second cell may hold the first.
+spec fn Climb.leads_up(self, from: Int, to: Int) -> Bool {
+  is_ice(@tile, @levels, from)
+    and is_ice(@tile, @levels, to)
+    and @levels[from] <= @levels[to]
+    and (if @steps[from] >= on_peak { @steps[to] >= on_peak and @levels[from] == @levels[to] })
+    and every top in 0..plane_size {
+      if rises_to(@tile, @levels, to, top) { rises_to(@tile, @levels, from, top) }
+    }
+}
+
+proof fn finished_pieces_are_whole(climb: Climb, piece_of: Plane) {
+  require climb.allows(piece_of), leaves_only(climb.tile, piece_of, [])
+  claim are_whole(climb.tile, climb.levels, climb.steps, piece_of, climb.peaks)
+
+  prove every cell in 0..plane_size {
+    if is_ice(climb.tile, climb.levels, cell) {
+      climb.tops.get(piece_of[cell]) is some(top) and rises_to(climb.tile, climb.levels, cell, top)
+    }
+  }
 }
