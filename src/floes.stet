@@ -47,6 +47,8 @@ pub inline fn separate_into<T: Owned>(
   take output: T,
   write: concurrent fn(edit T, Band) fails io.Error,
 ) -> (Floes, T) {
+  claim if succeeds { Source.check_unchanged returned _ }
+
   grid = Grid {
     width: source.header.width,
     height: source.header.height,

@@ -76,6 +76,10 @@ fn find_and_save_labels(
   found
 }
 
+fn save_preview(found: Floes, path: Path) {
+  io.save_or_print(path, add => rasters.write_preview(found, add))
+}
+
 // The user named one file for two jobs.
 type SameFile {}
 
@@ -93,6 +97,19 @@ fn refuse_overwrites(options: Options) {
 }
 
 fn run(options: Options) {
+  // Nothing is saved before the files are known to differ, and nothing but the outputs is written.
+  claim before find_and_save_labels(_, _, _, path) {
+    path == options.labels?.path() and refuse_overwrites returned _
+  }
+
+  claim before save_preview(_, path) {
+    path == options.preview?.path()
+      and refuse_overwrites returned _
+      and after find_and_save_labels returned _ { refuse_overwrites returned _ }
+  }
+
+  claim never uses files except [files.read, find_and_save_labels, save_preview]
+
   refuse_overwrites(options)
   if options.threads is some(threads) { cores.at_most(threads) }
   source = sources.open(options.picture.path())
@@ -106,7 +123,7 @@ fn run(options: Options) {
 
   if options.preview is some(file) {
     refuse_overwrites(options)  // A link that led nowhere before may now lead to the labels.
-    io.save_or_print(file.path(), add => rasters.write_preview(found, add))
+    save_preview(found, file.path())
   }
 
   io.with_stdout(add => sizes.write_table(found, options.pixel_size, add))
