@@ -1,3 +1,4 @@
+import random
 import ./model
 import ./scenes { Scene }
 import ./shapes { Shape }
@@ -61,6 +62,38 @@ test "labels match the model's" (seed: u64, water: Bool, limit: SmallLimit, tile
   scene = scenes.generated(seed, 24)
   level = if water { scene.white - min(scene.white, 8) } else { 0 }
   expect separated(scene, level, limit, tile_size).labels() == model.labels(scene, level, limit)
+}
+
+test "labels match the model's at any 16-bit depth" (seed: u64, tile_size: SmallTile) {
+  scene = scenes.full_range(seed, 20)
+  var rng = random.new(seed +% 1)
+  (water, limit) = (u16(rng.below(20_000)), 1 + rng.below(65_535))
+  expect separated(scene, water, limit, tile_size).labels() == model.labels(scene, water, limit)
+}
+
+test "a batch's window has every pixel that a probe can reach" {
+  set_time_limit(120s)
+  row = scenes.drawn(["9{"3".repeat(2 * probes.reach + 2)}9"])
+  scene = if each(false, true) { row.transposed() } else { row }
+  for tile_size in probes.reach..probes.reach + 8 {
+    expect separated(scene, 0, 2, tile_size).labels() == model.labels(scene, 0, 2)
+  }
+}
+
+test "a plateau that's short, but too wide to probe, is split in the middle" {
+  rows =
+    (".".repeat(86) + "9" + "3".repeat(20) + "9").char_list().map(level => "{level}".repeat(100))
+  found = separated(scenes.drawn(rows.map(row => row[..])), 0, 2, 100)
+  expect found.shapes().map(shape => (shape.pixels, shape.top, shape.bottom))
+    == [(1100, 86, 96), (1100, 97, 107)]
+}
+
+test "threads may be anywhere when a plateau stalls the work" {
+  (dots, water) = ("9.".repeat(31), ".".repeat(62))
+  rows = [dots, water, dots, water, "9{"3".repeat(60)}9", water, dots, water, dots]
+  scene = scenes.drawn(rows.map(row => row[..]))
+  expected = model.labels(scene, 0, 2)
+  simulate(() => { expect separated(scene, 0, 2, 3).labels() == expected })
 }
 
 test "sea ice matches the model, in tiles that are as wide or as tall as can be" (seed: u64) {

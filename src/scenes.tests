@@ -60,6 +60,20 @@ pub fn sea_ice(seed: u64, width: Size, height: Size, white: u16, gain: Int) -> S
   Scene { width, height, white, brightness }
 }
 
+// Makes 16-bit noise whose levels are spread over the whole range, so that cracks have any depth.
+pub fn full_range(seed: u64, max_side: Size) -> Scene {
+  scene = generated(seed, max_side)
+  var rng = random.new(seed)
+  levels = List.filled_by(41, _ => u16([1, 65_535, rng.below(65_536)][min(rng.below(12), 2)]))
+  Scene { ..scene, white: 65_535, brightness: scene.brightness.map(level => levels[level % 41]) }
+}
+
+pub fn Scene.transposed(self) -> Scene {
+  brightness =
+    List.filled_by(@brightness.size, at => @brightness[at % @height * @width + at / @height])
+  Scene { ..self, width: @height, height: @width, brightness }
+}
+
 fn Scene.samples(self) -> List<u8> {
   var samples = List<u8>()
   for level in @brightness {

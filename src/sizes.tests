@@ -21,6 +21,25 @@ test "each floe has a row, and those at any edge are marked as clipped" {
 
 expect table_of(scenes.drawn(["..."]), 1.0) == heading
 
+test "a floe may be as large as the largest picture" {
+  (width, height) = (65_535, 65_537)
+  shape = Shape {
+    pixels: u32(width * height),
+    first_x: 0,
+    left: 0,
+    top: 0,
+    right: u32(width - 1),
+    bottom: u32(height - 1),
+    sum_of_x: u64(width * height * 32_767),
+    sum_of_y: u64(width * height * 32_768),
+  }
+
+  var row = List<u8>()
+  add_row(edit row, 1, shape, Grid { width, height, tile_size: 252 }, 1.0)
+  expect row
+    == "1,4294967295,4294967295.0000,73949.4571,32767.00,32768.00,0,0,65535,65537,1\n".bytes
+}
+
 test "whole numbers are written in full" (number: u32, shift: u8) {
   var row = List<u8>()
   add_whole(edit row, number >> (shift % 32))

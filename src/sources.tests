@@ -1,4 +1,6 @@
 import system { FakeDisk }
+import tasks
+import ./floes
 
 with Fs, Disk, FileInfo, FileControl = FakeDisk.new()
 
@@ -25,4 +27,27 @@ test "a file that changes while it's in use is refused" {
   var buffer = List<u8>()
   area = Area { left: 0, top: 0, width: 2, height: 1 }
   expect source.with_window(area, edit buffer, _ => 0) fails io.Error { reason: :changed, .. }
+}
+
+test "a file that's rewritten at the same size is refused before any floes are returned" {
+  io.save("in.pgm", "P5 2 1 127\nab")
+  source = of_file(io.open("in.pgm"))
+  _ = tasks.sleep(1s)
+  io.open_to_write("in.pgm").write_at(11, "z")
+  settings = floes.Settings { water: 0, crack_limit: 1, tile_size: 2 }
+  expect floes.separate(source, settings, false) fails io.Error { reason: :changed, .. }
+}
+
+test "a pixel that's too bright is found at either end of any chunk" {
+  count = checked_bytes / 2 + 3
+  header = "P5 {count} 1 256\n"
+  var file = concat([header, List<u8>.filled(2 * count, 0)])
+  at = header.size + 2 * each(0, count - 4, count - 3, count - 1)
+  file[at] = 1
+  io.save("in.pgm", file)
+  expect of_file(io.open("in.pgm")) succeeds
+
+  file[at + 1] = 1
+  io.save("in.pgm", file)
+  expect of_file(io.open("in.pgm")) fails Damage.too_bright
 }

@@ -76,6 +76,18 @@ def preview_never_replaces_labels_through_a_link():
         assert file.read(2) == b"II"
 
 
+def outputs_never_replace_the_picture_under_another_name():
+    save("named.pgm", PATCH, 20, 20)
+    picture = last_bytes("named.pgm", 1 << 20)
+    os.link("named.pgm", "hard")
+    os.symlink("named.pgm", "soft")
+    for option in ["--labels", "--preview"]:
+        for name in ["hard", "soft"]:
+            command = [os.environ["PROGRAM"], "named.pgm", option, name]
+            assert subprocess.run(command, capture_output=True).returncode == 2
+            assert last_bytes(name, 1 << 20) == picture
+
+
 def streams_get_what_files_do():
     save("sea.pgm", PATCH, 901, 603)
     table = run("sea.pgm", "--labels", "labels.tif")
@@ -126,6 +138,7 @@ tiles_and_threads_change_nothing(sea_ice.make_patch("16-bit"), white=65535)
 tiles_and_threads_change_nothing(sea_ice.make_patch("overexposed"))
 winding_plateau_is_split_in_the_middle()
 preview_never_replaces_labels_through_a_link()
+outputs_never_replace_the_picture_under_another_name()
 streams_get_what_files_do()
 labels_replace_a_file_as_any_save_does()
 tiles_hold_the_most_pieces_that_they_can()
