@@ -71,12 +71,16 @@ test "labels match the model's at any 16-bit depth" (seed: u64, tile_size: Small
   expect separated(scene, water, limit, tile_size).labels() == model.labels(scene, water, limit)
 }
 
-test "a batch's window has every pixel that a probe can reach" {
+test "a probe sees an exit at any distance past its batch, or else borders are exchanged" {
   set_time_limit(120s)
-  row = scenes.drawn(["9{"3".repeat(2 * probes.reach + 2)}9"])
-  scene = if each(false, true) { row.transposed() } else { row }
-  for tile_size in probes.reach..probes.reach + 8 {
-    expect separated(scene, 0, 2, tile_size).labels() == model.labels(scene, 0, 2)
+  is_tall = each(false, true)
+  for length in probes.reach..=2 * probes.reach + 2 {
+    row = scenes.drawn(["9{"3".repeat(length)}9"])
+    scene = if is_tall { row.transposed() } else { row }
+    expected = model.labels(scene, 0, 2)
+    for tile_size in probes.reach - 1..probes.reach + 8 {
+      expect separated(scene, 0, 2, tile_size).labels() == expected
+    }
   }
 }
 
