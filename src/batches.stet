@@ -55,7 +55,6 @@ pub fn cut(grid: Grid, margin: Size) -> List<Batch> {
   var row = 0
   while row < grid.rows() {
     invariant 0 <= row <= grid.rows() and are_in_order(batches, row * grid.columns())
-    invariant every batch in batches { batch.has_its_tiles(grid, margin) }
 
     height = min(rows, grid.rows() - row)
     var column = 0
@@ -63,7 +62,6 @@ pub fn cut(grid: Grid, margin: Size) -> List<Batch> {
       invariant 0 <= column <= grid.columns()
         and (height == 1 or column == 0 or column == grid.columns())
       invariant are_in_order(batches, row * grid.columns() + height * column)
-      invariant every batch in batches { batch.has_its_tiles(grid, margin) }
 
       width = min(columns, grid.columns() - column)
       batches.push(batch_of(grid, Area { left: column, top: row, width, height }, margin))

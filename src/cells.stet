@@ -206,8 +206,6 @@ pub fn read_levels(picture: Picture, tile: Tile, water: u16, edit levels: Plane)
   from_x = max(tile.left - margin, 0)
   count = min(tile.left + tile.width + margin, picture.width) - from_x
   for y in -margin..tile.height + margin {
-    invariant every done in -margin..y { has_row(picture, tile, water, levels, done) }
-
     edit row = levels[cell(-margin, y)..cell(tile.width + margin, y)]
     is_in_picture = 0 <= tile.top + y < picture.height
     if not is_in_picture or count < row.size { row.fill(0) }

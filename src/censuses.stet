@@ -122,7 +122,6 @@ fn unpack(page: [u8], edit at: Int, expected: ProofOnly<Shape>) -> Shape? {
   var numbers = [u64(0); 7]
   spec start = at
   spec written = fields(expected)
-  prove appears_at(page, encodings(written), start)
   for i in 0..numbers.size {
     invariant at == start + encodings(written[..i]).size
       and every done in 0..i { numbers[done] == written[done] }
@@ -149,6 +148,5 @@ inline fn next_number(page: [u8], edit at: Int, expected: ProofOnly<u64>) -> u64
   claim never panics
   claim result == expected and at == old at + leb128.encoding(Int(expected)).size
 
-  proof leb128.reads_back(page[at..], expected)
   leb128.read(page, edit at) else panic("a page holds what was put in it")
 }

@@ -116,6 +116,8 @@ pub spec fn is_merge(before: Chart, after: Chart, numbers: [Int]) -> Bool {
     }
 }
 
+// Every crack is still there afterward, between the same regions that it was deep for. The next two
+// lemmas say what that rules out.
 pub spec fn is_fair_merge(before: Chart, after: Chart, numbers: [Int], limit: Int) -> Bool {
   opaque
 
@@ -140,8 +142,6 @@ pub proof fn no_deep_crack_is_bridged(
   require crack.divides(before), crack.inside.has(a), not crack.inside.has(b)
   require crack.is_deep_for(before, a, limit), crack.is_deep_for(before, b, limit)
   claim numbers.get(a) != numbers.get(b)
-
-  prove crack.outlasts(before, after, numbers, limit)
 }
 
 // The water stays region 0, and no ice joins it.

@@ -189,7 +189,6 @@ pub fn find(
     edit links[across_count..count],
     edit best,
   )
-  prove links[..count] == links[..across_count] + links[across_count..count]
   count
 }
 
@@ -213,7 +212,6 @@ inline fn add_links(
 
   for i, cell in from {
     invariant were_noted(links[..i], old best, best)
-    invariant every done in 0..i { is_true(links[done], tile, levels, steps, piece_of) }
 
     next = Int(cell) + if is_downward { stride } else { 1 }
     var height = min(levels[cell], levels[next])
@@ -258,9 +256,6 @@ simd fn list_candidates(
   var lowest_from_left: u32 = 0
   var across_count = 0, down_count = 0
   cells.each_block(tile, 0, at => {
-    invariant lists_crossings(tile, levels, piece_of, across, across_count, false)
-    invariant lists_crossings(tile, levels, piece_of, down, down_count, true)
-
     block = at % stride / block_size
     piece = load(piece_of, at)
     (next_piece, piece_below) = (load(piece_of, at + 1), load(piece_of, at + stride))

@@ -69,14 +69,9 @@ pub fn number_trees(take parents: List<u32>) -> Trees {
   roots.truncate(count)
   var numbers = List<u32>.filled(parents.size, 0)
   for number, root in roots {
-    invariant numbers.size == parents.size
     invariant every tree in 0..number { numbers[roots[tree]] == tree }
 
     numbers[root] = u32(number)
-  }
-
-  prove every parent in parents {
-    numbers[parent] == places[parent] and roots[numbers[parent]] == parent
   }
 
   for edit parent in parents { parent = numbers[parent] }
@@ -95,16 +90,12 @@ fn flatten(edit parents: [u32]) {
     invariant skips_along(old parents, parents)
 
     for node in 0..parents.size {
-      invariant skips_along(old parents, parents)
-
       grandparent = parents[parents[node]]
-      proof paths_join(as_ints(old parents), node, parents[node], grandparent)
       parents[node] = grandparent
     }
 
     var changes: u32 = 0
     for node in reverse 0..parents.size {
-      invariant skips_along(old parents, parents)
       invariant if changes == 0 {
         every done in node..parents.size {
           parents[done] < parents.size and parents[parents[done]] == parents[done]
@@ -113,7 +104,6 @@ fn flatten(edit parents: [u32]) {
 
       parent = parents[node]
       grandparent = parents[parent]
-      proof paths_join(as_ints(old parents), node, parent, grandparent)
       changes |= parent ^ grandparent
       parents[node] = grandparent
     }

@@ -141,10 +141,6 @@ inline fn merge_once(
   spec numbers = ends[..size].map(end => Int(tables.numbers[end]))
   prove every region, number in numbers { 0 <= number < count and roots[number] == ends[region] }
   for region, ceiling in ceilings {
-    invariant every other in 0..size {
-      tables.parents[other] == if other < region { numbers[other] } else { ends[other] }
-    }
-
     invariant every done in 0..region { ceilings[done] <= tables.ceilings[numbers[done]] }
     invariant every number in 0..count {
       tables.ceilings[number] == 0
@@ -161,7 +157,6 @@ inline fn merge_once(
       and charts.has_peak(ceilings, numbers, number, tables.ceilings[number])
   }
 
-  prove as_ints(tables.parents[..size]) == numbers
   ceilings.truncate(count)
   ceilings.copy_from(tables.ceilings[..count])
   proof the_round_is_fair(old ceilings, ceilings, links, choices.parents, roots, numbers, limit)
@@ -180,7 +175,6 @@ inline fn final_numbers(
 
   var region_of = List.filled_by(count, region => u16(region))
   while rounds.pop() is some(numbers) {
-    invariant expected.size == (rounds.first()?.size else region_of.size)
     invariant every piece, number in expected {
       region_of.get(after_rounds(rounds, piece)) is some(found) and found == number
     }
@@ -200,11 +194,6 @@ inline fn highest_peaks(peaks: [u16], region_of: [u16], count: Size) -> List<u16
 
   var highest = List<u16>.filled(count, 0)
   for piece, region in region_of {
-    invariant highest.size == count
-    invariant every done in 0..piece {
-      region_of[done] < count and peaks[done] <= highest[region_of[done]]
-    }
-
     invariant every number, peak in highest {
       peak == 0 or charts.has_peak(peaks, as_ints(region_of), number, peak)
     }
@@ -225,10 +214,6 @@ simd fn choose_parents(best: [Link], ceilings: [u16], limit: Limit, edit parents
 
   depth_limit = u16(limit)
   for region in 0..best.size {
-    invariant every done in 0..region {
-      parents[done] == choice(done, best[done], ceilings[done], limit)
-    }
-
     (a, b) = crossings.sides(best[region])
     level = crossings.level(best[region])
     merges = (level != 0) & (ceilings[region].saturating_sub(level) < depth_limit)
@@ -256,9 +241,7 @@ fn number_roots(
   // By the second one's turn, the first already points at itself.
   var count = 0
   spec var roots = List<Int>()
-  proof forests.each_node_leads_to_its_parent(choices.parents)
   for region in 0..size {
-    invariant choices.lead_to(parents) and choices.rise_to_roots(parents, region)
     invariant count == roots.size <= region and are_numbered(roots, parents, numbers, region)
     invariant every later in region..size { parents[later] == choices.parents[later] }
     invariant if count == region {
@@ -268,7 +251,6 @@ fn number_roots(
     }
 
     grandparent = parents[parents[region]]
-    proof forests.paths_join(choices.parents, region, parents[region], grandparent)
     spec roots = if grandparent == region { roots + [region] } else { roots }
     parents[region] = grandparent
     numbers[region] = u16(count)
@@ -291,15 +273,10 @@ fn flatten(size: Size, choices: ProofOnly<Choices>, edit parents: Table) {
   loop {
     invariant choices.shortens(old parents, parents)
 
-    for region in reverse 0..size {
-      invariant choices.shortens(old parents, parents)
-
-      _ = skip_ahead(region, choices, edit parents)
-    }
+    for region in reverse 0..size { _ = skip_ahead(region, choices, edit parents) }
 
     var changes: u16 = 0
     for region in 0..size {
-      invariant choices.shortens(old parents, parents)
       invariant if changes == 0 {
         every done in 0..region { is_root(parents, parents[done]) }
       }
@@ -323,8 +300,6 @@ inline fn skip_ahead(region: Int, choices: ProofOnly<Choices>, edit parents: Tab
 
   grandparent = parents[parents[region]]
   next = parents[grandparent]
-  proof forests.paths_join(choices.parents, region, parents[region], grandparent)
-  proof forests.paths_join(choices.parents, region, grandparent, next)
   parents[region] = next
   grandparent ^ next
 }
@@ -373,8 +348,6 @@ fn undecided_links(links: [Link], peaks: [u16], limit: Limit) -> List<Link> {
     invariant every earlier in contacts(links)[..done] {
       if earlier.is_undecided(peaks, limit) { earlier.is_matched_in(contacts(kept)) }
     }
-
-    invariant every found in kept { contact(found).is_one_of(contacts(links)) }
 
     (a, b) = crossings.sides(link)
     if Int(min(peaks[a], peaks[b])) - crossings.level(link) >= limit { continue }

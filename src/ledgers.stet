@@ -104,13 +104,7 @@ pub fn Ledger.give_labels(edit self, unfinished: [u32]) -> InUse {
 
   in_use = find_oldest(unfinished, @id_count())
   while @labeled < in_use.rest {
-    invariant @end() == (old self).end()
-      and @kept == old @kept
-      and (old @given).is_prefix_of(@given)
     invariant every id in @labeled..@end() { @parent(id) == (old self).parent(id) }
-    invariant every id in old @labeled..@labeled {
-      is_right_label(@given, id, (old self).parent(id))
-    }
 
     @label_next()
   }
@@ -155,9 +149,7 @@ fn find_oldest(ids: [u32], end: Size) -> InUse {
   claim are_the_oldest(result, ids, end)
 
   var oldest = end, rest = end
-  for done, id in ids {
-    invariant oldest <= rest and are_the_oldest(InUse { oldest, rest }, ids[..done], end)
-
+  for id in ids {
     if id != oldest { rest = min(rest, max(oldest, id)) }
     oldest = min(oldest, id)
   }

@@ -75,7 +75,6 @@ pub fn Regions.merge(edit self, limit: Limit) -> List<u32> {
   var rounds = List<List<u32>>()
   spec start = @chart()
   spec var so_far = range_list(0, @peaks.size)
-  proof if start.is_valid() { charts.merging_nothing_is_fair(start, limit) }
   while @choose_merges(limit) is some(parents) {
     invariant if start.is_valid() {
       charts.is_fair_merge(start, @chart(), so_far, limit)
@@ -133,7 +132,6 @@ fn Regions.choose_merges(self, limit: Limit) -> List<u32>? {
 
   var chosen = List<u64>.filled(@peaks.size, 0)
   for done, crossing in @crossings {
-    invariant chosen.size == @peaks.size
     invariant every earlier in @crossings[..done] {
       max(earlier.a, earlier.b) < chosen.size
         and earlier.rank <= min(chosen[earlier.a], chosen[earlier.b])
@@ -159,10 +157,6 @@ fn Regions.choose_merges(self, limit: Limit) -> List<u32>? {
   // If both regions chose the same crossing, only one of them may point at the other.
   var parents = List.filled_by(@peaks.size, region => u32(region))
   for crossing in @crossings {
-    invariant parents.size == @peaks.size
-    invariant every region, parent in parents { @chart().may_choose(region, parent, limit) }
-
-    prove @chart().contacts.has(crossing.contact())
     if chosen[crossing.a] == crossing.rank {
       prove @chart().may_merge(crossing.a, crossing.contact(), limit)
       parents[crossing.a] = crossing.b
@@ -191,7 +185,6 @@ fn Regions.combine(edit self, trees: forests.Trees) {
   spec numbers = as_ints(trees.tree_of)
   var peaks = List<u16>.filled(trees.roots.size, 0)
   for region, tree in trees.tree_of {
-    invariant peaks.size == trees.roots.size
     invariant every done in 0..region { @peaks[done] <= peaks[numbers[done]] }
     invariant every number, peak in peaks {
       peak == 0 or charts.has_peak(@peaks, numbers, number, peak)
@@ -200,11 +193,6 @@ fn Regions.combine(edit self, trees: forests.Trees) {
     peaks[tree] = max(peaks[tree], @peaks[region])
   }
 
-  prove every number, peak in peaks {
-    numbers[trees.roots[number]] == number and charts.has_peak(@peaks, numbers, number, peak)
-  }
-
-  prove charts.keeps_peaks(@peaks, peaks, numbers)
   @peaks = peaks
   @is_open = trees.roots.map(root => @is_open[root])  // An open region is always a root.
   renumber(edit @crossings, trees.tree_of)
@@ -217,7 +205,6 @@ fn renumber(edit crossings: List<Crossing>, numbers: [u32]) {
 
   var kept = 0
   for i in 0..crossings.size {
-    invariant 0 <= kept <= i and crossings.size == old crossings.size
     invariant every later in i..crossings.size { crossings[later] == (old crossings)[later] }
     invariant contacts(crossings[..kept])
       == charts.renumbered(contacts(old crossings)[..i], as_ints(numbers))
@@ -252,17 +239,6 @@ pub fn Regions.undecided_crossings(self, limit: Limit) -> List<Crossing> {
   }
 
   kept = brightest.map(((a, b), rank) => Crossing { a, b, rank })
-  prove every sides, best in brightest { has_crossing(kept, sides, best) }
-  prove every crossing in @crossings {
-    if crossing.contact().is_undecided(@peaks, limit) {
-      crossing.contact().is_matched_in(contacts(kept))
-    }
-  }
-
-  prove every crossing in kept {
-    has_crossing(@crossings, crossing.sides(), crossing.rank)
-      and crossing.contact().is_one_of(contacts(@crossings))
-  }
 
   kept
 }

@@ -253,18 +253,8 @@ inline fn ceilings_of(
   }
 
   var ceilings = peaks.list()
-  for i, side in Side.all {
-    invariant ceilings.size == peaks.size and every piece, peak in peaks { peak <= ceilings[piece] }
-    invariant every done in Side.all[..i] {
-      opens_pieces(tile, done, seams.get(Int(done)) else [], piece_of, ceilings, white)
-    }
-
-    spec before = ceilings
+  for side in Side.all {
     for along, level in seams[Int(side)] {
-      invariant ceilings.size == before.size
-        and every piece, ceiling in before { ceiling <= ceilings[piece] }
-      invariant opens_pieces(tile, side, seams[Int(side)][..along], piece_of, ceilings, white)
-
       edit ceiling = ceilings[piece_of[cells.edge_cell(tile, side, along)]]
       ceiling = max(ceiling, u16(level != 0) * white)
     }
@@ -297,10 +287,6 @@ inline fn edges_of(tile: Tile, region_of: Plane, take seams: List<List<u16>>) ->
 
   var edges = List<Edge>()
   for i, levels in take seams {
-    invariant edges.size == i and every done, edge in edges {
-      edge.levels == (old seams)[done] and edge.lies_on(tile, done, region_of)
-    }
-
     regions =
       List.filled_by(levels.size, along => region_of[cells.edge_cell(tile, Side.all[i], along)])
     edges.push(Edge { regions, levels })

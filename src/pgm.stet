@@ -103,8 +103,6 @@ pub proof fn later_bytes_leave_the_header_alone(start: [u8], file: [u8]) {
 
   prove every at in 0..start.size {
     if number(start, at) is some(found) and found.end < start.size { number(file, at) == found }
-  } by {
-    prove scans_alike(start, file, at) and scans_alike(start, file, gap_end(start, at, false))
   }
 }
 

@@ -161,9 +161,6 @@ fn skip_comment(file: [u8], at: Size) -> Size {
   if file.get(at) != '#' { return at }
   end = at + file[at..].find_in_or_end(line_ends)
   prove every i in at + 1..end + 1 { pgm.gap_end(file, i, true) == pgm.gap_end(file, at, false) }
-  prove every i in at + 1..end + 1 {
-    pgm.header_end(file, i, true) == pgm.header_end(file, at, false)
-  }
 
   end
 }
@@ -174,17 +171,9 @@ pub simd fn has_sample_above(samples: [u8], white: u16) -> Bool {
 
   var brightest: u16 = 0
   if sample_size(white) == 1 {
-    for i, sample in samples {
-      invariant (brightest <= white) == pgm.are_dim_enough(samples, white, 0, i)
-
-      brightest = max(brightest, sample)
-    }
+    for sample in samples { brightest = max(brightest, sample) }
   } else {
-    for i in 0..samples.size / 2 {
-      invariant (brightest <= white) == pgm.are_dim_enough(samples, white, 0, i)
-
-      brightest = max(brightest, samples.load_be16(2 * i))
-    }
+    for i in 0..samples.size / 2 { brightest = max(brightest, samples.load_be16(2 * i)) }
   }
 
   brightest > white

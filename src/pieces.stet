@@ -166,7 +166,6 @@ pub simd fn find(
     if is_inside(tile, cell) { piece_of[target(cell, steps[cell])] == piece_of[cell] }
   }
 
-  proof cutting_out_keeps_paths_inside(tile, levels, steps)
   (summit_count, blocks) =
     list_summits(tile, proof_only(levels), steps, edit piece_of, edit scratch)
   (peaks, tops) = number_summits(tile, levels, steps, scratch[..summit_count], edit piece_of)
@@ -175,20 +174,15 @@ pub simd fn find(
   spec at_summits = piece_of
   spec climb = Climb { tile, levels, steps, peaks, tops }
   for _ in 0..max_sweeps {
-    invariant keeps_known(at_summits, piece_of)
     invariant climb.allows(piece_of)
       and are_blocks(tile, unfinished)
       and leaves_only(tile, piece_of, unfinished)
 
     unfinished.truncate(sweep(proof_only(climb), steps, edit piece_of, edit unfinished))
-    proof blocks_may_be_reversed(tile, piece_of, unfinished)
     unfinished.reverse()
   }
 
   for i, start in unfinished {
-    invariant keeps_known(at_summits, piece_of)
-    invariant climb.allows(piece_of) and leaves_only(tile, piece_of, unfinished[i..])
-
     for cell in start..start + block_size {
       invariant keeps_known(at_summits, piece_of)
       invariant climb.allows(piece_of) and leaves_only(tile, piece_of, unfinished[i..])
@@ -274,18 +268,11 @@ inline fn number_summits(
   var peaks = List<u16>.filled(summits.size + 1, 0), last = 0
   spec var tops: List<Int> = [0]
   for i, cell in summits {
-    invariant every piece in 1..min(last + 1, peaks.size) {
-      reaches(tile, levels, piece_of, piece, peaks[piece])
-    }
-
     invariant 0 <= last <= i and peaks.size == summits.size + 1
     invariant if i > 0 { last > 0 and peaks[last] == levels[summits[i - 1]] }
     invariant tops.size == last + 1
       and if i > 0 { rises_to(tile, levels, summits[i - 1], tops[last]) }
     invariant Climb { tile, levels, steps, peaks: peaks[..last + 1], tops }.allows(piece_of)
-    invariant every other in 0..plane_size {
-      if piece_of[other] == unknown { (old piece_of)[other] == unknown }
-    }
 
     invariant every later in summits[i..] { piece_of[later] == unknown }
 
@@ -328,15 +315,11 @@ simd fn sweep(
   var finished = [u16(0); block_size], finished_at = 0, kept = 0
   for i in 0..starts.size {
     invariant keeps_known(old piece_of, piece_of)
-    invariant 0 <= kept <= i
-      and climb.allows(piece_of)
-      and climb.may_store(piece_of, finished_at, finished)
     invariant finished_at == if i == 0 { 0 } else { (old starts)[i - 1] }
     invariant every later in i..starts.size {
       starts[later] == (old starts)[later] and every j in 0..kept { starts[j] != starts[later] }
     }
 
-    invariant are_blocks(climb.tile, starts[..kept])
     invariant every cell in 0..plane_size {
       if is_inside(climb.tile, cell)
           and once_stored(piece_of, finished_at, finished, cell) == unknown {
@@ -359,7 +342,6 @@ simd fn sweep(
       piece[k] = if direction == slopes.step_down { down[k] } else { piece[k] }
     }
 
-    prove every k in 0..block_size { piece[k] == before[target(at + k, steps[at + k])] }
     proof a_block_may_be_stored(climb, before, piece_of, finished_at, finished)
     proof a_block_may_follow_its_steps(climb, before, piece_of, at, piece)
     (finished, finished_at) = (piece, at)
@@ -367,9 +349,7 @@ simd fn sweep(
     kept += Int(masks.bitmask_x32(k => piece[k] == unknown) != 0)
   }
 
-  spec before_last = piece_of
   cells.store(edit piece_of, finished_at, finished)
-  proof a_block_may_be_stored(climb, before_last, piece_of, finished_at, finished)
   kept
 }
 

@@ -79,8 +79,6 @@ pub fn encode(
       and result.1[region].measures() == measured(tile, piece_of, region, plane_size)
   }
 
-  prove is_in_blocks(tile, 0, margin * stride)
-    and region_of[piece_of[margin * stride]] < region_count
   scratch[..region_of.size].copy_from(region_of)
   look_up(tile, scratch, edit piece_of)
   row_starts = list_starts(tile, piece_of, edit scratch)
@@ -131,10 +129,6 @@ simd fn look_up(tile: Tile, region_of: Plane, edit plane: Plane) {
 
     var block = load(plane, at)
     if masks.bitmask_x32(k => block[k] != plane[at]) == 0 {
-      prove every cell in at..at + block_size {
-        block[cell - at] == plane[at] and plane[cell] == plane[at]
-      }
-
       block = [region_of[plane[at]]; block_size]
       cells.store(edit plane, at, block)
     } else {
@@ -149,14 +143,7 @@ inline fn look_up_each(region_of: Plane, edit plane: Plane, at: cells.BlockStart
       == if at <= cell < at + block_size { region_of[(old plane)[cell]] } else { (old plane)[cell] }
   }
 
-  for k in 0..block_size {
-    invariant every cell in 0..plane_size {
-      plane[cell]
-        == if at <= cell < at + k { region_of[(old plane)[cell]] } else { (old plane)[cell] }
-    }
-
-    plane[at + k] = region_of[plane[at + k]]
-  }
+  for k in 0..block_size { plane[at + k] = region_of[plane[at + k]] }
 }
 
 // Lists the first cell of each run, and returns where each row's begin.
@@ -171,7 +158,6 @@ simd fn list_starts(tile: Tile, region_of: Plane, edit starts: Plane) -> List<u1
   var row_starts = List<u16>.filled(tile.height + 1, 0), count = 0
   cells.each_block(tile, 0, at => {
     invariant 0 <= count <= at and lists_starts(tile, region_of, starts[..count], at)
-    invariant row_starts.size == tile.height + 1
     invariant every y, first in row_starts {
       if (y + margin - 1) * stride + cells.row_size(tile) <= at {
         begins_row(starts[..count], y, first)
@@ -187,9 +173,6 @@ simd fn list_starts(tile: Tile, region_of: Plane, edit starts: Plane) -> List<u1
       cells.has_bit(found, k) == starts_a_run(tile, region_of, at + k)
     } by {
       prove (at % stride + k) / block_size == block and (at % stride + k) % block_size == k
-      prove cells.has_bit(found, k)
-        == ((cells.has_bit(changes, k) or not cells.has_bit(between_ends[block], k))
-          and cells.has_bit(allowed[block], k))
     }
 
     if found != 0 { cells.list_cells(edit starts, edit count, at, found) }
@@ -260,11 +243,6 @@ fn measure(
   proof water_is_not_measured(tile, region_of, region_count, bounds[regions.size], plane_size)
   var found = List.filled(region_count, Shape {})
   for region in 1..region_count {
-    invariant found.size == region_count and if region_count > 0 { found[0] == Shape {} }
-    invariant every done in 1..min(region, region_count) {
-      found[done].measures() == measured(tile, region_of, done, plane_size)
-    }
-
     proof the_sums_fit(tile, region_of, region, bounds[regions.size])
     found[region] =
       tallies[region].shape(tile, proof_only(measured(tile, region_of, region, plane_size)))
@@ -342,7 +320,6 @@ inline fn paint_run(edit row: [u8], from: u8, to: u8, value: u32) {
 
   var x = Int(from)
   loop {
-    invariant from <= x and every at in 0..min(4 * from, row.size) { row[at] == (old row)[at] }
     invariant every done in Int(from)..x { has_value(row, done, value) }
 
     edit pixels = row[4 * x..4 * (x + stroke)]
@@ -352,7 +329,6 @@ inline fn paint_run(edit row: [u8], from: u8, to: u8, value: u32) {
       pixels.store_le32(4 * k, value)
     }
 
-    prove every done in x..x + stroke { has_value(pixels, done - x, value) }
     x += stroke
     if x >= to { break }
   }

@@ -71,12 +71,9 @@ pub fn Survey.next_band(edit self) -> Band? {
   claim if result is some(band) { band.labels_only_ice() }
 
   if (try @waiting.first()).id_count > @ledger.labeled { return none }
-  spec queue = @waiting.items()
-  spec ledger = @ledger
   Waiting { band, in_use, .. } = take try @waiting.pop_front()
   labeled = with_labels(band, @ledger)
   @ledger.keep_only(in_use)
-  proof only_the_first_band_needed_them(ledger, @ledger, @unfinished.ids, queue)
   labeled
 }
 
@@ -86,13 +83,7 @@ fn with_labels(take band: Band, ledger: Ledger) -> Band {
   claim result.height == old band.height and result.tiles.size == old band.tiles.size
   claim every i, tile in old band.tiles { is_labeled(tile, result.tiles[i], ledger.given) }
 
-  for i, edit tile in band.tiles {
-    invariant every j, before in old band.tiles {
-      if j < i { is_labeled(before, band.tiles[j], ledger.given) } else { band.tiles[j] == before }
-    }
-
-    give_labels(edit tile.labels, ledger)
-  }
+  for edit tile in band.tiles { give_labels(edit tile.labels, ledger) }
 
   band
 }
@@ -155,10 +146,6 @@ fn merge_band(
       tile.labels_only_ice() and tile.runs == (old found)[done].runs
     }
 
-    invariant every tile in labeled {
-      every id in tile.labels { ids.has(id) }
-    }
-
     own = merged[starts[i]..starts[i] + part.peaks.size]
     edge = part.edges[Int(Side.down)]
     unfinished.edges.push(LowerEdge { edge, numbers: own.map(region => numbers[region]) })
@@ -196,11 +183,6 @@ fn add_up(
   add_shapes(earlier, merged, edit totals)
   for i, part in found {
     invariant totals.size == count and every start in starts { totals[merged[start]].pixels == 0 }
-    invariant every done in 0..i {
-      every region in 1..found[done].shapes.size {
-        totals[merged[starts[done] + region]].pixels > 0
-      }
-    }
 
     add_shapes(part.shapes, merged[starts[i]..], edit totals)
   }
@@ -211,11 +193,7 @@ fn add_up(
 inline fn add_shapes(shapes: [Shape], numbers: [u32], edit totals: [Shape]) {
   claim were_added(shapes, numbers, old totals, totals)
 
-  for region, shape in shapes {
-    invariant were_added(shapes[..region], numbers, old totals, totals)
-
-    totals[numbers[region]].add(shape)
-  }
+  for region, shape in shapes { totals[numbers[region]].add(shape) }
 }
 
 // Adds each tile's regions after those from earlier bands, with their crossings. Returns the number
@@ -241,10 +219,6 @@ fn add_parts(
 
   regions.is_open = List.filled(regions.peaks.size, false)
   for i, part in found {
-    invariant avoid(regions.crossings, starts)
-
-    prove avoids_water(starts, starts[i], part)
-      and if i > 0 { avoids_water(starts, starts[i - 1], found[i - 1]) }
     tile = grid.tile(first_tile + i)
     add_links(grid, tile, part, starts[i], proof_only(starts), edit regions.crossings)
     if i > 0 {
@@ -296,8 +270,6 @@ fn add_links(
   claim avoid(found, starts)
 
   for link in part.links {
-    invariant avoid(found, starts)
-
     (a, b) = crossings.sides(link)
     rank = crossings.rank(link, tile, grid.width)
     found.push(Crossing { a: start + a, b: start + b, rank })
@@ -333,8 +305,6 @@ inline fn add_seam(
   }
 
   for along, region in near.regions {
-    invariant avoid(regions.crossings, starts)
-
     if near.levels[along] == 0 or far.levels[along] == 0 { continue }
 
     // The two differ only where one side's path crosses the seam.
@@ -393,7 +363,6 @@ fn assign_ids(
 
   fresh.sort_by_int(((first_pixel, _)) => first_pixel)
   for i, (_, region) in fresh {
-    invariant ids.size == totals.size
     invariant every number, id in ids {
       if totals[number].pixels > 0 {
         id != 0 or is_fresh(fresh, i, number)
@@ -401,9 +370,6 @@ fn assign_ids(
         id == 0 or is_among(merged, earlier.size, number)
       }
     }
-
-    invariant ledger.extends(old ledger, earlier)
-      and are_known_or_new(ids, earlier, (old ledger).end())
 
     ids[region] = ledger.new_id()
   }
@@ -434,9 +400,7 @@ fn carry_on(
 
   var numbers = List<u32>.filled(ids.size, 0)
   for region, id in ids {
-    invariant ledger.extends(old ledger, [])
     invariant next.is_whole() and every number in numbers { number < next.ids.size }
-    invariant are_ids(next.ids) and every kept in next.ids { kept == 0 or ids.has(kept) }
 
     if id == 0 { continue }
     if is_unfinished[region] {

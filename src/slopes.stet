@@ -297,14 +297,7 @@ pub fn cross_plateaus(
 
   var start = 0, end = count, distance = 1, used = 0
   loop {
-    invariant 0 <= start <= end and is_pending(tile, steps, queue, start, end)
-    invariant are_sound(tile, levels, steps) and holds_flats(tile, levels, queue, end)
-
     while used < shortcuts.size and shortcuts[used].distance == distance {
-      invariant start <= end
-        and is_pending(tile, steps, queue, start, end)
-        and holds_flats(tile, levels, queue, end)
-
       queue[end] = shortcuts[used].cell
       end += 1
       used += 1
@@ -320,9 +313,6 @@ pub fn cross_plateaus(
     front_end = end
     for turn, side in Side.all {
       invariant is_pending(tile, steps, queue, if turn == 0 { start } else { front_end }, end)
-      invariant front_end <= end
-        and are_sound(tile, levels, steps)
-        and holds_flats(tile, levels, queue, end)
 
       (step, offset) = (step_toward(side), cells.offset(side))
       for i in start..front_end {

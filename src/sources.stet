@@ -262,10 +262,6 @@ fn Source.read_area(self, area: Area, edit samples: [u8]) {
 
   size = row_size(area, @header)
   for y in 0..area.height {
-    invariant every contents: List<u8> {
-      if @holds(contents) { has_rows(samples, area, contents, @header, y) }
-    }
-
     @read_at(row_start(area, @header, y), edit samples[y * size..y * size + size])
   }
 }

@@ -15,6 +15,7 @@ proof fn the_table_is_right(byte: u8) {
   prove is_table_right
 }
 
+// The build works this out, as a proof can't run the loops that make the table.
 const is_table_right: Bool = check_table(set_bits)
 
 fn check_table(positions: [[Bit; 8]; 256]) -> Bool {

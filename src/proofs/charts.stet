@@ -3,18 +3,6 @@ part of charts
 pub proof fn merging_nothing_is_fair(chart: Chart, limit: Int) {
   require chart.is_valid()
   claim is_fair_merge(chart, chart, range_list(0, chart.peaks.size), limit)
-
-  numbers = range_list(0, chart.peaks.size)
-  prove every contact in chart.contacts { contact.renumbered(numbers) == contact }
-  prove every region, peak in chart.peaks {
-    numbers[region] == region and has_peak(chart.peaks, numbers, region, peak)
-  }
-
-  prove every crack: Crack {
-    if crack.divides(chart) { crack.outlasts(chart, chart, numbers, limit) }
-  } by {
-    prove crack.becomes(crack, chart, numbers, limit)
-  }
 }
 
 spec fn Crack.holds_back(self, chart: Chart, region: Int, limit: Int) -> Bool {
@@ -68,9 +56,6 @@ proof fn choices_stay_on_one_side(
     a_choice_stays_on_one_side(chart, crack, region, parent, limit)
     prove range_list(0, chart.peaks.size).has(parent)
   }
-
-  prove forests.Nodes { members: held }.is_closed(parents)
-  prove held.has(to)
 }
 
 // In a round, each region merges with the root that its choices lead to.
@@ -101,9 +86,6 @@ pub proof fn a_round_is_fair(
 
     a_crack_follows_the_roots(before, after, crack, roots, numbers, limit)
   }
-
-  prove keeps_every_crack(before, after, numbers, limit)
-  prove if before.has_water() { before.may_choose(0, parents[0], limit) and parents[0] == 0 }
 }
 
 proof fn a_crack_follows_the_roots(
@@ -140,12 +122,7 @@ proof fn a_crack_follows_the_roots(
     if contact.level > crack.level {
       later.inside.has(numbers[contact.a]) == later.inside.has(numbers[contact.b])
     }
-  } by {
-    prove crack.holds_back(before, contact.a, limit) and crack.holds_back(before, contact.b, limit)
   }
-
-  prove later.divides(after)
-  prove crack.becomes(later, before, numbers, limit)
 }
 
 pub spec fn followed_by(first: [Int], second: [Int]) -> [Int] {
@@ -163,48 +140,8 @@ pub proof fn two_fair_merges_make_one(
   require is_fair_merge(start, middle, first, limit), is_fair_merge(middle, end, second, limit)
   claim is_fair_merge(start, end, followed_by(first, second), limit)
 
-  both = followed_by(first, second)
-  peaks_are_kept_twice(start.peaks, middle.peaks, end.peaks, first, second)
-  contacts_are_kept_twice(start.contacts, middle.contacts, end.contacts, first, second)
   cracks_are_kept_twice(start, middle, end, first, second, limit)
   if start.has_water() { water_stays_apart(start, middle, first, limit) }
-  prove every region, number in both {
-    if start.opens(region) { end.opens(number) }
-  }
-}
-
-proof fn peaks_are_kept_twice(
-  start: [u16],
-  middle: [u16],
-  end: [u16],
-  first: [Int],
-  second: [Int],
-) {
-  require keeps_peaks(start, middle, first), keeps_peaks(middle, end, second)
-  claim keeps_peaks(start, end, followed_by(first, second))
-
-  prove every region, number in second {
-    has_peak(start, followed_by(first, second), number, middle[region])
-  } by {
-    prove has_peak(start, first, region, middle[region])
-  }
-}
-
-proof fn contacts_are_kept_twice(
-  start: [Contact],
-  middle: [Contact],
-  end: [Contact],
-  first: [Int],
-  second: [Int],
-) {
-  require loses_no_contact(start, middle, first), loses_no_contact(middle, end, second)
-  require adds_no_contact(start, middle, first), adds_no_contact(middle, end, second)
-  claim loses_no_contact(start, end, followed_by(first, second))
-  claim adds_no_contact(start, end, followed_by(first, second))
-
-  prove every contact in start {
-    contact.renumbered(followed_by(first, second)) == contact.renumbered(first).renumbered(second)
-  }
 }
 
 proof fn cracks_are_kept_twice(
@@ -225,18 +162,6 @@ proof fn cracks_are_kept_twice(
     if crack.divides(start) { crack.outlasts(start, end, both, limit) }
   } by {
     prove crack.outlasts(start, middle, first, limit)
-    prove every later: Crack {
-      if later.divides(middle) and crack.becomes(later, start, first, limit) {
-        crack.outlasts(start, end, both, limit)
-      }
-    } by {
-      prove later.outlasts(middle, end, second, limit)
-      prove every latest: Crack {
-        if later.becomes(latest, middle, second, limit) {
-          crack.becomes(latest, start, both, limit)
-        }
-      }
-    }
   }
 }
 

@@ -85,13 +85,6 @@ proof fn a_choice_is_allowed(links: [Link], best: Best, ceilings: [u16], region:
 
   prove every link in links {
     if crossings.touches(link, region) { not contact(link).outranks(contact(best[region])) }
-  } by {
-    crossings.higher_links_are_never_outranked(link, best[region])
-  }
-
-  if parent != region {
-    prove contacts(links).has(contact(best[region]))
-    prove chart_of(ceilings, links).may_merge(region, contact(best[region]), limit)
   }
 }
 
@@ -117,21 +110,6 @@ proof fn choices_are_allowed(
   claim choices.form_only_pairs()
   claim if every region, parent in choices.parents { parent == region } {
     chart_of(ceilings, links).is_settled(limit)
-  }
-
-  prove every region, parent in choices.parents {
-    if parent == region {
-      every link in links {
-        if crossings.touches(link, region) { ceilings[region] - crossings.level(link) >= limit }
-      }
-    } else {
-      0 <= parent < ceilings.size
-        and best[parent] >= best[region]
-        and crossings.touches(best[region], region)
-        and crossings.touches(best[region], parent)
-    }
-  } by {
-    a_choice_is_allowed(links, best, ceilings, region, limit)
   }
 }
 
@@ -186,10 +164,6 @@ proof fn renumbered_links_stay_between(before: [Link], after: [Link], numbers: [
   require are_between(before, numbers.size), every number in numbers { 0 <= number < count }
   require contacts(after) == charts.renumbered(contacts(before), numbers)
   claim are_between(after, count)
-
-  charts.renumbering_keeps_contacts(contacts(before), numbers)
-  prove every moved in contacts(after) { moved.a < count and moved.b < count and moved.level != 0 }
-  prove every i, link in after { contacts(after)[i] == contact(link) }
 }
 
 spec fn after_rounds(rounds: [List<u16>], piece: Int) -> Int {

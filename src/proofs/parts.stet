@@ -13,8 +13,6 @@ proof fn links_are_on_ice(
   require every link in links { crossings.is_true(link, tile, levels, steps, piece_of) }
   claim joining.are_between(links, peaks.size)
   claim every contact in crossings.contacts(links) { not contact.touches(0) }
-
-  prove every link in links { not crossings.touches(link, 0) }
 }
 
 proof fn regions_cover_the_ice(
@@ -39,11 +37,7 @@ proof fn regions_cover_the_ice(
       and (region == 0) == (piece == 0)
   }
 
-  claim every region in 1..region_peaks.size {
-    runs.has_a_pixel(tile, piece_of, region_of, region)
-  } by {
-    prove charts.has_peak(peaks, joining.as_ints(region_of), region, region_peaks[region])
-  }
+  claim every region in 1..region_peaks.size { runs.has_a_pixel(tile, piece_of, region_of, region) }
 }
 
 // A tile that's ready to have its pieces joined.
@@ -90,14 +84,6 @@ proof fn a_piece_is_on_one_side(work: Divided, crack: Crack, cell: Int) {
     work.rises_inside(crack, work.piece_of[cell])
       == (work.levels[cell] > crack.level and crack.inside.has(cell))
   }
-
-  prove every other in 0..plane_size {
-    if is_higher(work.tile, work.levels, other, crack.level)
-        and work.piece_of[other] == work.piece_of[cell] {
-      pieces.are_joined(work.tile, work.levels, cell, other)
-        and (work.levels[cell] <= crack.level or crack.inside.has(other) == crack.inside.has(cell))
-    }
-  }
 }
 
 proof fn a_bright_link_is_on_one_side(work: Divided, crack: Crack, link: Link) {
@@ -115,7 +101,6 @@ proof fn a_bright_link_is_on_one_side(work: Divided, crack: Crack, link: Link) {
   }
 
   a_piece_is_on_one_side(work, crack, cell)
-  a_piece_is_on_one_side(work, crack, next)
 }
 
 spec fn is_deep_between(
@@ -181,7 +166,6 @@ proof fn a_crack_divides_the_pieces(
 
   prove between_pieces.divides(chart)
   a_piece_is_on_one_side(work, crack, a)
-  a_piece_is_on_one_side(work, crack, b)
   charts.no_deep_crack_is_bridged(
     chart,
     joined,
@@ -259,12 +243,4 @@ proof fn no_crack_in_the_picture_is_bridged(
   }
 
   claim part.bridges_no_deep_crack(window, tile, water, limit)
-
-  prove every cell in 0..plane_size {
-    if cells.is_inside(tile, cell) { part.region_of(cell) == regions[cell] }
-  }
-
-  prove every crack: Crack {
-    if is_crack(window, tile, water, crack) { pieces.is_crack(tile, levels, crack) }
-  }
 }

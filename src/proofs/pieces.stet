@@ -112,11 +112,6 @@ spec fn all_climb(tile: Tile, levels: Plane, steps: Plane) -> Bool {
   }
 }
 
-proof fn cutting_out_keeps_paths_inside(tile: Tile, levels: Plane, steps: Plane) {
-  require is_cut_out(tile, levels, steps)
-  claim all_climb(tile, levels, steps)
-}
-
 // Listing the summits.
 
 spec fn is_all_unknown(tile: Tile, levels: Plane, piece_of: Plane) -> Bool {
@@ -152,14 +147,6 @@ proof fn a_block_of_summits_is_listed(
   require cells.lists_bits(after[before.size..], at, mask, block_size)
   require every k in 0..block_size { cells.has_bit(mask, k) == is_summit(tile, steps, at + k) }
   claim lists_summits(tile, steps, after, at + block_size)
-
-  prove every cell in at..at + block_size {
-    cells.has_bit(mask, cell - at) == is_summit(tile, steps, cell)
-  }
-
-  prove every i in before.size..after.size {
-    after[before.size..][i - before.size] == after[i] and cells.has_bit(mask, after[i] - at)
-  }
 }
 
 // Gives each summit a number of its own. Away from the edges, a cell shares one with the cell
@@ -175,28 +162,14 @@ spec fn slot(tile: Tile, cell: Int) -> Int {
   (4 + (y - 1) / 2) * 252 + x
 }
 
-proof fn slots_differ(tile: Tile, levels: Plane, steps: Plane, a: Int, b: Int) {
-  require is_cut_out(tile, levels, steps),
-    is_summit(tile, steps, a),
-    is_summit(tile, steps, b),
-    a < b
-  claim slot(tile, a) != slot(tile, b)
-
-  prove if slot(tile, a) == slot(tile, b) {
-    b == a + stride and not is_on_an_edge(tile, a) and not is_on_an_edge(tile, b)
-  }
-
-  prove are_sound(tile, levels, steps)
-}
-
 proof fn summits_are_few(tile: Tile, levels: Plane, steps: Plane, summits: [u16]) {
   require is_cut_out(tile, levels, steps), lists_summits(tile, steps, summits, plane_size)
   claim summits.size < max_pieces
 
+  // Two summits could share a slot only if one were right below the other, away from the edges. The
+  // lower would have to be brighter, and then the upper would step down to it.
   prove every j in 0..summits.size {
     every i in 0..j { slot(tile, summits[i]) != slot(tile, summits[j]) }
-  } by {
-    slots_differ(tile, levels, steps, summits[i], summits[j])
   }
 
   pigeonhole_in_range(summits, cell => slot(tile, cell), 0, max_pieces - 1)
@@ -214,7 +187,6 @@ proof fn a_flat_peak_is_listed_in_a_row(
   claim i > 0 and summits[i - 1] == summits[i] - 1 and levels[summits[i - 1]] == levels[summits[i]]
 
   cell = Int(summits[i])
-  prove are_sound(tile, levels, steps)
   prove slopes.is_flat(tile, levels, cell) and slopes.is_flat(tile, levels, cell - 1)
   prove is_summit(tile, steps, cell - 1) and cells.is_listed(summits, cell - 1)
 }
@@ -298,10 +270,6 @@ proof fn a_block_may_follow_its_steps(
   } by {
     prove is_in_blocks(climb.tile, 0, cell)
       and climbs(climb.tile, climb.levels, cell, climb.steps[cell])
-    prove block[cell - at] == before[target(cell, climb.steps[cell])]
-    prove climb.allows_cell(before, cell, before[cell])
-    a_step_up_rises(climb.tile, climb.levels, cell, target(cell, climb.steps[cell]))
-    prove climb.allows_cell(before, target(cell, climb.steps[cell]), block[cell - at])
   }
 }
 
@@ -330,13 +298,6 @@ spec fn leaves_only(tile: Tile, piece_of: Plane, starts: [cells.BlockStart]) -> 
   }
 }
 
-proof fn blocks_may_be_reversed(tile: Tile, piece_of: Plane, starts: [cells.BlockStart]) {
-  require are_blocks(tile, starts), leaves_only(tile, piece_of, starts)
-  claim are_blocks(tile, starts.reversed()) and leaves_only(tile, piece_of, starts.reversed())
-
-  prove every i in 0..starts.size { starts.reversed()[starts.size - 1 - i] == starts[i] }
-}
-
 // Any piece that may hold the second cell may hold the first.
 spec fn Climb.leads_up(self, from: Int, to: Int) -> Bool {
   is_ice(@tile, @levels, from)
@@ -351,10 +312,4 @@ spec fn Climb.leads_up(self, from: Int, to: Int) -> Bool {
 proof fn finished_pieces_are_whole(climb: Climb, piece_of: Plane) {
   require climb.allows(piece_of), leaves_only(climb.tile, piece_of, [])
   claim are_whole(climb.tile, climb.levels, climb.steps, piece_of, climb.peaks)
-
-  prove every cell in 0..plane_size {
-    if is_ice(climb.tile, climb.levels, cell) {
-      climb.tops.get(piece_of[cell]) is some(top) and rises_to(climb.tile, climb.levels, cell, top)
-    }
-  }
 }

@@ -39,14 +39,6 @@ proof fn a_block_of_starts_is_listed(
 
   claim lists_starts(tile, region_of, after, at + block_size)
   claim every i in before.size..after.size { at <= after[i] < at + block_size }
-
-  prove every cell in at..at + block_size {
-    cells.has_bit(mask, cell - at) == starts_a_run(tile, region_of, cell)
-  }
-
-  prove every i in before.size..after.size {
-    after[before.size..][i - before.size] == after[i] and cells.has_bit(mask, after[i] - at)
-  }
 }
 
 proof fn a_run_has_one_owner(tile: Tile, region_of: Plane, from: Int, to: Int) {
@@ -54,11 +46,7 @@ proof fn a_run_has_one_owner(tile: Tile, region_of: Plane, from: Int, to: Int) {
   decreases to - from
   claim every cell in from..to { owner(tile, region_of, cell) == owner(tile, region_of, from) }
 
-  if to > from + 1 {
-    a_run_has_one_owner(tile, region_of, from, to - 1)
-    prove not starts_a_run(tile, region_of, to - 1)
-    prove owner(tile, region_of, to - 1) == owner(tile, region_of, to - 2)
-  }
+  if to > from + 1 { a_run_has_one_owner(tile, region_of, from, to - 1) }
 }
 
 // Everything outside the tile counts as water.
@@ -129,11 +117,6 @@ proof fn a_pixel_is_in_its_run(
   prove starts_a_run(tile, region_of, origin) and cells.is_listed(starts, origin)
   prove starts_a_run(tile, region_of, origin + tile.width)
     and cells.is_listed(starts, origin + tile.width)
-  run = last_start(runs.starts, first, end, x)
-  prove first <= run < end - 1
-  prove starts[run] <= origin + x < starts[run + 1]
-  a_run_has_one_owner(tile, region_of, starts[run], starts[run + 1])
-  prove owner(tile, region_of, origin + x) == owner(tile, region_of, starts[run])
 }
 
 // Measuring the regions.
@@ -220,30 +203,10 @@ proof fn any_pixel_is_counted(tile: Tile, region_of: Plane, region: Int, end: In
   if end > 0 { any_pixel_is_counted(tile, region_of, region, end - 1) }
 }
 
-proof fn other_runs_are_not_measured(
-  tile: Tile,
-  region_of: Plane,
-  region: Int,
-  other: Int,
-  from: Int,
-  to: Int,
-) {
-  require 0 <= from <= to, region != other, is_run(tile, region_of, other, from, to), region > 0
-  decreases to - from
-  claim measured(tile, region_of, region, to) == measured(tile, region_of, region, from)
-
-  if to > from {
-    other_runs_are_not_measured(tile, region_of, region, other, from, to - 1)
-    prove owner(tile, region_of, to - 1) == other
-  }
-}
-
 proof fn water_is_not_measured(tile: Tile, region_of: Plane, count: Int, from: Int, to: Int) {
   require 0 <= from <= to, is_run(tile, region_of, 0, from, to)
   claim every region in 1..count {
     measured(tile, region_of, region, to) == measured(tile, region_of, region, from)
-  } by {
-    other_runs_are_not_measured(tile, region_of, region, 0, from, to)
   }
 }
 
@@ -270,9 +233,6 @@ proof fn a_run_is_measured(tile: Tile, region_of: Plane, region: Int, from: Int,
 
   any_pixel_is_counted(tile, region_of, region, from)
   if length > 1 { a_run_is_measured(tile, region_of, region, from, length - 1) }
-  last = from + length - 1
-  prove owner(tile, region_of, last) == region
-  prove last % stride == from % stride + length - 1 and last / stride == from / stride
 }
 
 proof fn a_run_is_tallied(
@@ -295,11 +255,7 @@ proof fn a_run_is_tallied(
 
   claim after.holds(measured(tile, region_of, region, to), tile)
 
-  if region == run_region {
-    a_run_is_measured(tile, region_of, region, from, to - from)
-  } else {
-    other_runs_are_not_measured(tile, region_of, region, run_region, from, to)
-  }
+  if region == run_region { a_run_is_measured(tile, region_of, region, from, to - from) }
 }
 
 // Painting.

@@ -61,21 +61,6 @@ spec fn follows_on(
     and next.id_count == after.end()
 }
 
-proof fn what_was_enough_still_is(
-  before: Ledger,
-  after: Ledger,
-  earlier: [u32],
-  later: [u32],
-  next: Waiting,
-  in_use: InUse,
-  first: Int,
-) {
-  require follows_on(before, after, earlier, later, next), is_enough(in_use, first, before, earlier)
-  claim is_enough(in_use, first, after, later) and is_after(next, in_use)
-
-  prove every id in later { in_use.has(id) }
-}
-
 proof fn a_band_needs_nothing_forgotten(
   before: Ledger,
   after: Ledger,
@@ -86,30 +71,6 @@ proof fn a_band_needs_nothing_forgotten(
 ) {
   require follows_on(before, after, earlier, later, next), forgets_in_turn(before, earlier, queue)
   claim forgets_in_turn(after, later, queue + [next])
-
-  what_was_enough_still_is(before, after, earlier, later, next, before.kept, 0)
-  prove every waiting in queue {
-    is_enough(waiting.in_use, waiting.id_count, after, later) and is_after(next, waiting.in_use)
-  } by {
-    what_was_enough_still_is(before, after, earlier, later, next, waiting.in_use, waiting.id_count)
-  }
-
-  prove every i in 1..later.size { later[1..][i - 1] == later[i] and next.in_use.has(later[i]) }
-  prove is_enough(next.in_use, next.id_count, after, later)
-}
-
-proof fn only_the_first_band_needed_them(
-  before: Ledger,
-  after: Ledger,
-  unfinished: [u32],
-  queue: [Waiting],
-) {
-  require forgets_in_turn(before, unfinished, queue), queue.size > 0
-  require queue[0].id_count <= before.labeled,
-    after.kept == queue[0].in_use,
-    after.end() == before.end()
-  require every id in 0..after.end() { after.parent(id) == before.parent(id) }
-  claim forgets_in_turn(after, unfinished, queue[1..])
 }
 
 // Each tile's water keeps the id 0, and its other regions get others.

@@ -20,7 +20,6 @@ proof fn rows_make_a_window(window: Window, area: Area, contents: [u8], header: 
   require has_rows(window.picture.samples, area, contents, header, area.height)
   claim shows(window, area, contents, header)
 
-  prove has_row(window.picture.samples, area, contents, header, 0) and header.size <= contents.size
   prove every y in area.top..area.top + area.height {
     every x in area.left..area.left + area.width {
       window.pixel(x, y)
@@ -37,7 +36,6 @@ proof fn chunks_cover_the_picture(contents: [u8], header: Header, chunks: [u16])
   claim header.size <= contents.size
     and pgm.are_dim_enough(contents[header.size..], header.white, 0, header.width * header.height)
 
-  prove is_dim_chunk(contents, header, chunks[0])
   prove every number in 0..header.width * header.height {
     pgm.sample_at(contents[header.size..], header.white, number) <= header.white
   } by {
