@@ -66,19 +66,61 @@ Memory grows with the picture's width, and by about 15 bytes a floe. These take 
 - Exchanging borders takes about a third of a byte a pixel, and far more with very small tiles.
 
 ## What's proved, and what's tested
-Proved:
-- No file can crash the code that parses a PGM header and checks the file's size and brightness.
-- No tile reaches outside the picture.
-- The ranking of crossings puts the brightest first, then goes by place in the picture, and has no ties.
-  Inside a tile, crossings are ranked in a packed form, and that it agrees is only tested.
-- Adding up the parts of a floe that lie in different tiles gives the same totals in any order, provided
-  that they fit. Measuring each part is only tested.
-- In the preview's palette, no floe's color is the water's.
+The proofs cover the stages one at a time. None covers a whole run, so that the stages are put
+together rightly, on any number of threads, is only tested. So is that the tile size and the thread
+count change nothing. `stet prove --list-claims` lists the claims.
 
-The division into floes is only tested. On generated pictures, synthetic ice and many tile sizes, the
-labels are compared with a plain version that has no tiles (src/model.tests). Separate tests check that
-all ice and no water is labeled, that each floe is connected and measured as it's labeled, that no deep
-crack is inside a floe, and that no faint one is between two. test/run.py runs the built program with
-several thread counts and tile sizes, and on 110 million pixels. Reading a file in windows, the output
-formats, saving the labels whole or not at all, and the refusal to overwrite a named file are tested
-too. Outside the parser, indexes and sums are checked at run time.
+**Reading** (src/sources.stet, against the format in src/pgm.stet)
+- Proved: a file is accepted only if it's a whole PGM picture with no pixel above its white, and no
+  such picture is called damaged. No file can crash the code that opens it or reads a window of it. A
+  window has the file's own pixels. All but the crashes assume that the file doesn't change meanwhile.
+- Proved: each tile lies in the picture, and is in exactly one batch, whose window has all of it.
+- Only tested: the reason that's given for a refusal, and that each pixel is in exactly one tile.
+
+**Inside a tile** (`Workspace.divide` in src/parts.stet)
+- Proved, from the window's pixels to the tile's runs: every ice pixel is in a region, and no water
+  is. Each region is connected. Two pixels are never in one region if a crack between them is darker
+  than both by the limit or more, whatever chain of faint cracks links them.
+- Proved: no pixel steps downhill inside its tile, and it's in one piece with the pixel that it steps to.
+- Only tested: that the step is the steepest, how ties and plateaus are split, that the crossings that
+  are left out can't matter, and which regions wait for another tile.
+
+**Deciding a merge,** in a tile and across seams (both against src/charts.stet)
+- Proved, for the regions and crossings that it's given: it joins no regions that water or a deep crack
+  divides, and a merged region has the highest of their peaks. A region chooses only its brightest
+  crossing, the first in reading order among equals. A tile's packed links are in the same order as the
+  whole picture's crossings, which have no ties.
+- Proved: every crack that's left is deep for both sides, apart from a side that's waiting for more of
+  the picture. Of the crossings that might still merge two regions, it keeps the best.
+- Only tested: that the right crossings are gathered along the seams and carried from one row of tiles to
+  the next. So it's only tested that a finished floe is connected and has no deep crack in it, and that
+  no faint crack is left between two.
+
+**Labels** (src/seams.stet, src/ledgers.stet)
+- Proved: a tile's water gets the label 0, and its other regions never do. Ids that merged get one label,
+  any other gets a new one, and a label never changes. No id is looked up after it's been forgotten,
+  which is also checked on every call. Each row of a tile is painted with its regions' labels.
+- Only tested: that the labels are in reading order, that every row of tiles is written, in its place,
+  and the TIFF and PPM formats.
+
+**Packed numbers, and the table**
+- Proved: a tile never has more pieces than a link can number, and a link gives back its parts. A tile's
+  runs and packed sums always fit, and give each region's exact size, center and bounding box. Every
+  shape fits in the census, and comes back as it went in.
+- Proved: adding up the parts of a floe gives the same totals in any order. That those totals fit is
+  checked at run time.
+- Only tested: that each floe's parts are added up under its own label, and the table's text.
+
+**Saving** (src/main.stet)
+- Proved: nothing is saved until the check that the named files differ has passed, and no floes are
+  returned unless the check for a changed picture has. In the preview's palette, no floe's color is the
+  water's.
+- Only tested: those two checks themselves, and that the labels are saved whole or not at all.
+
+Other indexes and sums are checked at run time, and no claim says that the work ends.
+
+On generated pictures, synthetic ice and many tile sizes, the tests compare the labels with a plain
+version that has no tiles (src/model.tests). Separate tests check that all ice and no water is labeled,
+that each floe is connected and measured as it's labeled, that no deep crack is inside a floe, and that
+no faint one is between two. Simulations reorder the threads and fail the disk. test/run.py runs the
+built program with several thread counts and tile sizes, and on 110 million pixels.
