@@ -37,6 +37,9 @@ pub fn open(path: Path?) -> Source {
     }
   }
 
+  // Neither of these refuses a whole picture.
+  claim if fails Damage(_) { of_file failed Damage(_) or of_bytes failed Damage(_) }
+
   file = if path is some(name) {
     is_regular = io.stat(name) is some(stat) and stat.kind == :file and stat.size > 0
     if is_regular { io.open(name) } else { none }
