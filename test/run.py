@@ -19,9 +19,9 @@ def save(name, patch, width, height, white=255):
         sea_ice.write_pgm(out, patch, width, height, white)
 
 
-def run(*args):
+def run(*args, **options):
     command = [os.environ["PROGRAM"], *map(str, args)]
-    return subprocess.run(command, stdout=subprocess.PIPE, check=True).stdout
+    return subprocess.run(command, stdout=subprocess.PIPE, check=True, **options).stdout
 
 
 def last_bytes(name, count):
@@ -122,6 +122,15 @@ def tiles_hold_the_most_pieces_that_they_can():
         assert (len(found), sum(found.values())) == (floes, 600 * 600)
 
 
+def floes_in_a_long_sheet_of_gray_ice_are_quick():
+    """Each crack is deep for its floe but faint for the sheet, which joins the first of them."""
+    count = 400_000
+    crack = [150, 135, 135, 135, 150]
+    save("sheet.pgm", [bytes(row) for row in [[150], crack, [150, 135, 230, 135, 150], crack]], 5, 4 * count)
+    found = sizes(run("sheet.pgm", timeout=30))  # It takes under a second.
+    assert list(found.values()) == [15 * count + 5] + [5] * (count - 1)
+
+
 def large_picture_loses_no_ice():
     copies = 15
     save("large.pgm", PATCH, copies * sea_ice.PATCH, copies * sea_ice.PATCH)
@@ -142,4 +151,5 @@ outputs_never_replace_the_picture_under_another_name()
 streams_get_what_files_do()
 labels_replace_a_file_as_any_save_does()
 tiles_hold_the_most_pieces_that_they_can()
+floes_in_a_long_sheet_of_gray_ice_are_quick()
 large_picture_loses_no_ice()
