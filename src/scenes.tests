@@ -60,6 +60,24 @@ pub fn sea_ice(seed: u64, width: Size, height: Size, white: u16, gain: Int) -> S
   Scene { width, height, white, brightness }
 }
 
+// Makes a long sheet of gray ice with small floes in it, each inside a crack of its own. The sheet
+// may be rough, and may have a peak anywhere.
+pub fn sheet(seed: u64) -> Scene {
+  var rng = random.new(seed)
+  (width, height) = (4 + rng.below(8), 3 + rng.below(80))
+  roughness = 1 + rng.below(3)
+  var brightness = List.filled_by(width * height, _ => u16(15 + rng.below(roughness)))
+  brightness[rng.below(brightness.size)] = u16(15 + rng.below(16))
+  for _ in 0..width * height / 16 {
+    corner = rng.below(height - 2) * width + 1 + rng.below(width - 3)
+    crack = u16(7 + rng.below(8))
+    for i in 0..9 { brightness[corner + i / 3 * width + i % 3] = crack }
+    brightness[corner + width + 1] = u16(15 + rng.below(16))
+  }
+
+  Scene { width, height, white: 30, brightness }
+}
+
 // Makes 16-bit noise whose levels are spread over the whole range, so that cracks have any depth.
 pub fn full_range(seed: u64, max_side: Size) -> Scene {
   scene = generated(seed, max_side)

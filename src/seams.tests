@@ -1,0 +1,43 @@
+import ./model
+import ./parts { Workspace }
+import ./scenes
+import ./tiles { Window }
+import ./worked
+
+type SmallTile = Int where 1 <= it <= 6
+type SmallLimit = Int where 1 <= it <= 14
+
+// Each band's work starts from what was carried on, so if that could pile up, a picture would take
+// time in the square of its height.
+test "at most two regions are carried on for each that goes on below" (
+  seed: u64,
+  limit: SmallLimit,
+  tile_size: SmallTile,
+) {
+  scene = each(scenes.generated(seed, 24), scenes.sheet(seed))
+  grid = Grid { width: scene.width, height: scene.height, tile_size }
+  to_exit = model.distances(scene, 0)
+  var survey = Survey.new(grid, limit), workspace = Workspace.new()
+  for number in 0..grid.tile_count() {
+    tile = grid.tile(number)
+    shortcuts = worked.shortcuts(scene, to_exit, tile)
+    part = scene.with_picture(picture => {
+      workspace.divide(Window { left: 0, top: 0, picture }, tile, 0, limit, shortcuts[..])
+    })
+
+    survey.add(part else panic("its shortcuts are known"))
+    expect survey.unfinished.ids[1..].size <= 2 * going_on(survey.unfinished).size
+  }
+}
+
+// The regions that touch the ice below the last band.
+fn going_on(unfinished: Unfinished) -> Set<u32> {
+  var found = Set<u32>()
+  for LowerEdge { edge, numbers } in unfinished.edges {
+    for x, region in edge.regions {
+      if edge.levels[x] != 0 { found.add(numbers[region]) }
+    }
+  }
+
+  found
+}
