@@ -91,10 +91,11 @@ count change nothing. `stet prove --list-claims` lists the claims.
   crossing, the first in reading order among equals. A tile's packed links are in the same order as the
   whole picture's crossings, which have no ties.
 - Proved: every crack that's left is deep for both sides, apart from a side that's waiting for more of
-  the picture. Of the crossings that might still merge two regions, it keeps the best.
+  the picture. The crossings that it drops can't be left as faint cracks, once those that it keeps
+  are settled.
 - Only tested: that the right crossings are gathered along the seams and carried from one row of tiles to
   the next. So it's only tested that a finished floe is connected and has no deep crack in it, and that
-  no faint crack is left between two.
+  no faint crack is left between two. It's also only tested that what's carried can't pile up.
 
 **Labels** (src/seams.stet, src/ledgers.stet)
 - Proved: a tile's water gets the label 0, and its other regions never do. Ids that merged get one label,

@@ -207,9 +207,51 @@ pub spec fn Contact.is_one_of(self, contacts: [Contact]) -> Bool {
   }
 }
 
+pub spec fn Contact.higher_peak(self, peaks: [u16]) -> Int {
+  max(peaks.get(@a) else 0, peaks.get(@b) else 0)
+}
+
+// The crack is deep for the region, or will be once an earlier one of `kept` has had its turn.
+pub spec fn Contact.will_be_deep(
+  self,
+  region: Int,
+  kept: [Contact],
+  peaks: [u16],
+  limit: Int,
+) -> Bool {
+  (peaks.get(region) else 0) - @level >= limit or any earlier in kept {
+    earlier.touches(region)
+      and earlier.outranks(self)
+      and earlier.higher_peak(peaks) - @level >= limit
+  }
+}
+
 // `kept` has the best crossing of each pair of regions that may yet merge, and makes none up.
 pub spec fn keeps_undecided(all: [Contact], kept: [Contact], peaks: [u16], limit: Int) -> Bool {
   (every contact in all {
-    if contact.is_undecided(peaks, limit) { contact.is_matched_in(kept) }
+    contact.is_matched_in(kept)
+      or (contact.will_be_deep(contact.a, kept, peaks, limit)
+        and contact.will_be_deep(contact.b, kept, peaks, limit))
   }) and every contact in kept { contact.is_one_of(all) }
+}
+
+// After a merge, the crossing is inside a region, or else is deep for both of its sides.
+spec fn Contact.is_settled_by(self, numbers: [Int], peaks: [u16], limit: Int) -> Bool {
+  moved = @renumbered(numbers)
+  moved.a == moved.b or min(peaks.get(moved.a) else 0, peaks.get(moved.b) else 0) - @level >= limit
+}
+
+// However the regions go on to merge, once no faint crack is left among the crossings that were
+// kept, none is left among those that were dropped.
+pub proof fn no_faint_crack_is_forgotten(
+  chart: Chart,
+  kept: [Contact],
+  limit: Int,
+  numbers: [Int],
+  later_peaks: [u16],
+) {
+  require chart.is_valid(), keeps_undecided(chart.contacts, kept, chart.peaks, limit)
+  require keeps_peaks(chart.peaks, later_peaks, numbers)
+  require every contact in kept { contact.is_settled_by(numbers, later_peaks, limit) }
+  claim every contact in chart.contacts { contact.is_settled_by(numbers, later_peaks, limit) }
 }

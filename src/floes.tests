@@ -71,6 +71,11 @@ test "labels match the model's at any 16-bit depth" (seed: u64, tile_size: Small
   expect separated(scene, water, limit, tile_size).labels() == model.labels(scene, water, limit)
 }
 
+test "floes in a sheet match the model's" (seed: u64, limit: SmallLimit, tile_size: SmallTile) {
+  scene = scenes.sheet(seed)
+  expect separated(scene, 0, limit, tile_size).labels() == model.labels(scene, 0, limit)
+}
+
 test "a probe sees an exit at any distance past its batch, or else borders are exchanged" {
   set_time_limit(120s)
   is_tall = each(false, true)

@@ -218,22 +218,24 @@ fn renumber(edit crossings: List<Crossing>, numbers: [u32]) {
   crossings.truncate(kept)
 }
 
-// Returns the crossings that could still merge two regions: the brightest between each pair, if
-// it's faint. Peaks only rise, so a crack that's deep now stays deep.
+// Returns the crossings that could still merge two regions: the brightest between each pair, if it
+// may still be faint for one of them when its turn comes.
 pub fn Regions.undecided_crossings(self, limit: Limit) -> List<Crossing> {
   claim charts.keeps_undecided(contacts(@crossings), contacts(result), @peaks, limit)
 
+  cutoffs = @find_cutoffs(limit)
   var brightest = Map<(u32, u32), Rank>()
-  for done, Crossing { a, b, rank } in @crossings {
+  for done, crossing in @crossings {
     invariant every earlier in @crossings[..done] {
-      if earlier.contact().is_undecided(@peaks, limit) {
+      if @may_be_faint(earlier, cutoffs, limit) {
         brightest.get(earlier.sides()) is some(best) and best >= earlier.rank
       }
     }
 
     invariant every sides, best in brightest { has_crossing(@crossings, sides, best) }
 
-    if not is_faint(min(@peaks[a], @peaks[b]), rank, limit) { continue }
+    if not @may_be_faint(crossing, cutoffs, limit) { continue }
+    Crossing { a, b, rank } = crossing
     edit best = brightest.get_or_insert((min(a, b), max(a, b)), rank)
     best = max(best, rank)
   }
@@ -241,6 +243,38 @@ pub fn Regions.undecided_crossings(self, limit: Limit) -> List<Crossing> {
   kept = brightest.map(((a, b), rank) => Crossing { a, b, rank })
 
   kept
+}
+
+// A region's *cutoff* is the rank of its brightest crossing that's deep for either side, or 0. By
+// the end of that one's turn, the region has joined the higher peak or has one of its own, so all
+// of its lower crossings are deep for it.
+fn Regions.find_cutoffs(self, limit: Limit) -> List<u64> {
+  claim result.size == @peaks.size
+  claim every region, cutoff in result { cutoff == 0 or @has_deep_crossing(region, cutoff, limit) }
+
+  var cutoffs = List<u64>.filled(@peaks.size, 0)
+  for Crossing { a, b, rank } in @crossings {
+    if is_faint(max(@peaks[a], @peaks[b]), rank, limit) { continue }
+    cutoffs[a] = max(cutoffs[a], rank)
+    cutoffs[b] = max(cutoffs[b], rank)
+  }
+
+  cutoffs
+}
+
+// Peaks only rise, so a crack that's deep now stays deep.
+fn Regions.may_be_faint(self, crossing: Crossing, cutoffs: [u64], limit: Limit) -> Bool {
+  Crossing { a, b, rank } = crossing
+  (is_faint(@peaks[a], rank, limit) and rank >= cutoffs[a])
+    or (is_faint(@peaks[b], rank, limit) and rank >= cutoffs[b])
+}
+
+spec fn Regions.has_deep_crossing(self, region: Int, rank: u64, limit: Limit) -> Bool {
+  any crossing in @crossings {
+    crossing.rank == rank
+      and crossing.contact().touches(region)
+      and crossing.contact().higher_peak(@peaks) - level_of(rank) >= limit
+  }
 }
 
 spec fn Crossing.sides(self) -> (u32, u32) { (min(@a, @b), max(@a, @b)) }

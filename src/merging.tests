@@ -28,6 +28,11 @@ test "an open region waits" {
   expect regions.undecided_crossings(2) == []
 }
 
+test "an open region can join only the first of two high peaks, so the other needn't wait" {
+  regions = Regions { ..row_of([90, 22, 90], [20, 21]), is_open: [false, true, false] }
+  expect regions.undecided_crossings(10) == regions.crossings[1..]
+}
+
 // The rule, as it's stated at the top of merging.stet.
 fn merged_in_order(regions: Regions, limit: Limit) -> List<u32> {
   var group_of = List.filled_by(regions.peaks.size, region => u32(region)), peaks = regions.peaks
