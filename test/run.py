@@ -100,6 +100,18 @@ def streams_get_what_files_do():
     assert run("sea.pgm", "--labels", "/dev/null") == table
 
 
+def shell(script):
+    """Runs a line of bash, in which `floes` is the program."""
+    return subprocess.run(["bash", "-c", 'floes() { "$PROGRAM" "$@"; }; ' + script], capture_output=True)
+
+
+def a_picture_from_another_command_can_be_labeled():
+    save("small.pgm", PATCH, 20, 20)
+    done = shell("floes <(cat small.pgm) --labels piped.tif")
+    assert (done.stdout, done.stderr) == (run("small.pgm", "--labels", "labels.tif"), b"")
+    assert last_bytes("piped.tif", 1 << 20) == last_bytes("labels.tif", 1 << 20)
+
+
 def labels_replace_a_file_as_any_save_does():
     save("small.pgm", PATCH, 20, 20)
     os.mkdir("out")
@@ -149,6 +161,7 @@ winding_plateau_is_split_in_the_middle()
 preview_never_replaces_labels_through_a_link()
 outputs_never_replace_the_picture_under_another_name()
 streams_get_what_files_do()
+a_picture_from_another_command_can_be_labeled()
 labels_replace_a_file_as_any_save_does()
 tiles_hold_the_most_pieces_that_they_can()
 floes_in_a_long_sheet_of_gray_ice_are_quick()
