@@ -4,6 +4,7 @@ import array
 import collections
 import csv
 import hashlib
+import itertools
 import os
 import subprocess
 import sys
@@ -112,6 +113,39 @@ def a_picture_from_another_command_can_be_labeled():
     assert last_bytes("piped.tif", 1 << 20) == last_bytes("labels.tif", 1 << 20)
 
 
+def any_kinds_of_separate_files_work_together():
+    save("small.pgm", PATCH, 20, 20)
+    table = run("small.pgm", "--labels", "labels.tif", "--preview", "preview.ppm")
+    expected = [last_bytes(name, 1 << 20) for name in ["labels.tif", "preview.ppm"]]
+
+    # Each kind is what the shell does first, and then the argument.
+    pictures = [
+        ("", "small.pgm"),
+        ("ln -s ../small.pgm in;", "in"),
+        ("", "- < small.pgm"),
+        ("exec < <(cat small.pgm);", "-"),
+        ("", "<(cat small.pgm)"),
+        ("mkfifo in; timeout 60 cp small.pgm in &", "in"),
+    ]
+    outputs = [
+        ("", "NAME"),
+        ("echo old > NAME;", "NAME"),
+        ("ln -s NAME NAME.link;", "NAME.link"),
+        ("", ">(cat > NAME)"),
+        ("mkfifo NAME.pipe; timeout 60 cat NAME.pipe > NAME &", "NAME.pipe"),
+    ]
+
+    def named(name):
+        return [[text.replace("NAME", name) for text in kind] for kind in outputs]
+
+    for number, kinds in enumerate(itertools.product(pictures, named("a"), named("b"))):
+        setups, (picture, labels, preview) = zip(*kinds)
+        script = f"{' '.join(setups)} floes {picture} --labels {labels} --preview {preview}"
+        done = shell(f"mkdir kinds{number}; cd kinds{number}; cp ../small.pgm .; {script}")
+        assert (done.stdout, done.stderr) == (table, b""), (script, done.stderr)
+        assert [last_bytes(f"kinds{number}/{name}", 1 << 20) for name in "ab"] == expected, script
+
+
 def labels_replace_a_file_as_any_save_does():
     save("small.pgm", PATCH, 20, 20)
     os.mkdir("out")
@@ -162,6 +196,7 @@ preview_never_replaces_labels_through_a_link()
 outputs_never_replace_the_picture_under_another_name()
 streams_get_what_files_do()
 a_picture_from_another_command_can_be_labeled()
+any_kinds_of_separate_files_work_together()
 labels_replace_a_file_as_any_save_does()
 tiles_hold_the_most_pieces_that_they_can()
 floes_in_a_long_sheet_of_gray_ice_are_quick()
