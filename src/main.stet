@@ -86,8 +86,14 @@ type SameFile {}
 fn refuse_same_file(first: Path?, second: Path?) {
   (some(earlier), some(file)) = (first, second) else return
 
-  // The second test covers two outputs that don't exist yet.
-  if io.is_same_file(file, earlier) or io.is_within(file, earlier) { fail SameFile {} }
+  // Full paths are compared only for files that don't exist yet, since a pipe may not have one.
+  is_same = match (io.stat(file), io.stat(earlier)) {
+    (some(a), some(b)) => a.is_same_file(b)
+    (none, none) => io.is_within(file, earlier)
+    else => false
+  }
+
+  if is_same { fail SameFile {} }
 }
 
 fn refuse_overwrites(options: Options) {
