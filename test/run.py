@@ -25,6 +25,11 @@ def run(*args, **options):
     return subprocess.run(command, stdout=subprocess.PIPE, check=True, **options).stdout
 
 
+def shell(script):
+    """Runs a line of bash, in which `floes` is the program."""
+    return subprocess.run(["bash", "-c", 'floes() { "$PROGRAM" "$@"; }; ' + script], capture_output=True)
+
+
 def last_bytes(name, count):
     with open(name, "rb") as file:
         return file.read()[-count:]
@@ -89,6 +94,13 @@ def outputs_never_replace_the_picture_under_another_name():
             assert last_bytes(name, 1 << 20) == picture
 
 
+def labels_never_replace_a_picture_on_standard_input():
+    save("small.pgm", PATCH, 20, 20)
+    picture = last_bytes("small.pgm", 1 << 20)
+    assert shell("floes - --labels small.pgm < small.pgm").returncode == 2
+    assert last_bytes("small.pgm", 1 << 20) == picture
+
+
 def streams_get_what_files_do():
     save("sea.pgm", PATCH, 901, 603)
     table = run("sea.pgm", "--labels", "labels.tif")
@@ -99,11 +111,6 @@ def streams_get_what_files_do():
             done = subprocess.run(command, capture_output=True, check=True, **source)
             assert (done.stdout, done.stderr) == expected
     assert run("sea.pgm", "--labels", "/dev/null") == table
-
-
-def shell(script):
-    """Runs a line of bash, in which `floes` is the program."""
-    return subprocess.run(["bash", "-c", 'floes() { "$PROGRAM" "$@"; }; ' + script], capture_output=True)
 
 
 def a_picture_from_another_command_can_be_labeled():
@@ -194,6 +201,7 @@ tiles_and_threads_change_nothing(sea_ice.make_patch("overexposed"))
 winding_plateau_is_split_in_the_middle()
 preview_never_replaces_labels_through_a_link()
 outputs_never_replace_the_picture_under_another_name()
+labels_never_replace_a_picture_on_standard_input()
 streams_get_what_files_do()
 a_picture_from_another_command_can_be_labeled()
 any_kinds_of_separate_files_work_together()
