@@ -101,6 +101,22 @@ def labels_never_replace_a_picture_on_standard_input():
     assert last_bytes("small.pgm", 1 << 20) == picture
 
 
+def no_file_is_given_two_jobs():
+    """Whichever two jobs they are, and under whichever names, it's refused and left as it was."""
+    save("one", PATCH, 20, 20)
+    save("small.pgm", PATCH, 20, 20)
+    os.link("one", "one.hard")
+    os.symlink("one", "one.soft")
+    before = last_bytes("one", 1 << 20)
+    pictures, outputs = ["", "- <", "- <>", "/dev/stdin <"], ["--labels", "--preview", ">>"]
+    pairs = [*itertools.product(pictures, outputs)]
+    pairs += [(f"small.pgm {first}", second) for first, second in itertools.combinations(outputs, 2)]
+    for (first, second), name in itertools.product(pairs, ["one", "one.hard", "one.soft"]):
+        script = f"floes {first} one {second} {name}"
+        assert shell(script).returncode == 2, script
+        assert last_bytes("one", 1 << 20) == last_bytes(name, 1 << 20) == before, script
+
+
 def streams_get_what_files_do():
     save("sea.pgm", PATCH, 901, 603)
     table = run("sea.pgm", "--labels", "labels.tif")
@@ -202,6 +218,7 @@ winding_plateau_is_split_in_the_middle()
 preview_never_replaces_labels_through_a_link()
 outputs_never_replace_the_picture_under_another_name()
 labels_never_replace_a_picture_on_standard_input()
+no_file_is_given_two_jobs()
 streams_get_what_files_do()
 a_picture_from_another_command_can_be_labeled()
 any_kinds_of_separate_files_work_together()
