@@ -18,7 +18,8 @@ SPEC.md leaves these open. Each has the answer that the program uses today.
 4. Floes that touch are left apart only if the crack between them is at least as deep as the limit.
 5. Tile size and thread count never change the labels or the table.
 6. The table describes exactly the floes in the labeled picture.
-7. A damaged picture is refused, and an output never replaces another file that the command names.
+7. A damaged picture is refused, and an output never changes the picture's file or replaces another
+   output. That includes a file that standard input or output is redirected to.
 
 ## Other rules
 - A crossing is a pair of pixels that share a side, and it's as bright as the darker of them.

@@ -96,10 +96,26 @@ fn refuse_same_file(first: Path?, second: Path?) {
   if is_same { fail SameFile {} }
 }
 
+// Returns the path of a standard stream if it's redirected to a file. A terminal or a socket may
+// well be both input and output.
+fn redirected(stream: Path) -> Path? {
+  if io.stat(stream)?.kind == :file { stream } else { none }
+}
+
 fn refuse_overwrites(options: Options) {
-  refuse_same_file(options.picture.path(), options.labels?.path())
-  refuse_same_file(options.picture.path(), options.preview?.path())
+  input = if options.picture.path() is none { redirected("/dev/stdin") } else { none }
+  table = redirected("/dev/stdout")
+  for output in [options.labels?.path(), options.preview?.path(), table] {
+    refuse_same_file(options.picture.path(), output)
+    refuse_same_file(input, output)
+  }
+
   refuse_same_file(options.labels?.path(), options.preview?.path())
+  for output in [options.labels?.path(), options.preview?.path()] {
+    // These are printed ahead of the table, and so don't replace its file.
+    is_printed = output?.display() is some("/dev/stdout" | "/dev/fd/1")
+    if not is_printed { refuse_same_file(table, output) }
+  }
 }
 
 fn run(options: Options) {

@@ -127,6 +127,9 @@ def streams_get_what_files_do():
             done = subprocess.run(command, capture_output=True, check=True, **source)
             assert (done.stdout, done.stderr) == expected
     assert run("sea.pgm", "--labels", "/dev/null") == table
+    assert shell("floes - --labels /dev/stdout < sea.pgm > both").returncode == 0
+    assert last_bytes("both", 1 << 30) == expected[0]
+    assert shell("floes sea.pgm --labels /dev/null > /dev/null").returncode == 0
 
 
 def a_picture_from_another_command_can_be_labeled():
