@@ -1,8 +1,8 @@
-import system { FakeDisk }
+import system { FakeDisk, FakeStdin }
 import tasks
 import ./floes
 
-with Fs, Disk, FileInfo, FileControl = FakeDisk.new()
+with Fs, Disk, FileInfo, FileControl = FakeDisk.new(), Stdin = FakeStdin.new([])
 
 test "a window has its own part of the file" {
   io.save("in.pgm", "P5 4 3 127\nabcdefghijkl")
@@ -50,4 +50,14 @@ test "a pixel that's too bright is found at either end of any chunk" {
   file[at + 1] = 1
   io.save("in.pgm", file)
   expect of_file(io.open("in.pgm")) fails Damage.too_bright
+}
+
+fn bytes_read_from_disk() -> Int {
+  Disk.read_at.calls.sum(call => if call.result is :ok(count) { count } else { 0 })
+}
+
+test "a picture that's too large is refused without being read" {
+  io.save("in.pgm", concat(["P5 70000 70000 255\n", List<u8>.filled(1 << 20, 200)]))
+  expect open("in.pgm") fails Damage.too_large
+  expect 0 < bytes_read_from_disk() <= first_read_bytes
 }
