@@ -1,3 +1,4 @@
+import random
 import system { FakeDisk, FakeStdin }
 import tasks
 import ./floes
@@ -60,4 +61,37 @@ test "a picture that's too large is refused without being read" {
   io.save("in.pgm", concat(["P5 70000 70000 255\n", List<u8>.filled(1 << 20, 200)]))
   expect open("in.pgm") fails Damage.too_large
   expect 0 < bytes_read_from_disk() <= first_read_bytes
+}
+
+// Each field may be wrong, and may follow a long comment. A header that's right has few pixels.
+fn some_header(seed: u64) -> Text {
+  var rng = random.new(seed)
+  var header = "{["P5", "P5", "P5", "P6"][rng.below(4)]}"
+  for _ in 0..3 {
+    if rng.below(3) == 0 { header.add("#".repeat(1 + rng.below(3 * first_read_bytes))) }
+    header.add("\n{["3", "3", "3", "3", "0", "-3", "3x", "5000000000"][rng.below(8)]}")
+  }
+
+  header + "\n"
+}
+
+test "a file or a pipe is refused soon after its damage, and for the same reason" (seed: u64) {
+  header = some_header(seed)
+  file = concat([header, "z\n".repeat(1 << 18)])
+  reason = reason_for(() => of_bytes(file))
+  expect reason is not none
+
+  io.save("in.pgm", file)
+  expect reason_for(() => open("in.pgm")) == reason
+  expect bytes_read_from_disk() <= first_read_bytes + 10 * header.size
+
+  with Stdin = FakeStdin.new(file) {
+    expect reason_for(() => open(none)) == reason
+    expect Stdin.input.size >= file.size / 2
+  }
+}
+
+fn reason_for(attempt: fn() -> Source fails Damage | io.Error) -> Damage? {
+  _ = attempt() catch Damage(damage) { return damage }
+  none
 }
