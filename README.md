@@ -75,7 +75,8 @@ count change nothing. `stet prove --list-claims` lists the claims.
   such picture is called damaged. No file can crash the code that opens it or reads a window of it. A
   window has the file's own pixels. All but the crashes assume that the file doesn't change meanwhile.
 - Proved: each tile lies in the picture, and is in exactly one batch, whose window has all of it.
-- Only tested: the reason that's given for a refusal, and that each pixel is in exactly one tile.
+- Only tested: the reason that's given for a refusal, that a bad header is refused without reading the
+  rest, and that each pixel is in exactly one tile.
 
 **Inside a tile** (`Workspace.divide` in src/parts.stet)
 - Proved, from the window's pixels to the tile's runs: every ice pixel is in a region, and no water

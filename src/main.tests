@@ -58,8 +58,8 @@ test "refuses a picture that's damaged or missing" with scenarios {
   })
 }
 
-test "a file is checked for each kind of damage, however long its header is" with scenarios {
-  comment = "#".repeat(each(1, 4080, 4086, 40_000))
+test "a file or a pipe is checked for each kind of damage, after any header" with scenarios {
+  comment = "#".repeat(each(1, 4080, 4083, 4084, 4086, 40_000))
   with_tool(() => {
     for (rest, problem) in [
       ("2 1 100\naa", ""),
@@ -70,6 +70,7 @@ test "a file is checked for each kind of damage, however long its header is" wit
     ] {
       scenarios.write_file("in.pgm", "P5 {comment}\n{rest}")
       result = run_command("in.pgm")
+      expect run_command("-", input: "P5 {comment}\n{rest}") == result
       expect result.exit_code == Int(problem != "")
       expect result.stderr
         == if problem == "" { "" } else { "floes: can't use the picture: {problem}\n" }

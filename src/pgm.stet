@@ -106,7 +106,7 @@ pub proof fn later_bytes_leave_the_header_alone(start: [u8], file: [u8]) {
   }
 }
 
-spec fn scans_alike(start: [u8], file: [u8], at: Int) -> Bool {
+pub spec fn scans_alike(start: [u8], file: [u8], at: Int) -> Bool {
   (digits_end(start, at) >= start.size or digits_end(start, at) == digits_end(file, at))
     and every is_in_comment: Bool {
       (gap_end(start, at, is_in_comment) >= start.size
@@ -116,7 +116,7 @@ spec fn scans_alike(start: [u8], file: [u8], at: Int) -> Bool {
     }
 }
 
-proof fn scans_stop_alike(start: [u8], file: [u8], at: Int) {
+pub proof fn scans_stop_alike(start: [u8], file: [u8], at: Int) {
   require start.is_prefix_of(file), at >= 0
   decreases start.size - at
   claim scans_alike(start, file, at)

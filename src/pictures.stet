@@ -82,11 +82,18 @@ pub simd fn Picture.read_ice(self, first: Size, water: u16, edit levels: [u16]) 
 pub data Header { width: Length, height: Length, white: u16, size: Size }
   where width * height <= max_pixels
 
-// Only the header has to be in `file`.
+// Only the header has to be in `file`. If it isn't all there, this fails with `cut_short`.
 pub fn parse_header(file: [u8]) -> Header fails Damage {
   claim never panics
   claim if succeeds { pgm.header(file) == result.declared() } else { pgm.header(file) is none }
   claim (fails :not_pgm) == not pgm.has_magic(file)
+
+  // No more bytes could mend any other damage.
+  claim every whole: List<u8> {
+    if file.is_prefix_of(whole) and file.size >= 2 and fails and not (fails :cut_short) {
+      pgm.header(whole) is none
+    }
+  }
 
   if not file.starts_with("P5") { fail :not_pgm }
   (width, after_width) = header_number(file, 2)
@@ -97,7 +104,8 @@ pub fn parse_header(file: [u8]) -> Header fails Damage {
 
   // Just one byte ends the header, since the first pixel may look like a space.
   last = skip_comment(file, after_white)
-  if last == file.size or not whitespace.has(file[last]) { fail :bad_header }
+  if last == file.size { fail :cut_short }
+  if not whitespace.has(file[last]) { fail :bad_header }
   Header { width, height, white, size: last + 1 }
 }
 
@@ -105,13 +113,14 @@ pub spec fn Header.declared(self) -> pgm.Declared {
   pgm.Declared { width: @width, height: @height, white: @white, size: @size }
 }
 
+pub fn Header.file_size(self) -> Int { @size + @width * @height * sample_size(@white) }
+
 pub fn Header.check_file_size(self, file_size: Size) fails Damage {
   claim never panics
   claim succeeds == (file_size == @declared().file_size())
 
-  size = @size + @width * @height * sample_size(@white)
-  if file_size < size { fail :cut_short }
-  if file_size > size { fail :extra_bytes }
+  if file_size < @file_size() { fail :cut_short }
+  if file_size > @file_size() { fail :extra_bytes }
 }
 
 pub fn may_be_too_bright(white: u16) -> Bool { white != 255 and white != 65_535 }
@@ -126,15 +135,36 @@ pub fn check_brightness(samples: [u8], white: u16) fails Damage {
 // Reads a positive number that follows whitespace or comments. Returns it, and where it ends.
 fn header_number(file: [u8], from: Size) -> (Int, Size) fails Damage {
   require from <= file.size
-  claim if succeeds { result.0 >= 1 and result.1 <= file.size }
+  claim if succeeds { result.0 >= 1 and result.1 < file.size }
   claim if succeeds {
     pgm.number(file, from) == pgm.Number { value: result.0, end: result.1 }
   } else if pgm.number(file, from) is some(number) {
-    number.value > max_pixels
+    number.value > max_pixels or number.end == file.size
+  }
+
+  claim every whole: List<u8> {
+    if file.is_prefix_of(whole) and not (fails :cut_short) {
+      if succeeds {
+        pgm.number(whole, from) == pgm.number(file, from)
+      } else if pgm.number(whole, from) is some(number) {
+        number.value > max_pixels
+      }
+    }
+  }
+
+  prove every whole: List<u8> {
+    if file.is_prefix_of(whole) {
+      every at in 0..file.size + 1 { pgm.scans_alike(file, whole, at) }
+    }
+  } by {
+    prove every at in 0..file.size + 1 { pgm.scans_alike(file, whole, at) } by {
+      pgm.scans_stop_alike(file, whole, at)
+    }
   }
 
   var start = skip_comment(file, from)
-  if start == file.size or not whitespace.has(file[start]) { fail :bad_header }
+  if start == file.size { fail :cut_short }
+  if not whitespace.has(file[start]) { fail :bad_header }
   while start < file.size and whitespace.has(file[start]) {
     invariant from <= start <= file.size and file.get(start) != '#'
     invariant pgm.gap_end(file, start, false) == pgm.gap_end(file, from, false) > from
@@ -144,6 +174,7 @@ fn header_number(file: [u8], from: Size) -> (Int, Size) fails Damage {
 
   end = file.skip(start, digits)
   prove start == pgm.gap_end(file, from, false) and end == pgm.digits_end(file, start)
+  if end == file.size { fail :cut_short }
   number = file[start..end].parse_digits(10) else fail :bad_header
   if number < 1 { fail :bad_header }
   (number, end)

@@ -23,7 +23,7 @@ expect parse_pgm("P5 0 1 255\n") fails :bad_header
 expect parse_pgm("P5 1 -1 255\na") fails :bad_header
 expect parse_pgm("P5 1 1 0\na") fails :bad_header
 expect parse_pgm("P5 1 1 65536\naa") fails :bad_header
-expect parse_pgm("P5 1 1 255") fails :bad_header
+expect parse_pgm("P5 1 1 255") fails :cut_short
 expect parse_pgm("P5 1 1 255xa") fails :bad_header
 expect parse_pgm("P5 99999999999999999999 1 255\na") fails :bad_header
 expect parse_pgm("P5 65536 65536 255\na") fails :too_large

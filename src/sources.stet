@@ -38,7 +38,7 @@ pub fn open(path: Path?) -> Source {
   }
 
   // Neither of these refuses a whole picture.
-  claim if fails Damage(_) { of_file failed Damage(_) or of_bytes failed Damage(_) }
+  claim if fails Damage(_) { of_file failed Damage(_) or of_stream failed Damage(_) }
 
   file = if path is some(name) {
     is_regular = io.stat(name) is some(stat) and stat.kind == :file and stat.size > 0
@@ -48,7 +48,70 @@ pub fn open(path: Path?) -> Source {
   }
 
   if take file is some(opened) { return of_file(opened) }
-  of_bytes(io.reader_or_stdin(path).read_all())
+  of_stream(io.reader_or_stdin(path))
+}
+
+// Reads no more than the header says that there is, since a stream may be huge, or never end.
+fn of_stream(take input: io.Reader) -> Source {
+  proved require input.position() == 0, input.end == system.no_limit
+  claim never panics
+  claim every contents: List<u8> {
+    if succeeds and result.holds(contents) {
+      pgm.is_picture(contents) and pgm.header(contents) == result.header.declared()
+    }
+  }
+
+  // The only refusal of its own is for more bytes than the header declares.
+  claim if fails Damage(_) {
+    peek_header failed Damage(_) or of_bytes failed Damage(_) or io.Reader.read_all failed _
+  }
+
+  claim before io.Reader.read_all(_, max_bytes) {
+    any peek_header returned header { max_bytes == header.declared().file_size() }
+  }
+
+  header = peek_header(edit input)
+  bytes = input.read_all(max_bytes: header.file_size()) catch io.Error { reason: :too_large, .. } {
+    fail Damage.extra_bytes
+  }
+
+  of_bytes(bytes)
+}
+
+fn peek_header(edit input: io.Reader) -> Header {
+  proved require input.position() == 0, input.end == system.no_limit
+  claim never panics
+  claim every contents: List<u8> {
+    if io.holds((old input).name, contents) {
+      if succeeds {
+        pgm.header(contents) == result.declared()
+      } else if fails Damage(_) {
+        pgm.header(contents) is none
+      }
+    }
+  }
+
+  var size = first_read_bytes
+  loop {
+    invariant size >= 2 and input.position() == 0
+    invariant input.name == old input.name and input.end == system.no_limit
+
+    has_ended = input.fill(size) < size
+    prove every contents: List<u8> {
+      if input.buffered().is_prefix_of(contents)
+          and pgm.header(input.buffered()) is some(declared) {
+        pgm.header(contents) == declared
+      }
+    } by {
+      pgm.later_bytes_leave_the_header_alone(input.buffered(), contents)
+    }
+
+    return pictures.parse_header(input.buffered()) catch damage {
+      if damage != :cut_short or has_ended { fail damage }
+      size = 2 * input.buffered().size
+      continue
+    }
+  }
 }
 
 pub fn of_bytes(take file: List<u8>) -> Source {
@@ -146,7 +209,7 @@ spec fn is_dim_chunk(contents: [u8], header: Header, chunk: Int) -> Bool {
     and pgm.are_dim_enough(contents[header.size..], header.white, chunk * count, end)
 }
 
-// Comments can make a header any length, so one that seems damaged may only need more of the file.
+// Comments can make a header any length, so one that's cut short may only need more of the file.
 fn read_header(file: io.File, file_size: Size) -> Header {
   claim never panics
   claim every contents: List<u8> {
@@ -173,7 +236,7 @@ fn read_header(file: io.File, file_size: Size) -> Header {
     }
 
     return pictures.parse_header(start) catch damage {
-      if damage == :not_pgm or size == file_size { fail damage }
+      if damage != :cut_short or size == file_size { fail damage }
       size = min(8 * size, file_size)
       continue
     }
