@@ -243,7 +243,6 @@ fn number_roots(
   spec var roots = List<Int>()
   for region in 0..size {
     invariant count == roots.size <= region and are_numbered(roots, parents, numbers, region)
-    invariant every later in region..size { parents[later] == choices.parents[later] }
     invariant if count == region {
       every done in 0..region {
         parents[done] == done and choices.waits_for_a_partner(done, region)

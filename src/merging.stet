@@ -106,7 +106,6 @@ pub fn Regions.merge(edit self, limit: Limit) -> List<u32> {
     final_numbers = numbers.map(next => final_numbers[next])
   }
 
-  prove as_ints(final_numbers) == so_far
   final_numbers
 }
 

@@ -171,7 +171,6 @@ pub simd fn find(
   (peaks, tops) = number_summits(tile, levels, steps, scratch[..summit_count], edit piece_of)
 
   var unfinished = blocks
-  spec at_summits = piece_of
   spec climb = Climb { tile, levels, steps, peaks, tops }
   for _ in 0..max_sweeps {
     invariant climb.allows(piece_of)
@@ -184,7 +183,6 @@ pub simd fn find(
 
   for i, start in unfinished {
     for cell in start..start + block_size {
-      invariant keeps_known(at_summits, piece_of)
       invariant climb.allows(piece_of) and leaves_only(tile, piece_of, unfinished[i..])
       invariant every done in start..cell { piece_of[done] != unknown }
 

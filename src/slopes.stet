@@ -312,8 +312,6 @@ pub fn cross_plateaus(
     // A pixel keeps the first step that it's offered, so this order breaks the ties.
     front_end = end
     for turn, side in Side.all {
-      invariant is_pending(tile, steps, queue, if turn == 0 { start } else { front_end }, end)
-
       (step, offset) = (step_toward(side), cells.offset(side))
       for i in start..front_end {
         invariant is_pending(tile, steps, queue, if turn == 0 { i } else { front_end }, end)

@@ -94,7 +94,6 @@ fn peek_header(edit input: io.Reader) -> Header {
   var size = first_read_bytes
   loop {
     invariant size >= 2 and input.position() == 0
-    invariant input.name == old input.name and input.end == system.no_limit
 
     has_ended = input.fill(size) < size
     prove every contents: List<u8> {

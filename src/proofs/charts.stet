@@ -54,7 +54,6 @@ proof fn choices_stay_on_one_side(
     if held.has(region) { held.has(parent) }
   } by {
     a_choice_stays_on_one_side(chart, crack, region, parent, limit)
-    prove range_list(0, chart.peaks.size).has(parent)
   }
 }
 
