@@ -9,6 +9,13 @@ SPEC.md leaves these open. Each has the answer that the program uses today.
 - **What is water?** Every pixel at or below one brightness, which the user can choose.
 - **Which formats?** Binary PGM comes in. The labels go out as a 32-bit TIFF, since a huge picture
   has more floes than a PGM could number.
+- **How precise are areas and diameters?** Four decimals, whatever the unit. With 1 m pixels given
+  in kilometers, a floe of under 50 pixels has the area 0.0000. Significant digits would be the
+  other choice.
+- **Should Ctrl-C clean up?** It doesn't, so it leaves the labels' hidden file, at 4 bytes a pixel.
+- **Is gray ice between floes a floe?** If it's above the water level, it's ice like any other. A
+  sheet of it whose cracks are faint for its own peak joins one floe beside it, which then has the
+  whole sheet's area. Keeping it apart would need a crack to be faint for both peaks.
 
 ## Rules that must always hold
 1. Every ice pixel belongs to exactly one floe, and water belongs to none.

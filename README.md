@@ -32,8 +32,8 @@ The table is CSV, with a row for each floe, in the reading order of their first 
 | `left`, `top`, `width`, `height` | Its bounding box, in pixels |
 | `clipped` | 1 if it touches the picture's edge, and so may be larger than it looks |
 
-The exit code is 1 for a damaged picture, 2 for a wrong command line, and 3 if a file can't be read
-or written, or if the picture changes while it's being read.
+The exit code is 1 for a damaged picture, 2 for a wrong command line or a file that's given two jobs,
+and 3 if a file can't be read or written, or if the picture changes while it's being read.
 
 ## How it works
 Threads take batches of tiles from the top of the picture down, and read just those from the file
@@ -61,9 +61,11 @@ takes the disk nearly 2 seconds by itself. To make those scenes, pass `8-bit`, `
 Memory grows with the picture's width, and by about 15 bytes a floe. These take more:
 - A picture that comes through a pipe is held whole.
 - With `--preview`, or labels that go to a link, a pipe or a device, all the runs are kept until the
-  end. That's about a quarter of a byte a pixel. So are those beside two floes that are both very tall,
-  until one of them ends.
-- Exchanging borders takes about a third of a byte a pixel, and far more with very small tiles.
+  end. That's about a quarter of a byte a pixel, and up to 3 bytes if the floes are a pixel wide.
+- So are the runs beside a very tall floe or sheet of ice, until it ends, if there's a second one or
+  it may yet join a floe beside it. That's so even if no labels are saved.
+- Exchanging borders takes about a third of a byte a pixel. It takes over 4 bytes where a plateau winds
+  like a maze, and far more with very small tiles.
 
 ## What's proved, and what's tested
 The proofs cover the stages one at a time. None covers a whole run, so that the stages are put
@@ -72,11 +74,12 @@ count change nothing. `stet prove --list-claims` lists the claims.
 
 **Reading** (src/sources.stet, against the format in src/pgm.stet)
 - Proved: a file is accepted only if it's a whole PGM picture with no pixel above its white, and no
-  such picture is called damaged. No file can crash the code that opens it or reads a window of it. A
-  window has the file's own pixels. All but the crashes assume that the file doesn't change meanwhile.
+  such picture is called damaged. No file can crash the code that opens it or reads a window of it,
+  unless memory runs out. A window has the file's own pixels. All but the crashes assume that the file
+  doesn't change meanwhile.
 - Proved: each tile lies in the picture, and is in exactly one batch, whose window has all of it.
 - Only tested: the reason that's given for a refusal, that a bad header is refused without reading the
-  rest, and that each pixel is in exactly one tile.
+  rest, that all of a pipe's bytes are checked, and that each pixel is in exactly one tile.
 
 **Inside a tile** (`Workspace.divide` in src/parts.stet)
 - Proved, from the window's pixels to the tile's runs: every ice pixel is in a region, and no water
