@@ -108,3 +108,16 @@ test "one output never replaces the other" with scenarios {
     expect read_file_bytes("out.ppm")?.starts_with("P6") == true
   })
 }
+
+test "a name that ends in a slash is refused, and isn't saved without it" with scenarios {
+  with_tool(() => {
+    for name in ["pair.pgm/", "results/"] {
+      expect run_command("pair.pgm --labels {name}") == CommandResult {
+        exit_code: 3,
+        stderr: "floes: \"{name}\": the path or the operation is invalid\n",
+      }
+    }
+
+    expect read_file("pair.pgm") == pair and read_file_bytes("results") is none
+  })
+}
