@@ -35,6 +35,12 @@ def last_bytes(name, count):
         return file.read()[-count:]
 
 
+def files_in(folder):
+    """Returns the contents of each regular file there, hidden or not."""
+    entries = [entry for entry in os.scandir(folder) if entry.is_file(follow_symlinks=False)]
+    return {entry.name: last_bytes(entry.path, 1 << 30) for entry in entries}
+
+
 def sizes(table):
     return {int(row["floe"]): int(row["pixels"]) for row in csv.DictReader(table.decode().split())}
 
@@ -115,6 +121,31 @@ def no_file_is_given_two_jobs():
         script = f"floes {first} one {second} {name}"
         assert shell(script).returncode == 2, script
         assert last_bytes("one", 1 << 20) == last_bytes(name, 1 << 20) == before, script
+
+
+def no_spelling_of_an_output_takes_another_jobs_file():
+    """The run is refused, and no file is made or changed, whether or not that one exists yet."""
+    os.makedirs("spelled/sub")
+    save("small.pgm", PATCH, 20, 20)
+    save("spelled/old", PATCH, 20, 20)
+    os.link("spelled/old", "spelled/old.hard")
+    os.symlink("old", "spelled/old.soft")
+    os.symlink(".", "spelled/here")
+    before = files_in("spelled")
+
+    def spellings(*names):
+        starts = ["", "./", ".//", "sub/../", "here/", '"$PWD"/']
+        return map("".join, itertools.product(starts, names, ["", "/", "//", "/./", "/.//"]))
+
+    for option, other in itertools.permutations(["--labels", "--preview"]):
+        jobs = ["old", "- < old", "../small.pgm >> old", f"../small.pgm {other} old"]
+        cases = [*itertools.product(jobs, spellings("old", "old.hard", "old.soft"))]
+        cases += [(f"../small.pgm {other} new", name) for name in spellings("new")]
+        for job, name in cases:
+            script = f"floes {job} {option} {name}"
+            done = shell(f"cd spelled; {script}")
+            assert files_in("spelled") == before, script
+            assert (done.returncode, done.stdout) == (3 if name.endswith("/") else 2, b""), script
 
 
 def streams_get_what_files_do():
@@ -222,6 +253,7 @@ preview_never_replaces_labels_through_a_link()
 outputs_never_replace_the_picture_under_another_name()
 labels_never_replace_a_picture_on_standard_input()
 no_file_is_given_two_jobs()
+no_spelling_of_an_output_takes_another_jobs_file()
 streams_get_what_files_do()
 a_picture_from_another_command_can_be_labeled()
 any_kinds_of_separate_files_work_together()
