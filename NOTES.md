@@ -26,7 +26,8 @@ SPEC.md leaves these open. Each has the answer that the program uses today.
 5. Tile size and thread count never change the labels or the table.
 6. The table describes exactly the floes in the labeled picture.
 7. A damaged picture is refused, and an output never changes the picture's file or replaces another
-   output. That includes a file that standard input or output is redirected to.
+   output. That holds however a name is spelled, and includes a file that standard input or output
+   is redirected to.
 
 ## Other rules
 - A crossing is a pair of pixels that share a side, and it's as bright as the darker of them.
@@ -35,6 +36,7 @@ SPEC.md leaves these open. Each has the answer that the program uses today.
   whose brightest crossing comes first.
 - A flat peak is always one basin, so touching floes with no darker crack between them stay one floe.
 - A picture is refused if it has bytes after its last pixel, or a pixel above its declared white.
+- An output's name that ends in a slash is refused with exit 3, before any other file is looked at.
 - A picture file whose size or modification time changes during the run is refused, and nothing is
   saved or printed.
 - The labels' whole size is set aside on the disk at the start, under a hidden name. A run that's

@@ -102,7 +102,15 @@ fn redirected(stream: Path) -> Path? {
   if io.stat(stream)?.kind == :file { stream } else { none }
 }
 
+// A name that ends in a slash can only be a folder's. Some calls on files drop the slash and others
+// don't, so the file that's compared with the others might not be the one that's saved.
+fn refuse_folder_name(output: Path?) {
+  if output is some(path) and path.display().ends_with("/") { fail io.error(path, :invalid) }
+}
+
 fn refuse_overwrites(options: Options) {
+  for output in [options.labels?.path(), options.preview?.path()] { refuse_folder_name(output) }
+
   input = if options.picture.path() is none { redirected("/dev/stdin") } else { none }
   table = redirected("/dev/stdout")
   for output in [options.labels?.path(), options.preview?.path(), table] {
