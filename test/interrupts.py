@@ -1,15 +1,17 @@
 #!/usr/bin/env python3
 """Interrupts the built program, $PROGRAM, with real signals."""
+import itertools
 import os
 import subprocess
 import sys
 import time
-from signal import SIG_DFL, SIGCONT, SIGHUP, SIGINT, SIGSTOP, SIGTERM, signal
+from signal import SIG_DFL, SIG_IGN, SIGCONT, SIGHUP, SIGINT, SIGSTOP, SIGTERM, signal
 
 sys.dont_write_bytecode = True
 import sea_ice
 
 SIGNALS = [SIGINT, SIGTERM, SIGHUP]
+OUTPUTS = ["labels", "preview"]
 
 # The program would inherit any that this script was started to ignore.
 for number in SIGNALS:
@@ -21,9 +23,24 @@ def save(name, patch, width, height):
         sea_ice.write_pgm(out, patch, width, height)
 
 
-def start(arguments, **streams):
-    streams = {"stdout": subprocess.DEVNULL, "stderr": subprocess.PIPE, **streams}
-    return subprocess.Popen([os.environ["PROGRAM"], *arguments.split()], **streams)
+def start(arguments, **options):
+    options = {"stdout": subprocess.DEVNULL, "stderr": subprocess.PIPE, **options}
+    return subprocess.Popen([os.environ["PROGRAM"], *arguments.split()], **options)
+
+
+def contents(name):
+    if not os.path.exists(name):
+        return None
+    with open(name, "rb") as file:
+        return file.read()
+
+
+def reset_outputs(old):
+    for name in OUTPUTS:
+        with open(name, "wb") as file:
+            file.write(old or b"")
+        if old is None:
+            os.remove(name)
 
 
 def hidden_files():
@@ -34,10 +51,10 @@ def is_saving(name):
     return any(hidden.startswith(f".{name}.") for hidden in hidden_files())
 
 
-def pause_while_saving(name, arguments):
+def pause_while_saving(name, arguments, **options):
     """Returns a run that's stopped while that output has a hidden file."""
     for _ in range(20):  # On a busy machine, a run may end before this script sees it.
-        process = start(arguments)
+        process = start(arguments, **options)
         while process.poll() is None:
             if is_saving(name):
                 os.kill(process.pid, SIGSTOP)
@@ -64,5 +81,81 @@ def ctrl_c_leaves_no_hidden_labels():
     interrupt(pause_while_saving("labels", "sea.pgm --labels labels"), SIGINT)
 
 
+def any_save_can_be_interrupted():
+    """Each output is left as it was, or else whole and new. A long save isn't finished first."""
+    for name, ending, number, old in itertools.product(OUTPUTS, ["", ".link"], SIGNALS, [None, b"old"]):
+        reset_outputs(old)
+        arguments = f"sea.pgm --labels labels{ending} --preview preview{ending}"
+        process = pause_while_saving(name, arguments)
+        has_far_to_go = os.path.getsize(hidden_files()[0]) < len(WHOLE[name]) // 2
+        interrupt(process, number)
+        assert contents(name) == old or not has_far_to_go, arguments
+        assert all(contents(output) in [old, WHOLE[output]] for output in OUTPUTS), arguments
+
+
+def a_run_can_be_interrupted_at_any_moment():
+    """The table is too long for its pipe, so the run can't end before its signal."""
+    for threads, step in itertools.product([1, 4], range(25)):
+        reset_outputs(b"old")
+        process = start(f"sea.pgm --labels labels --preview preview --threads {threads}", stdout=subprocess.PIPE)
+        time.sleep(0.012 * step)
+        interrupt(process, SIGNALS[step % 3])
+        assert all(contents(output) in [b"old", WHOLE[output]] for output in OUTPUTS)
+
+
+def long_work_is_cut_short():
+    """Each of these has seconds of work ahead of it, in which it reads and writes nothing."""
+    side = 8001
+    turns = [b"\0" * (side - 1) + b"\xc8", b"\xc8" + b"\0" * (side - 1)]
+    maze = [turns[y // 2 % 2] if y % 2 else b"\xc8" * side for y in range(side)]
+    maze[0] = b"\xff" + maze[0][1:]
+    for patch, width, height, tile, wait in [
+        ([b"\xff\xc8"], 12_000_000, 1, 1, 0.2),  # dividing tiles
+        (maze, 4000, 4000, 1, 0.3),  # finding plateaus
+        (maze, side, side, 16, 1.5),  # exchanging borders
+    ]:
+        process = start(f"- --labels labels --threads 1 --tile {tile}", stdin=subprocess.PIPE)
+        with process.stdin as pipe:
+            sea_ice.write_pgm(pipe, patch, width, height)
+        time.sleep(wait)
+        interrupt(process, SIGINT)
+
+
+def a_wait_on_any_pipe_is_cut_short():
+    """Nobody opens the pipe `unopened`, and nobody reads or writes the others."""
+    os.mkfifo("unopened")
+    os.mkfifo("idle")
+    idle = os.open("idle", os.O_RDWR)
+    waits = [f"{picture} --labels labels" for picture in ["-", "unopened", "idle", "sea.pgm"]]
+    for pipe in ["unopened", "idle", "/dev/stdout"]:
+        waits += [f"sea.pgm --labels {pipe}", f"sea.pgm --labels labels --preview {pipe}"]
+    for arguments, number in zip(waits, itertools.cycle(SIGNALS)):
+        process = start(arguments, stdin=subprocess.PIPE, stdout=subprocess.PIPE)
+        time.sleep(0.7)
+        interrupt(process, number)
+    os.close(idle)
+
+
+def a_signal_that_was_ignored_still_is():
+    """As it is under nohup, or after a script's &."""
+    for name, number in itertools.product(OUTPUTS, SIGNALS):
+        reset_outputs(None)
+        arguments = "sea.pgm --labels labels --preview preview"
+        process = pause_while_saving(name, arguments, preexec_fn=lambda: signal(number, SIG_IGN))
+        process.send_signal(number)
+        process.send_signal(SIGCONT)
+        assert process.wait() == 0 and all(contents(output) == WHOLE[output] for output in OUTPUTS)
+
+
 save("sea.pgm", sea_ice.make_patch(), 4000, 3000)
+assert start("sea.pgm --labels labels --preview preview").wait() == 0
+WHOLE = {name: contents(name) for name in OUTPUTS}
+for name in OUTPUTS:
+    os.symlink(name, f"{name}.link")
+
 ctrl_c_leaves_no_hidden_labels()
+any_save_can_be_interrupted()
+a_run_can_be_interrupted_at_any_moment()
+long_work_is_cut_short()
+a_wait_on_any_pipe_is_cut_short()
+a_signal_that_was_ignored_still_is()
