@@ -12,7 +12,6 @@ SPEC.md leaves these open. Each has the answer that the program uses today.
 - **How precise are areas and diameters?** Four decimals, whatever the unit. With 1 m pixels given
   in kilometers, a floe of under 50 pixels has the area 0.0000. Significant digits would be the
   other choice.
-- **Should Ctrl-C clean up?** It doesn't, so it leaves the labels' hidden file, at 4 bytes a pixel.
 - **Is gray ice between floes a floe?** If it's above the water level, it's ice like any other. A
   sheet of it whose cracks are faint for its own peak joins one floe beside it, which then has the
   whole sheet's area. Keeping it apart would need a crack to be faint for both peaks.
@@ -28,6 +27,8 @@ SPEC.md leaves these open. Each has the answer that the program uses today.
 7. A damaged picture is refused, and an output never changes the picture's file or replaces another
    output. That holds however a name is spelled, and includes a file that standard input or output
    is redirected to.
+8. A run that SIGINT, SIGTERM or SIGHUP interrupts leaves no hidden file, and no partly saved output
+   file.
 
 ## Other rules
 - A crossing is a pair of pixels that share a side, and it's as bright as the darker of them.
@@ -39,8 +40,9 @@ SPEC.md leaves these open. Each has the answer that the program uses today.
 - An output's name that ends in a slash is refused with exit 3, before any other file is looked at.
 - A picture file whose size or modification time changes during the run is refused, and nothing is
   saved or printed.
-- The labels' whole size is set aside on the disk at the start, under a hidden name. A run that's
-  killed leaves that file behind until the next save of the same labels.
+- The labels' whole size is set aside on the disk at the start, under a hidden name.
+- Removing a hidden file comes before ending promptly, so the cleanup has no time limit.
+- A signal that was ignored when the run began, as under nohup, is still ignored.
 - Each output file is saved whole or not at all: the labels first, then the preview, then the table
   is printed. If one fails, the earlier ones stay.
 - Two floes may get similar colors in the preview. Only the labels tell them apart for certain.

@@ -35,6 +35,14 @@ The table is CSV, with a row for each floe, in the reading order of their first 
 The exit code is 1 for a damaged picture, 2 for a wrong command line or a file that's given two jobs,
 and 3 if a file can't be read or written, or if the picture changes while it's being read.
 
+Ctrl-C, SIGTERM or SIGHUP ends a run by that signal, within about two seconds. The labels and the
+preview are each left as they were, or else whole and new, and no hidden file remains. What's printed or
+piped, such as the table, just stops where it is. Ending can take longer if the disk is slow, if over
+10 GB has been written and has to be freed, or if one row of tiles has tens of millions of floes.
+
+A run that's killed outright, or by a second Ctrl-C, may leave a hidden file as large as the output, such
+as `.labels.tif.*.saving~`. You can remove it, and the next save under the same name does.
+
 ## How it works
 Threads take batches of tiles from the top of the picture down, and read just those from the file
 (src/floes.stet, src/parts.stet).
@@ -120,7 +128,8 @@ count change nothing. `stet prove --list-claims` lists the claims.
 - Proved: nothing is saved until the check that the named files differ has passed, and no floes are
   returned unless the check for a changed picture has. In the preview's palette, no floe's color is the
   water's.
-- Only tested: those two checks themselves, and that the labels are saved whole or not at all.
+- Only tested: those two checks themselves, that the labels are saved whole or not at all, and that an
+  interrupted run cleans up and ends promptly (src/interrupts.stet).
 
 Other indexes and sums are checked at run time, and no claim says that the work ends.
 
@@ -129,3 +138,4 @@ version that has no tiles (src/model.tests). Separate tests check that all ice a
 that each floe is connected and measured as it's labeled, that no deep crack is inside a floe, and that
 no faint one is between two. Simulations reorder the threads and fail the disk. test/run.py runs the
 built program with several thread counts and tile sizes, and on 110 million pixels.
+test/interrupts.py sends it real signals.

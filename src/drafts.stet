@@ -7,6 +7,7 @@ import io
 import system { Disk, FileId, FsError, OpenFile }
 import tasks
 import unix { FileInfo }
+import ./interrupts { Trap }
 
 const pause_between_syncs = 4ms
 
@@ -16,20 +17,26 @@ pub data Draft { file: FileId, name: Text }
 pub fn Draft.write_at(self, at: Size, bytes: [u8]) {
   if Disk.write_at(@file, at, bytes) is :failed(reason) { fail io.Error { path: @name, reason } }
 
-  // The task that syncs may be on this core.
-  _ = tasks.yield_now()
+  // The task that syncs and polls may be on this core.
+  interrupts.check()
 }
 
 // Has `fill` write a file of `size` bytes, and returns its result once that's durable at `path`.
 // Returns none without calling it if no draft can be made, as for a link, a pipe or a device.
-pub fn save<T: Owned>(path: Path, size: Size, fill: fn(Draft) -> T fails io.Error) -> T? {
+// If `trap` gets a signal meanwhile, `fill` is canceled and the draft is removed.
+pub fn save<T: Owned>(
+  path: Path,
+  size: Size,
+  trap: Trap,
+  fill: fn(Draft) -> T fails io.Error,
+) -> T? {
   existing = file_details.metadata(path, follow: false) catch _ { return none }
   if existing is some(found) and found.kind != :file { return none }
   name = try path.name()
   :ok(folder) = FileInfo.open_parent(path, :manage) else return none
   :ok(file) = Disk.draft(folder, name.bytes, :writable, none) else return none
 
-  result = fill_and_publish(path, file, size, fill) catch error {
+  result = fill_and_publish(path, file, size, trap, fill) catch error {
     if Disk.unlink(file) is :failed(reason) { system.ignore_failure(reason, "a draft was left") }
     fail error
   }
@@ -42,6 +49,7 @@ fn fill_and_publish<T: Owned>(
   path: Path,
   file: OpenFile,
   size: Size,
+  trap: Trap,
   fill: fn(Draft) -> T fails io.Error,
 ) -> T {
   // Writes are quicker into space that's been set aside.
@@ -56,7 +64,10 @@ fn fill_and_publish<T: Owned>(
       tasks.cancel_siblings()
       filled
     },
-    () => while tasks.sleep(pause_between_syncs) == :woke { sync(draft) },
+    () => while tasks.sleep(pause_between_syncs) == :woke {
+      trap.poll()
+      sync(draft)
+    },
   )
 
   sync(draft)

@@ -5,6 +5,7 @@ import io
 import ./bands { Band }
 import ./batches { Batch }
 import ./censuses { Census }
+import ./interrupts
 import ./merging { Limit }
 import ./parts { Part, Workspace }
 import ./plateaus
@@ -68,6 +69,7 @@ pub inline fn separate_into<T: Owned>(
         :in_order,
         outbox,
         batch => {
+          interrupts.check()
           if Surveying.is_stalled() { return List<Band>() }
           survey(batch, divide(source, settings, grid, batch, shortcuts))
         },
@@ -115,7 +117,7 @@ fn survey(batch: Batch, take found: List<Part>?) -> List<Band> {
   while turn.take() is some(taken) {
     Turn { survey: held, batch: next } = take taken
     var adding = held
-    for part in take next { adding.add(part) }
+    for part in take next { adding = adding.with_part(part) }
     while adding.next_band() is some(band) { finished.push(band) }
     turn = Surveying.hand_back(adding)
   }
@@ -126,6 +128,7 @@ fn survey(batch: Batch, take found: List<Part>?) -> List<Band> {
 // Returns each tile's shortcuts.
 fn measure_plateaus(source: Source, water: u16, grid: Grid, jobs: [Batch]) -> List<List<Shortcut>> {
   found = cores.map(jobs, batch => {
+    interrupts.check()
     var planes = Box.of(plateaus.Planes {}), samples = List<u8>()
     source.with_window(batch.window, edit samples, window => {
       List.filled_by(batch.tile_count, i => {

@@ -5,6 +5,7 @@ import io
 import ./bands { Painter }
 import ./drafts { Draft }
 import ./floes { Floes, Settings }
+import ./interrupts
 import ./pictures { Header }
 import ./rasters
 import ./sizes
@@ -67,17 +68,30 @@ fn find_and_save_labels(
   path: Path,
 ) -> Floes {
   size = rasters.label_file_size(source.header.width, source.header.height)
-  streamed = drafts.save(path, size, draft => stream_labels(source, settings, keeps_bands, draft))
+  streamed = interrupts.catch_during(trap => {
+    drafts.save(path, size, trap, draft => stream_labels(source, settings, keeps_bands, draft))
+  })
+
   if take streamed is some(found) { return found }
 
   // This handles every other kind of path, or says what's wrong with it.
   found = floes.separate(source, settings, keeps_bands: true)
-  io.save_or_print(path, add => rasters.write_labels(found, add))
+  save_or_send(path, add => rasters.write_labels(found, add))
   found
 }
 
 fn save_preview(found: Floes, path: Path) {
-  io.save_or_print(path, add => rasters.write_preview(found, add))
+  save_or_send(path, add => rasters.write_preview(found, add))
+}
+
+// Saves a file by way of a hidden one, or else writes straight to a pipe or a device.
+fn save_or_send(path: Path, fill: fn(fn([u8]) fails io.Error) fails io.Error) {
+  if io.stat(path) is some(stat) and stat.kind != :file { return io.save_or_print(path, fill) }
+
+  interrupts.catch_during(trap => io.save_or_print(path, add => fill(bytes => {
+    trap.poll()
+    add(bytes)
+  })))
 }
 
 // The user named one file for two jobs.

@@ -6,6 +6,7 @@
 import masks
 import parallel
 import ./cells { Plane, block_size, plane_size }
+import ./interrupts
 import ./pictures { Picture }
 import ./slopes { Shortcut }
 import ./tiles { Grid, Side, Tile }
@@ -16,6 +17,9 @@ const no_exit: u32 = 0xffff_ffff
 // A tile's distances take 4 bytes a pixel, so they're worked out afresh at each of its first few
 // visits. Only a winding plateau needs more, and then they're kept.
 const visits_before_keeping = 3
+
+// Tiles are visited in groups of this many, which one thread gets through in well under a second.
+const tiles_between_checks = 2048
 
 // What's known about one tile's plateaus.
 pub type Plateaus {
@@ -61,17 +65,32 @@ pub simd fn find(picture: Picture, tile: Tile, water: u16, edit planes: Planes) 
 pub fn settle(grid: Grid, take all: List<Plateaus>) -> List<List<Shortcut>> {
   // Distances only fall, and they stop at the shortest, whatever the tiles are.
   var waiting = List<Size>.filled_by(all.size, number => number)
-  while not waiting.is_empty() { waiting = exchange_borders(grid, waiting, edit all) }
+  while not waiting.is_empty() {
+    var affected = Set<Size>()
+    for group in waiting.chunks(tiles_between_checks) {
+      interrupts.check()
+      exchange_borders(grid, group, edit all, edit affected)
+    }
 
-  parallel.filled_by(all.size, number => read_borders(grid, number, all).shortcuts)
+    waiting = affected.keys()
+  }
+
+  var shortcuts = List<List<Shortcut>>()
+  for first in 0..all.size by tiles_between_checks {
+    interrupts.check()
+    count = min(tiles_between_checks, all.size - first)
+    shortcuts.append(parallel.filled_by(count, i => read_borders(grid, first + i, all).shortcuts))
+  }
+
+  shortcuts
 }
 
 data Update { number: Size, shortcuts: List<Shortcut>, plateaus: Plateaus }
 
-// Each waiting tile reads its neighbors' edges, and follows the shortcuts that they offer. Returns
-// the tiles that have to look again. Only those are visited, as a winding plateau takes many
-// rounds.
-fn exchange_borders(grid: Grid, waiting: [Size], edit all: [Plateaus]) -> List<Size> {
+// Each waiting tile reads its neighbors' edges, and follows the shortcuts that they offer. Adds the
+// tiles that have to look again to `affected`. Only those are visited, as a winding plateau takes
+// many rounds.
+fn exchange_borders(grid: Grid, waiting: [Size], edit all: [Plateaus], edit affected: Set<Size>) {
   found = parallel.map(waiting, number => read_borders(grid, number, all))
   var updates = List<Update>()
   for i, borders in take found {
@@ -84,15 +103,12 @@ fn exchange_borders(grid: Grid, waiting: [Size], edit all: [Plateaus]) -> List<S
     update.plateaus.follow(grid.tile(update.number), update.shortcuts)
   })
 
-  var affected = Set<Size>()
   for edit update in updates {
     swap(edit all[update.number], edit update.plateaus)
     for side in Side.all {
       if grid.neighbor(update.number, side) is some(neighbor) { affected.add(neighbor) }
     }
   }
-
-  affected.keys()
 }
 
 // A tile's shortcuts, nearest first, and whether any is shorter than the way that it knows.

@@ -1,3 +1,5 @@
+import io
+import tasks
 import ./model
 import ./scenes { Scene }
 import ./worked
@@ -59,4 +61,11 @@ test "a way that leaves a tile and comes back replaces a longer one inside it" {
 test "distances match the model's" (seed: u64, tile_size: SmallTile) {
   scene = scenes.generated(seed, 24)
   expect measured(scene, tile_size) == model.distances(scene, 0)
+}
+
+test "the exchange stops if the run is interrupted" {
+  scene = scenes.drawn(["95555557."])
+  _ = tasks.within(0s, () => {
+    expect measured(scene, 2) fails io.Error { reason: :canceled, .. }
+  })
 }

@@ -9,6 +9,7 @@ import ./censuses { Census }
 import ./charts
 import ./crossings
 import ./forests
+import ./interrupts
 import ./ledgers { InUse, Ledger }
 import ./merging { Crossing, Limit, Regions }
 import ./parts { Edge, Part }
@@ -45,11 +46,11 @@ data Waiting { band: Band, id_count: Size, in_use: InUse }
 
 pub fn Survey.new(grid: Grid, limit: Limit) -> Survey { Survey { grid, limit } }
 
-// Takes the tiles in reading order.
-pub fn Survey.add(edit self, take part: Part) {
+// Takes the tiles in reading order. If it's interrupted, the survey is lost.
+pub fn Survey.with_part(take self, take part: Part) -> Survey {
   @parts.push(part)
   @tiles_added += 1
-  if @parts.size < @grid.columns() { return }
+  if @parts.size < @grid.columns() { return self }
 
   first_tile = @tiles_added - @parts.size
   spec ids = @unfinished.ids
@@ -64,6 +65,7 @@ pub fn Survey.add(edit self, take part: Part) {
     next,
   )
   @waiting.push_back(next)
+  self
 }
 
 // Returns the next band, if all of its labels are certain. After the last tile they all are.
@@ -116,23 +118,32 @@ fn merge_band(
 ) -> Waiting {
   proved require are_ids(unfinished.ids), every id in unfinished.ids { ledger.kept.has(id) }
   proved require ledger.needs_only(ledger.kept, 0), unfinished.is_whole()
-  claim follows_on(old ledger, ledger, old unfinished.ids, unfinished.ids, result)
-  claim unfinished.is_whole() and result.band.labels_only_ice()
-  claim result.band.tiles.size == old found.size
-  claim every i, part in old found { result.band.tiles[i].runs == part.runs }
+  claim if fails { interrupts.check failed _ }
+  claim if succeeds {
+    follows_on(old ledger, ledger, old unfinished.ids, unfinished.ids, result)
+      and unfinished.is_whole()
+      and result.band.labels_only_ice()
+      and result.band.tiles.size == old found.size
+      and every i, part in old found { result.band.tiles[i].runs == part.runs }
+  }
 
   var earlier = replace(edit unfinished, Unfinished {})
   edit regions = earlier.regions
   starts = add_parts(grid, first_tile, found, earlier.edges, edit regions)
+  interrupts.check()
   spec chart = regions.chart()
   merged = regions.merge(limit)
   prove every start in starts { is_alone(merged, start) } by {
     unused_water_stays_alone(chart, regions.chart(), merged, limit, start)
   }
 
+  interrupts.check()
   totals = add_up(regions.peaks.size, earlier.shapes, found, starts, merged)
+  interrupts.check()
   ids = assign_ids(grid, earlier.ids, merged, totals, edit ledger)
+  interrupts.check()
   numbers = carry_on(regions, limit, totals, ids, edit unfinished, edit ledger)
+  interrupts.check()
   in_use = ledger.give_labels(unfinished.ids[1..])
 
   prove every i, part in found {
@@ -146,6 +157,7 @@ fn merge_band(
       tile.labels_only_ice() and tile.runs == (old found)[done].runs
     }
 
+    interrupts.check()
     own = merged[starts[i]..starts[i] + part.peaks.size]
     edge = part.edges[Int(Side.down)]
     unfinished.edges.push(LowerEdge { edge, numbers: own.map(region => numbers[region]) })

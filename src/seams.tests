@@ -1,3 +1,5 @@
+import io
+import tasks
 import ./model
 import ./parts { Workspace }
 import ./scenes
@@ -25,7 +27,7 @@ test "at most two regions are carried on for each that goes on below" (
       workspace.divide(Window { left: 0, top: 0, picture }, tile, 0, limit, shortcuts[..])
     })
 
-    survey.add(part else panic("its shortcuts are known"))
+    survey = survey.with_part(part else panic("its shortcuts are known"))
     expect survey.unfinished.ids[1..].size <= 2 * going_on(survey.unfinished).size
   }
 }
@@ -40,4 +42,18 @@ fn going_on(unfinished: Unfinished) -> Set<u32> {
   }
 
   found
+}
+
+// A very wide band takes seconds.
+test "merging a band stops if the run is interrupted" {
+  scene = scenes.drawn(["9.9"])
+  grid = Grid { width: 3, height: 1, tile_size: 3 }
+  var workspace = Workspace.new()
+  part = scene.with_picture(picture => {
+    workspace.divide(Window { left: 0, top: 0, picture }, grid.tile(0), 0, 1, none)
+  }) else panic("it has no plateaus")
+
+  _ = tasks.within(0s, () => {
+    expect Survey.new(grid, 1).with_part(part) fails io.Error { reason: :canceled, .. }
+  })
 }
