@@ -121,3 +121,30 @@ test "a name that ends in a slash is refused, and isn't saved without it" with s
     expect read_file("pair.pgm") == pair and read_file_bytes("results") is none
   })
 }
+
+test "small pixels get more decimals" with scenarios {
+  (size, first, second) = each(
+    ("1", "1.0000,1.1284", "3.0000,1.9544"),
+    ("0.1", "0.0100,0.1128", "0.0300,0.1954"),
+    ("0.0005", "0.0000002500,0.0005642", "0.0000007500,0.0009772"),
+    ("0.01", "0.000100,0.01128", "0.000300,0.01954"),
+    (
+      "0.000000001",
+      "0.00000000000000000100,0.000000001128",
+      "0.00000000000000000300,0.000000001954",
+    ),
+  )
+
+  with_tool(() => {
+    expect run_command("- --pixel-size {size}", input: "P5 4 2 126\n~ ~~  ~ ") == CommandResult {
+      stdout: "{heading}1,1,{first},0.00,0.00,0,0,1,1,1\n2,3,{second},2.33,0.33,2,0,2,2,1\n",
+    }
+  })
+}
+
+test "a pixel size below a billionth is refused" with scenarios {
+  with_tool(() => {
+    result = run_command("pair.pgm --pixel-size 0.0000000009")
+    expect (result.exit_code, result.stdout) == (2, "") and result.stderr.contains("pixel-size")
+  })
+}
