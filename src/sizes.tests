@@ -71,3 +71,36 @@ test "no row is lost between batches" {
     expect row.starts_with("{i + 1},1,1.0000,1.1284,{2 * i}.00,")
   }
 }
+
+type Mantissa = Int where 1000 <= it <= 9999
+type Exponent = Int where -9 <= it <= 12
+
+fn decimals_in(cell: Str) -> Int { cell.cut('.').1?.size else 0 }
+
+// The pixel size is written as in 5.000e-4, and is often a power of ten or just below one.
+test "any floe's area and diameter are right to three significant digits" (
+  drawn: Mantissa,
+  exponent: Exponent,
+  count: u32,
+) {
+  mantissa = each(drawn, 1000, 9999)
+  pixels = each(max(count, 1), 1)
+  pixel_size = "{mantissa}e{exponent - 3}".to_float() else panic("it's a number")
+  shape = Shape { pixels, first_x: 0, left: 0, top: 0 }
+  var row = List<u8>()
+  add_row(edit row, 1, shape, Grid { width: 1, height: 1, tile_size: 1 }, pixel_size)
+  text = row.into_text_lossy()
+  cells = text.split(',').list()
+
+  powers_above = max(-1 - exponent, 0)
+  for (cell, exact, places) in [
+    (cells[2], F64(pixels) * pixel_size.powi(2), 4 + 2 * powers_above),
+    (cells[3], pixel_size * (4.0 * F64(pixels) / pi).sqrt(), 4 + powers_above),
+  ] {
+    digits = cell.replace(".", "")
+    expect digits.size - digits.skip(0, "0") >= 3
+    expect digits.bytes.all(byte => byte.is_digit()) and decimals_in(cell) == places
+    shown = cell.to_float() else panic("it's a number")
+    expect (shown - exact).abs() <= 0.5 * 0.1.powi(places) + 1e-14 * exact
+  }
+}
