@@ -9,9 +9,6 @@ SPEC.md leaves these open. Each has the answer that the program uses today.
 - **What is water?** Every pixel at or below one brightness, which the user can choose.
 - **Which formats?** Binary PGM comes in. The labels go out as a 32-bit TIFF, since a huge picture
   has more floes than a PGM could number.
-- **How precise are areas and diameters?** Four decimals, whatever the unit. With 1 m pixels given
-  in kilometers, a floe of under 50 pixels has the area 0.0000. Significant digits would be the
-  other choice.
 - **Is gray ice between floes a floe?** If it's above the water level, it's ice like any other. A
   sheet of it whose cracks are faint for its own peak joins one floe beside it, which then has the
   whole sheet's area. Keeping it apart would need a crack to be faint for both peaks.
@@ -29,6 +26,7 @@ SPEC.md leaves these open. Each has the answer that the program uses today.
    is redirected to.
 8. A run that SIGINT, SIGTERM or SIGHUP interrupts leaves no hidden file, and no partly saved output
    file.
+9. Every area and diameter in the table shows at least three significant digits.
 
 ## Other rules
 - A crossing is a pair of pixels that share a side, and it's as bright as the darker of them.

@@ -18,7 +18,7 @@ yourself if the picture uses only part of that range.
 | `--preview FILE` | Save the floes in color, as a PPM | |
 | `--water N` | Pixels this dark or darker are water | white / 2 |
 | `--crack-limit N` | Merge across cracks less deep than this. 0 and 1 merge nothing | white / 8 |
-| `--pixel-size X` | A pixel's side, in meters or any other unit | 1 |
+| `--pixel-size X` | A pixel's side, in meters or any other unit. At least 0.000000001 | 1 |
 | `--tile N` | The longest side of a tile, up to 32,768 pixels. Tiles are never larger than 252 | 252 |
 | `--threads N` | The most threads to work on. Another may wait for the disk | one for each core |
 
@@ -27,10 +27,13 @@ The table is CSV, with a row for each floe, in the reading order of their first 
 | Columns | Meaning |
 |-|-|
 | `floe`, `pixels` | Its label, from 1, and how many pixels it has |
-| `area`, `diameter` | Its area, and the diameter of a circle as large, in the unit of `--pixel-size`, to four decimals |
+| `area`, `diameter` | Its area, and the diameter of a circle as large, in the unit of `--pixel-size` |
 | `center_x`, `center_y` | The mean position of its pixels. The top left pixel is at 0, 0 |
 | `left`, `top`, `width`, `height` | Its bounding box, in pixels |
 | `clipped` | 1 if it touches the picture's edge, and so may be larger than it looks |
+
+Areas and diameters have four decimals. For each of 0.1, 0.01, 0.001 and so on that the pixel size is
+below, areas get two more and diameters one more, so all have at least three significant digits.
 
 The exit code is 1 for a damaged picture, 2 for a wrong command line or a file that's given two jobs,
 and 3 if a file can't be read or written, or if the picture changes while it's being read.

@@ -14,7 +14,7 @@ import ./tiles
 
 type TileSize = Int where 1 <= it <= 32_768
 type Threads = Int where it >= 1
-type PixelSize = F64 where 0.0 < it < 1e100, "must be above 0 and below 1e100"
+type PixelSize = F64 where 1e-9 <= it < 1e100, "must be at least 0.000000001 and below 1e100"
 
 // Divides a picture of sea ice into floes, and prints a table of their sizes.
 data Options {

@@ -53,7 +53,7 @@ test "decimals are rounded as to_fixed rounds them" (top: u32, bottom: u16, expo
     F64(top) / 20_000.0,
     F64(top) * 10.0.powi(Int(exponent) - 20),
   ] {
-    for places in [2, 4] {
+    for places in 1..=max_places {
       var row = List<u8>()
       add_fixed(edit row, number, places)
       expect row == "{number.to_fixed(places)},".bytes
@@ -102,5 +102,14 @@ test "any floe's area and diameter are right to three significant digits" (
     expect digits.bytes.all(byte => byte.is_digit()) and decimals_in(cell) == places
     shown = cell.to_float() else panic("it's a number")
     expect (shown - exact).abs() <= 0.5 * 0.1.powi(places) + 1e-14 * exact
+  }
+}
+
+test "a tie is rounded as to_fixed rounds it, at any number of decimals" (top: u32) {
+  for places in 1..=max_places {
+    number = (F64(top) + 0.5) / 10.0.powi(places)
+    var row = List<u8>()
+    add_fixed(edit row, number, places)
+    expect row == "{number.to_fixed(places)},".bytes
   }
 }
