@@ -1,17 +1,9 @@
 # Notes
 
 ## Open questions
-SPEC.md leaves these open. Each has the answer that the program uses today.
-- **How faint is a crack?** Its depth is measured where it's easiest to cross, from the lower of the
-  two regions' peaks. So a crack that fades out along part of its length counts as faint. A mean
-  along the whole crack would be the other choice.
-- **Do pixels that meet at a corner touch?** No, only those that share a side.
-- **What is water?** Every pixel at or below one brightness, which the user can choose.
-- **Which formats?** Binary PGM comes in. The labels go out as a 32-bit TIFF, since a huge picture
-  has more floes than a PGM could number.
-- **Is gray ice between floes a floe?** If it's above the water level, it's ice like any other. A
-  sheet of it whose cracks are faint for its own peak joins one floe beside it, which then has the
-  whole sheet's area. Keeping it apart would need a crack to be faint for both peaks.
+- **Should a file that's named like a hidden one be refused?** A save removes what a killed run left,
+  which it knows by name, such as `.l.tif.2bba6eaa87d517ca.saving~` for `l.tif`. So a picture or
+  labels that the user gave exactly that name would be removed too, in spite of rule 7.
 
 ## Rules that must always hold
 1. Every ice pixel belongs to exactly one floe, and water belongs to none.
@@ -29,6 +21,7 @@ SPEC.md leaves these open. Each has the answer that the program uses today.
 9. Every area and diameter in the table shows at least three significant digits.
 
 ## Other rules
+- Pixels touch only if they share a side, and not at a corner.
 - A crossing is a pair of pixels that share a side, and it's as bright as the darker of them.
 - A pixel with several equally good steps takes the first of up, left, right and down.
 - Equally bright crossings are taken in reading order, so a low bump in a deep crack joins the side

@@ -12,6 +12,10 @@ The picture is a binary PGM file (P5) of 8 or 16 bits and fewer than 2^32 pixels
 input. "White" below is the maximum that its header declares, so set `--water` and `--crack-limit`
 yourself if the picture uses only part of that range.
 
+**A sheet of gray ice can make one floe look huge.** Gray ice above the water level is ice like any
+other, so the sheet may join a floe beside it, which is then listed with the whole sheet's area. To
+prevent that, set `--water` above the gray ice's brightness.
+
 | Option | Meaning | Default |
 |-|-|-|
 | `--labels FILE` | Save each pixel's floe number as an unsigned 32-bit TIFF (BigTIFF from 4 GiB). Water is 0 | |

@@ -148,3 +148,13 @@ test "a pixel size below a billionth is refused" with scenarios {
     expect (result.exit_code, result.stdout) == (2, "") and result.stderr.contains("pixel-size")
   })
 }
+
+// The sheet is 80 ("P"), its cracks are 75 ("K"), and the two floes are 122 ("z").
+test "a sheet of gray ice swells a floe, unless it's set to be water" with scenarios {
+  with_tool(() => {
+    for (option, sizes) in [("", ["8", "2"]), ("--water 90", ["1", "1"])] {
+      table = run_command("- {option}", input: "P5 10 1 127\nzKPPPPPPKz").stdout
+      expect table.lines()[1..].map(row => row.split(',').get(1) else "") == sizes
+    }
+  })
+}
