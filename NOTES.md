@@ -1,24 +1,25 @@
 # Notes
 
-## Open questions
-- **Should a file that's named like a hidden one be refused?** A save removes what a killed run left,
-  which it knows by name, such as `.l.tif.2bba6eaa87d517ca.saving~` for `l.tif`. So a picture or
-  labels that the user gave exactly that name would be removed too, in spite of rule 7.
-
 ## Rules that must always hold
 1. Every ice pixel belongs to exactly one floe, and water belongs to none.
 2. Every floe is one connected piece.
 3. Regions merge only when the crack between them is fainter than the limit. A chain of faint
    cracks never joins two peaks that a deep crack divides.
 4. Floes that touch are left apart only if the crack between them is at least as deep as the limit.
-5. Tile size and thread count never change the labels or the table.
+5. Tile size and thread count never change the landscape, the labels or the table, however many
+   tiles away a dark pixel is felt.
 6. The table describes exactly the floes in the labeled picture.
 7. A damaged picture is refused, and an output never changes the picture's file or replaces another
    output. That holds however a name is spelled, and includes a file that standard input or output
-   is redirected to.
+   is redirected to. The one exception is a file that's named exactly like a save's hidden file.
 8. A run that SIGINT, SIGTERM or SIGHUP interrupts leaves no hidden file, and no partly saved output
    file.
 9. Every area and diameter in the table shows at least three significant digits.
+10. `--slope` never turns ice into water or water into ice, and never brightens a pixel.
+11. A run on the saved landscape, with the same water level and crack limit and no `--slope`, gives
+    the same labels and table.
+
+With `--slope`, the cracks and peaks in rules 3 and 4 are the landscape's.
 
 ## Other rules
 - Pixels touch only if they share a side, and not at a corner.
@@ -29,11 +30,13 @@
 - A flat peak is always one basin, so touching floes with no darker crack between them stay one floe.
 - A picture is refused if it has bytes after its last pixel, or a pixel above its declared white.
 - An output's name that ends in a slash is refused with exit 3, before any other file is looked at.
-- A picture file whose size or modification time changes during the run is refused, and nothing is
-  saved or printed.
+- A picture file whose size or modification time changes during the run is refused, and nothing more
+  is saved or printed. The landscape is read from it again, so the labels and the preview may
+  have been saved by then.
+- A damaged picture is refused before a `--slope` that's too small for it is.
 - The labels' whole size is set aside on the disk at the start, under a hidden name.
 - Removing a hidden file comes before ending promptly, so the cleanup has no time limit.
 - A signal that was ignored when the run began, as under nohup, is still ignored.
-- Each output file is saved whole or not at all: the labels first, then the preview, then the table
-  is printed. If one fails, the earlier ones stay.
+- Each output file is saved whole or not at all: the labels first, then the preview, then the
+  landscape, and then the table is printed. If one fails, the earlier ones stay.
 - Two floes may get similar colors in the preview. Only the labels tell them apart for certain.
