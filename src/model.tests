@@ -99,3 +99,40 @@ pub fn labels(scene: Scene, water: u16, crack_limit: Int) -> List<u32> {
 
   found
 }
+
+// Lowers each ice pixel that's too far above a neighbor, for as long as there is one.
+pub fn landscape(scene: Scene, water: u16, slope: Int) -> Scene {
+  var levels = scene.brightness.map(level => Int(max(level, water))), has_changed = true
+  while has_changed {
+    has_changed = false
+    for at in 0..levels.size {
+      for (other, rise) in allowed_rises(scene, slope, at) {
+        if levels[at] > levels[other] + rise {
+          levels[at] = levels[other] + rise
+          has_changed = true
+        }
+      }
+    }
+  }
+
+  brightness = List.filled_by(levels.size, at => {
+    if scene.brightness[at] <= water { scene.brightness[at] } else { u16(levels[at]) }
+  })
+
+  Scene { ..scene, brightness }
+}
+
+// Returns each pixel that shares a side or a corner with this one, and how far above it this may
+// be.
+fn allowed_rises(scene: Scene, slope: Int, at: Int) -> List<(Int, Int)> {
+  (own_x, own_y) = (at % scene.width, at / scene.width)
+  var rises = List<(Int, Int)>()
+  for y in max(own_y - 1, 0)..min(own_y + 2, scene.height) {
+    for x in max(own_x - 1, 0)..min(own_x + 2, scene.width) {
+      is_corner = x != own_x and y != own_y
+      rises.push((y * scene.width + x, if is_corner { slope + (slope + 1) / 2 } else { slope }))
+    }
+  }
+
+  rises
+}

@@ -2,6 +2,7 @@
 import random
 import ./pictures { Picture }
 import ./sources { Source }
+import ./tiles { Area }
 
 pub data Scene { width: Size, height: Size, white: u16, brightness: List<u16> }
 
@@ -86,19 +87,61 @@ pub fn full_range(seed: u64, max_side: Size) -> Scene {
   Scene { ..scene, white: 65_535, brightness: scene.brightness.map(level => levels[level % 41]) }
 }
 
+pub data Sloping { scene: Scene, water: u16, slope: Int }
+
+// Makes a scene of any of the kinds above, or a sheet with a few dark pixels that are felt far
+// away, and picks a water level and a slope that may be anywhere from gentle to sheer.
+pub fn sloping(seed: u64, max_side: Size) -> Sloping {
+  var rng = random.new(seed +% 1)
+  (width, height) = (1 + rng.below(max_side), 1 + rng.below(max_side))
+  white = u16([255, 256, 65_535][rng.below(3)])
+  scene = match rng.below(4) {
+    0 => generated(seed, max_side)
+    1 => full_range(seed, max_side)
+    2 => sea_ice(seed, width, height, white, [100, 135][rng.below(2)])
+    else => {
+      var brightness = List.filled(width * height, white)
+      for _ in 0..=rng.below(3) {
+        brightness[rng.below(width * height)] = u16(rng.below(white))
+      }
+
+      Scene { width, height, white, brightness }
+    }
+  }
+
+  top = Int(scene.white)
+  water = u16([0, top / 2, max(top - 8, 0), rng.below(min(top + 3, 65_536))][rng.below(4)])
+  steepest = max((top - water) / [1, 3, 10, 40][rng.below(4)], 2)
+  Sloping { scene, water, slope: steepest - rng.below(steepest / 2 + 1) }
+}
+
 pub fn Scene.transposed(self) -> Scene {
   brightness =
     List.filled_by(@brightness.size, at => @brightness[at % @height * @width + at / @height])
   Scene { ..self, width: @height, height: @width, brightness }
 }
 
-fn Scene.samples(self) -> List<u8> {
+pub fn Scene.samples(self) -> List<u8> {
   var samples = List<u8>()
   for level in @brightness {
     if @white > 255 { samples.put_be16(level) } else { samples.push(u8(level)) }
   }
 
   samples
+}
+
+pub fn Scene.cropped(self, area: Area) -> Scene {
+  brightness = List.filled_by(area.width * area.height, at => {
+    @brightness[(area.top + at / area.width) * @width + area.left + at % area.width]
+  })
+
+  Scene { ..self, width: area.width, height: area.height, brightness }
+}
+
+pub fn Scene.some_area(self, seed: u64) -> Area {
+  var rng = random.new(seed +% 2)
+  (left, top) = (rng.below(@width), rng.below(@height))
+  Area { left, top, width: 1 + rng.below(@width - left), height: 1 + rng.below(@height - top) }
 }
 
 pub fn Scene.with_picture<R: Owned>(self, f: fn(Picture) -> R) -> R {
