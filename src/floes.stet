@@ -6,6 +6,8 @@ import ./bands { Band }
 import ./batches { Batch }
 import ./censuses { Census }
 import ./interrupts
+import ./landscapes
+import ./lowering { Slope }
 import ./merging { Limit }
 import ./parts { Part, Workspace }
 import ./plateaus
@@ -16,7 +18,7 @@ import ./slopes { Shortcut }
 import ./sources { Source }
 import ./tiles { Grid, TileSize }
 
-pub data Settings { water: u16, crack_limit: Limit, tile_size: TileSize }
+pub data Settings { water: u16, crack_limit: Limit, tile_size: TileSize, slope: Slope? = none }
 
 // Labels count from 1, in the reading order of each floe's first pixel. Water's label is 0. `bands`
 // is empty if they weren't kept.
@@ -25,7 +27,7 @@ pub data Floes { grid: Grid, census: Census, bands: List<Band> }
 locked port Surveying = Relay { hand_in, hand_back, is_stalled, resume, take_census }
 
 // What a thread needs for a batch. Clearing that much memory is slow, so they're passed around.
-data Desk { workspace: Workspace, samples: List<u8> }
+data Desk { workspace: Workspace, scratch: landscapes.Scratch }
 
 type SpareDesks { desks: List<Desk> = [] }
 
@@ -81,7 +83,7 @@ pub inline fn separate_into<T: Owned>(
       )
 
       if not Surveying.is_stalled() { break }
-      shortcuts = measure_plateaus(source, settings.water, grid, jobs)
+      shortcuts = measure_plateaus(source, settings, grid, jobs)
     }
 
     source.check_unchanged()
@@ -126,16 +128,28 @@ fn survey(batch: Batch, take found: List<Part>?) -> List<Band> {
 }
 
 // Returns each tile's shortcuts.
-fn measure_plateaus(source: Source, water: u16, grid: Grid, jobs: [Batch]) -> List<List<Shortcut>> {
+fn measure_plateaus(
+  source: Source,
+  settings: Settings,
+  grid: Grid,
+  jobs: [Batch],
+) -> List<List<Shortcut>> {
   found = cores.map(jobs, batch => {
     interrupts.check()
-    var planes = Box.of(plateaus.Planes {}), samples = List<u8>()
-    source.with_window(batch.window, edit samples, window => {
-      List.filled_by(batch.tile_count, i => {
-        tile = window.locate(grid.tile(batch.first_tile + i))
-        plateaus.find(window.picture, tile, water, edit planes)
-      })
-    })
+    var planes = Box.of(plateaus.Planes {}), scratch = landscapes.Scratch {}
+    landscapes.with_window(
+      source,
+      settings.water,
+      settings.slope,
+      batch.window,
+      edit scratch,
+      window => {
+        List.filled_by(batch.tile_count, i => {
+          tile = window.locate(grid.tile(batch.first_tile + i))
+          plateaus.find(window.picture, tile, settings.water, edit planes)
+        })
+      },
+    )
   })
 
   var all = List<plateaus.Plateaus>()
@@ -150,17 +164,24 @@ fn divide(
   batch: Batch,
   shortcuts: List<List<Shortcut>>?,
 ) -> List<Part>? {
-  var desk = Desks.borrow() else Desk { workspace: Workspace.new(), samples: [] }
+  var desk = Desks.borrow() else Desk { workspace: Workspace.new(), scratch: landscapes.Scratch {} }
   var found = List<Part>()
-  source.with_window(batch.window, edit desk.samples, window => {
-    for number in batch.first_tile..batch.first_tile + batch.tile_count {
-      known: [Shortcut]? = if shortcuts is some(all) { all[number][..] } else { none }
-      tile = grid.tile(number)
-      part =
-        desk.workspace.divide(window, tile, settings.water, settings.crack_limit, known) else break
-      found.push(part)
-    }
-  })
+  landscapes.with_window(
+    source,
+    settings.water,
+    settings.slope,
+    batch.window,
+    edit desk.scratch,
+    window => {
+      for number in batch.first_tile..batch.first_tile + batch.tile_count {
+        known: [Shortcut]? = if shortcuts is some(all) { all[number][..] } else { none }
+        tile = grid.tile(number)
+        part = desk.workspace.divide(window, tile, settings.water, settings.crack_limit, known)
+          else break
+        found.push(part)
+      }
+    },
+  )
 
   Desks.give_back(desk)
   if found.size == batch.tile_count { found } else { none }

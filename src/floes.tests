@@ -1,6 +1,6 @@
 import random
 import ./model
-import ./scenes { Scene }
+import ./scenes { Scene, Sloping }
 import ./shapes { Shape }
 
 type SmallTile = Int where 1 <= it <= 26
@@ -119,6 +119,26 @@ test "threads may finish their batches in any order" (seed: u64, tile_size: Smal
   expected = model.labels(scene, 0, 2)
   simulate(() => {
     expect separated(scene, 0, 2, 1 + tile_size % 4).labels() == expected
+  })
+}
+
+test "with a slope, labels match the model's on its landscape" (
+  seed: u64,
+  crack_limit: SmallLimit,
+  tile_size: SmallTile,
+) {
+  Sloping { scene, water, slope } = scenes.sloping(seed, 24)
+  found = separate(scene.source(), Settings { water, crack_limit, tile_size, slope }, true)
+  expect found.labels() == model.labels(model.landscape(scene, water, slope), water, crack_limit)
+}
+
+// The water lowers more ice to the long plateau's level, which moves the place where it's split.
+test "borders are exchanged on the landscape, whatever the order of the threads" {
+  scene = scenes.drawn(["99{"3".repeat(60)}99999999", "99{".".repeat(66)}99"])
+  expected = model.labels(model.landscape(scene, 0, 3), 0, 1)
+  settings = Settings { water: 0, crack_limit: 1, tile_size: 3, slope: 3 }
+  simulate(() => {
+    expect separate(scene.source(), settings, true).labels() == expected
   })
 }
 

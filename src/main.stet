@@ -6,6 +6,7 @@ import ./bands { Painter }
 import ./drafts { Draft }
 import ./floes { Floes, Settings }
 import ./interrupts
+import ./lowering { Slope }
 import ./pictures { Header }
 import ./rasters
 import ./sizes
@@ -18,11 +19,13 @@ type PixelSize = F64 where 1e-9 <= it < 1e100, "must be at least 0.000000001 and
 
 // Divides a picture of sea ice into floes, and prints a table of their sizes.
 data Options {
-  picture: cli.FileOrDash,      // a binary PGM file, or - for standard input
-  labels: cli.File?,            // save each pixel's floe number here, as a 32-bit TIFF
-  preview: cli.File?,           // save the floes in color here, as a PPM
-  water: u16?,                  // the brightest level that's water (default: half of white)
-  crack_limit: u16?,            // merge across cracks less deep than this (default: white / 8)
+  picture: cli.FileOrDash,  // a binary PGM file, or - for standard input
+  labels: cli.File?,        // save each pixel's floe number here, as a 32-bit TIFF
+  preview: cli.File?,       // save the floes in color here, as a PPM
+  water: u16?,              // the brightest level that's water (default: half of white)
+  // merge across cracks less deep than this (default: white / 8, or 3 * slope if less)
+  crack_limit: u16?,
+  slope: Slope?,                // cut narrow necks, by letting ice rise at most this much a pixel
   pixel_size: PixelSize = 1.0,  // the length of a pixel's side, for areas and diameters
   tile: TileSize = 252,         // the longest that a tile's side may be, in pixels
   threads: Threads?,            // the most threads to use (default: one for each core)
@@ -30,12 +33,23 @@ data Options {
 
 Options is cli.Cli { picture as "PICTURE" }
 
+type SlopeTooGentle { gentlest: Slope }
+
 fn settings_for(options: Options, header: Header) -> Settings {
+  water = options.water else header.white / 2
+  var default_limit: Int = header.white / 8
+  if options.slope is some(slope) {
+    gentlest = lowering.gentlest_slope(header.white, water)
+    if slope < gentlest { fail SlopeTooGentle { gentlest } }
+    default_limit = min(default_limit, 3 * slope)
+  }
+
   Settings {
-    water: options.water else header.white / 2,
+    water,
     // A crack is at least 1 deep, so limits of 0 and 1 both merge nothing.
-    crack_limit: max(options.crack_limit else header.white / 8, 1),
+    crack_limit: max(options.crack_limit else default_limit, 1),
     tile_size: min(options.tile, tiles.max_tile_size),
+    slope: options.slope,
   }
 }
 
@@ -179,6 +193,10 @@ fn main() -> u8 {
     return match e {
       pictures.Damage(damage) => io.report(1, "floes: can't use the picture: {damage.message}")
       SameFile(_) => io.report(2, "floes: the picture and each output need a file of their own")
+      SlopeTooGentle(slope) => io.report(
+        2,
+        "floes: --slope must be at least {slope.gentlest} for this white and water level",
+      )
       io.Error(error) => io.report(3, "floes: {error}")
     }
   }

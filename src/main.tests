@@ -158,3 +158,66 @@ test "a sheet of gray ice swells a floe, unless it's set to be water" with scena
     }
   })
 }
+
+// Two squares of 7 by 7 pixels, which a neck one pixel wide joins.
+fn necked() -> Text {
+  (water, apart) = (" ".repeat(18), " ~~~~~~~  ~~~~~~~ ".repeat(3))
+  "P5 18 9 126\n{water}{apart} ~~~~~~~~~~~~~~~~ {apart}{water}"
+}
+
+test "a slope cuts a narrow neck, unless the crack limit that's given is too large" with scenarios {
+  whole = "{heading}1,100,100.0000,11.2838,8.50,4.00,1,1,16,7,0\n"
+  cut =
+    "{heading}1,50,50.0000,7.9788,4.08,4.00,1,1,8,7,0\n2,50,50.0000,7.9788,12.92,4.00,9,1,8,7,0\n"
+  with_tool(() => {
+    scenarios.write_file("sea.pgm", necked())
+    expect run_command("sea.pgm").stdout == whole
+    expect run_command("sea.pgm --slope 4") == CommandResult { stdout: cut }
+    expect run_command("- --slope 4 --tile 2", input: necked()) == CommandResult { stdout: cut }
+    expect run_command("sea.pgm --slope 4 --crack-limit 13") == CommandResult { stdout: whole }
+  })
+}
+
+// The dips are 11, 12, 14 and 15 deep.
+test "the default crack limit is three times the slope, or an eighth of white if less"
+    with scenarios {
+  top = "z".repeat(8)
+  with_tool(() => {
+    scenarios.write_file("dips.pgm", "P5 44 1 127\n{top}o{top}n{top}l{top}k{top}")
+    for (options, count) in [
+      ("--slope 3", 5),
+      ("--slope 4", 4),
+      ("--slope 6", 2),
+      ("--slope 4 --crack-limit 16", 1),
+    ] {
+      expect run_command("dips.pgm {options}").stdout.lines().size == 1 + count
+    }
+  })
+}
+
+test "a slope is a whole number from 1 to 65,535" with scenarios {
+  with_tool(() => {
+    for slope in ["0", "65536", "-1", "1.5", "steep"] {
+      result = run_command("pair.pgm --slope {slope}")
+      expect (result.exit_code, result.stdout) == (2, "")
+    }
+
+    expect run_command("pair.pgm --slope 1").exit_code == 0
+    expect run_command("pair.pgm --slope 65535") == CommandResult { stdout: one_floe }
+  })
+}
+
+test "a slope that's too gentle is refused, and the least that's allowed is given" with scenarios {
+  with_tool(() => {
+    scenarios.write_file("sea.pgm", "P5 1 1 65535\n~~")
+    expect run_command("sea.pgm --slope 32 --labels out") == CommandResult {
+      exit_code: 2,
+      stderr: "floes: --slope must be at least 33 for this white and water level\n",
+    }
+
+    expect read_file_bytes("out") is none
+    expect run_command("sea.pgm --slope 33").exit_code == 0
+    expect run_command("sea.pgm --slope 32 --water 33534").exit_code == 2
+    expect run_command("sea.pgm --slope 32 --water 33535").exit_code == 0
+  })
+}
