@@ -31,3 +31,19 @@ test "a dark pixel is felt as far away as any can be, in each direction" {
       == level
   }
 }
+
+type SmallTile = Int where 1 <= it <= 26
+
+test "the file is the model's landscape, whatever tiles and threads it's made by" (
+  seed: u64,
+  tile_size: SmallTile,
+) {
+  Sloping { scene, water, slope } = scenes.sloping(seed, 24)
+  header = "P5\n{scene.width} {scene.height}\n{scene.white}\n"
+  expected = concat([header, model.landscape(scene, water, slope).samples()])
+  simulate(() => {
+    var file = List<u8>()
+    write_in_tiles(scene.source(), water, slope, tile_size, bytes => file.extend(bytes))
+    expect file == expected
+  })
+}

@@ -6,6 +6,7 @@ import ./bands { Painter }
 import ./drafts { Draft }
 import ./floes { Floes, Settings }
 import ./interrupts
+import ./landscapes
 import ./lowering { Slope }
 import ./pictures { Header }
 import ./rasters
@@ -22,6 +23,7 @@ data Options {
   picture: cli.FileOrDash,  // a binary PGM file, or - for standard input
   labels: cli.File?,        // save each pixel's floe number here, as a 32-bit TIFF
   preview: cli.File?,       // save the floes in color here, as a PPM
+  landscape: cli.File?,     // save the picture here as --slope lowers it, as a PGM
   water: u16?,              // the brightest level that's water (default: half of white)
   // merge across cracks less deep than this (default: white / 8, or 3 * slope if less)
   crack_limit: u16?,
@@ -98,6 +100,10 @@ fn save_preview(found: Floes, path: Path) {
   save_or_send(path, add => rasters.write_preview(found, add))
 }
 
+fn save_landscape(source: Source, settings: Settings, path: Path) {
+  save_or_send(path, add => landscapes.write(source, settings.water, settings.slope, add))
+}
+
 // Saves a file by way of a hidden one, or else writes straight to a pipe or a device.
 fn save_or_send(path: Path, fill: fn(fn([u8]) fails io.Error) fails io.Error) {
   if io.stat(path) is some(stat) and stat.kind != :file { return io.save_or_print(path, fill) }
@@ -137,17 +143,19 @@ fn refuse_folder_name(output: Path?) {
 }
 
 fn refuse_overwrites(options: Options) {
-  for output in [options.labels?.path(), options.preview?.path()] { refuse_folder_name(output) }
+  outputs = [options.labels?.path(), options.preview?.path(), options.landscape?.path()]
+  for output in outputs { refuse_folder_name(output) }
 
   input = if options.picture.path() is none { redirected("/dev/stdin") } else { none }
   table = redirected("/dev/stdout")
-  for output in [options.labels?.path(), options.preview?.path(), table] {
+  for output in outputs[..] + [table] {
     refuse_same_file(options.picture.path(), output)
     refuse_same_file(input, output)
   }
 
-  refuse_same_file(options.labels?.path(), options.preview?.path())
-  for output in [options.labels?.path(), options.preview?.path()] {
+  for i, output in outputs {
+    for earlier in outputs[..i] { refuse_same_file(earlier, output) }
+
     // These are printed ahead of the table, and so don't replace its file.
     is_printed = output?.display() is some("/dev/stdout" | "/dev/fd/1")
     if not is_printed { refuse_same_file(table, output) }
@@ -166,7 +174,14 @@ fn run(options: Options) {
       and after find_and_save_labels returned _ { refuse_overwrites returned _ }
   }
 
-  claim never uses files except [files.read, find_and_save_labels, save_preview]
+  claim before save_landscape(_, _, path) {
+    path == options.landscape?.path()
+      and refuse_overwrites returned _
+      and after find_and_save_labels returned _ { refuse_overwrites returned _ }
+      and after save_preview returned _ { refuse_overwrites returned _ }
+  }
+
+  claim never uses files except [files.read, find_and_save_labels, save_preview, save_landscape]
 
   refuse_overwrites(options)
   if options.threads is some(threads) { cores.at_most(threads) }
@@ -182,6 +197,11 @@ fn run(options: Options) {
   if options.preview is some(file) {
     refuse_overwrites(options)  // A link that led nowhere before may now lead to the labels.
     save_preview(found, file.path())
+  }
+
+  if options.landscape is some(file) {
+    refuse_overwrites(options)
+    save_landscape(source, settings, file.path())
   }
 
   io.with_stdout(add => sizes.write_table(found, options.pixel_size, add))

@@ -95,6 +95,7 @@ test "an output never replaces the picture" with scenarios {
   with_tool(() => {
     expect run_command("pair.pgm --labels ./pair.pgm").exit_code == 2
     expect run_command("pair.pgm --preview pair.pgm").exit_code == 2
+    expect run_command("pair.pgm --landscape ./pair.pgm").exit_code == 2
     expect read_file("pair.pgm") == pair
   })
 }
@@ -102,6 +103,8 @@ test "an output never replaces the picture" with scenarios {
 test "one output never replaces the other" with scenarios {
   with_tool(() => {
     expect run_command("pair.pgm --labels out --preview ./out").exit_code == 2
+    expect run_command("pair.pgm --labels out --landscape ./out").exit_code == 2
+    expect run_command("pair.pgm --preview out --landscape ./out").exit_code == 2
     expect read_file_bytes("out") is none
     expect run_command("pair.pgm --labels out --preview out.ppm").exit_code == 0
     expect read_file_bytes("out")?.starts_with("II") == true
@@ -110,9 +113,10 @@ test "one output never replaces the other" with scenarios {
 }
 
 test "a name that ends in a slash is refused, and isn't saved without it" with scenarios {
+  option = each("--labels", "--landscape")
   with_tool(() => {
     for name in ["pair.pgm/", "results/"] {
-      expect run_command("pair.pgm --labels {name}") == CommandResult {
+      expect run_command("pair.pgm {option} {name}") == CommandResult {
         exit_code: 3,
         stderr: "floes: \"{name}\": the path or the operation is invalid\n",
       }
@@ -210,7 +214,7 @@ test "a slope is a whole number from 1 to 65,535" with scenarios {
 test "a slope that's too gentle is refused, and the least that's allowed is given" with scenarios {
   with_tool(() => {
     scenarios.write_file("sea.pgm", "P5 1 1 65535\n~~")
-    expect run_command("sea.pgm --slope 32 --labels out") == CommandResult {
+    expect run_command("sea.pgm --slope 32 --labels out --landscape /dev/stdout") == CommandResult {
       exit_code: 2,
       stderr: "floes: --slope must be at least 33 for this white and water level\n",
     }
@@ -219,5 +223,50 @@ test "a slope that's too gentle is refused, and the least that's allowed is give
     expect run_command("sea.pgm --slope 33").exit_code == 0
     expect run_command("sea.pgm --slope 32 --water 33534").exit_code == 2
     expect run_command("sea.pgm --slope 32 --water 33535").exit_code == 0
+  })
+}
+
+test "the landscape can be printed ahead of the table" with scenarios {
+  with_tool(() => {
+    picture = "P5 6 4 126\n~~~~~~~ ~~~~~~~~~~~~~~~F"
+    landscape = "P5\n6 4\n126\nGDGLQUD DINPGDGLNKLILOKF"
+    expect run_command("- --slope 5 --tile 2 --landscape /dev/stdout", input: picture)
+      == CommandResult { stdout: "{landscape}{heading}1,23,23.0000,5.4115,2.57,1.52,0,0,6,4,1\n" }
+  })
+}
+
+// A crack with one pixel of snow on it.
+const bridged = "~~~~Z~~~~~~~~Z~~~~~~~~~~~~~~~~~Z~~~~~~~~Z~~~~"
+
+test "a slope cuts a snow bridge, and so does a run on its landscape" with scenarios {
+  cut =
+    "{heading}1,25,25.0000,5.6419,2.00,2.00,0,0,5,5,1\n2,20,20.0000,5.0463,6.50,2.00,5,0,4,5,1\n"
+  with_tool(() => {
+    scenarios.write_file("sea.pgm", "P5 9 5 126\n{bridged}")
+    expect run_command("sea.pgm --slope 10 --landscape land.pgm") == CommandResult { stdout: cut }
+    expect run_command("land.pgm") == CommandResult { stdout: cut }
+  })
+}
+
+test "without a slope, the landscape has the picture's pixels" with scenarios {
+  with_tool(() => {
+    scenarios.write_file("sea.pgm", "P5 9 5 126\n{bridged}")
+    expect run_command("sea.pgm --landscape /dev/stdout") == CommandResult {
+      stdout: "P5\n9 5\n126\n{bridged}{heading}1,45,45.0000,7.5694,4.00,2.00,0,0,9,5,1\n",
+    }
+  })
+}
+
+test "whatever fails, the landscape is saved whole or not at all" with scenarios {
+  with_tool(() => check_all_or_nothing("pair.pgm --slope 6 --landscape out.pgm"))
+}
+
+test "the landscape is saved after the preview, and before the table is printed" with scenarios {
+  with_tool(() => {
+    expect run_command("pair.pgm --preview missing/p --landscape land.pgm").exit_code == 3
+    expect read_file_bytes("land.pgm") is none
+
+    result = run_command("pair.pgm --preview p --landscape missing/land.pgm")
+    expect (result.exit_code, result.stdout) == (3, "") and read_file_bytes("p") is not none
   })
 }

@@ -2,6 +2,7 @@ import random
 import system { FakeDisk, FakeStdin }
 import tasks
 import ./floes
+import ./landscapes
 
 with Fs, Disk, FileInfo, FileControl = FakeDisk.new(), Stdin = FakeStdin.new([])
 
@@ -37,6 +38,14 @@ test "a file that's rewritten at the same size is refused before any floes are r
   io.open_to_write("in.pgm").write_at(11, "z")
   settings = floes.Settings { water: 0, crack_limit: 1, tile_size: 2 }
   expect floes.separate(source, settings, false) fails io.Error { reason: :changed, .. }
+}
+
+test "a file that's rewritten at the same size is refused before its landscape is finished" {
+  io.save("in.pgm", "P5 2 1 127\nab")
+  source = of_file(io.open("in.pgm"))
+  _ = tasks.sleep(1s)
+  io.open_to_write("in.pgm").write_at(11, "z")
+  expect landscapes.write(source, 0, 1, _ => {}) fails io.Error { reason: :changed, .. }
 }
 
 test "a pixel that's too bright is found at either end of any chunk" {
