@@ -11,16 +11,17 @@ sys.dont_write_bytecode = True
 import sea_ice
 
 SIGNALS = [SIGINT, SIGTERM, SIGHUP]
-OUTPUTS = ["labels", "preview"]
+OUTPUTS = ["labels", "preview", "landscape"]
+EVERY_OUTPUT = "sea.pgm --labels labels --preview preview --landscape landscape"
 
 # The program would inherit any that this script was started to ignore.
 for number in SIGNALS:
     signal(number, SIG_DFL)
 
 
-def save(name, patch, width, height):
+def save(name, patch, width, height, white=255):
     with open(name, "wb") as out:
-        sea_ice.write_pgm(out, patch, width, height)
+        sea_ice.write_pgm(out, patch, width, height, white)
 
 
 def start(arguments, **options):
@@ -85,7 +86,7 @@ def any_save_can_be_interrupted():
     """Each output is left as it was, or else whole and new. A long save isn't finished first."""
     for name, ending, number, old in itertools.product(OUTPUTS, ["", ".link"], SIGNALS, [None, b"old"]):
         reset_outputs(old)
-        arguments = f"sea.pgm --labels labels{ending} --preview preview{ending}"
+        arguments = f"sea.pgm --labels labels{ending} --preview preview{ending} --landscape landscape{ending}"
         process = pause_while_saving(name, arguments)
         has_far_to_go = os.path.getsize(hidden_files()[0]) < len(WHOLE[name]) // 2
         interrupt(process, number)
@@ -97,7 +98,7 @@ def a_run_can_be_interrupted_at_any_moment():
     """The table is too long for its pipe, so the run can't end before its signal."""
     for threads, step in itertools.product([1, 4], range(25)):
         reset_outputs(b"old")
-        process = start(f"sea.pgm --labels labels --preview preview --threads {threads}", stdout=subprocess.PIPE)
+        process = start(f"{EVERY_OUTPUT} --threads {threads}", stdout=subprocess.PIPE)
         time.sleep(0.012 * step)
         interrupt(process, SIGNALS[step % 3])
         assert all(contents(output) in [b"old", WHOLE[output]] for output in OUTPUTS)
@@ -121,6 +122,14 @@ def long_work_is_cut_short():
         interrupt(process, SIGINT)
 
 
+def the_gentlest_slope_is_cut_short():
+    """Each part of this landscape is worked out from far more of the picture around it."""
+    save("deep.pgm", [b"\xff\xff"], 6000, 4000, 65535)
+    process = start("deep.pgm --slope 33 --labels labels --threads 1 --tile 2")
+    time.sleep(0.3)
+    interrupt(process, SIGINT)
+
+
 def a_wait_on_any_pipe_is_cut_short():
     """Nobody opens the pipe `unopened`, and nobody reads or writes the others."""
     os.mkfifo("unopened")
@@ -128,7 +137,7 @@ def a_wait_on_any_pipe_is_cut_short():
     idle = os.open("idle", os.O_RDWR)
     waits = [f"{picture} --labels labels" for picture in ["-", "unopened", "idle", "sea.pgm"]]
     for pipe in ["unopened", "idle", "/dev/stdout"]:
-        waits += [f"sea.pgm --labels {pipe}", f"sea.pgm --labels labels --preview {pipe}"]
+        waits += [f"sea.pgm --labels {pipe}", f"sea.pgm --labels labels --preview {pipe}", f"sea.pgm --landscape {pipe}"]
     for arguments, number in zip(waits, itertools.cycle(SIGNALS)):
         process = start(arguments, stdin=subprocess.PIPE, stdout=subprocess.PIPE)
         time.sleep(0.7)
@@ -140,15 +149,14 @@ def a_signal_that_was_ignored_still_is():
     """As it is under nohup, or after a script's &."""
     for name, number in itertools.product(OUTPUTS, SIGNALS):
         reset_outputs(None)
-        arguments = "sea.pgm --labels labels --preview preview"
-        process = pause_while_saving(name, arguments, preexec_fn=lambda: signal(number, SIG_IGN))
+        process = pause_while_saving(name, EVERY_OUTPUT, preexec_fn=lambda: signal(number, SIG_IGN))
         process.send_signal(number)
         process.send_signal(SIGCONT)
         assert process.wait() == 0 and all(contents(output) == WHOLE[output] for output in OUTPUTS)
 
 
 save("sea.pgm", sea_ice.make_patch(), 4000, 3000)
-assert start("sea.pgm --labels labels --preview preview").wait() == 0
+assert start(EVERY_OUTPUT).wait() == 0
 WHOLE = {name: contents(name) for name in OUTPUTS}
 for name in OUTPUTS:
     os.symlink(name, f"{name}.link")
@@ -157,5 +165,6 @@ ctrl_c_leaves_no_hidden_labels()
 any_save_can_be_interrupted()
 a_run_can_be_interrupted_at_any_moment()
 long_work_is_cut_short()
+the_gentlest_slope_is_cut_short()
 a_wait_on_any_pipe_is_cut_short()
 a_signal_that_was_ignored_still_is()

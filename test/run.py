@@ -13,6 +13,7 @@ sys.dont_write_bytecode = True
 import sea_ice
 
 PATCH = sea_ice.make_patch()
+OUTPUTS = ["--labels", "--preview", "--landscape"]
 
 
 def save(name, patch, width, height, white=255):
@@ -68,6 +69,34 @@ def tiles_and_threads_change_nothing(patch, *options, white=255):
     assert len(results) == 1, options
 
 
+def a_run_on_the_landscape_gives_the_same_floes(patch, white, slope):
+    """So does any tile size or thread count, from a file or a pipe."""
+    save("sea.pgm", patch, 4500, 300, white)
+    options = ["--labels", "labels.tif", "--crack-limit", white // 16]
+    results = set()
+    for picture, tile, threads in [("sea.pgm", 252, 4), ("sea.pgm", 17, 3), ("-", 61, 1)]:
+        piped = last_bytes("sea.pgm", 1 << 30) if picture == "-" else None
+        sloped = ["--slope", slope, "--landscape", "land.pgm", "--tile", tile, "--threads", threads]
+        table = run(picture, *options, *sloped, input=piped)
+        results.add((table, last_bytes("labels.tif", 1 << 30), last_bytes("land.pgm", 1 << 30)))
+    table = run("land.pgm", *options)
+    assert results == {(table, last_bytes("labels.tif", 1 << 30), last_bytes("land.pgm", 1 << 30))}, slope
+    assert table != run("sea.pgm", *options)
+
+
+def one_dark_pixel_makes_a_pit_as_wide_as_any_can_be():
+    side, middle = 2011, 1005
+    rows = [(2000).to_bytes(2, "big") * side] * side
+    rows[middle] = rows[middle][: 2 * middle] + b"\0\0" + rows[middle][2 * middle + 2 :]
+    save("pit.pgm", rows, side, side, 2000)
+    assert sizes(run("pit.pgm", "--water", 0, "--slope", 2, "--landscape", "land.pgm")) == {1: side**2 - 1}
+    away = [abs(i - middle) for i in range(side)]
+    pit = array.array("H", (min(2 * max(x, y) + min(x, y), 2000) for y in away for x in away))
+    if sys.byteorder == "little":
+        pit.byteswap()
+    assert last_bytes("land.pgm", 1 << 30) == b"P5\n2011 2011\n2000\n" + pit.tobytes()
+
+
 def winding_plateau_is_split_in_the_middle():
     """Its path crosses a tile's edge thousands of times, and has a peak at each end."""
     side = 2001
@@ -79,13 +108,17 @@ def winding_plateau_is_split_in_the_middle():
     assert sizes(run("winding.pgm")) == {1: length // 2 + 1, 2: length // 2}
 
 
-def preview_never_replaces_labels_through_a_link():
+def no_output_replaces_an_earlier_one_through_a_link():
     save("small.pgm", PATCH, 20, 20)
-    os.symlink("new.tif", "link")
-    command = [os.environ["PROGRAM"], "small.pgm", "--labels", "new.tif", "--preview", "link"]
-    assert subprocess.run(command, capture_output=True).returncode == 2
-    with open("new.tif", "rb") as file:
-        assert file.read(2) == b"II"
+    os.symlink("new", "link")
+    for (first, second), (a, b) in itertools.product(
+        itertools.combinations(OUTPUTS, 2), itertools.permutations(["new", "link"])
+    ):
+        script = f"floes small.pgm {first} {a} {second} {b}"
+        assert shell(script).returncode == 2, script
+        with open("new", "rb") as file:
+            assert file.read(2) == {"--labels": b"II", "--preview": b"P6"}[first], script
+        os.remove("new")
 
 
 def outputs_never_replace_the_picture_under_another_name():
@@ -93,7 +126,7 @@ def outputs_never_replace_the_picture_under_another_name():
     picture = last_bytes("named.pgm", 1 << 20)
     os.link("named.pgm", "hard")
     os.symlink("named.pgm", "soft")
-    for option in ["--labels", "--preview"]:
+    for option in OUTPUTS:
         for name in ["hard", "soft"]:
             command = [os.environ["PROGRAM"], "named.pgm", option, name]
             assert subprocess.run(command, capture_output=True).returncode == 2
@@ -114,7 +147,7 @@ def no_file_is_given_two_jobs():
     os.link("one", "one.hard")
     os.symlink("one", "one.soft")
     before = last_bytes("one", 1 << 20)
-    pictures, outputs = ["", "- <", "- <>", "/dev/stdin <"], ["--labels", "--preview", ">>"]
+    pictures, outputs = ["", "- <", "- <>", "/dev/stdin <"], [*OUTPUTS, ">>"]
     pairs = [*itertools.product(pictures, outputs)]
     pairs += [(f"small.pgm {first}", second) for first, second in itertools.combinations(outputs, 2)]
     for (first, second), name in itertools.product(pairs, ["one", "one.hard", "one.soft"]):
@@ -137,7 +170,7 @@ def no_spelling_of_an_output_takes_another_jobs_file():
         starts = ["", "./", ".//", "sub/../", "here/", '"$PWD"/']
         return map("".join, itertools.product(starts, names, ["", "/", "//", "/./", "/.//"]))
 
-    for option, other in itertools.permutations(["--labels", "--preview"]):
+    for option, other in zip(OUTPUTS, ["--preview", "--labels", "--preview"]):
         jobs = ["old", "- < old", "../small.pgm >> old", f"../small.pgm {other} old"]
         cases = [*itertools.product(jobs, spellings("old", "old.hard", "old.soft"))]
         cases += [(f"../small.pgm {other} new", name) for name in spellings("new")]
@@ -241,6 +274,10 @@ def large_picture_loses_no_ice():
     assert sum(found.values()) == copies**2 * sum(level > 127 for row in PATCH for level in row)
     assert len(found) > 65535
 
+    sloped = sizes(run("large.pgm", "--slope", 6, "--landscape", "land.pgm"))
+    assert sum(sloped.values()) == sum(found.values())
+    assert sizes(run("land.pgm", "--crack-limit", 18)) == sloped
+
 
 outputs_agree()
 tiles_and_threads_change_nothing(PATCH)
@@ -248,8 +285,12 @@ tiles_and_threads_change_nothing(PATCH, "--crack-limit", 4)
 tiles_and_threads_change_nothing([bytes(v & 0xE0 for v in row) for row in PATCH], "--water", 0)
 tiles_and_threads_change_nothing(sea_ice.make_patch("16-bit"), white=65535)
 tiles_and_threads_change_nothing(sea_ice.make_patch("overexposed"))
+a_run_on_the_landscape_gives_the_same_floes(PATCH, 255, 6)
+a_run_on_the_landscape_gives_the_same_floes(PATCH, 255, 1)
+a_run_on_the_landscape_gives_the_same_floes(sea_ice.make_patch("16-bit"), 65535, 1542)
+one_dark_pixel_makes_a_pit_as_wide_as_any_can_be()
 winding_plateau_is_split_in_the_middle()
-preview_never_replaces_labels_through_a_link()
+no_output_replaces_an_earlier_one_through_a_link()
 outputs_never_replace_the_picture_under_another_name()
 labels_never_replace_a_picture_on_standard_input()
 no_file_is_given_two_jobs()
