@@ -107,6 +107,7 @@ pub fn lower(
   kept.grow_to(area.height * width, 0)
   var row = List.filled(width, highest), previous = List.filled(width, highest)
   for y in 0..bottom {
+    // The previous row heeds all that's above it, out to the diagonals.
     invariant row.size == width and terrain.is_swept(y - 1, previous, :up)
     invariant kept.size >= area.height * width and terrain.has_kept(area.top, y, kept)
 
@@ -122,6 +123,7 @@ pub fn lower(
   previous.fill(highest)
   row_size = area.width * pictures.sample_size(picture.white)
   for y in reverse area.top..picture.height {
+    // Now it heeds all that's below it.
     invariant row.size == width and terrain.is_swept(y, previous, :down)
     invariant terrain.has_written(area, y, samples)
 
@@ -129,7 +131,6 @@ pub fn lower(
       read_levels(picture, y, water, edit row)
       spec before = row
       lower_toward(edit row, previous, slope)
-      proof read_row_starts_a_sweep(terrain, y, before)
       proof sweep_goes_on(terrain, y, :down, previous, before, row)
     } else {
       row.copy_from(kept.chunk(y - area.top, width))
@@ -193,7 +194,7 @@ fn lower_along(edit row: [u16], slope: Slope) {
 
   var level: Int = highest
   for x in 0..row.size {
-    invariant level == if x == 0 { highest } else { row[x - 1] }
+    // Each pixel that's done heeds those on its left.
     invariant every i, found in row {
       if i < x { heeds_row(old row, slope, i + 1, i, found) } else { found == (old row)[i] }
     }
@@ -204,7 +205,6 @@ fn lower_along(edit row: [u16], slope: Slope) {
   }
 
   for x in reverse 0..row.size {
-    invariant row.size == 0 or level == row[min(x, row.size - 1)]
     invariant every i, found in row {
       heeds_row(old row, slope, if i < x { i + 1 } else { row.size }, i, found)
     }

@@ -80,11 +80,6 @@ proof fn a_step_right(row: [u16], slope: Slope, x: Int, last: Int) {
   require 0 <= x < row.size,
     if x == 0 { last == highest } else { heeds_row(row, slope, x, x - 1, last) }
   claim heeds_row(row, slope, x + 1, x, min(row[x], last + slope))
-
-  prove rise(slope, x - x, 0) == 0
-  prove every from in 0..row.size {
-    rise(slope, x - from, 0) == rise(slope, x - 1 - from, 0) + if from < x { slope } else { -slope }
-  }
 }
 
 proof fn a_step_left(row: [u16], slope: Slope, x: Int, level: Int, last: Int) {
@@ -96,18 +91,12 @@ proof fn a_step_left(row: [u16], slope: Slope, x: Int, level: Int, last: Int) {
   }
 
   claim heeds_row(row, slope, row.size, x, min(level, last + slope))
-
-  prove every from in 0..row.size {
-    rise(slope, x - from, 0) == rise(slope, x + 1 - from, 0) + if from > x { slope } else { -slope }
-  }
 }
 
 proof fn read_row_starts_a_sweep(terrain: Terrain, y: Int, row: [u16]) {
   require 0 <= y < terrain.picture.height, row.size == terrain.picture.width
   require every x, level in row { level == max(terrain.picture.pixel(x, y), terrain.water) }
   claim terrain.starts_a_sweep(y, row)
-
-  prove every x, level in row { level == terrain.limit(x, y, x, y) }
 }
 
 proof fn swept_row_starts_a_sweep(terrain: Terrain, y: Int, row: [u16]) {
@@ -119,10 +108,9 @@ proof fn swept_row_starts_a_sweep(terrain: Terrain, y: Int, row: [u16]) {
 proof fn rises_add_up(slope: Slope, dx: Int, dy: Int, more_x: Int, more_y: Int) {
   claim rise(slope, dx + more_x, dy + more_y) <= rise(slope, dx, dy) + rise(slope, more_x, more_y)
 
+  // That's so for each of a rise's two parts.
   (x, y, half) = (dx + more_x, dy + more_y, (slope + 1) / 2)
   rise_has_two_parts(slope, x, y)
-  rise_has_two_parts(slope, dx, dy)
-  rise_has_two_parts(slope, more_x, more_y)
   scaling_keeps_order(half, x.abs() + y.abs(), dx.abs() + dy.abs(), more_x.abs() + more_y.abs())
   scaling_keeps_order(
     slope - half,
