@@ -20,8 +20,10 @@ prevent that, set `--water` above the gray ice's brightness.
 |-|-|-|
 | `--labels FILE` | Save each pixel's floe number as an unsigned 32-bit TIFF (BigTIFF from 4 GiB). Water is 0 | |
 | `--preview FILE` | Save the floes in color, as a PPM | |
+| `--landscape FILE` | Save the picture as `--slope` lowers it, as a PGM | |
 | `--water N` | Pixels this dark or darker are water | white / 2 |
-| `--crack-limit N` | Merge across cracks less deep than this. 0 and 1 merge nothing | white / 8 |
+| `--crack-limit N` | Merge across cracks less deep than this. 0 and 1 merge nothing | white / 8, or 3 times the slope if that's less |
+| `--slope N` | Part floes at narrow necks and snow bridges, as below. From 1 to 65,535 | |
 | `--pixel-size X` | A pixel's side, in meters or any other unit. At least 0.000000001 | 1 |
 | `--tile N` | The longest side of a tile, up to 32,768 pixels. Tiles are never larger than 252 | 252 |
 | `--threads N` | The most threads to work on. Another may wait for the disk | one for each core |
@@ -42,17 +44,41 @@ below, areas get two more and diameters one more, so all have at least three sig
 The exit code is 1 for a damaged picture, 2 for a wrong command line or a file that's given two jobs,
 and 3 if a file can't be read or written, or if the picture changes while it's being read.
 
-Ctrl-C, SIGTERM or SIGHUP ends a run by that signal, within about two seconds. The labels and the
-preview are each left as they were, or else whole and new, and no hidden file remains. What's printed or
-piped, such as the table, just stops where it is. Ending can take longer if the disk is slow, if over
-10 GB has been written and has to be freed, or if one row of tiles has tens of millions of floes.
+Ctrl-C, SIGTERM or SIGHUP ends a run by that signal, within about two seconds. The labels, the preview
+and the landscape are each left as they were, or else whole and new, and no hidden file remains. What's
+printed or piped, such as the table, just stops where it is. Ending can take longer if the disk is slow,
+if over 10 GB has been written and has to be freed, or if one row of tiles has tens of millions of floes.
 
 A run that's killed outright, or by a second Ctrl-C, may leave a hidden file as large as the output, such
-as `.labels.tif.*.saving~`. You can remove it, and the next save under the same name does.
+as `.labels.tif.*.saving~`. You can remove it, and the next save under the same name does. So a file of
+your own that's named exactly like one, such as `.labels.tif.2bba6eaa87d517ca.saving~`, may be removed,
+even if it's the picture.
+
+## Floes that touch with no dark crack
+By default, floes are parted only where a dark crack runs the whole way between them. `--slope N` lowers
+the ice near water and cracks, so that a narrow neck, or a bit of snow on a crack, becomes a dip.
+**A smaller N cuts wider necks.**
+
+    tmp/floes tmp/sea.pgm --slope 6 --landscape tmp/land.pgm > tmp/sizes.csv
+    tmp/floes tmp/land.pgm --crack-limit 18    # the same table
+
+Water counts as being at the water level. Ice is lowered as little as possible, until no pixel is more
+than N above one that shares a side with it, or 1.5 N, rounded up, above one that shares a corner. The
+picture's edge lowers nothing. The result is the *landscape*, and it's divided in place of the picture.
+`--landscape` saves it, with the water's own brightness, so that you can see why a floe was cut.
+
+N is in brightness levels, so 6 in an 8-bit picture is like 1542 in a 16-bit one. It has to be at least
+a thousandth of white minus the water level, or the run exits with 2 and gives the least that's allowed.
+
+It has two costs:
+- **Melt ponds can cut one floe in pieces,** since they lower the ice around them too.
+- **A floe that's too small to rise by the crack limit joins one that it touches,** even across a dark
+  crack.
 
 ## How it works
 Threads take batches of tiles from the top of the picture down, and read just those from the file
-(src/floes.stet, src/parts.stet).
+(src/floes.stet, src/parts.stet). With `--slope`, a batch also reads all around it that could lower it,
+and is lowered first (src/landscapes.stet, src/lowering.stet). Saving the landscape does that again.
 1. **Steps** (src/slopes.stet). Each ice pixel steps to the brightest of its four neighbors, or across
    a plateau toward the nearest way up.
 2. **Plateaus** that cross a tile's edge. A tile follows a small one into its neighbor's border
@@ -73,12 +99,17 @@ On four cores, 30,000 by 30,000 pixels of synthetic ice with a million floes tak
 takes the disk nearly 2 seconds by itself. To make those scenes, pass `8-bit`, `16-bit` or
 `overexposed` to test/sea_ice.py after the size.
 
+`--slope 6`, or 1542 in 16 bits, takes about 1.4 times as much processor time on that ice, and under
+100 MB. Saving the landscape adds about as long as a run without `--slope` takes. A gentler slope is felt
+from further away, so the gentlest takes about three times as long as none, and up to 300 MB.
+
 Memory grows with the picture's width, and by about 15 bytes a floe. These take more:
 - A picture that comes through a pipe is held whole.
 - With `--preview`, or labels that go to a link, a pipe or a device, all the runs are kept until the
   end. That's about a quarter of a byte a pixel, and up to 3 bytes if the floes are a pixel wide.
 - So are the runs beside a very tall floe or sheet of ice, until it ends, if there's a second one or
   it may yet join a floe beside it. That's so even if no labels are saved.
+- Saving the landscape holds up to 64 MB of it, however large it is.
 - Exchanging borders takes about a third of a byte a pixel. It takes over 4 bytes where a plateau winds
   like a maze, and far more with very small tiles.
 
@@ -95,6 +126,17 @@ count change nothing. `stet prove --list-claims` lists the claims.
 - Proved: each tile lies in the picture, and is in exactly one batch, whose window has all of it.
 - Only tested: the reason that's given for a refusal, that a bad header is refused without reading the
   rest, that all of a pipe's bytes are checked, and that each pixel is in exactly one tile.
+
+**Lowering** (src/lowering.stet)
+- Proved, for the window that it's given: water keeps its brightness, ice stays ice, and no pixel gets
+  brighter. Each ice pixel ends at exactly the least that any pixel of the window allows it, which is that
+  pixel's level plus the rises on the shortest way between them.
+- Proved: no pixel can lower one that's beyond the reach that's worked out for the slope. The least slope
+  allowed is a thousandth of white minus the water level, rounded up, or else 1.
+- Only tested: that this gives the same as lowering a neighbor at a time, that each window has everything
+  within reach, the default crack limit, the landscape's file, and that a run on it gives the same floes.
+
+With `--slope`, the pixels and cracks in what follows are the landscape's.
 
 **Inside a tile** (`Workspace.divide` in src/parts.stet)
 - Proved, from the window's pixels to the tile's runs: every ice pixel is in a region, and no water
@@ -133,16 +175,16 @@ count change nothing. `stet prove --list-claims` lists the claims.
 
 **Saving** (src/main.stet)
 - Proved: nothing is saved until the check that the named files differ has passed, and no floes are
-  returned unless the check for a changed picture has. In the preview's palette, no floe's color is the
-  water's.
-- Only tested: those two checks themselves, that the labels are saved whole or not at all, and that an
-  interrupted run cleans up and ends promptly (src/interrupts.stet).
+  returned, or landscape finished, unless the check for a changed picture has. In the preview's palette,
+  no floe's color is the water's.
+- Only tested: those two checks themselves, that the labels and the landscape are saved whole or not at
+  all, and that an interrupted run cleans up and ends promptly (src/interrupts.stet).
 
 Other indexes and sums are checked at run time, and no claim says that the work ends.
 
-On generated pictures, synthetic ice and many tile sizes, the tests compare the labels with a plain
-version that has no tiles (src/model.tests). Separate tests check that all ice and no water is labeled,
-that each floe is connected and measured as it's labeled, that no deep crack is inside a floe, and that
-no faint one is between two. Simulations reorder the threads and fail the disk. test/run.py runs the
-built program with several thread counts and tile sizes, and on 110 million pixels.
-test/interrupts.py sends it real signals.
+On generated pictures, synthetic ice and many tile sizes, the tests compare the labels and the
+landscape with a plain version that has no tiles (src/model.tests). Separate tests check that all ice
+and no water is labeled, that each floe is connected and measured as it's labeled, that no deep crack
+is inside a floe, and that no faint one is between two. Simulations reorder the threads and fail the
+disk. test/run.py runs the built program with several thread counts and tile sizes, and on 110 million
+pixels. test/interrupts.py sends it real signals.
