@@ -109,7 +109,7 @@ Memory grows with the picture's width, and by about 15 bytes a floe. These take 
   end. That's about a quarter of a byte a pixel, and up to 3 bytes if the floes are a pixel wide.
 - So are the runs beside a very tall floe or sheet of ice, until it ends, if there's a second one or
   it may yet join a floe beside it. That's so even if no labels are saved.
-- Saving the landscape holds up to 64 MB of it, however large it is.
+- Saving the landscape holds up to 64 MB of it, however large it is, and 8 MB more for each thread.
 - Exchanging borders takes about a third of a byte a pixel. It takes over 4 bytes where a plateau winds
   like a maze, and far more with very small tiles.
 
