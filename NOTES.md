@@ -1,14 +1,20 @@
 # Notes
 
+## Open question
+- **What should `--label-format pgm` do with more than 65,535 floes?** A PGM's white can't be higher,
+  and the ticket doesn't say. Reusing or capping numbers would break rules 2 and 6, so the run exits with
+  2, gives the count and suggests `tiff`. It saves nothing and prints no table. The count is only known
+  once the whole picture has been divided.
+
 ## Rules that must always hold
 1. Every ice pixel belongs to exactly one floe, and water belongs to none.
 2. Every floe is one connected piece.
 3. Regions merge only when the crack between them is fainter than the limit. A chain of faint
    cracks never joins two peaks that a deep crack divides.
 4. Floes that touch are left apart only if the crack between them is at least as deep as the limit.
-5. Tile size and thread count never change the landscape, the labels or the table, however many
-   tiles away a dark pixel is felt.
-6. The table describes exactly the floes in the labeled picture.
+5. Tile size and thread count never change the landscape, the labels in either format or the table,
+   however many tiles away a dark pixel is felt.
+6. The table describes exactly the floes in the labeled picture, in either format.
 7. A damaged picture is refused, and an output never changes the picture's file or replaces another
    output. That holds however a name is spelled, and includes a file that standard input or output
    is redirected to. The one exception is a file that's named exactly like a save's hidden file.
@@ -18,6 +24,7 @@
 10. `--slope` never turns ice into water or water into ice, and never brightens a pixel.
 11. A run on the saved landscape, with the same water level and crack limit and no `--slope`, gives
     the same labels and table.
+12. Labels that are saved as a PGM are a valid PGM picture, in which no two floes share a number.
 
 With `--slope`, the cracks and peaks in rules 3 and 4 are the landscape's.
 
@@ -34,7 +41,8 @@ With `--slope`, the cracks and peaks in rules 3 and 4 are the landscape's.
   is saved or printed. The landscape is read from it again, so the labels and the preview may
   have been saved by then.
 - A damaged picture is refused before a `--slope` that's too small for it is.
-- The labels' whole size is set aside on the disk at the start, under a hidden name.
+- A TIFF's whole size is set aside on the disk at the start, under a hidden name. A PGM of labels
+  isn't begun until every floe has been found, so a full disk is only noticed then.
 - Removing a hidden file comes before ending promptly, so the cleanup has no time limit.
 - A signal that was ignored when the run began, as under nohup, is still ignored.
 - Each output file is saved whole or not at all: the labels first, then the preview, then the
