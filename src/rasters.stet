@@ -1,5 +1,5 @@
-// The labeled picture: as a TIFF with an unsigned 32-bit label for each pixel, and in color as a
-// PPM.
+// The labeled picture: as a TIFF with an unsigned 32-bit label for each pixel, as a PGM with 8 or
+// 16 bits, and in color as a PPM.
 import io
 import ./bands { Painter }
 import ./floes { Floes }
@@ -18,6 +18,40 @@ pub fn write_labels(found: Floes, add: fn([u8]) fails io.Error) {
   var painter = label_painter(found.grid.width, found.grid.height)
   for band in found.bands { painter.paint(band, add) }
   add(painter.rest())
+}
+
+// There are more floes than a PGM has grays.
+pub data TooManyFloes { count: Size }
+
+pub fn pgm_white(floe_count: Size) -> u16 {
+  u16.of(max(floe_count, 1)) else fail TooManyFloes { count: floe_count }
+}
+
+// `white` comes from `pgm_white`, so that a run can be refused before its file is opened.
+pub fn write_pgm_labels(found: Floes, white: u16, add: fn([u8]) fails io.Error) {
+  require found.census.size <= white
+
+  add("P5\n{found.grid.width} {found.grid.height}\n{white}\n")
+  var painter = Painter.new([])
+  for band in found.bands {
+    painter.paint(band, pixels => add(pgm_samples(pixels, white)))
+  }
+
+  add(pgm_samples(painter.rest(), white))
+}
+
+// Narrows the painter's four bytes for each pixel to one or two.
+fn pgm_samples(pixels: [u8], white: u16) -> List<u8> {
+  count = pixels.size / 4
+  size = pictures.sample_size(white)
+  var samples = List<u8>.filled(size * count, 0)
+  if size == 1 {
+    for i in 0..count { samples[i] = u8(pixels.load_le32(4 * i)) }
+  } else {
+    for i in 0..count { samples.store_be16(2 * i, u16(pixels.load_le32(4 * i))) }
+  }
+
+  samples
 }
 
 // Each region is painted with its color and a spare byte, which is then dropped.

@@ -1,4 +1,5 @@
-import ./scenes
+import ./model
+import ./scenes { Scene }
 
 fn separated(rows: [Str]) -> Floes {
   settings = floes.Settings { water: 0, crack_limit: 1, tile_size: 2 }
@@ -52,6 +53,42 @@ test "a file of 4 GiB or more is a BigTIFF" {
   fields = fields_of(header)
   expect [256, 257, 273, 279].map(tag => fields[tag])
     == [65_535, 65_537, header.size, 4 * 65_535 * 65_537]
+}
+
+fn pgm_of(found: Floes) -> List<u8> {
+  var file = List<u8>()
+  write_pgm_labels(found, pgm_white(found.census.size), bytes => file.extend(bytes))
+  file
+}
+
+test "a PGM's white is the number of floes, from 1 to 65,535" {
+  expect [0, 1, 2, 65_535].map(count => pgm_white(count)) == [1, 1, 2, 65_535]
+  expect pgm_white(65_536) fails TooManyFloes { count: 65_536 }
+}
+
+test "the PGM takes two bytes a pixel from 256 floes on, with the high one first" {
+  narrow = List.filled_by(255, i => [u8(i + 1), 0]).flat_map(pair => pair)
+  expect pgm_of(separated(["9.".repeat(255)])) == concat(["P5\n510 1\n255\n", narrow])
+
+  wide = narrow.flat_map(label => [0, label])
+  expect pgm_of(separated(["9.".repeat(256)])) == concat(["P5\n512 1\n256\n", wide, [1, 0, 0, 0]])
+}
+
+type SmallTile = Int where 1 <= it <= 26
+
+test "the PGM has the model's labels, whatever tiles and threads it's made by" (
+  seed: u64,
+  tile_size: SmallTile,
+) {
+  scene = scenes.generated(seed, 24)
+  labels = model.labels(scene, 0, 2).map(label => u16(label))
+  white = max(labels.max() else panic("a scene has a pixel"), 1)
+  header = "P5\n{scene.width} {scene.height}\n{white}\n"
+  expected = concat([header, Scene { ..scene, white, brightness: labels }.samples()])
+  settings = floes.Settings { water: 0, crack_limit: 2, tile_size }
+  simulate(() => {
+    expect pgm_of(floes.separate(scene.source(), settings, true)) == expected
+  })
 }
 
 test "the preview has a color for each floe, and one for water" {
