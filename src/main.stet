@@ -17,14 +17,16 @@ import ./tiles
 type TileSize = Int where 1 <= it <= 32_768
 type Threads = Int where it >= 1
 type PixelSize = F64 where 1e-9 <= it < 1e100, "must be at least 0.000000001 and below 1e100"
+type LabelFormat = tiff | pgm
 
 // Divides a picture of sea ice into floes, and prints a table of their sizes.
 data Options {
-  picture: cli.FileOrDash,  // a binary PGM file, or - for standard input
-  labels: cli.File?,        // save each pixel's floe number here, as a 32-bit TIFF
-  preview: cli.File?,       // save the floes in color here, as a PPM
-  landscape: cli.File?,     // save the picture here as --slope lowers it, as a PGM
-  water: u16?,              // the brightest level that's water (default: half of white)
+  picture: cli.FileOrDash,            // a binary PGM file, or - for standard input
+  labels: cli.File?,                  // save each pixel's floe number here
+  label_format: LabelFormat = :tiff,  // save --labels as a 32-bit TIFF, or as a PGM
+  preview: cli.File?,                 // save the floes in color here, as a PPM
+  landscape: cli.File?,               // save the picture here as --slope lowers it, as a PGM
+  water: u16?,                        // the brightest level that's water (default: half of white)
   // merge across cracks less deep than this (default: white / 8, or 3 * slope if less)
   crack_limit: u16?,
   slope: Slope?,                // cut narrow necks, by letting ice rise at most this much a pixel
@@ -33,7 +35,7 @@ data Options {
   threads: Threads?,            // the most threads to use (default: one for each core)
 }
 
-Options is cli.Cli { picture as "PICTURE" }
+Options is cli.Cli { picture as "PICTURE", label_format as "--label-format" }
 
 type SlopeTooGentle { gentlest: Slope }
 
@@ -81,8 +83,17 @@ fn find_and_save_labels(
   source: Source,
   settings: Settings,
   keeps_bands: Bool,
+  format: LabelFormat,
   path: Path,
 ) -> Floes {
+  // A PGM's header and depth depend on how many floes there are, so it can't be begun any sooner.
+  if format == :pgm {
+    found = floes.separate(source, settings, keeps_bands: true)
+    white = rasters.pgm_white(found.census.size)
+    save_or_send(path, add => rasters.write_pgm_labels(found, white, add))
+    return found
+  }
+
   size = rasters.label_file_size(source.header.width, source.header.height)
   streamed = interrupts.catch_during(trap => {
     drafts.save(path, size, trap, draft => stream_labels(source, settings, keeps_bands, draft))
@@ -164,7 +175,7 @@ fn refuse_overwrites(options: Options) {
 
 fn run(options: Options) {
   // Nothing is saved before the files are known to differ, and nothing but the outputs is written.
-  claim before find_and_save_labels(_, _, _, path) {
+  claim before find_and_save_labels(_, _, _, _, path) {
     path == options.labels?.path() and refuse_overwrites returned _
   }
 
@@ -189,7 +200,7 @@ fn run(options: Options) {
   settings = settings_for(options, source.header)
   keeps_bands = options.preview is not none
   found = if options.labels is some(file) {
-    find_and_save_labels(source, settings, keeps_bands, file.path())
+    find_and_save_labels(source, settings, keeps_bands, options.label_format, file.path())
   } else {
     floes.separate(source, settings, keeps_bands)
   }
@@ -216,6 +227,10 @@ fn main() -> u8 {
       SlopeTooGentle(slope) => io.report(
         2,
         "floes: --slope must be at least {slope.gentlest} for this white and water level",
+      )
+      rasters.TooManyFloes(too_many) => io.report(
+        2,
+        "floes: {too_many.count} floes are more than a PGM's 65535, so use --label-format tiff",
       )
       io.Error(error) => io.report(3, "floes: {error}")
     }

@@ -270,3 +270,112 @@ test "the landscape is saved after the preview, and before the table is printed"
     expect (result.exit_code, result.stdout) == (3, "") and read_file_bytes("p") is not none
   })
 }
+
+// A floe of one pixel, and another of three.
+const specks = "P5 4 2 126\n~ ~~  ~ "
+
+const specks_table =
+  "{heading}1,1,1.0000,1.1284,0.00,0.00,0,0,1,1,1\n2,3,3.0000,1.9544,2.33,0.33,2,0,2,2,1\n"
+
+fn printed_pgm(header: Str, samples: [u8], table: Str) -> CommandResult {
+  CommandResult { stdout: concat([header, samples, table]).utf8_lossy() }
+}
+
+test "the labels can be printed as a PGM, ahead of the table" with scenarios {
+  as_pgm = "--labels /dev/stdout --label-format pgm"
+  with_tool(() => {
+    scenarios.write_file("sea.pgm", specks)
+    expect run_command("sea.pgm {as_pgm}")
+      == printed_pgm("P5\n4 2\n2\n", [1, 0, 2, 2, 0, 0, 2, 0], specks_table)
+
+    expect run_command("- {as_pgm} --tile 2", input: "P5 7 3 126\n~~~P~~~~~~P~~     ~ ~")
+      == printed_pgm(
+        "P5\n7 3\n3\n",
+        [1, 1, 1, 1, 2, 2, 2, 1, 1, 1, 1, 2, 2, 0, 0, 0, 0, 0, 2, 0, 3],
+        heading
+          + "1,8,8.0000,3.1915,1.50,0.50,0,0,4,2,1\n"
+          + "2,6,6.0000,2.7640,4.67,0.67,4,0,3,3,1\n"
+          + "3,1,1.0000,1.1284,6.00,2.00,6,2,1,1,1\n",
+      )
+
+    scenarios.write_file("water.pgm", "P5 3 1 126\n   ")
+    expect run_command("water.pgm {as_pgm}") == printed_pgm("P5\n3 1\n1\n", [0, 0, 0], heading)
+  })
+}
+
+// A picture of one row, with water between floes of one pixel.
+fn row_of_floes(count: Size) -> Text { "P5 {2 * count - 1} 1 126\n~" + " ~".repeat(count - 1) }
+
+test "a PGM of labels opens as a picture, whatever its name ends in" with scenarios {
+  rows = List.filled_by(256, i => "{i + 1},1,1.0000,1.1284,{2 * i}.00,0.00,{2 * i},0,1,1,1\n")
+  brightest =
+    "1,1,1.0000,1.1284,508.00,0.00,508,0,1,1,1\n2,1,1.0000,1.1284,510.00,0.00,510,0,1,1,1\n"
+  with_tool(() => {
+    scenarios.write_file("sea.pgm", row_of_floes(256))
+    expect run_command("sea.pgm --labels numbers.tif --label-format pgm")
+      == CommandResult { stdout: heading + rows.join("") }
+    expect run_command("numbers.tif --water 254") == CommandResult { stdout: heading + brightest }
+  })
+}
+
+test "the label format is tiff by default, and changes nothing without --labels" with scenarios {
+  with_tool(() => {
+    expect run_command("- --label-format pgm", input: specks)
+      == CommandResult { stdout: specks_table }
+
+    expect run_command("pair.pgm --labels default.pgm").exit_code == 0
+    expect run_command("pair.pgm --labels chosen.pgm --label-format tiff").exit_code == 0
+    expect read_file_bytes("default.pgm")?.starts_with("II") == true
+    expect read_file_bytes("chosen.pgm") == read_file_bytes("default.pgm")
+  })
+}
+
+test "any other label format is refused" with scenarios {
+  with_tool(() => {
+    for format in ["png", "tif", "PGM", "p"] {
+      result = run_command("pair.pgm --labels out --label-format {format}")
+      expect (result.exit_code, result.stdout) == (2, "") and result.stderr.contains("label-format")
+    }
+
+    expect read_file_bytes("out") is none
+  })
+}
+
+test "with more floes than a PGM can number, nothing is saved or printed" with scenarios {
+  with_tool(() => {
+    scenarios.write_file("sea.pgm", row_of_floes(65_536))
+    scenarios.write_file("out", "old")
+    expect run_command("sea.pgm --labels out --label-format pgm --preview p --landscape l")
+      == CommandResult {
+        exit_code: 2,
+        stderr: "floes: 65536 floes are more than a PGM's 65535, so use --label-format tiff\n",
+      }
+
+    expect read_file("out") == "old" and read_file_bytes("p") is none and read_file("l") is none
+  })
+}
+
+test "a PGM of labels never replaces the picture or another output" with scenarios {
+  with_tool(() => {
+    for files in ["./pair.pgm", "out --preview ./out", "out --landscape ./out"] {
+      result = run_command("pair.pgm --label-format pgm --labels {files}")
+      expect (result.exit_code, result.stdout) == (2, "") and result.stderr.contains("own")
+    }
+
+    expect read_file("pair.pgm") == pair and read_file_bytes("out") is none
+  })
+}
+
+test "whatever fails, a PGM of labels is saved whole or not at all" with scenarios {
+  with_tool(() => check_all_or_nothing("pair.pgm --labels out.pgm --label-format pgm"))
+}
+
+test "a PGM of labels is saved before the preview" with scenarios {
+  with_tool(() => {
+    expect run_command("pair.pgm --label-format pgm --labels missing/l --preview p").exit_code == 3
+    expect read_file_bytes("p") is none
+
+    expect run_command("pair.pgm --label-format pgm --labels l --preview missing/p").exit_code == 3
+    expect read_file_bytes("l") == concat(["P5\n6 2\n1\n", [1, 1, 1, 1, 1, 0, 1, 1, 1, 1, 1, 0]])
+  })
+}
