@@ -94,6 +94,17 @@ def any_save_can_be_interrupted():
         assert all(contents(output) in [old, WHOLE[output]] for output in OUTPUTS), arguments
 
 
+def a_pgm_of_labels_can_be_interrupted():
+    assert start("sea.pgm --labels labels --label-format pgm").wait() == 0
+    whole = contents("labels")
+    for name, number, old in itertools.product(["labels", "labels.link"], SIGNALS, [None, b"old"]):
+        reset_outputs(old)
+        process = pause_while_saving("labels", f"sea.pgm --labels {name} --label-format pgm")
+        has_far_to_go = os.path.getsize(hidden_files()[0]) < len(whole) // 2
+        interrupt(process, number)
+        assert contents("labels") in ([old] if has_far_to_go else [old, whole]), name
+
+
 def a_run_can_be_interrupted_at_any_moment():
     """The table is too long for its pipe, so the run can't end before its signal."""
     for threads, step in itertools.product([1, 4], range(25)):
@@ -138,6 +149,7 @@ def a_wait_on_any_pipe_is_cut_short():
     waits = [f"{picture} --labels labels" for picture in ["-", "unopened", "idle", "sea.pgm"]]
     for pipe in ["unopened", "idle", "/dev/stdout"]:
         waits += [f"sea.pgm --labels {pipe}", f"sea.pgm --labels labels --preview {pipe}", f"sea.pgm --landscape {pipe}"]
+        waits += [f"sea.pgm --labels {pipe} --label-format pgm"]
     for arguments, number in zip(waits, itertools.cycle(SIGNALS)):
         process = start(arguments, stdin=subprocess.PIPE, stdout=subprocess.PIPE)
         time.sleep(0.7)
@@ -163,6 +175,7 @@ for name in OUTPUTS:
 
 ctrl_c_leaves_no_hidden_labels()
 any_save_can_be_interrupted()
+a_pgm_of_labels_can_be_interrupted()
 a_run_can_be_interrupted_at_any_moment()
 long_work_is_cut_short()
 the_gentlest_slope_is_cut_short()

@@ -84,6 +84,53 @@ def a_run_on_the_landscape_gives_the_same_floes(patch, white, slope):
     assert table != run("sea.pgm", *options)
 
 
+def a_pgm_has_the_tiffs_labels(patch, width, height, depth, *options, white=255):
+    """It has `depth` bytes a pixel, at any tile size or thread count, and the other outputs are the same."""
+    save("sea.pgm", patch, width, height, white)
+    others = ["preview.ppm", "land.pgm"]
+    table = run("sea.pgm", "--labels", "labels.tif", "--preview", others[0], "--landscape", others[1], *options)
+    expected = [last_bytes(name, 1 << 30) for name in others]
+    labels = array.array("I", last_bytes("labels.tif", 4 * width * height))
+    pgm = b"P5\n%d %d\n%d\n" % (width, height, len(sizes(table)))
+    pgm += b"".join(label.to_bytes(depth, "big") for label in labels)
+
+    as_pgm = ["sea.pgm", "--label-format", "pgm", *options, "--labels"]
+    for tile, threads in [(32768, 1), (256, 4), (7, 4), (61, 2)]:
+        assert run(*as_pgm, "/dev/stdout", "--tile", tile, "--threads", threads) == pgm + table, options
+    assert run(*as_pgm, "labels.pgm", "--preview", "second.ppm", "--landscape", "second.pgm") == table
+    assert [last_bytes(name, 1 << 30) for name in ["labels.pgm", "second.ppm", "second.pgm"]] == [pgm, *expected]
+
+
+def a_pgm_numbers_65535_floes_and_no_more():
+    """One more is refused wherever the labels were to go, though not if there are none to save."""
+    os.mkdir("most")
+    save("most.pgm", [b"\xff\0"], 2 * 65535, 1)
+    save("more.pgm", [b"\xff\0"], 2 * 65536, 1)
+    pgm = b"P5\n131070 1\n65535\n" + b"".join(label.to_bytes(2, "big") + b"\0\0" for label in range(1, 65536))
+    run("most.pgm", "--labels", "most/old", "--label-format", "pgm")
+    for name in ["most/old", "most/new", "/dev/stdout", ">(cat)"]:
+        done = shell(f"floes more.pgm --labels {name} --label-format pgm --preview most/preview")
+        assert (done.returncode, done.stdout, files_in("most")) == (2, b"", {"old": pgm}), name
+    assert len(sizes(run("more.pgm", "--label-format", "pgm"))) == 65536
+
+
+def a_pgm_goes_wherever_a_tiff_can():
+    save("small.pgm", PATCH, 200, 200)
+    table = run("small.pgm", "--labels", "labels.pgm", "--label-format", "pgm")
+    pgm = last_bytes("labels.pgm", 1 << 20)
+    as_pgm = "floes small.pgm --label-format pgm --labels"
+    for script, expected in [
+        (f"ln -s sent sent.link; {as_pgm} sent.link", (0, table, pgm)),
+        (f"{as_pgm} >(cat > sent); wait $!", (0, table, pgm)),
+        (f"mkfifo sent.pipe; timeout 60 cat sent.pipe > sent & {as_pgm} sent.pipe; wait $!", (0, table, pgm)),
+        (f"{as_pgm} /dev/stdout > sent", (0, b"", pgm + table)),
+        (f"{as_pgm} sent.link --preview sent", (2, b"", pgm)),
+    ]:
+        done = shell(script)
+        assert (done.returncode, done.stdout, last_bytes("sent", 1 << 20)) == expected, script
+        os.remove("sent")
+
+
 def one_dark_pixel_makes_a_pit_as_wide_as_any_can_be():
     side, middle = 2011, 1005
     rows = [(2000).to_bytes(2, "big") * side] * side
@@ -288,6 +335,11 @@ tiles_and_threads_change_nothing(sea_ice.make_patch("overexposed"))
 a_run_on_the_landscape_gives_the_same_floes(PATCH, 255, 6)
 a_run_on_the_landscape_gives_the_same_floes(PATCH, 255, 1)
 a_run_on_the_landscape_gives_the_same_floes(sea_ice.make_patch("16-bit"), 65535, 1542)
+a_pgm_has_the_tiffs_labels(PATCH, 1101, 703, 2)
+a_pgm_has_the_tiffs_labels(PATCH, 1101, 703, 2, "--slope", 6, "--water", 100)
+a_pgm_has_the_tiffs_labels(sea_ice.make_patch("16-bit"), 401, 303, 1, white=65535)
+a_pgm_numbers_65535_floes_and_no_more()
+a_pgm_goes_wherever_a_tiff_can()
 one_dark_pixel_makes_a_pit_as_wide_as_any_can_be()
 winding_plateau_is_split_in_the_middle()
 no_output_replaces_an_earlier_one_through_a_link()
