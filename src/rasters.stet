@@ -3,6 +3,7 @@
 import io
 import ./bands { Painter }
 import ./floes { Floes }
+import ./pgm { sample_at }
 import ./pictures { Length, max_pixels }
 
 pub fn label_file_size(width: Length, height: Length) -> Size {
@@ -24,6 +25,11 @@ pub fn write_labels(found: Floes, add: fn([u8]) fails io.Error) {
 pub data TooManyFloes { count: Size }
 
 pub fn pgm_white(floe_count: Size) -> u16 {
+  claim fails == (floe_count > 65_535)
+  claim if succeeds {
+    result == if floe_count == 0 { 1 } else { floe_count }
+  }
+
   u16.of(max(floe_count, 1)) else fail TooManyFloes { count: floe_count }
 }
 
@@ -42,6 +48,10 @@ pub fn write_pgm_labels(found: Floes, white: u16, add: fn([u8]) fails io.Error) 
 
 // Narrows the painter's four bytes for each pixel to one or two.
 fn pgm_samples(pixels: [u8], white: u16) -> List<u8> {
+  // Whoever reads the PGM gets each label back, so no floe is taken for another, or for water.
+  claim result.size == pixels.size / 4 * if white < 256 { 1 } else { 2 }
+  claim every i in 0..pixels.size / 4 { sample_at(result, white, i) == pixels.load_le32(4 * i) }
+
   count = pixels.size / 4
   size = pictures.sample_size(white)
   var samples = List<u8>.filled(size * count, 0)
