@@ -18,7 +18,8 @@ prevent that, set `--water` above the gray ice's brightness.
 
 | Option | Meaning | Default |
 |-|-|-|
-| `--labels FILE` | Save each pixel's floe number as an unsigned 32-bit TIFF (BigTIFF from 4 GiB). Water is 0 | |
+| `--labels FILE` | Save each pixel's floe number. Water is 0 | |
+| `--label-format F` | What `--labels` saves, whatever the file's name: `tiff` for an unsigned 32-bit TIFF (BigTIFF from 4 GiB), or `pgm`, as below | `tiff` |
 | `--preview FILE` | Save the floes in color, as a PPM | |
 | `--landscape FILE` | Save the picture as `--slope` lowers it, as a PGM | |
 | `--water N` | Pixels this dark or darker are water | white / 2 |
@@ -41,8 +42,9 @@ The table is CSV, with a row for each floe, in the reading order of their first 
 Areas and diameters have four decimals. For each of 0.1, 0.01, 0.001 and so on that the pixel size is
 below, areas get two more and diameters one more, so all have at least three significant digits.
 
-The exit code is 1 for a damaged picture, 2 for a wrong command line or a file that's given two jobs,
-and 3 if a file can't be read or written, or if the picture changes while it's being read.
+The exit code is 1 for a damaged picture, 2 for a wrong command line, a file that's given two jobs or
+too many floes for a PGM, and 3 if a file can't be read or written, or if the picture changes while it's
+being read.
 
 Ctrl-C, SIGTERM or SIGHUP ends a run by that signal, within about two seconds. The labels, the preview
 and the landscape are each left as they were, or else whole and new, and no hidden file remains. What's
@@ -53,6 +55,18 @@ A run that's killed outright, or by a second Ctrl-C, may leave a hidden file as 
 as `.labels.tif.*.saving~`. You can remove it, and the next save under the same name does. So a file of
 your own that's named exactly like one, such as `.labels.tif.2bba6eaa87d517ca.saving~`, may be removed,
 even if it's the picture.
+
+## Labels as a PGM
+`--label-format pgm` saves a half or a quarter as much as the TIFF, in the picture's own format.
+
+    tmp/floes tmp/sea.pgm --labels tmp/labels.pgm --label-format pgm > tmp/sizes.csv
+
+Its white is the number of floes, or 1 if there are none, so a viewer uses its whole range of grays. A
+pixel takes one byte if white is below 256, and otherwise two, with the high byte first.
+
+**A PGM can't number more than 65,535 floes.** With more, the run exits with 2 and says how many there
+are, once it has found them all. It saves nothing and prints no table, so use `tiff` for such a picture.
+The synthetic ice has that many in about 7,500 by 7,500 pixels.
 
 ## Floes that touch with no dark crack
 By default, floes are parted only where a dark crack runs the whole way between them. `--slope N` lowers
@@ -92,7 +106,8 @@ and is lowered first (src/landscapes.stet, src/lowering.stet). Saving the landsc
 5. **Seams** (src/seams.stet). What's left, along with the paths that leave tiles, is settled a row of
    tiles at a time, from the borders that the tiles pass on.
 6. **Labels** (src/ledgers.stet). A row of tiles is kept as runs until its labels are certain, and is
-   then written while the rows below are still being divided (src/drafts.stet).
+   then written while the rows below are still being divided (src/drafts.stet). A PGM has to wait for
+   the number of floes, so it's written at the end, and takes about as long as the preview.
 
 On four cores, 30,000 by 30,000 pixels of synthetic ice with a million floes take about 3 seconds and
 70 MB, in 8 or 16 bits, and about 2.2 seconds overexposed. That includes saving 3.6 GB of labels, which
@@ -105,8 +120,9 @@ from further away, so the gentlest takes about three times as long as none, and 
 
 Memory grows with the picture's width, and by about 15 bytes a floe. These take more:
 - A picture that comes through a pipe is held whole.
-- With `--preview`, or labels that go to a link, a pipe or a device, all the runs are kept until the
-  end. That's about a quarter of a byte a pixel, and up to 3 bytes if the floes are a pixel wide.
+- With `--preview`, or labels that are a PGM or go to a link, a pipe or a device, all the runs are kept
+  until the end. That's about a quarter of a byte a pixel, and up to 3 bytes if the floes are a pixel
+  wide.
 - So are the runs beside a very tall floe or sheet of ice, until it ends, if there's a second one or
   it may yet join a floe beside it. That's so even if no labels are saved.
 - Saving the landscape holds up to 64 MB of it, however large it is, and 8 MB more for each thread.
@@ -158,12 +174,15 @@ With `--slope`, the pixels and cracks in what follows are the landscape's.
   the next. So it's only tested that a finished floe is connected and has no deep crack in it, and that
   no faint crack is left between two. It's also only tested that what's carried can't pile up.
 
-**Labels** (src/seams.stet, src/ledgers.stet)
+**Labels** (src/seams.stet, src/ledgers.stet, src/rasters.stet)
 - Proved: a tile's water gets the label 0, and its other regions never do. Ids that merged get one label,
   any other gets a new one, and a label never changes. No id is looked up after it's been forgotten,
   which is also checked on every call. Each row of a tile is painted with its regions' labels.
+- Proved: the white that's chosen for a PGM is the number of floes, or 1 for none, and only a count over
+  65,535 is refused. Labels that are narrowed to its one or two bytes read back the same. That each one
+  fits is checked at run time.
 - Only tested: that the labels are in reading order, that every row of tiles is written, in its place,
-  and the TIFF and PPM formats.
+  the PGM's header, that too many floes for it leave nothing saved, and the TIFF and PPM formats.
 
 **Packed numbers, and the table**
 - Proved: a tile never has more pieces than a link can number, and a link gives back its parts. A tile's
