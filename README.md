@@ -130,76 +130,86 @@ Memory grows with the picture's width, and by about 15 bytes a floe. These take 
   like a maze, and far more with very small tiles.
 
 ## What's proved, and what's tested
-The proofs cover the stages one at a time. None covers a whole run, so that the stages are put
-together rightly, on any number of threads, is only tested. So is that the tile size and the thread
-count change nothing. `stet prove --list-claims` lists the claims.
+The proofs cover the stages one at a time, and none covers a whole run. **So for the finished labels and
+table, these rules are only tested:**
+- Every ice pixel is in exactly one floe, and water is in none. Each floe is connected, and has a number
+  of its own.
+- No deep crack is inside a floe, and no faint one is between two.
+- The tile size and the thread count change nothing.
+
+Here's what is proved of each stage. A *window* is the part of the picture that a thread reads at once,
+and a *region* is a floe, or a part of one that hasn't been joined to the rest yet.
+`stet prove --list-claims` lists the claims.
 
 **Reading** (src/sources.stet, against the format in src/pgm.stet)
-- Proved: a file is accepted only if it's a whole PGM picture with no pixel above its white, and no
-  such picture is called damaged. No file can crash the code that opens it or reads a window of it,
-  unless memory runs out. A window has the file's own pixels. All but the crashes assume that the file
-  doesn't change meanwhile.
+- Proved, if the file doesn't change meanwhile: it's accepted only if it's one whole PGM picture, of fewer
+  than 2^32 pixels and with none above its white. No such picture is called damaged. A window has the
+  file's own pixels.
+- Proved: no file can crash the code that opens it or reads a window, unless memory runs out.
 - Proved: each tile lies in the picture, and is in exactly one batch, whose window has all of it.
 - Only tested: the reason that's given for a refusal, that a bad header is refused without reading the
   rest, that all of a pipe's bytes are checked, and that each pixel is in exactly one tile.
 
-**Lowering** (src/lowering.stet)
-- Proved, for the window that it's given: water keeps its brightness, ice stays ice, and no pixel gets
-  brighter. Each ice pixel ends at exactly the least that any pixel of the window allows it, which is that
-  pixel's level plus the rises on the shortest way between them.
-- Proved: no pixel can lower one that's beyond the reach that's worked out for the slope. The least slope
-  allowed is a thousandth of white minus the water level, rounded up, or else 1.
-- Only tested: that this gives the same as lowering a neighbor at a time, that each window has everything
-  within reach, the default crack limit, the landscape's file, and that a run on it gives the same floes.
+**Lowering the ice for `--slope`** (src/lowering.stet)
+- Proved, within one window: water keeps its brightness, ice stays ice, and no pixel gets brighter. Each
+  ice pixel is lowered exactly as far as the slope requires, given its distance from every other pixel.
+- Proved: the margin that's worked out for a slope is wide enough, so nothing beyond it could lower a
+  pixel. The gentlest slope is worked out as described above.
+- Only tested: that each window is read with that margin, that a gentler slope is refused, and that the
+  result is the same as lowering a neighbor at a time. So are the default crack limit, the landscape's
+  file, and that a run on that file gives the same floes.
 
 With `--slope`, the pixels and cracks in what follows are the landscape's.
 
 **Inside a tile** (`Workspace.divide` in src/parts.stet)
-- Proved, from the window's pixels to the tile's runs: every ice pixel is in a region, and no water
-  is. Each region is connected. Two pixels are never in one region if a crack between them is darker
-  than both by the limit or more, whatever chain of faint cracks links them.
-- Proved: no pixel steps downhill inside its tile, and it's in one piece with the pixel that it steps to.
-- Only tested: that the step is the steepest, how ties and plateaus are split, that the crossings that
-  are left out can't matter, and which regions wait for another tile.
+- Proved: every ice pixel is in a region, and no water is. Each region is connected.
+- Proved: two pixels are in different regions if a crack runs the whole way between them, and all of it is
+  darker than both by the limit or more. One bright gap in the crack may let them join.
+- Proved: no pixel steps downhill inside its tile, and it starts out in the same region as the pixel that
+  it steps to.
+- Only tested: that the step is the steepest, how ties and plateaus are split, that no crossing that
+  matters is skipped, and which regions wait for another tile.
 
 **Deciding a merge,** in a tile and across seams (both against src/charts.stet)
 - Proved, for the regions and crossings that it's given: it joins no regions that water or a deep crack
-  divides, and a merged region has the highest of their peaks. A region chooses only its brightest
-  crossing, the first in reading order among equals. A tile's packed links are in the same order as the
-  whole picture's crossings, which have no ties.
+  divides, and a merged region has the highest of their peaks.
+- Proved: a region chooses only its brightest crossing, the first in reading order among equals. A tile
+  ranks crossings just as the whole picture would, with no ties.
 - Proved: every crack that's left is deep for both sides, apart from a side that's waiting for more of
-  the picture. The crossings that it drops can't be left as faint cracks, once those that it keeps
-  are settled.
+  the picture. A crossing is put aside only if it can't end up as a faint crack between two floes.
 - Only tested: that the right crossings are gathered along the seams and carried from one row of tiles to
-  the next. So it's only tested that a finished floe is connected and has no deep crack in it, and that
-  no faint crack is left between two. It's also only tested that what's carried can't pile up.
+  the next, and that what's carried can't pile up.
 
 **Labels** (src/seams.stet, src/ledgers.stet, src/rasters.stet)
-- Proved: a tile's water gets the label 0, and its other regions never do. Ids that merged get one label,
-  any other gets a new one, and a label never changes. No id is looked up after it's been forgotten,
-  which is also checked on every call. Each row of a tile is painted with its regions' labels.
-- Proved: the white that's chosen for a PGM is the number of floes, or 1 for none, and only a count over
-  65,535 is refused. Labels that are narrowed to its one or two bytes read back the same. That each one
-  fits is checked at run time.
-- Only tested: that the labels are in reading order, that every row of tiles is written, in its place,
-  the PGM's header, that too many floes for it leave nothing saved, and the TIFF and PPM formats.
+- Proved: a tile's water gets the label 0, and its ice never does. Each row of a tile is painted with its
+  regions' labels.
+- Proved: regions that are recorded as merged share a label, any other gets a new one, and a label never
+  changes. No label is asked for after it's been dropped from memory.
+- Proved, given the number of floes: a PGM's white is that number, or 1 for none, and only a number over
+  65,535 is refused. A label that's stored in its one or two bytes reads back the same. That it fits in
+  them is checked at run time.
+- Only tested: that the right merges are recorded, that the floes are counted rightly and numbered in
+  reading order, and that every tile is written in its place. So are the PGM's header, that too many floes
+  for it leave nothing saved, and the TIFF and PPM formats.
 
-**Packed numbers, and the table**
-- Proved: a tile never has more pieces than a link can number, and a link gives back its parts. A tile's
-  runs and packed sums always fit, and give each region's exact size, center and bounding box. Every
-  shape fits in the census, and comes back as it went in.
-- Proved: adding up the parts of a floe gives the same totals in any order. That those totals fit is
-  checked at run time.
-- Only tested: that each floe's parts are added up under its own label, and the table's text.
+**The table** (src/runs.stet, src/shapes.stet, src/censuses.stet)
+- Proved, within one tile: each region's pixel count, bounding box and the sums that give its center are
+  exact, and can't overflow.
+- Proved: adding up a floe's parts gives the same totals in any order, and the totals are stored and read
+  back unchanged. That they fit is checked at run time.
+- Only tested: that each floe's parts are added up under its own label, how `area`, `diameter`, the center,
+  `width`, `height` and `clipped` are worked out from the totals, and how the table is printed.
 
 **Saving** (src/main.stet)
-- Proved: nothing is saved until the check that the named files differ has passed, and no floes are
-  returned, or landscape finished, unless the check for a changed picture has. In the preview's palette,
-  no floe's color is the water's.
-- Only tested: those two checks themselves, that the labels and the landscape are saved whole or not at
-  all, and that an interrupted run cleans up and ends promptly (src/interrupts.stet).
+- Proved: nothing is saved until the check that the named files differ has passed.
+- Proved: neither the floes nor the landscape are finished unless the check for a changed picture has
+  passed. That check sees only the file's size and modification time, so it misses a change that keeps both.
+- Proved: no floe is given the water's color in the preview.
+- Only tested: that those two checks catch what they should, and that the second isn't made too early.
+  So is that the labels and the landscape are saved whole or not at all, and that an interrupted run
+  cleans up and ends promptly (src/interrupts.stet).
 
-Other indexes and sums are checked at run time, and no claim says that the work ends.
+Any other overflow or bad index is caught at run time, and stops the run. It isn't proved that a run ends.
 
 On generated pictures, synthetic ice and many tile sizes, the tests compare the labels and the
 landscape with a plain version that has no tiles (src/model.tests). Separate tests check that all ice
