@@ -1,5 +1,45 @@
 # Reviews
 
+## 2027-01-08, a second look
+**One minor bug, which takes a slip on the command line.** No wrong label or table was found.
+
+### Bug: an output may go into the pipe that the picture came from, and the run then hangs
+- **Input:** README.md's sample picture, with `/dev/stdin` typed for `/dev/stdout`:
+  `cat tmp/sea.pgm | tmp/floes - --labels /dev/stdin`. Or a named pipe `p` that's fed the picture, with
+  `tmp/floes - --labels p < p`.
+- **Right answer:** exit 2, which README.md gives for a file that's given two jobs. The same pipe does get
+  a 2 if the picture is named `/dev/stdin` or `p` in place of `-`, and so does `-` from an ordinary file.
+- **What it did:** it printed nothing, and was still waiting when it was stopped after a minute. With a
+  picture of 4 by 2 pixels it printed the table and exited with 0, though the labels reached nobody.
+  A PGM of labels, `--preview` and `--landscape` do the same with `/dev/stdin`. The picture isn't harmed.
+
+### What was tried
+This looked where the review below didn't, and didn't repeat its six gaps.
+- 151 runs with system calls made to fail, such as writes, syncs and renames. Each output was left old or
+  whole and new, and no lost write gave exit 0. Also low limits on file size, open files and memory.
+- About 100 odd command lines, with long and non-UTF-8 names, deleted files and other descriptors. Also
+  sockets, a terminal and non-blocking pipes as the standard streams.
+- 198 runs with SIGINT, SIGTERM or SIGHUP in quick succession, while stopped, or from `timeout`. None left
+  a hidden file.
+- The largest picture, 65,535 by 65,537, full of synthetic ice, from a file and from a pipe. The table of
+  its 4.9 million floes agreed with one worked out from its 17 GB BigTIFF. Also one floe that fills it,
+  and a picture with 112 million floes.
+- 489 very wide, very tall or many-tiled pictures, with large plateaus and random options. Each gave the
+  same labels and table at three tile sizes, and from its saved landscape.
+- 300 single convex floes, none of which a slope from 1 to 20 split.
+- Speed, on 18 hard pictures of 400 million pixels: 31 seconds and 2 GB at worst, for winding plateaus.
+  README.md's figures for 16 bits, overexposure and the gentlest slope hold, roughly.
+
+### More gaps, for the owner to decide
+1. **Tiny tiles can use up the memory.** A picture of 6,000 by 4,000 with large flat floes at 254 took 47
+   seconds and 7.8 GB with `--tile 1`, against 0.2 seconds and 74 MB with `--tile 16`. README.md says only
+   "far more". Should the tile size have a floor, since it never changes the answer?
+2. **A run that can't start one of its threads leaves the TIFF's hidden file,** at its full size, and exits
+   with 102. README.md names only a kill or a second Ctrl-C as leaving one. SIGQUIT does too.
+3. **A refusal's own message can damage the picture.** `floes sea.pgm &>> sea.pgm` exits with 2, as it
+   should, but the message lands after the last pixel, and later runs refuse the picture. Rule 7 in
+   NOTES.md doesn't cover standard error.
+
 ## 2027-01-08, after `--label-format`
 **No bug found.**
 
