@@ -1,8 +1,15 @@
 #!/usr/bin/env python3
 """Runs the built program, $PROGRAM, with its standard streams on real files, pipes and devices."""
+import contextlib
+import itertools
+import os
+import socket
 import subprocess
+import termios
 
 PICTURE = b"P5 4 2 126\n~ ~~  ~ "
+HEADING = b"floe,pixels,area,diameter,center_x,center_y,left,top,width,height,clipped\n"
+TABLE = HEADING + b"1,1,1.0000,1.1284,0.00,0.00,0,0,1,1,1\n2,3,3.0000,1.9544,2.33,0.33,2,0,2,2,1\n"
 
 
 def save(name, data):
@@ -13,6 +20,11 @@ def save(name, data):
 def contents(name):
     with open(name, "rb") as file:
         return file.read()
+
+
+def files_here():
+    """Returns the contents of each regular file, hidden or not."""
+    return {entry.name: contents(entry.name) for entry in os.scandir() if entry.is_file(follow_symlinks=False)}
 
 
 def shell(script):
@@ -27,5 +39,88 @@ def a_refusal_is_not_added_to_the_picture():
         assert (shell(script), contents("sea.pgm")) == ((2, b"", b""), PICTURE), script
 
 
+def no_stream_changes_the_picture():
+    """However the run would have ended, it's refused, and says why only where that does no harm."""
+    save("one", b"")
+    os.link("one", "one.hard")
+    os.symlink("one", "one.soft")
+    endings = [
+        (PICTURE, ""),
+        (PICTURE, "--labels new --preview /dev/stdout --landscape /dev/stderr"),
+        (PICTURE, "--water 126"),
+        (PICTURE, "--labels new --preview new"),
+        (PICTURE, "--labels new/"),
+        (PICTURE, "--labels nodir/new"),
+        (PICTURE[:-1], ""),
+        (b"", ""),
+        (b"P5 1 1 65535\n~~", "--slope 1"),
+        (b"P5 131072 1 126\n" + b"~ " * 65536, "--labels new --label-format pgm"),
+    ]
+    pictures = ["one", "one.soft", "- < one", "- <> one", "/dev/stdin < one", "/dev/fd/3 3< one"]
+    streams = ["2>> one", "2<> one.hard", "&>> one.soft", ">> one", "1<> one.hard"]
+    for data, options in endings:
+        save("one", data)
+        before = files_here()
+        for picture, stream in itertools.product(pictures, streams):
+            script = f"floes {picture} {options} {stream}"
+            code, printed, errors = shell(script)
+            assert files_here() == before, script
+            if stream.startswith(("2", "&")):
+                assert (code, printed, errors) == (2, b"", b""), script
+            else:
+                assert code == (3 if options.endswith("/") else 2) and errors.startswith(b"floes: "), script
+
+
+def a_command_line_that_is_not_understood_is_reported_anywhere():
+    _, _, message = shell("floes sea.pgm --tile 0")
+    assert shell("cp sea.pgm copy; floes copy --tile 0 2>> copy") == (2, b"", b"")
+    assert message and contents("copy") == PICTURE + message
+
+
+def standard_error_may_be_any_other_file():
+    assert shell("floes sea.pgm 2> log") == shell("floes sea.pgm 2>&-") == (0, TABLE, b"")
+    assert shell("floes sea.pgm < log 2>> log") == (0, TABLE, b"")
+    assert shell("floes sea.pgm &> log") == (0, b"", b"") and contents("log") == TABLE
+    os.symlink("loop", "loop")
+    for picture in ["missing", "loop"]:
+        assert shell(f"floes {picture} 2> log") == (3, b"", b"") and picture.encode() in contents("log")
+
+
+def run_on(stream, *options):
+    """Returns the exit code of a run that has that descriptor for all three streams, and closes it."""
+    command = [os.environ["PROGRAM"], "-", *options]
+    code = subprocess.run(command, stdin=stream, stdout=stream, stderr=stream, timeout=30).returncode
+    os.close(stream)
+    return code
+
+
+def a_socket_may_be_every_stream(expected, *options):
+    ours, its = socket.socketpair()
+    with ours, ours.makefile("rb") as answer:
+        ours.sendall(PICTURE)
+        ours.shutdown(socket.SHUT_WR)
+        assert (run_on(its.detach(), *options), answer.read()) == (0, expected), options
+
+
+def a_terminal_may_be_every_stream(expected, *options):
+    ours, its = os.openpty()
+    modes = termios.tcgetattr(its)
+    modes[1] &= ~termios.OPOST
+    modes[3] &= ~termios.ECHO
+    termios.tcsetattr(its, termios.TCSANOW, modes)
+    os.write(ours, PICTURE + b"\x04" * 4)  # Ctrl-D ends the line, and then each later read.
+    code, answer = run_on(its, *options), b""
+    with contextlib.suppress(OSError):  # That's how a terminal's output ends.
+        while piece := os.read(ours, 4096):
+            answer += piece
+    os.close(ours)
+    assert (code, answer) == (0, expected), options
+
+
 save("sea.pgm", PICTURE)
 a_refusal_is_not_added_to_the_picture()
+no_stream_changes_the_picture()
+a_command_line_that_is_not_understood_is_reported_anywhere()
+standard_error_may_be_any_other_file()
+a_socket_may_be_every_stream(TABLE)
+a_terminal_may_be_every_stream(TABLE)
