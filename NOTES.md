@@ -25,6 +25,8 @@
 11. A run on the saved landscape, with the same water level and crack limit and no `--slope`, gives
     the same labels and table.
 12. Labels that are saved as a PGM are a valid PGM picture, in which no two floes share a number.
+13. Once its command line is understood, no run changes the picture's file through standard output or
+    standard error.
 
 With `--slope`, the cracks and peaks in rules 3 and 4 are the landscape's.
 
@@ -36,7 +38,10 @@ With `--slope`, the cracks and peaks in rules 3 and 4 are the landscape's.
   whose brightest crossing comes first.
 - A flat peak is always one basin, so touching floes with no darker crack between them stay one floe.
 - A picture is refused if it has bytes after its last pixel, or a pixel above its declared white.
-- An output's name that ends in a slash is refused with exit 3, before any other file is looked at.
+- The silent refusal of a standard error that's the picture's file comes before every other. Next, an
+  output's name that ends in a slash is refused with exit 3.
+- A picture's name that leads to no file, such as a misspelled one or `sea.pgm/`, is reported with exit 3
+  wherever standard error goes.
 - A picture file whose size or modification time changes during the run is refused, and nothing more
   is saved or printed. The landscape is read from it again, so the labels and the preview may
   have been saved by then.

@@ -46,6 +46,11 @@ The exit code is 1 for a damaged picture, 2 for a wrong command line, a file tha
 too many floes for a PGM, and 3 if a file can't be read or written, or if the picture changes while it's
 being read.
 
+If standard error is the picture's own file, as in `floes sea.pgm &>> sea.pgm`, the run exits with 2, and
+prints and saves nothing, since any message would damage the picture. **That takes a command line that's
+understood.** The complaint about one that isn't, or the text of `--help`, is printed wherever it's sent,
+even into the picture.
+
 Ctrl-C, SIGTERM or SIGHUP ends a run by that signal, within about two seconds. The labels, the preview
 and the landscape are each left as they were, or else whole and new, and no hidden file remains. What's
 printed or piped, such as the table, just stops where it is. Ending can take longer if the disk is slow,
@@ -201,11 +206,13 @@ With `--slope`, the pixels and cracks in what follows are the landscape's.
   `width`, `height` and `clipped` are worked out from the totals, and how the table is printed.
 
 **Saving** (src/main.stet)
+- Proved: once the command line is understood, nothing is printed or saved until the check that standard
+  error isn't the picture has passed.
 - Proved: nothing is saved until the check that the named files differ has passed.
 - Proved: neither the floes nor the landscape are finished unless the check for a changed picture has
   passed. That check sees only the file's size and modification time, so it misses a change that keeps both.
 - Proved: no floe is given the water's color in the preview.
-- Only tested: that those two checks catch what they should, and that the second isn't made too early.
+- Only tested: that those three checks catch what they should, and that the last isn't made too early.
   So is that the labels and the landscape are saved whole or not at all, and that an interrupted run
   cleans up and ends promptly (src/interrupts.stet).
 
@@ -216,4 +223,4 @@ landscape with a plain version that has no tiles (src/model.tests). Separate tes
 and no water is labeled, that each floe is connected and measured as it's labeled, that no deep crack
 is inside a floe, and that no faint one is between two. Simulations reorder the threads and fail the
 disk. test/run.py runs the built program with several thread counts and tile sizes, and on 110 million
-pixels. test/interrupts.py sends it real signals.
+pixels. test/interrupts.py sends it real signals, and test/streams.py redirects its standard streams.

@@ -147,6 +147,12 @@ fn redirected(stream: Path) -> Path? {
   if io.stat(stream)?.kind == :file { stream } else { none }
 }
 
+// Whether a message would land in this ordinary file. It's false for one that can't be looked at,
+// which is left for the code that reads or writes it to report.
+fn receives_messages(path: Path) -> Bool {
+  (redirected("/dev/stderr") is some(errors) and io.is_same_file(errors, path)) catch _ { false }
+}
+
 // A name that ends in a slash can only be a folder's. Some calls on files drop the slash and others
 // don't, so the file that's compared with the others might not be the one that's saved.
 fn refuse_folder_name(output: Path?) {
@@ -218,8 +224,7 @@ fn run(options: Options) {
   io.with_stdout(add => sizes.write_table(found, options.pixel_size, add))
 }
 
-fn main() -> u8 {
-  options = cli.read<Options>("floes") catch e { return cli.report(e) }
+fn run_and_report(options: Options) -> u8 {
   run(options) catch e {
     return match e {
       pictures.Damage(damage) => io.report(1, "floes: can't use the picture: {damage.message}")
@@ -237,4 +242,19 @@ fn main() -> u8 {
   }
 
   0
+}
+
+fn picture_file(options: Options) -> Path { options.picture.path() else "/dev/stdin" }
+
+fn main() -> u8 {
+  // Once the command line is understood, nothing is printed or saved if messages go to the picture.
+  claim before run_and_report(given) { last receives_messages(picture_file(given)) returned false }
+  claim never uses Log except [cli.report, run_and_report]
+  claim never uses Stdout except [cli.read, cli.report, run_and_report]
+  claim never uses files except [files.read, run_and_report]
+  claim before cli.report(_) { cli.read<Options> failed _ }
+
+  options = cli.read<Options>("floes") catch e { return cli.report(e) }
+  if receives_messages(picture_file(options)) { return 2 }  // Even saying why would damage it.
+  run_and_report(options)
 }
