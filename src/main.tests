@@ -379,3 +379,27 @@ test "a PGM of labels is saved before the preview" with scenarios {
     expect read_file_bytes("l") == concat(["P5\n6 2\n1\n", [1, 1, 1, 1, 1, 0, 1, 1, 1, 1, 1, 0]])
   })
 }
+
+// Its white is 65,535, but the ice is only 3,856, the crack 2,320 and the water 272.
+fn twelve_bit() -> Text {
+  (ice, crack, water) = ("\u{f}\u{10}", "\t\u{10}", "\u{1}\u{10}")
+  floes = "{ice}{ice}{crack}{ice}{ice}{water}"
+  "P5 7 2 65535\n{floes}{ice}{floes}{water}"
+}
+
+fn no_ice_warning(water: Int) -> Text {
+  "floes: no ice was found above water level {water}, so try setting both --water and --crack-limit\n"
+}
+
+test "a 12-bit picture gets a warning, until its levels are set" with scenarios {
+  with_tool(() => {
+    scenarios.write_file("sea.pgm", twelve_bit())
+    for options in ["", "--slope 1542"] {
+      expect run_command("sea.pgm {options}")
+        == CommandResult { stdout: heading, stderr: no_ice_warning(32_767) }
+    }
+
+    expect run_command("sea.pgm --water 2047 --crack-limit 511")
+      == CommandResult { stdout: "{two_floes}3,1,1.0000,1.1284,6.00,0.00,6,0,1,1,1\n" }
+  })
+}
