@@ -403,3 +403,36 @@ test "a 12-bit picture gets a warning, until its levels are set" with scenarios 
       == CommandResult { stdout: "{two_floes}3,1,1.0000,1.1284,6.00,0.00,6,0,1,1,1\n" }
   })
 }
+
+type Level = Int where 0 <= it <= 7
+type Row = List<Level> where 1 <= it.size <= 4
+
+test "a run warns exactly when no pixel is above the water" (row: Row, given: Level?)
+    with scenarios {
+  options = each(
+    "",
+    "--slope 1 --crack-limit 2 --tile 1",
+    "--labels l",
+    "--labels l --label-format pgm --preview p --landscape /dev/stdout",
+  )
+
+  water = given else 3
+  setting = if given is none { "" } else { "--water {water}" }
+  picture = concat(["P5 {row.size} 1 7\n", row.map(level => u8(level))])
+  with_tool(() => {
+    result = run_command("- {setting} {options}", input: picture)
+    expect result.exit_code == 0
+    if row.any(level => level > water) {
+      expect result.stderr == ""
+    } else {
+      expect result.stderr == no_ice_warning(water) and result.stdout.ends_with(heading)
+    }
+  })
+}
+
+test "a run that finds no ice and then fails gives only its error" with scenarios {
+  with_tool(() => {
+    expect run_command("pair.pgm --water 127 --landscape missing/l")
+      == CommandResult { exit_code: 3, stderr: "floes: \"missing/l\": no such file or folder\n" }
+  })
+}

@@ -11,6 +11,10 @@ PICTURE = b"P5 4 2 126\n~ ~~  ~ "
 HEADING = b"floe,pixels,area,diameter,center_x,center_y,left,top,width,height,clipped\n"
 TABLE = HEADING + b"1,1,1.0000,1.1284,0.00,0.00,0,0,1,1,1\n2,3,3.0000,1.9544,2.33,0.33,2,0,2,2,1\n"
 
+# These are for PICTURE with --water 126.
+NO_LABELS = b"P5\n4 2\n1\n" + bytes(8)
+WARNING = b"floes: no ice was found above water level 126, so try setting both --water and --crack-limit\n"
+
 
 def save(name, data):
     with open(name, "wb") as file:
@@ -86,6 +90,21 @@ def standard_error_may_be_any_other_file():
         assert shell(f"floes {picture} 2> log") == (3, b"", b"") and picture.encode() in contents("log")
 
 
+def the_warning_follows_the_table():
+    no_ice = "floes sea.pgm --water 126"
+    assert shell(no_ice) == (0, HEADING, WARNING)
+    for streams in ["&> both", "2>&1 | cat > both", "> both 2>> both"]:
+        assert (shell(f"{no_ice} {streams}"), contents("both")) == ((0, b"", b""), HEADING + WARNING), streams
+
+
+def a_warning_that_is_lost_changes_nothing():
+    """Standard error is closed, full, read-only, as large as it may be, or a pipe with no reader."""
+    save("large", b"." * 1024)
+    for setup in ["2>&-", "2> /dev/full", "2< large", "2>> large; ulimit -f 1", "2> >(:); wait $!"]:
+        script = f"rm -f lost; exec {setup}; floes sea.pgm --water 126 --labels lost --label-format pgm"
+        assert (shell(script), contents("lost")) == ((0, HEADING, b""), NO_LABELS), setup
+
+
 def run_on(stream, *options):
     """Returns the exit code of a run that has that descriptor for all three streams, and closes it."""
     command = [os.environ["PROGRAM"], "-", *options]
@@ -122,5 +141,7 @@ a_refusal_is_not_added_to_the_picture()
 no_stream_changes_the_picture()
 a_command_line_that_is_not_understood_is_reported_anywhere()
 standard_error_may_be_any_other_file()
+the_warning_follows_the_table()
+a_warning_that_is_lost_changes_nothing()
 a_socket_may_be_every_stream(TABLE)
 a_terminal_may_be_every_stream(TABLE)
