@@ -27,6 +27,7 @@
 12. Labels that are saved as a PGM are a valid PGM picture, in which no two floes share a number.
 13. Once its command line is understood, no run changes the picture's file through standard output or
     standard error.
+14. A successful run warns exactly when it finds no ice.
 
 With `--slope`, the cracks and peaks in rules 3 and 4 are the landscape's.
 

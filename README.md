@@ -10,7 +10,13 @@ watershed. It prints a table of floe sizes, and can save a labeled picture.
 
 The picture is a binary PGM file (P5) of 8 or 16 bits and fewer than 2^32 pixels, or `-` for standard
 input. "White" below is the maximum that its header declares, so set `--water` and `--crack-limit`
-yourself if the picture uses only part of that range.
+yourself if the picture uses only part of that range. **For a 12-bit picture that declares a white of
+65,535, use `--water 2047 --crack-limit 511`.** With `--water` alone, the crack limit stays 8,191, and
+every floe joins those that it touches.
+
+A successful run that finds no ice says so in one line on standard error, after the table, and gives the
+water level that it used. It still exits with 0, even if that line can't be written. One that finds ice
+prints no message.
 
 **A sheet of gray ice can make one floe look huge.** Gray ice above the water level is ice like any
 other, so the sheet may join a floe beside it, which is then listed with the whole sheet's area. To
@@ -197,11 +203,14 @@ With `--slope`, the pixels and cracks in what follows are the landscape's.
   reading order, and that every tile is written in its place. So are the PGM's header, that too many floes
   for it leave nothing saved, and the TIFF and PPM formats.
 
-**The table** (src/runs.stet, src/shapes.stet, src/censuses.stet)
+**The table** (src/runs.stet, src/shapes.stet, src/censuses.stet, src/main.stet)
 - Proved, within one tile: each region's pixel count, bounding box and the sums that give its center are
   exact, and can't overflow.
 - Proved: adding up a floe's parts gives the same totals in any order, and the totals are stored and read
   back unchanged. That they fit is checked at run time.
+- Proved: a successful run calls for the warning exactly when its table has no floe, and only after the
+  table has been printed. That no floe means no ice is only tested, and so are the warning's words and
+  how it's written.
 - Only tested: that each floe's parts are added up under its own label, how `area`, `diameter`, the center,
   `width`, `height` and `clipped` are worked out from the totals, and how the table is printed.
 

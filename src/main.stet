@@ -179,6 +179,17 @@ fn refuse_overwrites(options: Options) {
   }
 }
 
+fn print_table(found: Floes, pixel_size: PixelSize) {
+  io.with_stdout(add => sizes.write_table(found, pixel_size, add))
+}
+
+// A picture that uses little of its declared range looks just like open water.
+fn warn_of_no_ice(water: u16) {
+  io.print_error(
+    "floes: no ice was found above water level {water}, so try setting both --water and --crack-limit"
+  )
+}
+
 fn run(options: Options) {
   // Nothing is saved before the files are known to differ, and nothing but the outputs is written.
   claim before find_and_save_labels(_, _, _, _, path) {
@@ -199,6 +210,12 @@ fn run(options: Options) {
   }
 
   claim never uses files except [files.read, find_and_save_labels, save_preview, save_landscape]
+
+  // An empty table is followed by a warning, and nothing else is.
+  claim after print_table(found, _) returned _ { (found.census.size == 0) == warn_of_no_ice called }
+  claim before warn_of_no_ice(_) { print_table returned _ }
+  claim if succeeds { print_table returned _ }
+  claim never uses Log except [warn_of_no_ice, drafts.save]  // That logs only as it fails.
 
   refuse_overwrites(options)
   if options.threads is some(threads) { cores.at_most(threads) }
@@ -221,7 +238,8 @@ fn run(options: Options) {
     save_landscape(source, settings, file.path())
   }
 
-  io.with_stdout(add => sizes.write_table(found, options.pixel_size, add))
+  print_table(found, options.pixel_size)
+  if found.census.size == 0 { warn_of_no_ice(settings.water) }
 }
 
 fn run_and_report(options: Options) -> u8 {

@@ -299,7 +299,11 @@ test "the labels can be printed as a PGM, ahead of the table" with scenarios {
       )
 
     scenarios.write_file("water.pgm", "P5 3 1 126\n   ")
-    expect run_command("water.pgm {as_pgm}") == printed_pgm("P5\n3 1\n1\n", [0, 0, 0], heading)
+    no_floes = printed_pgm("P5\n3 1\n1\n", [0, 0, 0], heading)
+    expect run_command("water.pgm {as_pgm}")
+      == CommandResult { ..no_floes, stderr: no_ice_warning(63) }
+    expect run_command("- --water 80 {as_pgm}", input: "P5 3 1 126\nP P")
+      == CommandResult { ..no_floes, stderr: no_ice_warning(80) }
   })
 }
 
