@@ -5,6 +5,9 @@
   and the ticket doesn't say. Reusing or capping numbers would break rules 2 and 6, so the run exits with
   2, gives the count and suggests `tiff`. It saves nothing and prints no table. The count is only known
   once the whole picture has been divided.
+- **Should a run with no ice warn if standard error is the file that an output was saved in,** as after
+  `--landscape /dev/stderr 2> land.pgm`? Every such run is meant to warn, but the line would damage that
+  picture, against rules 11 and 12. So it's left out there. A pipe or a terminal still gets it.
 
 ## Rules that must always hold
 1. Every ice pixel belongs to exactly one floe, and water belongs to none.
@@ -27,7 +30,7 @@
 12. Labels that are saved as a PGM are a valid PGM picture, in which no two floes share a number.
 13. Once its command line is understood, no run changes the picture's file through standard output or
     standard error.
-14. A successful run warns exactly when it finds no ice.
+14. A successful run warns exactly when it finds no ice, unless the line would damage a saved output.
 
 With `--slope`, the cracks and peaks in rules 3 and 4 are the landscape's.
 

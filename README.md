@@ -15,8 +15,9 @@ yourself if the picture uses only part of that range. **For a 12-bit picture tha
 every floe joins those that it touches.
 
 A successful run that finds no ice says so in one line on standard error, after the table, and gives the
-water level that it used. It still exits with 0, even if that line can't be written. One that finds ice
-prints no message.
+water level that it used. It still exits with 0, even if that line can't be written. The line is left
+out if standard error is a file that an output was saved in. A successful run that finds ice prints no
+message.
 
 **A sheet of gray ice can make one floe look huge.** Gray ice above the water level is ice like any
 other, so the sheet may join a floe beside it, which is then listed with the whole sheet's area. To

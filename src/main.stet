@@ -159,8 +159,12 @@ fn refuse_folder_name(output: Path?) {
   if output is some(path) and path.display().ends_with("/") { fail io.error(path, :invalid) }
 }
 
+fn outputs_of(options: Options) -> [Path?; 3] {
+  [options.labels?.path(), options.preview?.path(), options.landscape?.path()]
+}
+
 fn refuse_overwrites(options: Options) {
-  outputs = [options.labels?.path(), options.preview?.path(), options.landscape?.path()]
+  outputs = outputs_of(options)
   for output in outputs { refuse_folder_name(output) }
 
   input = if options.picture.path() is none { redirected("/dev/stdin") } else { none }
@@ -184,10 +188,19 @@ fn print_table(found: Floes, pixel_size: PixelSize) {
 }
 
 // A picture that uses little of its declared range looks just like open water.
-fn warn_of_no_ice(water: u16) {
-  io.print_error(
-    "floes: no ice was found above water level {water}, so try setting both --water and --crack-limit"
-  )
+fn warn_of_no_ice(options: Options, water: u16) {
+  warning = "floes: no ice was found above water level {water}, "
+    + "so try setting both --water and --crack-limit"
+
+  if receives_messages("/dev/stdout") {
+    // After `> file 2> file`, standard error is still at the start, and would overwrite the table.
+    io.write_stdout("{warning}\n") catch _ {}
+    return
+  }
+
+  would_damage_output =
+    outputs_of(options).any(output => output is some(path) and receives_messages(path))
+  if not would_damage_output { io.print_error(warning) }
 }
 
 fn run(options: Options) {
@@ -213,7 +226,7 @@ fn run(options: Options) {
 
   // An empty table is followed by a warning, and nothing else is.
   claim after print_table(found, _) returned _ { (found.census.size == 0) == warn_of_no_ice called }
-  claim before warn_of_no_ice(_) { print_table returned _ }
+  claim before warn_of_no_ice(_, _) { print_table returned _ }
   claim if succeeds { print_table returned _ }
   claim never uses Log except [warn_of_no_ice, drafts.save]  // That logs only as it fails.
 
@@ -239,7 +252,7 @@ fn run(options: Options) {
   }
 
   print_table(found, options.pixel_size)
-  if found.census.size == 0 { warn_of_no_ice(settings.water) }
+  if found.census.size == 0 { warn_of_no_ice(options, settings.water) }
 }
 
 fn run_and_report(options: Options) -> u8 {

@@ -7,6 +7,7 @@ import socket
 import subprocess
 import termios
 
+OUTPUTS = ["--labels", "--preview", "--landscape"]
 PICTURE = b"P5 4 2 126\n~ ~~  ~ "
 HEADING = b"floe,pixels,area,diameter,center_x,center_y,left,top,width,height,clipped\n"
 TABLE = HEADING + b"1,1,1.0000,1.1284,0.00,0.00,0,0,1,1,1\n2,3,3.0000,1.9544,2.33,0.33,2,0,2,2,1\n"
@@ -93,7 +94,7 @@ def standard_error_may_be_any_other_file():
 def the_warning_follows_the_table():
     no_ice = "floes sea.pgm --water 126"
     assert shell(no_ice) == (0, HEADING, WARNING)
-    for streams in ["&> both", "2>&1 | cat > both", "> both 2>> both"]:
+    for streams in ["&> both", "2>&1 | cat > both", "> both 2>> both", "> both 2> both"]:
         assert (shell(f"{no_ice} {streams}"), contents("both")) == ((0, b"", b""), HEADING + WARNING), streams
 
 
@@ -103,6 +104,25 @@ def a_warning_that_is_lost_changes_nothing():
     for setup in ["2>&-", "2> /dev/full", "2< large", "2>> large; ulimit -f 1", "2> >(:); wait $!"]:
         script = f"rm -f lost; exec {setup}; floes sea.pgm --water 126 --labels lost --label-format pgm"
         assert (shell(script), contents("lost")) == ((0, HEADING, b""), NO_LABELS), setup
+
+    filler = b"." * (1024 - len(HEADING))
+    save("large", filler)
+    assert shell("ulimit -f 1; floes sea.pgm --water 126 &>> large") == (0, b"", b"")
+    assert contents("large") == filler + HEADING
+
+
+def the_warning_damages_no_saved_file():
+    """It still follows an output that's only sent to a pipe, or printed ahead of the table."""
+    for option in OUTPUTS:
+        no_ice = f"floes sea.pgm --water 126 --label-format pgm {option}"
+        assert shell(f"{no_ice} whole") == (0, HEADING, WARNING)
+        whole = contents("whole")
+        for name in ["saved", "/dev/stderr", "/dev/fd/2", "/dev/fd/3 3> saved"]:
+            script = f"{no_ice} {name} 2> saved"
+            assert (shell(script), contents("saved")) == ((0, HEADING, b""), whole), script
+        assert shell(f"{no_ice} /dev/stderr") == (0, HEADING, whole + WARNING)
+        assert shell(f"{no_ice} /dev/stdout &> both") == (0, b"", b"")
+        assert contents("both") == whole + HEADING + WARNING
 
 
 def run_on(stream, *options):
@@ -143,5 +163,6 @@ a_command_line_that_is_not_understood_is_reported_anywhere()
 standard_error_may_be_any_other_file()
 the_warning_follows_the_table()
 a_warning_that_is_lost_changes_nothing()
+the_warning_damages_no_saved_file()
 a_socket_may_be_every_stream(TABLE)
 a_terminal_may_be_every_stream(TABLE)
