@@ -11,6 +11,7 @@ OUTPUTS = ["--labels", "--preview", "--landscape"]
 PICTURE = b"P5 4 2 126\n~ ~~  ~ "
 HEADING = b"floe,pixels,area,diameter,center_x,center_y,left,top,width,height,clipped\n"
 TABLE = HEADING + b"1,1,1.0000,1.1284,0.00,0.00,0,0,1,1,1\n2,3,3.0000,1.9544,2.33,0.33,2,0,2,2,1\n"
+TWO_JOBS = (2, b"", b"floes: the picture and each output need a file of their own\n")
 
 # These are for PICTURE with --water 126.
 NO_LABELS = b"P5\n4 2\n1\n" + bytes(8)
@@ -125,6 +126,19 @@ def the_warning_damages_no_saved_file():
         assert contents("both") == whole + HEADING + WARNING
 
 
+def labels_are_not_sent_back_into_standard_input():
+    """The labels of the large picture don't fit in a pipe, so there the mistake is a hang."""
+    save("wide.pgm", b"P5 300 300 126\n" + b"~" * 300 * 300)
+    os.mkfifo("fed")
+    for script in [
+        "cat sea.pgm | floes - --labels /dev/stdin",
+        "cat wide.pgm | floes - --labels /dev/stdin",
+        "echo | floes wide.pgm --labels /dev/stdin",
+        "cat wide.pgm > fed & floes - --labels fed < fed",
+    ]:
+        assert shell(script) == TWO_JOBS, script
+
+
 def run_on(stream, *options):
     """Returns the exit code of a run that has that descriptor for all three streams, and closes it."""
     command = [os.environ["PROGRAM"], "-", *options]
@@ -164,5 +178,6 @@ standard_error_may_be_any_other_file()
 the_warning_follows_the_table()
 a_warning_that_is_lost_changes_nothing()
 the_warning_damages_no_saved_file()
+labels_are_not_sent_back_into_standard_input()
 a_socket_may_be_every_stream(TABLE)
 a_terminal_may_be_every_stream(TABLE)
