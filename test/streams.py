@@ -11,6 +11,7 @@ OUTPUTS = ["--labels", "--preview", "--landscape"]
 PICTURE = b"P5 4 2 126\n~ ~~  ~ "
 HEADING = b"floe,pixels,area,diameter,center_x,center_y,left,top,width,height,clipped\n"
 TABLE = HEADING + b"1,1,1.0000,1.1284,0.00,0.00,0,0,1,1,1\n2,3,3.0000,1.9544,2.33,0.33,2,0,2,2,1\n"
+LABELS = b"P5\n4 2\n2\n" + bytes([1, 0, 2, 2, 0, 0, 2, 0])
 TWO_JOBS = (2, b"", b"floes: the picture and each output need a file of their own\n")
 
 # These are for PICTURE with --water 126.
@@ -139,6 +140,45 @@ def labels_are_not_sent_back_into_standard_input():
         assert shell(script) == TWO_JOBS, script
 
 
+def nothing_is_written_to_a_pipe_that_the_run_reads():
+    """That's standard input's pipe for an output, and the picture's for the table too."""
+    os.mkfifo("pipe")
+    os.link("pipe", "pipe.hard")
+    os.symlink("pipe", "pipe.soft")
+    named = ["pipe", "pipe.hard", "pipe.soft"]
+    as_input = ["/dev/stdin", "/dev/fd/0", "/dev/fd/3 3<&0"]
+    options = [*OUTPUTS, "--label-format pgm --labels", "--labels new --landscape"]
+
+    # Each kind is what the shell does first, and then the pipe's names.
+    kinds = [("exec < <(cat sea.pgm);", as_input), ("exec <> pipe;", as_input + named)]
+    scripts = [f"floes pipe 1<> {name}" for name in named]
+    for setup, names in kinds:
+        for picture, option, name in itertools.product(["-", "/dev/stdin", "sea.pgm"], options, names):
+            scripts.append(f"{setup} floes {picture} {option} {name}")
+        scripts += [f"{setup} floes {picture} --labels new > /dev/stdin" for picture in ["-", "/dev/stdin"]]
+        scripts.append(f"{setup} floes sea.pgm --labels /dev/stdout > /dev/stdin")
+
+    before = files_here()
+    for script in scripts:
+        assert (shell(script), files_here()) == (TWO_JOBS, before), script
+
+
+def any_other_pipe_may_be_written():
+    for option in OUTPUTS:
+        _, both, _ = shell(f"floes sea.pgm {option} /dev/stdout")
+        for script, expected in [
+            (f"cat sea.pgm | floes - {option} /dev/stdout | cat", both),
+            (f"cat sea.pgm | floes - {option} /dev/stderr 2>&1 | cat", both),
+            (f"cat sea.pgm | floes - {option} /dev/null", TABLE),
+            (f"floes sea.pgm {option} /dev/null < /dev/null", TABLE),
+            (f": > unread; floes sea.pgm {option} unread < unread", TABLE),
+        ]:
+            assert shell(script) == (0, expected, b""), script
+
+    # The picture doesn't come from this one, so its reader gets the table.
+    assert shell("mkfifo loop.pipe; exec <> loop.pipe; floes sea.pgm >&0 && head -n 3") == (0, TABLE, b"")
+
+
 def run_on(stream, *options):
     """Returns the exit code of a run that has that descriptor for all three streams, and closes it."""
     command = [os.environ["PROGRAM"], "-", *options]
@@ -179,5 +219,9 @@ the_warning_follows_the_table()
 a_warning_that_is_lost_changes_nothing()
 the_warning_damages_no_saved_file()
 labels_are_not_sent_back_into_standard_input()
+nothing_is_written_to_a_pipe_that_the_run_reads()
+any_other_pipe_may_be_written()
 a_socket_may_be_every_stream(TABLE)
+a_socket_may_be_every_stream(LABELS + TABLE, "--label-format", "pgm", "--labels", "/dev/stdout")
 a_terminal_may_be_every_stream(TABLE)
+a_terminal_may_be_every_stream(LABELS + TABLE, "--label-format", "pgm", "--labels", "/dev/stdin")
