@@ -53,6 +53,10 @@ The exit code is 1 for a damaged picture, 2 for a wrong command line, a file tha
 too many floes for a PGM, and 3 if a file can't be read or written, or if the picture changes while it's
 being read.
 
+A pipe can have two jobs too. If standard input is a pipe, no output may name it, as `--labels /dev/stdin`
+does, and the table may not go into the pipe that the picture comes from. A terminal or a socket may be
+both input and output.
+
 If standard error is the picture's own file, as in `floes sea.pgm &>> sea.pgm`, the run exits with 2, and
 prints and saves nothing, since any message would damage the picture. **That takes a command line that's
 understood.** The complaint about one that isn't, or the text of `--help`, is printed wherever it's sent,

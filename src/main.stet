@@ -147,6 +147,10 @@ fn redirected(stream: Path) -> Path? {
   if io.stat(stream)?.kind == :file { stream } else { none }
 }
 
+fn piped(stream: Path) -> Path? {
+  if io.stat(stream)?.kind == :pipe { stream } else { none }
+}
+
 // Whether a message would land in this ordinary file. It's false for one that can't be looked at,
 // which is left for the code that reads or writes it to report.
 fn receives_messages(path: Path) -> Bool {
@@ -158,6 +162,8 @@ fn receives_messages(path: Path) -> Bool {
 fn refuse_folder_name(output: Path?) {
   if output is some(path) and path.display().ends_with("/") { fail io.error(path, :invalid) }
 }
+
+fn picture_file(options: Options) -> Path { options.picture.path() else "/dev/stdin" }
 
 fn outputs_of(options: Options) -> [Path?; 3] {
   [options.labels?.path(), options.preview?.path(), options.landscape?.path()]
@@ -173,6 +179,10 @@ fn refuse_overwrites(options: Options) {
     refuse_same_file(options.picture.path(), output)
     refuse_same_file(input, output)
   }
+
+  // What's written to a pipe that this run should read reaches nobody, and blocks once that's full.
+  for output in outputs { refuse_same_file(piped("/dev/stdin"), output) }
+  refuse_same_file(picture_file(options), piped("/dev/stdout"))
 
   for i, output in outputs {
     for earlier in outputs[..i] { refuse_same_file(earlier, output) }
@@ -274,8 +284,6 @@ fn run_and_report(options: Options) -> u8 {
 
   0
 }
-
-fn picture_file(options: Options) -> Path { options.picture.path() else "/dev/stdin" }
 
 fn main() -> u8 {
   // Once the command line is understood, nothing is printed or saved if messages go to the picture.
