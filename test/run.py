@@ -314,6 +314,13 @@ def floes_in_a_long_sheet_of_gray_ice_are_quick():
     assert list(found.values()) == [15 * count + 5] + [5] * (count - 1)
 
 
+def tiny_tiles_are_quick_on_large_flat_floes():
+    """As 24 million tiles of one pixel, this picture would take a minute and 8 GB."""
+    save("flat.pgm", [b"\xfe" * 990 + b"\0" * 10] * 990 + [b"\0"] * 10, 6000, 4000)
+    table = run("flat.pgm", "--tile", 1, timeout=15)  # It takes under a second.
+    assert table == run("flat.pgm", "--tile", 16) and list(sizes(table).values()) == [990 * 990] * 24
+
+
 def large_picture_loses_no_ice():
     copies = 15
     save("large.pgm", PATCH, copies * sea_ice.PATCH, copies * sea_ice.PATCH)
@@ -353,4 +360,5 @@ any_kinds_of_separate_files_work_together()
 labels_replace_a_file_as_any_save_does()
 tiles_hold_the_most_pieces_that_they_can()
 floes_in_a_long_sheet_of_gray_ice_are_quick()
+tiny_tiles_are_quick_on_large_flat_floes()
 large_picture_loses_no_ice()
