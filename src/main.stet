@@ -39,7 +39,24 @@ Options is cli.Cli { picture as "PICTURE", label_format as "--label-format" }
 
 type SlopeTooGentle { gentlest: Slope }
 
+spec fn has_too_many_tiles(header: Header, tile_size: Int) -> Bool {
+  header.width.ceil_div(tile_size) * header.height.ceil_div(tile_size) > 100_000
+}
+
 fn settings_for(options: Options, header: Header) -> Settings {
+  // Only the largest tiles can be too many.
+  claim if succeeds {
+    result.tile_size == 252 or not has_too_many_tiles(header, result.tile_size)
+  }
+
+  // They're no smaller than was asked for, and no larger than that takes.
+  claim if succeeds {
+    result.tile_size >= min(options.tile, 252)
+      and every size in min(options.tile, 252)..result.tile_size {
+        has_too_many_tiles(header, size)
+      }
+  }
+
   water = options.water else header.white / 2
   var default_limit: Int = header.white / 8
   if options.slope is some(slope) {
