@@ -33,8 +33,11 @@ prevent that, set `--water` above the gray ice's brightness.
 | `--crack-limit N` | Merge across cracks less deep than this. 0 and 1 merge nothing | white / 8, or 3 times the slope if that's less |
 | `--slope N` | Part floes at narrow necks and snow bridges, as below. From 1 to 65,535 | |
 | `--pixel-size X` | A pixel's side, in meters or any other unit. At least 0.000000001 | 1 |
-| `--tile N` | The longest side of a tile, up to 32,768 pixels. Tiles are never larger than 252 | 252 |
+| `--tile N` | The longest side of a tile, up to 32,768 pixels. Tiles are never larger than 252, and tiny ones may be enlarged, as below | 252 |
 | `--threads N` | The most threads to work on. Another may wait for the disk | one for each core |
+
+If `--tile N` would cut the picture into more than 100,000 tiles, the run silently uses the least larger
+size that doesn't, but never more than 252. For 6,000 by 4,000 pixels, that's 16. It changes no output.
 
 The table is CSV, with a row for each floe, in the reading order of their first pixels.
 
@@ -143,7 +146,7 @@ Memory grows with the picture's width, and by about 15 bytes a floe. These take 
   it may yet join a floe beside it. That's so even if no labels are saved.
 - Saving the landscape holds up to 64 MB of it, however large it is, and 8 MB more for each thread.
 - Exchanging borders takes about a third of a byte a pixel. It takes over 4 bytes where a plateau winds
-  like a maze, and far more with very small tiles.
+  like a maze, and more with small tiles.
 
 ## What's proved, and what's tested
 The proofs cover the stages one at a time, and none covers a whole run. **So for the finished labels and
@@ -163,6 +166,8 @@ and a *region* is a floe, or a part of one that hasn't been joined to the rest y
   file's own pixels.
 - Proved: no file can crash the code that opens it or reads a window, unless memory runs out.
 - Proved: each tile lies in the picture, and is in exactly one batch, whose window has all of it.
+- Proved (src/main.stet): the tile size that's chosen is the least, from `--tile` up, that makes at most
+  100,000 tiles, but never more than 252.
 - Only tested: the reason that's given for a refusal, that a bad header is refused without reading the
   rest, that all of a pipe's bytes are checked, and that each pixel is in exactly one tile.
 

@@ -31,7 +31,7 @@ data Options {
   crack_limit: u16?,
   slope: Slope?,                // cut narrow necks, by letting ice rise at most this much a pixel
   pixel_size: PixelSize = 1.0,  // the length of a pixel's side, for areas and diameters
-  tile: TileSize = 252,         // the longest that a tile's side may be, in pixels
+  tile: TileSize = 252,         // a tile's side in pixels, raised if that makes too many tiles
   threads: Threads?,            // the most threads to use (default: one for each core)
 }
 
@@ -69,7 +69,7 @@ fn settings_for(options: Options, header: Header) -> Settings {
     water,
     // A crack is at least 1 deep, so limits of 0 and 1 both merge nothing.
     crack_limit: max(options.crack_limit else default_limit, 1),
-    tile_size: min(options.tile, tiles.max_tile_size),
+    tile_size: tiles.size_for(header.width, header.height, min(options.tile, tiles.max_tile_size)),
     slope: options.slope,
   }
 }

@@ -322,6 +322,21 @@ test "a PGM of labels opens as a picture, whatever its name ends in" with scenar
   })
 }
 
+test "tiles of one pixel give the same labels" with scenarios {
+  with_tool(() => {
+    picture = "P5 7 3 126\n~~P~~ ~~~P~~ ~  P  ~~"
+    expect run_command("- --tile 1 --labels /dev/stdout --label-format pgm", input: picture)
+      == printed_pgm(
+        "P5\n7 3\n3\n",
+        [1, 1, 1, 2, 2, 0, 3, 1, 1, 1, 2, 2, 0, 3, 0, 0, 1, 0, 0, 3, 3],
+        heading
+          + "1,7,7.0000,2.9854,1.14,0.71,0,0,3,3,1\n"
+          + "2,4,4.0000,2.2568,3.50,0.50,3,0,2,2,1\n"
+          + "3,4,4.0000,2.2568,5.75,1.25,5,0,2,3,1\n",
+      )
+  })
+}
+
 test "the label format is tiff by default, and changes nothing without --labels" with scenarios {
   with_tool(() => {
     expect run_command("- --label-format pgm", input: specks)

@@ -36,6 +36,19 @@ pub fn Grid.columns(self) -> Length { @width.ceil_div(@tile_size) }
 pub fn Grid.rows(self) -> Length { @height.ceil_div(@tile_size) }
 pub fn Grid.tile_count(self) -> Int { @columns() * @rows() }
 
+// Each tile takes time and memory, however few pixels it has.
+const max_tile_count = 100_000
+
+// Returns the least size, from `wanted` up, that doesn't make too many tiles, or else the largest.
+pub fn size_for(width: Length, height: Length, wanted: TileSize) -> TileSize {
+  for tile_size in wanted..max_tile_size {
+    grid = Grid { width, height, tile_size }
+    if grid.tile_count() <= max_tile_count { return tile_size }
+  }
+
+  max_tile_size
+}
+
 pub fn Grid.tile(self, number: Size) -> Tile {
   require number < @tile_count()
   claim result.left + result.width <= @width and result.top + result.height <= @height

@@ -20,3 +20,10 @@ test "a tile's neighbors are those that share an edge with it" {
   expect Side.all.map(side => grid.neighbor(3, side)) == [0, none, 4, none]
   expect Side.all.map(side => grid.neighbor(4, side)) == [1, 3, 5, none]
 }
+
+test "tiles grow until there are at most 100,000, or they're the largest" {
+  expect [1, 15, 16, 17, 252].map(wanted => size_for(6000, 4000, wanted)) == [16, 16, 16, 17, 252]
+  expect size_for(100_000, 1, 1) == 1 and size_for(1, 100_001, 1) == 2
+  expect size_for(25_100_000, 1, 1) == 251 and size_for(25_100_001, 1, 1) == 252
+  expect size_for(0xffff_ffff, 1, 1) == 252
+}

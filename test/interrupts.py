@@ -117,25 +117,26 @@ def a_run_can_be_interrupted_at_any_moment():
 
 def long_work_is_cut_short():
     """Each of these has seconds of work ahead of it, in which it reads and writes nothing."""
-    side = 8001
+    side = 12001
     turns = [b"\0" * (side - 1) + b"\xc8", b"\xc8" + b"\0" * (side - 1)]
     maze = [turns[y // 2 % 2] if y % 2 else b"\xc8" * side for y in range(side)]
     maze[0] = b"\xff" + maze[0][1:]
-    for patch, width, height, tile, wait in [
-        ([b"\xff\xc8"], 12_000_000, 1, 1, 0.2),  # dividing tiles
-        (maze, 4000, 4000, 1, 0.3),  # finding plateaus
-        (maze, side, side, 16, 1.5),  # exchanging borders
+    plateau = [b"\xff\xff" + b"\xc8\xc8" * 40_000]
+    for picture, options, wait in [
+        (([b"\xff\xc8"], 80_000_000, 1), "", 0.2),  # dividing tiles
+        ((plateau, 40_000, 3000, 65535), "--slope 33", 0.5),  # finding plateaus
+        ((maze, side, side), "", 1.5),  # exchanging borders
     ]:
-        process = start(f"- --labels labels --threads 1 --tile {tile}", stdin=subprocess.PIPE)
+        process = start(f"- --labels labels --threads 1 --tile 1 {options}", stdin=subprocess.PIPE)
         with process.stdin as pipe:
-            sea_ice.write_pgm(pipe, patch, width, height)
+            sea_ice.write_pgm(pipe, *picture)
         time.sleep(wait)
         interrupt(process, SIGINT)
 
 
 def the_gentlest_slope_is_cut_short():
     """Each part of this landscape is worked out from far more of the picture around it."""
-    save("deep.pgm", [b"\xff\xff"], 6000, 4000, 65535)
+    save("deep.pgm", [b"\xff\xff"], 30_000, 3000, 65535)
     process = start("deep.pgm --slope 33 --labels labels --threads 1 --tile 2")
     time.sleep(0.3)
     interrupt(process, SIGINT)
