@@ -54,7 +54,8 @@ below, areas get two more and diameters one more, so all have at least three sig
 
 The exit code is 1 for a damaged picture, 2 for a wrong command line, a file that's given two jobs or
 too many floes for a PGM, and 3 if a file can't be read or written, or if the picture changes while it's
-being read.
+being read. **Only a change of its size or modification time is noticed.** One that keeps both, as a
+write through a memory map can, may give exit 0 and a table that fits neither picture.
 
 A pipe can have two jobs too. If standard input is a pipe, no output may name it, as `--labels /dev/stdin`
 does, and the table may not go into the pipe that the picture comes from. A terminal or a socket may be
