@@ -1,10 +1,6 @@
 # Notes
 
 ## Open question
-- **What should `--label-format pgm` do with more than 65,535 floes?** A PGM's white can't be higher,
-  and the ticket doesn't say. Reusing or capping numbers would break rules 2 and 6, so the run exits with
-  2, gives the count and suggests `tiff`. It saves nothing and prints no table. The count is only known
-  once the whole picture has been divided.
 - **Should a run with no ice warn if standard error is the file that an output was saved in,** as after
   `--landscape /dev/stderr 2> land.pgm`? Every such run is meant to warn, but the line would damage that
   picture, against rules 11 and 12. So it's left out there. A pipe or a terminal still gets it.
