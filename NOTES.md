@@ -41,7 +41,7 @@ With `--slope`, the cracks and peaks in rules 3 and 4 are the landscape's.
 - The silent refusal of a standard error that's the picture's file comes before every other. Next, an
   output's name that ends in a slash is refused with exit 3.
 - A picture's name that leads to no file, such as a misspelled one or `sea.pgm/`, is reported with exit 3
-  wherever standard error goes.
+  wherever standard error goes. Nor is the file behind a pipe protected, as in `cat sea.pgm | floes -`.
 - A picture file whose size or modification time changes during the run is refused, and nothing more
   is saved or printed. The landscape is read from it again, so the labels and the preview may
   have been saved by then.
