@@ -3,12 +3,34 @@ import server/scenarios {
   CommandResult, check_all_or_nothing, read_file, read_file_bytes, run_command,
 }
 
+// ---- Pictures ----
+
 // Two floes with peaks of 122 ("z") and 120 ("x"), a crack of 110 ("n"), and water of 32 (" ").
 const pair = "P5 6 2 127\nyznxw yynww "
 
-fn with_tool(scene: fn()) {
-  scenarios.run(main, autostart: false, files: [("pair.pgm", pair)], scene)
+// A floe of one pixel, and another of three.
+const specks = "P5 4 2 126\n~ ~~  ~ "
+
+// Two squares of 7 by 7 pixels, which a neck one pixel wide joins.
+fn necked() -> Text {
+  (water, apart) = (" ".repeat(18), " ~~~~~~~  ~~~~~~~ ".repeat(3))
+  "P5 18 9 126\n{water}{apart} ~~~~~~~~~~~~~~~~ {apart}{water}"
 }
+
+// A crack with one pixel of snow on it.
+const bridged = "~~~~Z~~~~~~~~Z~~~~~~~~~~~~~~~~~Z~~~~~~~~Z~~~~"
+
+// A picture of one row, with water between floes of one pixel.
+fn row_of_floes(count: Size) -> Text { "P5 {2 * count - 1} 1 126\n~" + " ~".repeat(count - 1) }
+
+// Its white is 65,535, but the ice is only 3,856, the crack 2,320 and the water 272.
+fn twelve_bit() -> Text {
+  (ice, crack, water) = ("\u{f}\u{10}", "\t\u{10}", "\u{1}\u{10}")
+  floes = "{ice}{ice}{crack}{ice}{ice}{water}"
+  "P5 7 2 65535\n{floes}{ice}{floes}{water}"
+}
+
+// ---- What's printed ----
 
 const heading = "floe,pixels,area,diameter,center_x,center_y,left,top,width,height,clipped\n"
 const one_floe = "{heading}1,10,10.0000,3.5682,2.00,0.50,0,0,5,2,1\n"
@@ -16,34 +38,28 @@ const one_floe = "{heading}1,10,10.0000,3.5682,2.00,0.50,0,0,5,2,1\n"
 const two_floes =
   "{heading}1,6,6.0000,2.7640,1.00,0.50,0,0,3,2,1\n2,4,4.0000,2.2568,3.50,0.50,3,0,2,2,1\n"
 
+const specks_table =
+  "{heading}1,1,1.0000,1.1284,0.00,0.00,0,0,1,1,1\n2,3,3.0000,1.9544,2.33,0.33,2,0,2,2,1\n"
+
+fn no_ice_warning(water: Int) -> Text {
+  "floes: no ice was found above water level {water}, so try setting both --water and --crack-limit\n"
+}
+
+fn printed_pgm(header: Str, samples: [u8], table: Str) -> CommandResult {
+  CommandResult { stdout: concat([header, samples, table]).utf8_lossy() }
+}
+
+fn with_tool(scene: fn()) {
+  scenarios.run(main, autostart: false, files: [("pair.pgm", pair)], scene)
+}
+
+// ---- Reading the picture ----
+
 test "reads a file or standard input" with scenarios {
   with_tool(() => {
     expect run_command("pair.pgm") == CommandResult { stdout: one_floe }
     expect run_command("-", input: pair) == CommandResult { stdout: one_floe }
   })
-}
-
-test "the options choose what's water, and which cracks divide" with scenarios {
-  with_tool(() => {
-    expect run_command("pair.pgm --crack-limit 11").stdout == one_floe
-    expect run_command("pair.pgm --crack-limit 10").stdout == two_floes
-    expect run_command("pair.pgm --crack-limit 0 --tile 1 --threads 3").stdout == two_floes
-    expect run_command("pair.pgm --water 122").stdout == heading
-    expect run_command("pair.pgm --water 121 --pixel-size 10").stdout
-      == "{heading}1,1,100.0000,11.2838,1.00,0.00,1,0,1,1,1\n"
-  })
-}
-
-test "by default, water is up to half of white, and the limit is an eighth of it" with scenarios {
-  with_tool(() => {
-    rows = run_command("-", input: "P5 9 1 127\nzlz?zkz?@").stdout.lines().size - 1
-    expect rows == 1 + 2 + 1
-  })
-}
-
-test "refuses options that are out of range" with scenarios {
-  option = each("--tile 0", "--threads 0", "--water 65536", "--pixel-size 0", "--pixel-size nan")
-  with_tool(() => { expect run_command("pair.pgm {option}").exit_code == 2 })
 }
 
 test "refuses a picture that's damaged or missing" with scenarios {
@@ -78,51 +94,100 @@ test "a file or a pipe is checked for each kind of damage, after any header" wit
   })
 }
 
-test "saves the labels" with scenarios {
+// ---- Options that are refused ----
+
+test "refuses options that are out of range" with scenarios {
+  option = each("--tile 0", "--threads 0", "--water 65536", "--pixel-size 0", "--pixel-size nan")
+  with_tool(() => { expect run_command("pair.pgm {option}").exit_code == 2 })
+}
+
+test "a pixel size below a billionth is refused" with scenarios {
   with_tool(() => {
-    expect run_command("pair.pgm --crack-limit 10 --labels out.tif")
-      == CommandResult { stdout: two_floes }
-    file = read_file_bytes("out.tif") else panic("it wasn't saved")
-    expect file.last_items(48).load_le32s(label => label) == [1, 1, 1, 2, 2, 0, 1, 1, 1, 2, 2, 0]
+    result = run_command("pair.pgm --pixel-size 0.0000000009")
+    expect (result.exit_code, result.stdout) == (2, "") and result.stderr.contains("pixel-size")
   })
 }
 
-test "whatever fails, the labels are saved whole or not at all" with scenarios {
-  with_tool(() => check_all_or_nothing("pair.pgm --labels out.tif"))
-}
-
-test "an output never replaces the picture" with scenarios {
+test "a slope is a whole number from 1 to 65,535" with scenarios {
   with_tool(() => {
-    expect run_command("pair.pgm --labels ./pair.pgm").exit_code == 2
-    expect run_command("pair.pgm --preview pair.pgm").exit_code == 2
-    expect run_command("pair.pgm --landscape ./pair.pgm").exit_code == 2
-    expect read_file("pair.pgm") == pair
-  })
-}
-
-test "one output never replaces the other" with scenarios {
-  with_tool(() => {
-    expect run_command("pair.pgm --labels out --preview ./out").exit_code == 2
-    expect run_command("pair.pgm --labels out --landscape ./out").exit_code == 2
-    expect run_command("pair.pgm --preview out --landscape ./out").exit_code == 2
-    expect read_file_bytes("out") is none
-    expect run_command("pair.pgm --labels out --preview out.ppm").exit_code == 0
-    expect read_file_bytes("out")?.starts_with("II") == true
-    expect read_file_bytes("out.ppm")?.starts_with("P6") == true
-  })
-}
-
-test "a name that ends in a slash is refused, and isn't saved without it" with scenarios {
-  option = each("--labels", "--landscape")
-  with_tool(() => {
-    for name in ["pair.pgm/", "results/"] {
-      expect run_command("pair.pgm {option} {name}") == CommandResult {
-        exit_code: 3,
-        stderr: "floes: \"{name}\": the path or the operation is invalid\n",
-      }
+    for slope in ["0", "65536", "-1", "1.5", "steep"] {
+      result = run_command("pair.pgm --slope {slope}")
+      expect (result.exit_code, result.stdout) == (2, "")
     }
 
-    expect read_file("pair.pgm") == pair and read_file_bytes("results") is none
+    expect run_command("pair.pgm --slope 1").exit_code == 0
+    expect run_command("pair.pgm --slope 65535") == CommandResult { stdout: one_floe }
+  })
+}
+
+test "a slope that's too gentle is refused, and the least that's allowed is given" with scenarios {
+  with_tool(() => {
+    scenarios.write_file("sea.pgm", "P5 1 1 65535\n~~")
+    expect run_command("sea.pgm --slope 32 --labels out --landscape /dev/stdout") == CommandResult {
+      exit_code: 2,
+      stderr: "floes: --slope must be at least 33 for this white and water level\n",
+    }
+
+    expect read_file_bytes("out") is none
+    expect run_command("sea.pgm --slope 33").exit_code == 0
+    expect run_command("sea.pgm --slope 32 --water 33534").exit_code == 2
+    expect run_command("sea.pgm --slope 32 --water 33535").exit_code == 0
+  })
+}
+
+test "any other label format is refused" with scenarios {
+  with_tool(() => {
+    for format in ["png", "tif", "PGM", "p"] {
+      result = run_command("pair.pgm --labels out --label-format {format}")
+      expect (result.exit_code, result.stdout) == (2, "") and result.stderr.contains("label-format")
+    }
+
+    expect read_file_bytes("out") is none
+  })
+}
+
+// ---- Finding the floes, and their table ----
+
+test "the options choose what's water, and which cracks divide" with scenarios {
+  with_tool(() => {
+    expect run_command("pair.pgm --crack-limit 11").stdout == one_floe
+    expect run_command("pair.pgm --crack-limit 10").stdout == two_floes
+    expect run_command("pair.pgm --crack-limit 0 --tile 1 --threads 3").stdout == two_floes
+    expect run_command("pair.pgm --water 122").stdout == heading
+    expect run_command("pair.pgm --water 121 --pixel-size 10").stdout
+      == "{heading}1,1,100.0000,11.2838,1.00,0.00,1,0,1,1,1\n"
+  })
+}
+
+test "by default, water is up to half of white, and the limit is an eighth of it" with scenarios {
+  with_tool(() => {
+    rows = run_command("-", input: "P5 9 1 127\nzlz?zkz?@").stdout.lines().size - 1
+    expect rows == 1 + 2 + 1
+  })
+}
+
+// The sheet is 80 ("P"), its cracks are 75 ("K"), and the two floes are 122 ("z").
+test "a sheet of gray ice swells a floe, unless it's set to be water" with scenarios {
+  with_tool(() => {
+    for (option, sizes) in [("", ["8", "2"]), ("--water 90", ["1", "1"])] {
+      table = run_command("- {option}", input: "P5 10 1 127\nzKPPPPPPKz").stdout
+      expect table.lines()[1..].map(row => row.split(',').get(1) else "") == sizes
+    }
+  })
+}
+
+test "tiles of one pixel give the same labels" with scenarios {
+  with_tool(() => {
+    picture = "P5 7 3 126\n~~P~~ ~~~P~~ ~  P  ~~"
+    expect run_command("- --tile 1 --labels /dev/stdout --label-format pgm", input: picture)
+      == printed_pgm(
+        "P5\n7 3\n3\n",
+        [1, 1, 1, 2, 2, 0, 3, 1, 1, 1, 2, 2, 0, 3, 0, 0, 1, 0, 0, 3, 3],
+        heading
+          + "1,7,7.0000,2.9854,1.14,0.71,0,0,3,3,1\n"
+          + "2,4,4.0000,2.2568,3.50,0.50,3,0,2,2,1\n"
+          + "3,4,4.0000,2.2568,5.75,1.25,5,0,2,3,1\n",
+      )
   })
 }
 
@@ -146,28 +211,7 @@ test "small pixels get more decimals" with scenarios {
   })
 }
 
-test "a pixel size below a billionth is refused" with scenarios {
-  with_tool(() => {
-    result = run_command("pair.pgm --pixel-size 0.0000000009")
-    expect (result.exit_code, result.stdout) == (2, "") and result.stderr.contains("pixel-size")
-  })
-}
-
-// The sheet is 80 ("P"), its cracks are 75 ("K"), and the two floes are 122 ("z").
-test "a sheet of gray ice swells a floe, unless it's set to be water" with scenarios {
-  with_tool(() => {
-    for (option, sizes) in [("", ["8", "2"]), ("--water 90", ["1", "1"])] {
-      table = run_command("- {option}", input: "P5 10 1 127\nzKPPPPPPKz").stdout
-      expect table.lines()[1..].map(row => row.split(',').get(1) else "") == sizes
-    }
-  })
-}
-
-// Two squares of 7 by 7 pixels, which a neck one pixel wide joins.
-fn necked() -> Text {
-  (water, apart) = (" ".repeat(18), " ~~~~~~~  ~~~~~~~ ".repeat(3))
-  "P5 18 9 126\n{water}{apart} ~~~~~~~~~~~~~~~~ {apart}{water}"
-}
+// ---- The slope and the landscape ----
 
 test "a slope cuts a narrow neck, unless the crack limit that's given is too large" with scenarios {
   whole = "{heading}1,100,100.0000,11.2838,8.50,4.00,1,1,16,7,0\n"
@@ -199,30 +243,13 @@ test "the default crack limit is three times the slope, or an eighth of white if
   })
 }
 
-test "a slope is a whole number from 1 to 65,535" with scenarios {
+test "a slope cuts a snow bridge, and so does a run on its landscape" with scenarios {
+  cut =
+    "{heading}1,25,25.0000,5.6419,2.00,2.00,0,0,5,5,1\n2,20,20.0000,5.0463,6.50,2.00,5,0,4,5,1\n"
   with_tool(() => {
-    for slope in ["0", "65536", "-1", "1.5", "steep"] {
-      result = run_command("pair.pgm --slope {slope}")
-      expect (result.exit_code, result.stdout) == (2, "")
-    }
-
-    expect run_command("pair.pgm --slope 1").exit_code == 0
-    expect run_command("pair.pgm --slope 65535") == CommandResult { stdout: one_floe }
-  })
-}
-
-test "a slope that's too gentle is refused, and the least that's allowed is given" with scenarios {
-  with_tool(() => {
-    scenarios.write_file("sea.pgm", "P5 1 1 65535\n~~")
-    expect run_command("sea.pgm --slope 32 --labels out --landscape /dev/stdout") == CommandResult {
-      exit_code: 2,
-      stderr: "floes: --slope must be at least 33 for this white and water level\n",
-    }
-
-    expect read_file_bytes("out") is none
-    expect run_command("sea.pgm --slope 33").exit_code == 0
-    expect run_command("sea.pgm --slope 32 --water 33534").exit_code == 2
-    expect run_command("sea.pgm --slope 32 --water 33535").exit_code == 0
+    scenarios.write_file("sea.pgm", "P5 9 5 126\n{bridged}")
+    expect run_command("sea.pgm --slope 10 --landscape land.pgm") == CommandResult { stdout: cut }
+    expect run_command("land.pgm") == CommandResult { stdout: cut }
   })
 }
 
@@ -235,19 +262,6 @@ test "the landscape can be printed ahead of the table" with scenarios {
   })
 }
 
-// A crack with one pixel of snow on it.
-const bridged = "~~~~Z~~~~~~~~Z~~~~~~~~~~~~~~~~~Z~~~~~~~~Z~~~~"
-
-test "a slope cuts a snow bridge, and so does a run on its landscape" with scenarios {
-  cut =
-    "{heading}1,25,25.0000,5.6419,2.00,2.00,0,0,5,5,1\n2,20,20.0000,5.0463,6.50,2.00,5,0,4,5,1\n"
-  with_tool(() => {
-    scenarios.write_file("sea.pgm", "P5 9 5 126\n{bridged}")
-    expect run_command("sea.pgm --slope 10 --landscape land.pgm") == CommandResult { stdout: cut }
-    expect run_command("land.pgm") == CommandResult { stdout: cut }
-  })
-}
-
 test "without a slope, the landscape has the picture's pixels" with scenarios {
   with_tool(() => {
     scenarios.write_file("sea.pgm", "P5 9 5 126\n{bridged}")
@@ -257,28 +271,27 @@ test "without a slope, the landscape has the picture's pixels" with scenarios {
   })
 }
 
-test "whatever fails, the landscape is saved whole or not at all" with scenarios {
-  with_tool(() => check_all_or_nothing("pair.pgm --slope 6 --landscape out.pgm"))
-}
+// ---- The labels ----
 
-test "the landscape is saved after the preview, and before the table is printed" with scenarios {
+test "saves the labels" with scenarios {
   with_tool(() => {
-    expect run_command("pair.pgm --preview missing/p --landscape land.pgm").exit_code == 3
-    expect read_file_bytes("land.pgm") is none
-
-    result = run_command("pair.pgm --preview p --landscape missing/land.pgm")
-    expect (result.exit_code, result.stdout) == (3, "") and read_file_bytes("p") is not none
+    expect run_command("pair.pgm --crack-limit 10 --labels out.tif")
+      == CommandResult { stdout: two_floes }
+    file = read_file_bytes("out.tif") else panic("it wasn't saved")
+    expect file.last_items(48).load_le32s(label => label) == [1, 1, 1, 2, 2, 0, 1, 1, 1, 2, 2, 0]
   })
 }
 
-// A floe of one pixel, and another of three.
-const specks = "P5 4 2 126\n~ ~~  ~ "
+test "the label format is tiff by default, and changes nothing without --labels" with scenarios {
+  with_tool(() => {
+    expect run_command("- --label-format pgm", input: specks)
+      == CommandResult { stdout: specks_table }
 
-const specks_table =
-  "{heading}1,1,1.0000,1.1284,0.00,0.00,0,0,1,1,1\n2,3,3.0000,1.9544,2.33,0.33,2,0,2,2,1\n"
-
-fn printed_pgm(header: Str, samples: [u8], table: Str) -> CommandResult {
-  CommandResult { stdout: concat([header, samples, table]).utf8_lossy() }
+    expect run_command("pair.pgm --labels default.pgm").exit_code == 0
+    expect run_command("pair.pgm --labels chosen.pgm --label-format tiff").exit_code == 0
+    expect read_file_bytes("default.pgm")?.starts_with("II") == true
+    expect read_file_bytes("chosen.pgm") == read_file_bytes("default.pgm")
+  })
 }
 
 test "the labels can be printed as a PGM, ahead of the table" with scenarios {
@@ -307,9 +320,6 @@ test "the labels can be printed as a PGM, ahead of the table" with scenarios {
   })
 }
 
-// A picture of one row, with water between floes of one pixel.
-fn row_of_floes(count: Size) -> Text { "P5 {2 * count - 1} 1 126\n~" + " ~".repeat(count - 1) }
-
 test "a PGM of labels opens as a picture, whatever its name ends in" with scenarios {
   rows = List.filled_by(256, i => "{i + 1},1,1.0000,1.1284,{2 * i}.00,0.00,{2 * i},0,1,1,1\n")
   brightest =
@@ -319,44 +329,6 @@ test "a PGM of labels opens as a picture, whatever its name ends in" with scenar
     expect run_command("sea.pgm --labels numbers.tif --label-format pgm")
       == CommandResult { stdout: heading + rows.join("") }
     expect run_command("numbers.tif --water 254") == CommandResult { stdout: heading + brightest }
-  })
-}
-
-test "tiles of one pixel give the same labels" with scenarios {
-  with_tool(() => {
-    picture = "P5 7 3 126\n~~P~~ ~~~P~~ ~  P  ~~"
-    expect run_command("- --tile 1 --labels /dev/stdout --label-format pgm", input: picture)
-      == printed_pgm(
-        "P5\n7 3\n3\n",
-        [1, 1, 1, 2, 2, 0, 3, 1, 1, 1, 2, 2, 0, 3, 0, 0, 1, 0, 0, 3, 3],
-        heading
-          + "1,7,7.0000,2.9854,1.14,0.71,0,0,3,3,1\n"
-          + "2,4,4.0000,2.2568,3.50,0.50,3,0,2,2,1\n"
-          + "3,4,4.0000,2.2568,5.75,1.25,5,0,2,3,1\n",
-      )
-  })
-}
-
-test "the label format is tiff by default, and changes nothing without --labels" with scenarios {
-  with_tool(() => {
-    expect run_command("- --label-format pgm", input: specks)
-      == CommandResult { stdout: specks_table }
-
-    expect run_command("pair.pgm --labels default.pgm").exit_code == 0
-    expect run_command("pair.pgm --labels chosen.pgm --label-format tiff").exit_code == 0
-    expect read_file_bytes("default.pgm")?.starts_with("II") == true
-    expect read_file_bytes("chosen.pgm") == read_file_bytes("default.pgm")
-  })
-}
-
-test "any other label format is refused" with scenarios {
-  with_tool(() => {
-    for format in ["png", "tif", "PGM", "p"] {
-      result = run_command("pair.pgm --labels out --label-format {format}")
-      expect (result.exit_code, result.stdout) == (2, "") and result.stderr.contains("label-format")
-    }
-
-    expect read_file_bytes("out") is none
   })
 }
 
@@ -374,6 +346,29 @@ test "with more floes than a PGM can number, nothing is saved or printed" with s
   })
 }
 
+// ---- No file is given two jobs ----
+
+test "an output never replaces the picture" with scenarios {
+  with_tool(() => {
+    expect run_command("pair.pgm --labels ./pair.pgm").exit_code == 2
+    expect run_command("pair.pgm --preview pair.pgm").exit_code == 2
+    expect run_command("pair.pgm --landscape ./pair.pgm").exit_code == 2
+    expect read_file("pair.pgm") == pair
+  })
+}
+
+test "one output never replaces the other" with scenarios {
+  with_tool(() => {
+    expect run_command("pair.pgm --labels out --preview ./out").exit_code == 2
+    expect run_command("pair.pgm --labels out --landscape ./out").exit_code == 2
+    expect run_command("pair.pgm --preview out --landscape ./out").exit_code == 2
+    expect read_file_bytes("out") is none
+    expect run_command("pair.pgm --labels out --preview out.ppm").exit_code == 0
+    expect read_file_bytes("out")?.starts_with("II") == true
+    expect read_file_bytes("out.ppm")?.starts_with("P6") == true
+  })
+}
+
 test "a PGM of labels never replaces the picture or another output" with scenarios {
   with_tool(() => {
     for files in ["./pair.pgm", "out --preview ./out", "out --landscape ./out"] {
@@ -385,8 +380,32 @@ test "a PGM of labels never replaces the picture or another output" with scenari
   })
 }
 
+test "a name that ends in a slash is refused, and isn't saved without it" with scenarios {
+  option = each("--labels", "--landscape")
+  with_tool(() => {
+    for name in ["pair.pgm/", "results/"] {
+      expect run_command("pair.pgm {option} {name}") == CommandResult {
+        exit_code: 3,
+        stderr: "floes: \"{name}\": the path or the operation is invalid\n",
+      }
+    }
+
+    expect read_file("pair.pgm") == pair and read_file_bytes("results") is none
+  })
+}
+
+// ---- Each output is saved whole, and in its turn ----
+
+test "whatever fails, the labels are saved whole or not at all" with scenarios {
+  with_tool(() => check_all_or_nothing("pair.pgm --labels out.tif"))
+}
+
 test "whatever fails, a PGM of labels is saved whole or not at all" with scenarios {
   with_tool(() => check_all_or_nothing("pair.pgm --labels out.pgm --label-format pgm"))
+}
+
+test "whatever fails, the landscape is saved whole or not at all" with scenarios {
+  with_tool(() => check_all_or_nothing("pair.pgm --slope 6 --landscape out.pgm"))
 }
 
 test "a PGM of labels is saved before the preview" with scenarios {
@@ -399,16 +418,17 @@ test "a PGM of labels is saved before the preview" with scenarios {
   })
 }
 
-// Its white is 65,535, but the ice is only 3,856, the crack 2,320 and the water 272.
-fn twelve_bit() -> Text {
-  (ice, crack, water) = ("\u{f}\u{10}", "\t\u{10}", "\u{1}\u{10}")
-  floes = "{ice}{ice}{crack}{ice}{ice}{water}"
-  "P5 7 2 65535\n{floes}{ice}{floes}{water}"
+test "the landscape is saved after the preview, and before the table is printed" with scenarios {
+  with_tool(() => {
+    expect run_command("pair.pgm --preview missing/p --landscape land.pgm").exit_code == 3
+    expect read_file_bytes("land.pgm") is none
+
+    result = run_command("pair.pgm --preview p --landscape missing/land.pgm")
+    expect (result.exit_code, result.stdout) == (3, "") and read_file_bytes("p") is not none
+  })
 }
 
-fn no_ice_warning(water: Int) -> Text {
-  "floes: no ice was found above water level {water}, so try setting both --water and --crack-limit\n"
-}
+// ---- The warning that there's no ice ----
 
 test "a 12-bit picture gets a warning, until its levels are set" with scenarios {
   with_tool(() => {
