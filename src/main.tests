@@ -45,6 +45,13 @@ fn no_ice_warning(water: Int) -> Text {
   "floes: no ice was found above water level {water}, so try setting both --water and --crack-limit\n"
 }
 
+fn two_jobs_refusal() -> CommandResult {
+  CommandResult {
+    exit_code: 2,
+    stderr: "floes: the picture and each output need a file of their own\n",
+  }
+}
+
 fn printed_pgm(header: Str, samples: [u8], table: Str) -> CommandResult {
   CommandResult { stdout: concat([header, samples, table]).utf8_lossy() }
 }
@@ -348,35 +355,28 @@ test "with more floes than a PGM can number, nothing is saved or printed" with s
 
 // ---- No file is given two jobs ----
 
-test "an output never replaces the picture" with scenarios {
+test "an output never replaces the picture or another output" with scenarios {
+  format = each("", "--label-format pgm")
   with_tool(() => {
-    expect run_command("pair.pgm --labels ./pair.pgm").exit_code == 2
-    expect run_command("pair.pgm --preview pair.pgm").exit_code == 2
-    expect run_command("pair.pgm --landscape ./pair.pgm").exit_code == 2
-    expect read_file("pair.pgm") == pair
+    for outputs in [
+      "--labels ./pair.pgm",
+      "--preview pair.pgm",
+      "--landscape ./pair.pgm",
+      "--labels out --preview ./out",
+      "--labels out --landscape ./out",
+      "--preview out --landscape ./out",
+    ] {
+      expect run_command("pair.pgm {outputs} {format}") == two_jobs_refusal()
+      expect read_file("pair.pgm") == pair and read_file_bytes("out") is none
+    }
   })
 }
 
-test "one output never replaces the other" with scenarios {
+test "names that only begin alike are different files" with scenarios {
   with_tool(() => {
-    expect run_command("pair.pgm --labels out --preview ./out").exit_code == 2
-    expect run_command("pair.pgm --labels out --landscape ./out").exit_code == 2
-    expect run_command("pair.pgm --preview out --landscape ./out").exit_code == 2
-    expect read_file_bytes("out") is none
     expect run_command("pair.pgm --labels out --preview out.ppm").exit_code == 0
     expect read_file_bytes("out")?.starts_with("II") == true
     expect read_file_bytes("out.ppm")?.starts_with("P6") == true
-  })
-}
-
-test "a PGM of labels never replaces the picture or another output" with scenarios {
-  with_tool(() => {
-    for files in ["./pair.pgm", "out --preview ./out", "out --landscape ./out"] {
-      result = run_command("pair.pgm --label-format pgm --labels {files}")
-      expect (result.exit_code, result.stdout) == (2, "") and result.stderr.contains("own")
-    }
-
-    expect read_file("pair.pgm") == pair and read_file_bytes("out") is none
   })
 }
 
@@ -396,16 +396,11 @@ test "a name that ends in a slash is refused, and isn't saved without it" with s
 
 // ---- Each output is saved whole, and in its turn ----
 
-test "whatever fails, the labels are saved whole or not at all" with scenarios {
-  with_tool(() => check_all_or_nothing("pair.pgm --labels out.tif"))
-}
+test "whatever fails, the labels or the landscape are saved whole or not at all" with scenarios {
+  output =
+    each("--labels out.tif", "--labels out.pgm --label-format pgm", "--slope 6 --landscape out.pgm")
 
-test "whatever fails, a PGM of labels is saved whole or not at all" with scenarios {
-  with_tool(() => check_all_or_nothing("pair.pgm --labels out.pgm --label-format pgm"))
-}
-
-test "whatever fails, the landscape is saved whole or not at all" with scenarios {
-  with_tool(() => check_all_or_nothing("pair.pgm --slope 6 --landscape out.pgm"))
+  with_tool(() => check_all_or_nothing("pair.pgm {output}"))
 }
 
 test "a PGM of labels is saved before the preview" with scenarios {
