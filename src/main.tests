@@ -45,6 +45,10 @@ fn no_ice_warning(water: Int) -> Text {
   "floes: no ice was found above water level {water}, so try setting both --water and --crack-limit\n"
 }
 
+fn damage_refusal(problem: Str) -> CommandResult {
+  CommandResult { exit_code: 1, stderr: "floes: can't use the picture: {problem}\n" }
+}
+
 fn two_jobs_refusal() -> CommandResult {
   CommandResult {
     exit_code: 2,
@@ -69,13 +73,23 @@ test "reads a file or standard input" with scenarios {
   })
 }
 
+test "a header may have comments, tabs and CR LF" with scenarios {
+  with_tool(() => {
+    scenarios.write_file("sea.pgm", "P5 # camera 2\n# frame 17\r\n5\t4\n126\n ~     ~~   ~       ")
+    expect run_command("sea.pgm") == CommandResult {
+      stdout: heading
+        + "1,1,1.0000,1.1284,1.00,0.00,1,0,1,1,1\n"
+        + "2,3,3.0000,1.9544,2.33,1.33,2,1,2,2,0\n",
+    }
+  })
+}
+
 test "refuses a picture that's damaged or missing" with scenarios {
   with_tool(() => {
-    expect run_command("-", input: "P5 6 2 127\nyzn") == CommandResult {
-      exit_code: 1,
-      stderr: "floes: can't use the picture: it ends before its last pixel\n",
-    }
-
+    expect run_command("-", input: "P5 6 2 127\nyzn")
+      == damage_refusal("it ends before its last pixel")
+    expect run_command("-", input: "P5 3 1 126\n~ ~\n")
+      == damage_refusal("it has data after its last pixel")
     expect run_command("x.pgm")
       == CommandResult { exit_code: 3, stderr: "floes: \"x.pgm\": no such file or folder\n" }
   })
@@ -98,6 +112,14 @@ test "a file or a pipe is checked for each kind of damage, after any header" wit
       expect result.stderr
         == if problem == "" { "" } else { "floes: can't use the picture: {problem}\n" }
     }
+  })
+}
+
+test "a damaged picture is refused before a slope that's too gentle for it" with scenarios {
+  with_tool(() => {
+    scenarios.write_file("sea.pgm", concat(["P5 2 1 4095\n", [0x0f, 0x7f, 0x10, 0x01]]))
+    expect run_command("sea.pgm --slope 1")
+      == damage_refusal("it has a pixel that's brighter than its white level")
   })
 }
 
@@ -170,6 +192,30 @@ test "by default, water is up to half of white, and the limit is an eighth of it
   with_tool(() => {
     rows = run_command("-", input: "P5 9 1 127\nzlz?zkz?@").stdout.lines().size - 1
     expect rows == 1 + 2 + 1
+  })
+}
+
+// The cracks are 15 ("o") and 14 ("p") deep, and the limit is 15.
+test "a crack that's as deep as the limit divides, and its pixel steps left" with scenarios {
+  with_tool(() => {
+    expect run_command("-", input: "P5 5 1 126\n~o~p~") == CommandResult {
+      stdout: heading
+        + "1,2,2.0000,1.5958,0.50,0.00,0,0,2,1,1\n"
+        + "2,3,3.0000,1.9544,3.00,0.00,2,0,3,1,1\n",
+    }
+  })
+}
+
+test "a low bump and a flat crack are shared out across tiles" with scenarios {
+  with_tool(() => {
+    picture = "P5 12 3 126\n~~PQRQP~~               ~PPPPPPPPP~ "
+    expect run_command("- --tile 3 --threads 2", input: picture) == CommandResult {
+      stdout: heading
+        + "1,6,6.0000,2.7640,2.50,0.00,0,0,6,1,1\n"
+        + "2,3,3.0000,1.9544,7.00,0.00,6,0,3,1,1\n"
+        + "3,6,6.0000,2.7640,2.50,2.00,0,2,6,1,1\n"
+        + "4,5,5.0000,2.5231,8.00,2.00,6,2,5,1,1\n",
+    }
   })
 }
 
@@ -410,6 +456,16 @@ test "a PGM of labels is saved before the preview" with scenarios {
 
     expect run_command("pair.pgm --label-format pgm --labels l --preview missing/p").exit_code == 3
     expect read_file_bytes("l") == concat(["P5\n6 2\n1\n", [1, 1, 1, 1, 1, 0, 1, 1, 1, 1, 1, 0]])
+  })
+}
+
+test "labels that were saved before a failure can still be used" with scenarios {
+  with_tool(() => {
+    scenarios.write_file("sea.pgm", specks)
+    result = run_command("sea.pgm --labels numbers.pgm --label-format pgm --preview missing/p.ppm")
+    expect (result.exit_code, result.stdout) == (3, "") and result.stderr.contains("missing")
+    expect run_command("numbers.pgm --water 1")
+      == CommandResult { stdout: "{heading}1,3,3.0000,1.9544,2.33,0.33,2,0,2,2,1\n" }
   })
 }
 
