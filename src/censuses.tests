@@ -1,4 +1,4 @@
-fn all_shapes(census: Census) -> List<Shape> {
+pub fn all_shapes(census: Census) -> List<Shape> {
   List.filled_by(census.page_count(), number => census.page(number)).flatten()
 }
 

@@ -1,9 +1,7 @@
 import ./merging
-import ./scenes
-import ./tiles { Grid }
+import ./scenes { TileUpTo }
 import ./worked
 
-type SmallTile = Int where 1 <= it <= 40
 type Region = Int where 0 <= it < max_pieces
 
 test "a link keeps its parts" (height: u16, cell: u16, is_downward: Bool, a: Region, b: Region) {
@@ -30,10 +28,8 @@ fn spanning(links: [Link], piece_count: Int) -> List<Link> {
   kept
 }
 
-test "only crossings that close a loop are left out" (seed: u64, size: SmallTile, choice: u16) {
-  scene = scenes.generated(seed, 40)
-  grid = Grid { width: scene.width, height: scene.height, tile_size: size }
-  tile = grid.tile(choice % grid.tile_count())
+test "only crossings that close a loop are left out" (seed: u64, size: TileUpTo<40>, choice: u16) {
+  (scene, tile) = scenes.with_one_tile(seed, size, choice)
   work = worked.climbed(scene, tile)
 
   var all = List<Link>()

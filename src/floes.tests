@@ -1,9 +1,8 @@
 import random
 import ./model
-import ./scenes { Scene, Sloping }
+import ./scenes { Scene, Sloping, TileUpTo }
 import ./shapes { Shape }
 
-type SmallTile = Int where 1 <= it <= 26
 type SmallLimit = Int where 1 <= it <= 14
 
 fn separated(scene: Scene, water: u16, crack_limit: Limit, tile_size: TileSize) -> Floes {
@@ -15,10 +14,6 @@ fn Floes.labels(self) -> List<u32> {
   for band in @bands { painter.paint(band, piece => bytes.extend(piece)) }
   bytes.extend(painter.rest())
   bytes.load_le32s(label => label)
-}
-
-fn Floes.shapes(self) -> List<Shape> {
-  List.filled_by(@census.page_count(), number => @census.page(number)).flatten()
 }
 
 // Checks a drawn picture against drawn labels, at every tile size.
@@ -58,20 +53,25 @@ test "a plateau that's too long to probe is split in the middle, wherever the wo
   expect labels.chunk(4, 62) == List.filled_by(62, x => u32(2 + x / 31))
 }
 
-test "labels match the model's" (seed: u64, water: Bool, limit: SmallLimit, tile_size: SmallTile) {
+test "labels match the model's" (
+  seed: u64,
+  water: Bool,
+  limit: SmallLimit,
+  tile_size: TileUpTo<26>,
+) {
   scene = scenes.generated(seed, 24)
   level = if water { scene.white - min(scene.white, 8) } else { 0 }
   expect separated(scene, level, limit, tile_size).labels() == model.labels(scene, level, limit)
 }
 
-test "labels match the model's at any 16-bit depth" (seed: u64, tile_size: SmallTile) {
+test "labels match the model's at any 16-bit depth" (seed: u64, tile_size: TileUpTo<26>) {
   scene = scenes.full_range(seed, 20)
   var rng = random.new(seed +% 1)
   (water, limit) = (u16(rng.below(20_000)), 1 + rng.below(65_535))
   expect separated(scene, water, limit, tile_size).labels() == model.labels(scene, water, limit)
 }
 
-test "floes in a sheet match the model's" (seed: u64, limit: SmallLimit, tile_size: SmallTile) {
+test "floes in a sheet match the model's" (seed: u64, limit: SmallLimit, tile_size: TileUpTo<26>) {
   scene = scenes.sheet(seed)
   expect separated(scene, 0, limit, tile_size).labels() == model.labels(scene, 0, limit)
 }
@@ -93,7 +93,7 @@ test "a plateau that's short, but too wide to probe, is split in the middle" {
   rows =
     (".".repeat(86) + "9" + "3".repeat(20) + "9").char_list().map(level => "{level}".repeat(100))
   found = separated(scenes.drawn(rows.map(row => row[..])), 0, 2, 100)
-  expect found.shapes().map(shape => (shape.pixels, shape.top, shape.bottom))
+  expect censuses.all_shapes(found.census).map(shape => (shape.pixels, shape.top, shape.bottom))
     == [(1100, 86, 96), (1100, 97, 107)]
 }
 
@@ -114,7 +114,7 @@ test "sea ice matches the model, in tiles that are as wide or as tall as can be"
   expect separated(scene, water, limit, 252).labels() == model.labels(scene, water, limit)
 }
 
-test "threads may finish their batches in any order" (seed: u64, tile_size: SmallTile) {
+test "threads may finish their batches in any order" (seed: u64, tile_size: TileUpTo<26>) {
   scene = scenes.generated(seed, 12)
   expected = model.labels(scene, 0, 2)
   simulate(() => {
@@ -125,7 +125,7 @@ test "threads may finish their batches in any order" (seed: u64, tile_size: Smal
 test "with a slope, labels match the model's on its landscape" (
   seed: u64,
   crack_limit: SmallLimit,
-  tile_size: SmallTile,
+  tile_size: TileUpTo<26>,
 ) {
   Sloping { scene, water, slope } = scenes.sloping(seed, 24)
   found = separate(scene.source(), Settings { water, crack_limit, tile_size, slope }, true)
@@ -169,7 +169,7 @@ fn peaks_by_label(scene: Scene, labels: [u32]) -> Map<u32, Int> {
 test "ice and only ice is in a floe, which is connected and is measured as it's labeled" (
   seed: u64,
   limit: SmallLimit,
-  tile_size: SmallTile,
+  tile_size: TileUpTo<26>,
 ) {
   scene = scenes.generated(seed, 24)
   found = separated(scene, 0, limit, tile_size)
@@ -179,7 +179,7 @@ test "ice and only ice is in a floe, which is connected and is measured as it's 
     expect label <= found.census.size
   }
 
-  for i, shape in found.shapes() {
+  for i, shape in censuses.all_shapes(found.census) {
     first = labels.find(u32(i + 1)) else panic("a floe has no pixels")
     pixels = reachable(scene, first, at => labels[at] == i + 1)
     expect pixels.size == labels.count(label => label == i + 1)
@@ -199,7 +199,7 @@ test "ice and only ice is in a floe, which is connected and is measured as it's 
   }
 }
 
-test "no deep crack is inside a floe" (seed: u64, limit: SmallLimit, tile_size: SmallTile) {
+test "no deep crack is inside a floe" (seed: u64, limit: SmallLimit, tile_size: TileUpTo<26>) {
   scene = scenes.generated(seed, 10)
   levels = scene.brightness
   labels = separated(scene, 0, limit, tile_size).labels()
@@ -214,7 +214,7 @@ test "no deep crack is inside a floe" (seed: u64, limit: SmallLimit, tile_size: 
   }
 }
 
-test "no faint crack is between two floes" (seed: u64, limit: SmallLimit, tile_size: SmallTile) {
+test "no faint crack is between two floes" (seed: u64, limit: SmallLimit, tile_size: TileUpTo<26>) {
   scene = scenes.generated(seed, 40)
   levels = scene.brightness
   labels = separated(scene, 0, limit, tile_size).labels()
@@ -227,10 +227,10 @@ test "no faint crack is between two floes" (seed: u64, limit: SmallLimit, tile_s
   }
 }
 
-test "tile size changes nothing" (seed: u64, limit: SmallLimit, tile_size: SmallTile) {
+test "tile size changes nothing" (seed: u64, limit: SmallLimit, tile_size: TileUpTo<26>) {
   scene = scenes.generated(seed, 80)
   whole = separated(scene, 0, limit, 80)
   tiled = separated(scene, 0, limit, tile_size)
   expect tiled.labels() == whole.labels()
-  expect tiled.shapes() == whole.shapes()
+  expect censuses.all_shapes(tiled.census) == censuses.all_shapes(whole.census)
 }

@@ -1,5 +1,5 @@
 import ./model
-import ./scenes { Scene, Sloping }
+import ./scenes { Scene, Sloping, TileUpTo }
 
 fn samples_in(scene: Scene, water: u16, slope: Slope?, area: Area) -> List<u8> {
   var scratch = Scratch {}
@@ -32,11 +32,9 @@ test "a dark pixel is felt as far away as any can be, in each direction" {
   }
 }
 
-type SmallTile = Int where 1 <= it <= 26
-
 test "the file is the model's landscape, whatever tiles and threads it's made by" (
   seed: u64,
-  tile_size: SmallTile,
+  tile_size: TileUpTo<26>,
 ) {
   Sloping { scene, water, slope } = scenes.sloping(seed, 24)
   header = "P5\n{scene.width} {scene.height}\n{scene.white}\n"

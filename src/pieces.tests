@@ -1,9 +1,6 @@
 import ./model
-import ./scenes { Scene }
-import ./tiles { Grid }
+import ./scenes { Scene, TileUpTo }
 import ./worked { climbed }
-
-type SmallTile = Int where 1 <= it <= 40
 
 test "a plateau is shared between its exits, and the middle goes to the first" {
   found = climbed(scenes.drawn(["7555559.3"]), Tile { left: 0, top: 0, width: 9, height: 1 })
@@ -23,10 +20,8 @@ test "a path that's too long for the sweeps is followed to its end" {
     == List.filled_by(200, x => u16(1 + x / 100))
 }
 
-test "a tile's pixels climb as the model's do" (seed: u64, tile_size: SmallTile, choice: u16) {
-  scene = scenes.generated(seed, 40)
-  grid = Grid { width: scene.width, height: scene.height, tile_size }
-  tile = grid.tile(choice % grid.tile_count())
+test "a tile's pixels climb as the model's do" (seed: u64, tile_size: TileUpTo<40>, choice: u16) {
+  (scene, tile) = scenes.with_one_tile(seed, tile_size, choice)
   found = climbed(scene, tile)
   to_exit = model.distances(scene, 0)
   basin_of = model.basins(scene, 0)

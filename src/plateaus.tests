@@ -1,15 +1,13 @@
 import io
 import tasks
 import ./model
-import ./scenes { Scene }
+import ./scenes { Scene, TileUpTo }
 import ./worked
-
-type SmallTile = Int where 1 <= it <= 12
 
 // Returns the distances in reading order, with none for a peak. It works them out from each tile's
 // shortcuts alone, so those have to be right too.
-fn measured(scene: Scene, tile_size: SmallTile) -> List<Int?> {
-  grid = Grid { width: scene.width, height: scene.height, tile_size }
+fn measured(scene: Scene, tile_size: tiles.TileSize) -> List<Int?> {
+  grid = scene.grid(tile_size)
   var planes = Box.of(Planes {})
   alone = List.filled_by(grid.tile_count(), number => {
     scene.with_picture(picture => find(picture, grid.tile(number), 0, edit planes))
@@ -58,7 +56,8 @@ test "a way that leaves a tile and comes back replaces a longer one inside it" {
   expect found == model.distances(scene, 0)
 }
 
-test "distances match the model's" (seed: u64, tile_size: SmallTile) {
+// The tiles are at most half as wide as the largest scene, so that they have borders to exchange.
+test "distances match the model's" (seed: u64, tile_size: TileUpTo<12>) {
   scene = scenes.generated(seed, 24)
   expect measured(scene, tile_size) == model.distances(scene, 0)
 }

@@ -1,26 +1,23 @@
 import ./model
-import ./scenes { Scene }
-import ./tiles { Grid }
+import ./scenes { Scene, TileUpTo }
 import ./worked
-
-type SmallTile = Int where 1 <= it <= 20
 
 // Returns the tile's steps by way of probes.
 fn probed(scene: Scene, tile: Tile) -> Box<Plane>? {
-  var levels = worked.used_plane(), exits = worked.used_plane()
-  var steps = worked.used_plane(), queue = worked.used_plane()
-  scene.with_picture(picture => cells.read_levels(picture, tile, 0, edit levels))
-  count = slopes.first_steps(tile, levels, edit exits, edit steps, edit queue)
-  shortcuts = try scene.with_picture(picture => find_shortcuts(picture, tile, levels, steps))
+  work = worked.begun(scene, tile)
+  shortcuts =
+    try scene.with_picture(picture => find_shortcuts(picture, tile, work.levels, work.steps))
   expect Set.of(worked.shortcuts(scene, model.distances(scene, 0), tile)).has_all(Set.of(shortcuts))
-  slopes.cross_plateaus(tile, proof_only(levels), edit steps, edit queue, count, shortcuts)
-  steps
+  work.crossed(shortcuts).steps
 }
 
-test "probes give the steps that the true distances do" (seed: u64, size: SmallTile, choice: u16) {
-  scene = scenes.generated(seed, 40)
-  grid = Grid { width: scene.width, height: scene.height, tile_size: size }
-  tile = grid.tile(choice % grid.tile_count())
+// A tile needs neighbors to probe, so these are at most half as wide as the largest scene.
+test "probes give the steps that the true distances do" (
+  seed: u64,
+  size: TileUpTo<20>,
+  choice: u16,
+) {
+  (scene, tile) = scenes.with_one_tile(seed, size, choice)
   steps = probed(scene, tile) else return
   expected = worked.sloped(scene, tile).steps
   for y in 0..tile.height {

@@ -1,5 +1,5 @@
 import ./model
-import ./scenes { Scene }
+import ./scenes { Scene, TileUpTo }
 
 fn separated(rows: [Str]) -> Floes {
   settings = floes.Settings { water: 0, crack_limit: 1, tile_size: 2 }
@@ -74,11 +74,9 @@ test "the PGM takes two bytes a pixel from 256 floes on, with the high one first
   expect pgm_of(separated(["9.".repeat(256)])) == concat(["P5\n512 1\n256\n", wide, [1, 0, 0, 0]])
 }
 
-type SmallTile = Int where 1 <= it <= 26
-
 test "the PGM has the model's labels, whatever tiles and threads it's made by" (
   seed: u64,
-  tile_size: SmallTile,
+  tile_size: TileUpTo<26>,
 ) {
   scene = scenes.generated(seed, 24)
   labels = model.labels(scene, 0, 2).map(label => u16(label))

@@ -2,9 +2,14 @@
 import random
 import ./pictures { Picture }
 import ./sources { Source }
-import ./tiles { Area }
+import ./tiles { Area, Grid, Tile, TileSize }
 
 pub data Scene { width: Size, height: Size, white: u16, brightness: List<u16> }
+
+// A test draws its tile size from a range that suits its scenes. One that goes as far as their
+// longest side, or just past it, has every cut from single pixels to one tile. A test that's about
+// what passes between tiles stops well short of that, so that most scenes have several.
+pub type TileUpTo<largest> = Int where 1 <= it <= largest
 
 // Makes a scene from rows of digits, in which a dot is 0.
 pub fn drawn(rows: [Str]) -> Scene {
@@ -38,6 +43,13 @@ pub fn generated(seed: u64, max_side: Size) -> Scene {
   }
 
   Scene { width, height, white, brightness }
+}
+
+// Makes a scene of up to 40 by 40 pixels, and picks one of its tiles.
+pub fn with_one_tile(seed: u64, tile_size: TileSize, choice: u16) -> (Scene, Tile) {
+  scene = generated(seed, 40)
+  grid = scene.grid(tile_size)
+  (scene, grid.tile(choice % grid.tile_count()))
 }
 
 // Makes touching domes of ice with sensor noise. A gain of over 100 percent flattens their tops.
@@ -142,6 +154,10 @@ pub fn Scene.some_area(self, seed: u64) -> Area {
   var rng = random.new(seed +% 2)
   (left, top) = (rng.below(@width), rng.below(@height))
   Area { left, top, width: 1 + rng.below(@width - left), height: 1 + rng.below(@height - top) }
+}
+
+pub fn Scene.grid(self, tile_size: TileSize) -> Grid {
+  Grid { width: @width, height: @height, tile_size }
 }
 
 pub fn Scene.with_picture<R: Owned>(self, f: fn(Picture) -> R) -> R {

@@ -2,22 +2,21 @@ import io
 import tasks
 import ./model
 import ./parts { Workspace }
-import ./scenes
+import ./scenes { TileUpTo }
 import ./tiles { Window }
 import ./worked
 
-type SmallTile = Int where 1 <= it <= 6
 type SmallLimit = Int where 1 <= it <= 14
 
 // Each band's work starts from what was carried on, so if that could pile up, a picture would take
-// time in the square of its height.
+// time in the square of its height. The tiles are tiny, since that would take many bands to show.
 test "at most two regions are carried on for each that goes on below" (
   seed: u64,
   limit: SmallLimit,
-  tile_size: SmallTile,
+  tile_size: TileUpTo<6>,
 ) {
   scene = each(scenes.generated(seed, 24), scenes.sheet(seed))
-  grid = Grid { width: scene.width, height: scene.height, tile_size }
+  grid = scene.grid(tile_size)
   to_exit = model.distances(scene, 0)
   var survey = Survey.new(grid, limit), workspace = Workspace.new()
   for number in 0..grid.tile_count() {

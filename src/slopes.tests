@@ -1,14 +1,9 @@
 import ./model
-import ./scenes
-import ./tiles { Grid }
+import ./scenes { TileUpTo }
 import ./worked
 
-type SmallTile = Int where 1 <= it <= 40
-
-test "a tile's pixels step as the model's do" (seed: u64, tile_size: SmallTile, choice: u16) {
-  scene = scenes.generated(seed, 40)
-  grid = Grid { width: scene.width, height: scene.height, tile_size }
-  tile = grid.tile(choice % grid.tile_count())
+test "a tile's pixels step as the model's do" (seed: u64, tile_size: TileUpTo<40>, choice: u16) {
+  (scene, tile) = scenes.with_one_tile(seed, tile_size, choice)
   steps = worked.sloped(scene, tile).steps
   to_exit = model.distances(scene, 0)
   for y in 0..tile.height {

@@ -28,13 +28,24 @@ pub fn shortcuts(scene: Scene, to_exit: [Int?], tile: Tile) -> List<Shortcut> {
 
 pub data Sloped { levels: Box<Plane>, steps: Box<Plane> }
 
-pub fn sloped(scene: Scene, tile: Tile) -> Sloped {
+// A tile whose first steps are known, and whose plateaus are still to be crossed.
+pub data Begun { tile: Tile, levels: Box<Plane>, steps: Box<Plane>, queue: Box<Plane>, count: Int }
+
+pub fn begun(scene: Scene, tile: Tile) -> Begun {
   var levels = used_plane(), exits = used_plane(), steps = used_plane(), queue = used_plane()
   scene.with_picture(picture => cells.read_levels(picture, tile, 0, edit levels))
   count = slopes.first_steps(tile, levels, edit exits, edit steps, edit queue)
-  found = shortcuts(scene, model.distances(scene, 0), tile)
-  slopes.cross_plateaus(tile, proof_only(levels), edit steps, edit queue, count, found)
-  Sloped { levels, steps }
+  Begun { tile, levels, steps, queue, count }
+}
+
+pub fn Begun.crossed(self, found: [Shortcut]) -> Sloped {
+  var steps = copy @steps, queue = copy @queue
+  slopes.cross_plateaus(@tile, proof_only(@levels), edit steps, edit queue, @count, found)
+  Sloped { levels: @levels, steps }
+}
+
+pub fn sloped(scene: Scene, tile: Tile) -> Sloped {
+  begun(scene, tile).crossed(shortcuts(scene, model.distances(scene, 0), tile))
 }
 
 pub data Climbed {
