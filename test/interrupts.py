@@ -9,37 +9,34 @@ from signal import SIG_DFL, SIG_IGN, SIGCONT, SIGHUP, SIGINT, SIGSTOP, SIGTERM, 
 
 sys.dont_write_bytecode = True
 import sea_ice
+from helpers import PROGRAM, contents, save, save_picture
 
 SIGNALS = [SIGINT, SIGTERM, SIGHUP]
 OUTPUTS = ["labels", "preview", "landscape"]
 EVERY_OUTPUT = "sea.pgm --labels labels --preview preview --landscape landscape"
+
+# These keep a run busy until its signal comes. The program enlarges such tiles until there are at most
+# 100,000, so this asks for the smallest that it allows. Small tiles make small batches, and with a slope
+# each batch lowers a wide margin of its own, so the run takes several times as long.
+SLOWLY = "--threads 1 --tile 1"
 
 # The program would inherit any that this script was started to ignore.
 for number in SIGNALS:
     signal(number, SIG_DFL)
 
 
-def save(name, patch, width, height, white=255):
-    with open(name, "wb") as out:
-        sea_ice.write_pgm(out, patch, width, height, white)
-
-
 def start(arguments, **options):
     options = {"stdout": subprocess.DEVNULL, "stderr": subprocess.PIPE, **options}
-    return subprocess.Popen([os.environ["PROGRAM"], *arguments.split()], **options)
+    return subprocess.Popen([PROGRAM, *arguments.split()], **options)
 
 
-def contents(name):
-    if not os.path.exists(name):
-        return None
-    with open(name, "rb") as file:
-        return file.read()
+def contents_if_any(name):
+    return contents(name) if os.path.exists(name) else None
 
 
 def reset_outputs(old):
     for name in OUTPUTS:
-        with open(name, "wb") as file:
-            file.write(old or b"")
+        save(name, old or b"")
         if old is None:
             os.remove(name)
 
@@ -90,8 +87,8 @@ def any_save_can_be_interrupted():
         process = pause_while_saving(name, arguments)
         has_far_to_go = os.path.getsize(hidden_files()[0]) < len(WHOLE[name]) // 2
         interrupt(process, number)
-        assert contents(name) == old or not has_far_to_go, arguments
-        assert all(contents(output) in [old, WHOLE[output]] for output in OUTPUTS), arguments
+        assert contents_if_any(name) == old or not has_far_to_go, arguments
+        assert all(contents_if_any(output) in [old, WHOLE[output]] for output in OUTPUTS), arguments
 
 
 def a_pgm_of_labels_can_be_interrupted():
@@ -102,7 +99,7 @@ def a_pgm_of_labels_can_be_interrupted():
         process = pause_while_saving("labels", f"sea.pgm --labels {name} --label-format pgm")
         has_far_to_go = os.path.getsize(hidden_files()[0]) < len(whole) // 2
         interrupt(process, number)
-        assert contents("labels") in ([old] if has_far_to_go else [old, whole]), name
+        assert contents_if_any("labels") in ([old] if has_far_to_go else [old, whole]), name
 
 
 def a_run_can_be_interrupted_at_any_moment():
@@ -127,7 +124,7 @@ def long_work_is_cut_short():
         ((plateau, 40_000, 3000, 65535), "--slope 33", 0.5),  # finding plateaus
         ((maze, side, side), "", 1.5),  # exchanging borders
     ]:
-        process = start(f"- --labels labels --threads 1 --tile 1 {options}", stdin=subprocess.PIPE)
+        process = start(f"- --labels labels {SLOWLY} {options}", stdin=subprocess.PIPE)
         with process.stdin as pipe:
             sea_ice.write_pgm(pipe, *picture)
         time.sleep(wait)
@@ -136,8 +133,8 @@ def long_work_is_cut_short():
 
 def the_gentlest_slope_is_cut_short():
     """Each part of this landscape is worked out from far more of the picture around it."""
-    save("deep.pgm", [b"\xff\xff"], 30_000, 3000, 65535)
-    process = start("deep.pgm --slope 33 --labels labels --threads 1 --tile 2")
+    save_picture("deep.pgm", [b"\xff\xff"], 30_000, 3000, 65535)
+    process = start(f"deep.pgm --slope 33 --labels labels {SLOWLY}")
     time.sleep(0.3)
     interrupt(process, SIGINT)
 
@@ -168,7 +165,7 @@ def a_signal_that_was_ignored_still_is():
         assert process.wait() == 0 and all(contents(output) == WHOLE[output] for output in OUTPUTS)
 
 
-save("sea.pgm", sea_ice.make_patch(), 4000, 3000)
+save_picture("sea.pgm", sea_ice.make_patch(), 4000, 3000)
 assert start(EVERY_OUTPUT).wait() == 0
 WHOLE = {name: contents(name) for name in OUTPUTS}
 for name in OUTPUTS:

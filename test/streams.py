@@ -5,9 +5,12 @@ import itertools
 import os
 import socket
 import subprocess
+import sys
 import termios
 
-OUTPUTS = ["--labels", "--preview", "--landscape"]
+sys.dont_write_bytecode = True
+from helpers import OUTPUT_OPTIONS, PROGRAM, contents, files_in, save, shell
+
 PICTURE = b"P5 4 2 126\n~ ~~  ~ "
 HEADING = b"floe,pixels,area,diameter,center_x,center_y,left,top,width,height,clipped\n"
 TABLE = HEADING + b"1,1,1.0000,1.1284,0.00,0.00,0,0,1,1,1\n2,3,3.0000,1.9544,2.33,0.33,2,0,2,2,1\n"
@@ -17,28 +20,6 @@ TWO_JOBS = (2, b"", b"floes: the picture and each output need a file of their ow
 # These are for PICTURE with --water 126.
 NO_LABELS = b"P5\n4 2\n1\n" + bytes(8)
 WARNING = b"floes: no ice was found above water level 126, so try setting both --water and --crack-limit\n"
-
-
-def save(name, data):
-    with open(name, "wb") as file:
-        file.write(data)
-
-
-def contents(name):
-    with open(name, "rb") as file:
-        return file.read()
-
-
-def files_here():
-    """Returns the contents of each regular file, hidden or not."""
-    return {entry.name: contents(entry.name) for entry in os.scandir() if entry.is_file(follow_symlinks=False)}
-
-
-def shell(script):
-    """Runs a line of bash, in which `floes` is the program, and gives 124 if that hangs."""
-    command = ["bash", "-c", 'floes() { timeout 30 "$PROGRAM" "$@"; }; ' + script]
-    done = subprocess.run(command, stdin=subprocess.DEVNULL, capture_output=True)
-    return done.returncode, done.stdout, done.stderr
 
 
 def a_refusal_is_not_added_to_the_picture():
@@ -67,11 +48,11 @@ def no_stream_changes_the_picture():
     streams = ["2>> one", "2<> one.hard", "&>> one.soft", ">> one", "1<> one.hard"]
     for data, options in endings:
         save("one", data)
-        before = files_here()
+        before = files_in(".")
         for picture, stream in itertools.product(pictures, streams):
             script = f"floes {picture} {options} {stream}"
             code, printed, errors = shell(script)
-            assert files_here() == before, script
+            assert files_in(".") == before, script
             if stream.startswith(("2", "&")):
                 assert (code, printed, errors) == (2, b"", b""), script
             else:
@@ -115,7 +96,7 @@ def a_warning_that_is_lost_changes_nothing():
 
 def the_warning_damages_no_saved_file():
     """It still follows an output that's only sent to a pipe, or printed ahead of the table."""
-    for option in OUTPUTS:
+    for option in OUTPUT_OPTIONS:
         no_ice = f"floes sea.pgm --water 126 --label-format pgm {option}"
         assert shell(f"{no_ice} whole") == (0, HEADING, WARNING)
         whole = contents("whole")
@@ -147,7 +128,7 @@ def nothing_is_written_to_a_pipe_that_the_run_reads():
     os.symlink("pipe", "pipe.soft")
     named = ["pipe", "pipe.hard", "pipe.soft"]
     as_input = ["/dev/stdin", "/dev/fd/0", "/dev/fd/3 3<&0"]
-    options = [*OUTPUTS, "--label-format pgm --labels", "--labels new --landscape"]
+    options = [*OUTPUT_OPTIONS, "--label-format pgm --labels", "--labels new --landscape"]
 
     # Each kind is what the shell does first, and then the pipe's names.
     kinds = [("exec < <(cat sea.pgm);", as_input), ("exec <> pipe;", as_input + named)]
@@ -158,13 +139,13 @@ def nothing_is_written_to_a_pipe_that_the_run_reads():
         scripts += [f"{setup} floes {picture} --labels new > /dev/stdin" for picture in ["-", "/dev/stdin"]]
         scripts.append(f"{setup} floes sea.pgm --labels /dev/stdout > /dev/stdin")
 
-    before = files_here()
+    before = files_in(".")
     for script in scripts:
-        assert (shell(script), files_here()) == (TWO_JOBS, before), script
+        assert (shell(script), files_in(".")) == (TWO_JOBS, before), script
 
 
 def any_other_pipe_may_be_written():
-    for option in OUTPUTS:
+    for option in OUTPUT_OPTIONS:
         _, both, _ = shell(f"floes sea.pgm {option} /dev/stdout")
         for script, expected in [
             (f"cat sea.pgm | floes - {option} /dev/stdout | cat", both),
@@ -181,7 +162,7 @@ def any_other_pipe_may_be_written():
 
 def run_on(stream, *options):
     """Returns the exit code of a run that has that descriptor for all three streams, and closes it."""
-    command = [os.environ["PROGRAM"], "-", *options]
+    command = [PROGRAM, "-", *options]
     code = subprocess.run(command, stdin=stream, stdout=stream, stderr=stream, timeout=30).returncode
     os.close(stream)
     return code
