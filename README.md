@@ -243,4 +243,5 @@ landscape with a plain version that has no tiles (src/model.tests). Separate tes
 and no water is labeled, that each floe is connected and measured as it's labeled, that no deep crack
 is inside a floe, and that no faint one is between two. Simulations reorder the threads and fail the
 disk. test/run.py runs the built program with several thread counts and tile sizes, and on 110 million
-pixels. test/interrupts.py sends it real signals, and test/streams.py redirects its standard streams.
+pixels. test/files.py gives it links, pipes and odd names, test/streams.py redirects its standard
+streams, and test/interrupts.py sends it real signals.

@@ -1,17 +1,15 @@
 #!/usr/bin/env python3
-"""Runs the built program, $PROGRAM, on real threads and on large pictures."""
+"""Checks the answers and the speed of the built program, $PROGRAM, on real threads and large pictures."""
 import array
 import collections
 import csv
 import hashlib
-import itertools
 import os
-import subprocess
 import sys
 
 sys.dont_write_bytecode = True
 import sea_ice
-from helpers import OUTPUT_OPTIONS, PROGRAM, contents, files_in, run, save, save_picture, shell
+from helpers import contents, files_in, run, save_picture, shell
 
 PATCH = sea_ice.make_patch()
 
@@ -92,23 +90,6 @@ def a_pgm_numbers_65535_floes_and_no_more():
     assert len(sizes(run("more.pgm", "--label-format", "pgm"))) == 65536
 
 
-def a_pgm_goes_wherever_a_tiff_can():
-    save_picture("small.pgm", PATCH, 200, 200)
-    table = run("small.pgm", "--labels", "labels.pgm", "--label-format", "pgm")
-    pgm = contents("labels.pgm")
-    as_pgm = "floes small.pgm --label-format pgm --labels"
-    for script, expected in [
-        (f"ln -s sent sent.link; {as_pgm} sent.link", (0, table, pgm)),
-        (f"{as_pgm} >(cat > sent); wait $!", (0, table, pgm)),
-        (f"mkfifo sent.pipe; timeout 60 cat sent.pipe > sent & {as_pgm} sent.pipe; wait $!", (0, table, pgm)),
-        (f"{as_pgm} /dev/stdout > sent", (0, b"", pgm + table)),
-        (f"{as_pgm} sent.link --preview sent", (2, b"", pgm)),
-    ]:
-        done = shell(script)
-        assert (done.code, done.stdout, contents("sent")) == expected, script
-        os.remove("sent")
-
-
 def one_dark_pixel_makes_a_pit_as_wide_as_any_can_be():
     side, middle = 2011, 1005
     rows = [(2000).to_bytes(2, "big") * side] * side
@@ -131,146 +112,6 @@ def winding_plateau_is_split_in_the_middle():
     save_picture("winding.pgm", rows, side, side)
     length = 1001 * side + 1000
     assert sizes(run("winding.pgm")) == {1: length // 2 + 1, 2: length // 2}
-
-
-def no_output_replaces_an_earlier_one_through_a_link():
-    save_picture("small.pgm", PATCH, 20, 20)
-    os.symlink("new", "link")
-    for (first, second), (a, b) in itertools.product(
-        itertools.combinations(OUTPUT_OPTIONS, 2), itertools.permutations(["new", "link"])
-    ):
-        script = f"floes small.pgm {first} {a} {second} {b}"
-        assert shell(script).code == 2, script
-        assert contents("new")[:2] == {"--labels": b"II", "--preview": b"P6"}[first], script
-        os.remove("new")
-
-
-def outputs_never_replace_the_picture_under_another_name():
-    save_picture("named.pgm", PATCH, 20, 20)
-    picture = contents("named.pgm")
-    os.link("named.pgm", "hard")
-    os.symlink("named.pgm", "soft")
-    for option in OUTPUT_OPTIONS:
-        for name in ["hard", "soft"]:
-            command = [PROGRAM, "named.pgm", option, name]
-            assert subprocess.run(command, capture_output=True).returncode == 2
-            assert contents(name) == picture
-
-
-def labels_never_replace_a_picture_on_standard_input():
-    save_picture("small.pgm", PATCH, 20, 20)
-    picture = contents("small.pgm")
-    assert shell("floes - --labels small.pgm < small.pgm").code == 2
-    assert contents("small.pgm") == picture
-
-
-def no_file_is_given_two_jobs():
-    """Whichever two jobs they are, and under whichever names, it's refused and left as it was."""
-    save_picture("one", PATCH, 20, 20)
-    save_picture("small.pgm", PATCH, 20, 20)
-    os.link("one", "one.hard")
-    os.symlink("one", "one.soft")
-    before = contents("one")
-    pictures, outputs = ["", "- <", "- <>", "/dev/stdin <"], [*OUTPUT_OPTIONS, ">>"]
-    pairs = [*itertools.product(pictures, outputs)]
-    pairs += [(f"small.pgm {first}", second) for first, second in itertools.combinations(outputs, 2)]
-    for (first, second), name in itertools.product(pairs, ["one", "one.hard", "one.soft"]):
-        script = f"floes {first} one {second} {name}"
-        assert shell(script).code == 2, script
-        assert contents("one") == contents(name) == before, script
-
-
-def no_spelling_of_an_output_takes_another_jobs_file():
-    """The run is refused, and no file is made or changed, whether or not that one exists yet."""
-    os.makedirs("spelled/sub")
-    save_picture("small.pgm", PATCH, 20, 20)
-    save_picture("spelled/old", PATCH, 20, 20)
-    os.link("spelled/old", "spelled/old.hard")
-    os.symlink("old", "spelled/old.soft")
-    os.symlink(".", "spelled/here")
-    before = files_in("spelled")
-
-    def spellings(*names):
-        starts = ["", "./", ".//", "sub/../", "here/", '"$PWD"/']
-        return map("".join, itertools.product(starts, names, ["", "/", "//", "/./", "/.//"]))
-
-    for option, other in zip(OUTPUT_OPTIONS, ["--preview", "--labels", "--preview"]):
-        jobs = ["old", "- < old", "../small.pgm >> old", f"../small.pgm {other} old"]
-        cases = [*itertools.product(jobs, spellings("old", "old.hard", "old.soft"))]
-        cases += [(f"../small.pgm {other} new", name) for name in spellings("new")]
-        for job, name in cases:
-            script = f"floes {job} {option} {name}"
-            done = shell(f"cd spelled; {script}")
-            assert files_in("spelled") == before, script
-            assert (done.code, done.stdout) == (3 if name.endswith("/") else 2, b""), script
-
-
-def streams_get_what_files_do():
-    save_picture("sea.pgm", PATCH, 901, 603)
-    table = run("sea.pgm", "--labels", "labels.tif")
-    with open("sea.pgm", "rb") as picture, open("labels.tif", "rb") as labels:
-        expected = (labels.read() + table, b"")
-        command = [PROGRAM, "-", "--labels", "/dev/stdout"]
-        for source in [{"stdin": picture}, {"input": contents("sea.pgm")}]:
-            done = subprocess.run(command, capture_output=True, check=True, **source)
-            assert (done.stdout, done.stderr) == expected
-    assert run("sea.pgm", "--labels", "/dev/null") == table
-    assert shell("floes - --labels /dev/stdout < sea.pgm > both").code == 0
-    assert contents("both") == expected[0]
-    assert shell("floes sea.pgm --labels /dev/null > /dev/null").code == 0
-
-
-def a_picture_from_another_command_can_be_labeled():
-    save_picture("small.pgm", PATCH, 20, 20)
-    done = shell("floes <(cat small.pgm) --labels piped.tif")
-    assert (done.stdout, done.stderr) == (run("small.pgm", "--labels", "labels.tif"), b"")
-    assert contents("piped.tif") == contents("labels.tif")
-
-
-def any_kinds_of_separate_files_work_together():
-    save_picture("small.pgm", PATCH, 20, 20)
-    table = run("small.pgm", "--labels", "labels.tif", "--preview", "preview.ppm")
-    expected = [contents(name) for name in ["labels.tif", "preview.ppm"]]
-
-    # Each kind is what the shell does first, and then the argument.
-    pictures = [
-        ("", "small.pgm"),
-        ("ln -s ../small.pgm in;", "in"),
-        ("", "- < small.pgm"),
-        ("exec < <(cat small.pgm);", "-"),
-        ("", "<(cat small.pgm)"),
-        ("mkfifo in; timeout 60 cp small.pgm in &", "in"),
-    ]
-    outputs = [
-        ("", "NAME"),
-        ("echo old > NAME;", "NAME"),
-        ("ln -s NAME NAME.link;", "NAME.link"),
-        ("", ">(cat > NAME)"),
-        ("mkfifo NAME.pipe; timeout 60 cat NAME.pipe > NAME &", "NAME.pipe"),
-    ]
-
-    def named(name):
-        return [[text.replace("NAME", name) for text in kind] for kind in outputs]
-
-    for number, kinds in enumerate(itertools.product(pictures, named("a"), named("b"))):
-        setups, (picture, labels, preview) = zip(*kinds)
-        script = f"{' '.join(setups)} floes {picture} --labels {labels} --preview {preview}"
-        done = shell(f"mkdir kinds{number}; cd kinds{number}; cp ../small.pgm .; {script}")
-        assert (done.stdout, done.stderr) == (table, b""), (script, done.stderr)
-        assert [contents(f"kinds{number}/{name}") for name in "ab"] == expected, script
-
-
-def labels_replace_a_file_as_any_save_does():
-    save_picture("small.pgm", PATCH, 20, 20)
-    os.mkdir("out")
-    save("out/labels.tif", b"old" * 1000)
-    os.chmod("out/labels.tif", 0o640)
-    os.symlink("labels.tif", "out/link")
-    for name in ["out/labels.tif", "out/link"]:
-        run("small.pgm", "--labels", name)
-        status = os.stat("out/labels.tif")
-        assert (status.st_mode & 0o777, status.st_size) == (0o640, 256 + 4 * 20 * 20)
-        assert sorted(os.listdir("out")) == ["labels.tif", "link"] and os.path.islink("out/link")
 
 
 def tiles_hold_the_most_pieces_that_they_can():
@@ -322,18 +163,8 @@ a_pgm_has_the_tiffs_labels(PATCH, 1101, 703, 2)
 a_pgm_has_the_tiffs_labels(PATCH, 1101, 703, 2, "--slope", 6, "--water", 100)
 a_pgm_has_the_tiffs_labels(sea_ice.make_patch("16-bit"), 401, 303, 1, white=65535)
 a_pgm_numbers_65535_floes_and_no_more()
-a_pgm_goes_wherever_a_tiff_can()
 one_dark_pixel_makes_a_pit_as_wide_as_any_can_be()
 winding_plateau_is_split_in_the_middle()
-no_output_replaces_an_earlier_one_through_a_link()
-outputs_never_replace_the_picture_under_another_name()
-labels_never_replace_a_picture_on_standard_input()
-no_file_is_given_two_jobs()
-no_spelling_of_an_output_takes_another_jobs_file()
-streams_get_what_files_do()
-a_picture_from_another_command_can_be_labeled()
-any_kinds_of_separate_files_work_together()
-labels_replace_a_file_as_any_save_does()
 tiles_hold_the_most_pieces_that_they_can()
 floes_in_a_long_sheet_of_gray_ice_are_quick()
 tiny_tiles_are_quick_on_large_flat_floes()

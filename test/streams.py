@@ -9,7 +9,8 @@ import sys
 import termios
 
 sys.dont_write_bytecode = True
-from helpers import OUTPUT_OPTIONS, PROGRAM, contents, files_in, save, shell
+import sea_ice
+from helpers import OUTPUT_OPTIONS, PROGRAM, contents, files_in, run, save, save_picture, shell
 
 PICTURE = b"P5 4 2 126\n~ ~~  ~ "
 HEADING = b"floe,pixels,area,diameter,center_x,center_y,left,top,width,height,clipped\n"
@@ -191,6 +192,21 @@ def a_terminal_may_be_every_stream(expected, *options):
     assert (code, answer) == (0, expected), options
 
 
+def streams_get_what_files_do():
+    save_picture("ice.pgm", sea_ice.make_patch(), 901, 603)
+    table = run("ice.pgm", "--labels", "labels.tif")
+    with open("ice.pgm", "rb") as picture, open("labels.tif", "rb") as labels:
+        expected = (labels.read() + table, b"")
+        command = [PROGRAM, "-", "--labels", "/dev/stdout"]
+        for source in [{"stdin": picture}, {"input": contents("ice.pgm")}]:
+            done = subprocess.run(command, capture_output=True, check=True, **source)
+            assert (done.stdout, done.stderr) == expected
+    assert run("ice.pgm", "--labels", "/dev/null") == table
+    assert shell("floes - --labels /dev/stdout < ice.pgm > both").code == 0
+    assert contents("both") == expected[0]
+    assert shell("floes ice.pgm --labels /dev/null > /dev/null").code == 0
+
+
 save("sea.pgm", PICTURE)
 a_refusal_is_not_added_to_the_picture()
 no_stream_changes_the_picture()
@@ -206,3 +222,4 @@ a_socket_may_be_every_stream(TABLE)
 a_socket_may_be_every_stream(LABELS + TABLE, "--label-format", "pgm", "--labels", "/dev/stdout")
 a_terminal_may_be_every_stream(TABLE)
 a_terminal_may_be_every_stream(LABELS + TABLE, "--label-format", "pgm", "--labels", "/dev/stdin")
+streams_get_what_files_do()
