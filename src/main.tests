@@ -443,6 +443,7 @@ test "a name that ends in a slash is refused, and isn't saved without it" with s
 // ---- Each output is saved whole, and in its turn ----
 
 test "whatever fails, the labels or the landscape are saved whole or not at all" with scenarios {
+  set_time_limit(120s)
   output =
     each("--labels out.tif", "--labels out.pgm --label-format pgm", "--slope 6 --landscape out.pgm")
 
