@@ -167,7 +167,7 @@ and a *region* is a floe, or a part of one that hasn't been joined to the rest y
   file's own pixels.
 - Proved: no file can crash the code that opens it or reads a window, unless memory runs out.
 - Proved: each tile lies in the picture, and is in exactly one batch, whose window has all of it.
-- Proved (src/main.stet): the tile size that's chosen is the least, from `--tile` up, that makes at most
+- Proved (src/tiles.stet): the tile size that's chosen is the least, from `--tile` up, that makes at most
   100,000 tiles, but never more than 252. That the run uses it is only tested.
 - Only tested: the reason that's given for a refusal, that a bad header is refused without reading the
   rest, that all of a pipe's bytes are checked, and that each pixel is in exactly one tile.

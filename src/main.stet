@@ -12,9 +12,8 @@ import ./pictures { Header }
 import ./rasters
 import ./sizes
 import ./sources { Source }
-import ./tiles
+import ./tiles { WantedSize }
 
-type TileSize = Int where 1 <= it <= 32_768
 type Threads = Int where it >= 1
 type PixelSize = F64 where 1e-9 <= it < 1e100, "must be at least 0.000000001 and below 1e100"
 type LabelFormat = tiff | pgm
@@ -31,7 +30,7 @@ data Options {
   crack_limit: u16?,
   slope: Slope?,                // cut narrow necks, by letting ice rise at most this much a pixel
   pixel_size: PixelSize = 1.0,  // the length of a pixel's side, for areas and diameters
-  tile: TileSize = 252,         // a tile's side in pixels, raised if that makes too many tiles
+  tile: WantedSize = 252,       // a tile's side in pixels, raised if that makes too many tiles
   threads: Threads?,            // the most threads to use (default: one for each core)
 }
 
@@ -39,22 +38,9 @@ Options is cli.Cli { picture as "PICTURE", label_format as "--label-format" }
 
 type SlopeTooGentle { gentlest: Slope }
 
-spec fn has_too_many_tiles(header: Header, tile_size: Int) -> Bool {
-  header.width.ceil_div(tile_size) * header.height.ceil_div(tile_size) > 100_000
-}
-
 fn settings_for(options: Options, header: Header) -> Settings {
-  // Only the largest tiles can be too many.
   claim if succeeds {
-    result.tile_size == 252 or not has_too_many_tiles(header, result.tile_size)
-  }
-
-  // They're no smaller than was asked for, and no larger than that takes.
-  claim if succeeds {
-    result.tile_size >= min(options.tile, 252)
-      and every size in min(options.tile, 252)..result.tile_size {
-        has_too_many_tiles(header, size)
-      }
+    result.tile_size == tiles.size_for(header.width, header.height, options.tile)
   }
 
   water = options.water else header.white / 2
@@ -69,7 +55,7 @@ fn settings_for(options: Options, header: Header) -> Settings {
     water,
     // A crack is at least 1 deep, so limits of 0 and 1 both merge nothing.
     crack_limit: max(options.crack_limit else default_limit, 1),
-    tile_size: tiles.size_for(header.width, header.height, min(options.tile, tiles.max_tile_size)),
+    tile_size: tiles.size_for(header.width, header.height, options.tile),
     slope: options.slope,
   }
 }

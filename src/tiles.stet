@@ -39,9 +39,23 @@ pub fn Grid.tile_count(self) -> Int { @columns() * @rows() }
 // Each tile takes time and memory, however few pixels it has.
 const max_tile_count = 100_000
 
+// What a user may ask for, which can be more than a tile can hold.
+pub type WantedSize = Int where 1 <= it <= 32_768
+
+spec fn has_too_many_tiles(width: Length, height: Length, tile_size: Int) -> Bool {
+  width.ceil_div(tile_size) * height.ceil_div(tile_size) > 100_000
+}
+
 // Returns the least size, from `wanted` up, that doesn't make too many tiles, or else the largest.
-pub fn size_for(width: Length, height: Length, wanted: TileSize) -> TileSize {
-  for tile_size in wanted..max_tile_size {
+pub fn size_for(width: Length, height: Length, wanted: WantedSize) -> TileSize {
+  // Only the largest tiles can be too many.
+  claim result == 252 or not has_too_many_tiles(width, height, result)
+
+  // They're no smaller than was asked for, and no larger than that takes.
+  claim result >= min(wanted, 252)
+    and every size in min(wanted, 252)..result { has_too_many_tiles(width, height, size) }
+
+  for tile_size in min(wanted, max_tile_size)..max_tile_size {
     grid = Grid { width, height, tile_size }
     if grid.tile_count() <= max_tile_count { return tile_size }
   }

@@ -26,4 +26,5 @@ test "tiles grow until there are at most 100,000, or they're the largest" {
   expect size_for(100_000, 1, 1) == 1 and size_for(1, 100_001, 1) == 2
   expect size_for(25_100_000, 1, 1) == 251 and size_for(25_100_001, 1, 1) == 252
   expect size_for(0xffff_ffff, 1, 1) == 252
+  expect size_for(1, 1, 253) == 252 and size_for(1, 1, 32_768) == 252
 }
