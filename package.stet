@@ -5,4 +5,4 @@ limits src/main.stet
   may read $1, /dev/stdin, /dev/stdout, /dev/stderr
   may edit $--labels, $--preview, $--landscape
   only src/main, src/drafts may use files except files.read
-  only src/main, src/drafts, src/sources may use files.read
+  only src/main, src/clashes, src/drafts, src/sources may use files.read

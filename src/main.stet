@@ -3,62 +3,16 @@ import cli
 import cores
 import io
 import ./bands { Painter }
+import ./clashes
 import ./drafts { Draft }
 import ./floes { Floes, Settings }
 import ./interrupts
 import ./landscapes
-import ./lowering { Slope }
-import ./pictures { Header }
+import ./options { LabelFormat, Options, PixelSize, SlopeTooGentle }
+import ./pictures
 import ./rasters
 import ./sizes
 import ./sources { Source }
-import ./tiles { WantedSize }
-
-type Threads = Int where it >= 1
-type PixelSize = F64 where 1e-9 <= it < 1e100, "must be at least 0.000000001 and below 1e100"
-type LabelFormat = tiff | pgm
-
-// Divides a picture of sea ice into floes, and prints a table of their sizes.
-data Options {
-  picture: cli.FileOrDash,            // a binary PGM file, or - for standard input
-  labels: cli.File?,                  // save each pixel's floe number here
-  label_format: LabelFormat = :tiff,  // save --labels as a 32-bit TIFF, or as a PGM
-  preview: cli.File?,                 // save the floes in color here, as a PPM
-  landscape: cli.File?,               // save the picture here as --slope lowers it, as a PGM
-  water: u16?,                        // the brightest level that's water (default: half of white)
-  // merge across cracks less deep than this (default: white / 8, or 3 * slope if less)
-  crack_limit: u16?,
-  slope: Slope?,                // cut narrow necks, by letting ice rise at most this much a pixel
-  pixel_size: PixelSize = 1.0,  // the length of a pixel's side, for areas and diameters
-  tile: WantedSize = 252,       // a tile's side in pixels, raised if that makes too many tiles
-  threads: Threads?,            // the most threads to use (default: one for each core)
-}
-
-Options is cli.Cli { picture as "PICTURE", label_format as "--label-format" }
-
-type SlopeTooGentle { gentlest: Slope }
-
-fn settings_for(options: Options, header: Header) -> Settings {
-  claim if succeeds {
-    result.tile_size == tiles.size_for(header.width, header.height, options.tile)
-  }
-
-  water = options.water else header.white / 2
-  var default_limit: Int = header.white / 8
-  if options.slope is some(slope) {
-    gentlest = lowering.gentlest_slope(header.white, water)
-    if slope < gentlest { fail SlopeTooGentle { gentlest } }
-    default_limit = min(default_limit, 3 * slope)
-  }
-
-  Settings {
-    water,
-    // A crack is at least 1 deep, so limits of 0 and 1 both merge nothing.
-    crack_limit: max(options.crack_limit else default_limit, 1),
-    tile_size: tiles.size_for(header.width, header.height, options.tile),
-    slope: options.slope,
-  }
-}
 
 data LabelFile { painter: Painter, written: Size = 0 }
 
@@ -128,71 +82,12 @@ fn save_or_send(path: Path, fill: fn(fn([u8]) fails io.Error) fails io.Error) {
   })))
 }
 
-// The user named one file for two jobs.
-type SameFile {}
-
-fn refuse_same_file(first: Path?, second: Path?) {
-  (some(earlier), some(file)) = (first, second) else return
-
-  // Full paths are compared only for files that don't exist yet, since a pipe may not have one.
-  is_same = match (io.stat(file), io.stat(earlier)) {
-    (some(a), some(b)) => a.is_same_file(b)
-    (none, none) => io.is_within(file, earlier)
-    else => false
-  }
-
-  if is_same { fail SameFile {} }
-}
-
-// Returns the path of a standard stream if it's redirected to a file. A terminal or a socket may
-// well be both input and output.
-fn redirected(stream: Path) -> Path? {
-  if io.stat(stream)?.kind == :file { stream } else { none }
-}
-
-fn piped(stream: Path) -> Path? {
-  if io.stat(stream)?.kind == :pipe { stream } else { none }
-}
-
 // Whether a message would land in this ordinary file. It's false for one that can't be looked at,
 // which is left for the code that reads or writes it to report.
 fn receives_messages(path: Path) -> Bool {
-  (redirected("/dev/stderr") is some(errors) and io.is_same_file(errors, path)) catch _ { false }
-}
-
-// A name that ends in a slash can only be a folder's. Some calls on files drop the slash and others
-// don't, so the file that's compared with the others might not be the one that's saved.
-fn refuse_folder_name(output: Path?) {
-  if output is some(path) and path.display().ends_with("/") { fail io.error(path, :invalid) }
-}
-
-fn picture_file(options: Options) -> Path { options.picture.path() else "/dev/stdin" }
-
-fn outputs_of(options: Options) -> [Path?; 3] {
-  [options.labels?.path(), options.preview?.path(), options.landscape?.path()]
-}
-
-fn refuse_overwrites(options: Options) {
-  outputs = outputs_of(options)
-  for output in outputs { refuse_folder_name(output) }
-
-  input = if options.picture.path() is none { redirected("/dev/stdin") } else { none }
-  table = redirected("/dev/stdout")
-  for output in outputs[..] + [table] {
-    refuse_same_file(options.picture.path(), output)
-    refuse_same_file(input, output)
-  }
-
-  // What's written to a pipe that this run should read reaches nobody, and blocks once that's full.
-  for output in outputs { refuse_same_file(piped("/dev/stdin"), output) }
-  refuse_same_file(picture_file(options), piped("/dev/stdout"))
-
-  for i, output in outputs {
-    for earlier in outputs[..i] { refuse_same_file(earlier, output) }
-
-    // These are printed ahead of the table, and so don't replace its file.
-    is_printed = output?.display() is some("/dev/stdout" | "/dev/fd/1")
-    if not is_printed { refuse_same_file(table, output) }
+  (clashes.stream_if("/dev/stderr", [:file]) is some(errors)
+      and io.is_same_file(errors, path)) catch _ {
+    false
   }
 }
 
@@ -211,28 +106,27 @@ fn warn_of_no_ice(options: Options, water: u16) {
     return
   }
 
-  would_damage_output =
-    outputs_of(options).any(output => output is some(path) and receives_messages(path))
+  would_damage_output = options.output_files().any(path => receives_messages(path))
   if not would_damage_output { io.print_error(warning) }
 }
 
 fn run(options: Options) {
   // Nothing is saved before the files are known to differ, and nothing but the outputs is written.
   claim before find_and_save_labels(_, _, _, _, path) {
-    path == options.labels?.path() and refuse_overwrites returned _
+    path == options.labels?.path() and clashes.check returned _
   }
 
   claim before save_preview(_, path) {
     path == options.preview?.path()
-      and refuse_overwrites returned _
-      and after find_and_save_labels returned _ { refuse_overwrites returned _ }
+      and clashes.check returned _
+      and after find_and_save_labels returned _ { clashes.check returned _ }
   }
 
   claim before save_landscape(_, _, path) {
     path == options.landscape?.path()
-      and refuse_overwrites returned _
-      and after find_and_save_labels returned _ { refuse_overwrites returned _ }
-      and after save_preview returned _ { refuse_overwrites returned _ }
+      and clashes.check returned _
+      and after find_and_save_labels returned _ { clashes.check returned _ }
+      and after save_preview returned _ { clashes.check returned _ }
   }
 
   claim never uses files except [files.read, find_and_save_labels, save_preview, save_landscape]
@@ -243,10 +137,10 @@ fn run(options: Options) {
   claim if succeeds { print_table returned _ }
   claim never uses Log except [warn_of_no_ice, drafts.save]  // That logs only as it fails.
 
-  refuse_overwrites(options)
+  clashes.check(options)
   if options.threads is some(threads) { cores.at_most(threads) }
   source = sources.open(options.picture.path())
-  settings = settings_for(options, source.header)
+  settings = options.settings_for(source.header)
   keeps_bands = options.preview is not none
   found = if options.labels is some(file) {
     find_and_save_labels(source, settings, keeps_bands, options.label_format, file.path())
@@ -255,12 +149,12 @@ fn run(options: Options) {
   }
 
   if options.preview is some(file) {
-    refuse_overwrites(options)  // A link that led nowhere before may now lead to the labels.
+    clashes.check(options)  // A link that led nowhere before may now lead to the labels.
     save_preview(found, file.path())
   }
 
   if options.landscape is some(file) {
-    refuse_overwrites(options)
+    clashes.check(options)
     save_landscape(source, settings, file.path())
   }
 
@@ -272,7 +166,8 @@ fn run_and_report(options: Options) -> u8 {
   run(options) catch e {
     return match e {
       pictures.Damage(damage) => io.report(1, "floes: can't use the picture: {damage.message}")
-      SameFile(_) => io.report(2, "floes: the picture and each output need a file of their own")
+      clashes.SameFile(_) =>
+        io.report(2, "floes: the picture and each output need a file of their own")
       SlopeTooGentle(slope) => io.report(
         2,
         "floes: --slope must be at least {slope.gentlest} for this white and water level",
@@ -290,13 +185,13 @@ fn run_and_report(options: Options) -> u8 {
 
 fn main() -> u8 {
   // Once the command line is understood, nothing is printed or saved if messages go to the picture.
-  claim before run_and_report(given) { last receives_messages(picture_file(given)) returned false }
+  claim before run_and_report(given) { last receives_messages(given.picture_file()) returned false }
   claim never uses Log except [cli.report, run_and_report]
   claim never uses Stdout except [cli.read, cli.report, run_and_report]
   claim never uses files except [files.read, run_and_report]
   claim before cli.report(_) { cli.read<Options> failed _ }
 
   options = cli.read<Options>("floes") catch e { return cli.report(e) }
-  if receives_messages(picture_file(options)) { return 2 }  // Even saying why would damage it.
+  if receives_messages(options.picture_file()) { return 2 }  // Even saying why would damage it.
   run_and_report(options)
 }
