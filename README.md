@@ -225,7 +225,7 @@ With `--slope`, the pixels and cracks in what follows are the landscape's.
 - Only tested: that each floe's parts are added up under its own label, how `area`, `diameter`, the center,
   `width`, `height` and `clipped` are worked out from the totals, and how the table is printed.
 
-**Saving** (src/main.stet)
+**Saving** (src/main.stet, src/clashes.stet, src/outputs.stet)
 - Proved: once the command line is understood, nothing is printed or saved until the check that standard
   error isn't the picture has passed.
 - Proved: nothing is saved until the check that the named files differ has passed.

@@ -4,5 +4,5 @@ stet 55 sha384:26ddffcae810c9e652173bd82c143449b901fbec22662ef3d37be99e9c436ea6b
 limits src/main.stet
   may read $1, /dev/stdin, /dev/stdout, /dev/stderr
   may edit $--labels, $--preview, $--landscape
-  only src/main, src/drafts may use files except files.read
-  only src/main, src/clashes, src/drafts, src/sources may use files.read
+  only src/outputs, src/drafts may use files except files.read
+  only src/clashes, src/messages, src/outputs, src/drafts, src/sources may use files.read

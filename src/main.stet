@@ -2,113 +2,15 @@
 import cli
 import cores
 import io
-import ./bands { Painter }
 import ./clashes
-import ./drafts { Draft }
-import ./floes { Floes, Settings }
-import ./interrupts
-import ./landscapes
-import ./options { LabelFormat, Options, PixelSize, SlopeTooGentle }
+import ./drafts
+import ./floes
+import ./messages { warn_of_no_ice }
+import ./options { Options, SlopeTooGentle }
+import ./outputs { find_and_save_labels, print_table, save_landscape, save_preview }
 import ./pictures
 import ./rasters
-import ./sizes
-import ./sources { Source }
-
-data LabelFile { painter: Painter, written: Size = 0 }
-
-// Writes each band while the ones below it are being divided, which keeps the disk busy throughout.
-fn stream_labels(source: Source, settings: Settings, keeps_bands: Bool, draft: Draft) -> Floes {
-  start = LabelFile { painter: rasters.label_painter(source.header.width, source.header.height) }
-  (found, end) = take floes.separate_into(
-    source,
-    settings,
-    keeps_bands,
-    start,
-    (edit file, band) => {
-      file.painter.paint(band, bytes => {
-        draft.write_at(file.written, bytes)
-        file.written += bytes.size
-      })
-    },
-  )
-
-  draft.write_at(end.written, end.painter.rest())
-  found
-}
-
-fn find_and_save_labels(
-  source: Source,
-  settings: Settings,
-  keeps_bands: Bool,
-  format: LabelFormat,
-  path: Path,
-) -> Floes {
-  // A PGM's header and depth depend on how many floes there are, so it can't be begun any sooner.
-  if format == :pgm {
-    found = floes.separate(source, settings, keeps_bands: true)
-    white = rasters.pgm_white(found.census.size)
-    save_or_send(path, add => rasters.write_pgm_labels(found, white, add))
-    return found
-  }
-
-  size = rasters.label_file_size(source.header.width, source.header.height)
-  streamed = interrupts.catch_during(trap => {
-    drafts.save(path, size, trap, draft => stream_labels(source, settings, keeps_bands, draft))
-  })
-
-  if take streamed is some(found) { return found }
-
-  // This handles every other kind of path, or says what's wrong with it.
-  found = floes.separate(source, settings, keeps_bands: true)
-  save_or_send(path, add => rasters.write_labels(found, add))
-  found
-}
-
-fn save_preview(found: Floes, path: Path) {
-  save_or_send(path, add => rasters.write_preview(found, add))
-}
-
-fn save_landscape(source: Source, settings: Settings, path: Path) {
-  save_or_send(path, add => landscapes.write(source, settings.water, settings.slope, add))
-}
-
-// Saves a file by way of a hidden one, or else writes straight to a pipe or a device.
-fn save_or_send(path: Path, fill: fn(fn([u8]) fails io.Error) fails io.Error) {
-  if io.stat(path) is some(stat) and stat.kind != :file { return io.save_or_print(path, fill) }
-
-  interrupts.catch_during(trap => io.save_or_print(path, add => fill(bytes => {
-    trap.poll()
-    add(bytes)
-  })))
-}
-
-// Whether a message would land in this ordinary file. It's false for one that can't be looked at,
-// which is left for the code that reads or writes it to report.
-fn receives_messages(path: Path) -> Bool {
-  (clashes.stream_if("/dev/stderr", [:file]) is some(errors)
-      and io.is_same_file(errors, path)) catch _ {
-    false
-  }
-}
-
-fn print_table(found: Floes, pixel_size: PixelSize) {
-  io.with_stdout(add => sizes.write_table(found, pixel_size, add))
-}
-
-// A picture that uses little of its declared range looks just like open water.
-fn warn_of_no_ice(options: Options, water: u16) {
-  warning = "floes: no ice was found above water level {water}, "
-    + "so try setting both --water and --crack-limit"
-
-  if receives_messages("/dev/stdout") {
-    // After `> file 2> file`, standard error is still at the start, and would overwrite the table.
-    io.write_stdout("{warning}\n") catch _ {}
-    return
-  }
-
-  would_damage_output = options.output_files().any(path => receives_messages(path))
-  if not would_damage_output { io.print_error(warning) }
-}
+import ./sources
 
 fn run(options: Options) {
   // Nothing is saved before the files are known to differ, and nothing but the outputs is written.
@@ -185,13 +87,13 @@ fn run_and_report(options: Options) -> u8 {
 
 fn main() -> u8 {
   // Once the command line is understood, nothing is printed or saved if messages go to the picture.
-  claim before run_and_report(given) { last receives_messages(given.picture_file()) returned false }
+  claim before run_and_report(given) { last messages.land_in(given.picture_file()) returned false }
   claim never uses Log except [cli.report, run_and_report]
   claim never uses Stdout except [cli.read, cli.report, run_and_report]
   claim never uses files except [files.read, run_and_report]
   claim before cli.report(_) { cli.read<Options> failed _ }
 
   options = cli.read<Options>("floes") catch e { return cli.report(e) }
-  if receives_messages(options.picture_file()) { return 2 }  // Even saying why would damage it.
+  if messages.land_in(options.picture_file()) { return 2 }  // Even saying why would damage it.
   run_and_report(options)
 }
