@@ -70,7 +70,7 @@ fn write_in_tiles(
   add: fn([u8]) fails io.Error,
 ) {
   Header { width, height, white, .. } = source.header
-  add("P5\n{width} {height}\n{white}\n")
+  add(pictures.header_text(width, height, white))
 
   jobs = batches.cut(Grid { width, height, tile_size }, 0)
   var band = List<Patch>()

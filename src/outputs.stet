@@ -32,7 +32,7 @@ fn find_and_save_pgm(source: Source, settings: Settings, path: Path) -> Floes {
 }
 
 fn find_and_save_tiff(source: Source, settings: Settings, keeps_bands: Bool, path: Path) -> Floes {
-  size = rasters.label_file_size(source.header.width, source.header.height)
+  size = rasters.tiff_size(source.header.width, source.header.height)
   streamed = interrupts.catch_during(trap => {
     drafts.save(path, size, trap, draft => stream_tiff(source, settings, keeps_bands, draft))
   })
@@ -41,7 +41,7 @@ fn find_and_save_tiff(source: Source, settings: Settings, keeps_bands: Bool, pat
 
   // This handles every other kind of path, or says what's wrong with it.
   found = floes.separate(source, settings, keeps_bands: true)
-  save_or_send(path, add => rasters.write_labels(found, add))
+  save_or_send(path, add => rasters.write_tiff_labels(found, add))
   found
 }
 
@@ -49,7 +49,7 @@ data TiffFile { painter: Painter, written: Size = 0 }
 
 // Writes each band while the ones below it are being divided, which keeps the disk busy throughout.
 fn stream_tiff(source: Source, settings: Settings, keeps_bands: Bool, draft: Draft) -> Floes {
-  start = TiffFile { painter: rasters.label_painter(source.header.width, source.header.height) }
+  start = TiffFile { painter: rasters.tiff_painter(source.header.width, source.header.height) }
   (found, end) = take floes.separate_into(
     source,
     settings,

@@ -109,6 +109,11 @@ pub fn parse_header(file: [u8]) -> Header fails Damage {
   Header { width, height, white, size: last + 1 }
 }
 
+// What a PGM file that this program writes has before its pixels.
+pub fn header_text(width: Length, height: Length, white: u16) -> Text {
+  "P5\n{width} {height}\n{white}\n"
+}
+
 pub spec fn Header.declared(self) -> pgm.Declared {
   pgm.Declared { width: @width, height: @height, white: @white, size: @size }
 }

@@ -1,24 +1,36 @@
 // The labeled picture: as a TIFF with an unsigned 32-bit label for each pixel, as a PGM with 8 or
 // 16 bits, and in color as a PPM.
 import io
-import ./bands { Painter }
+import ./bands { Band, Painter }
 import ./floes { Floes }
 import ./pgm { sample_at }
 import ./pictures { Length, max_pixels }
 
-pub fn label_file_size(width: Length, height: Length) -> Size {
-  tiff_header_size + 4 * width * height
+// What a region is painted with, which takes four bytes either way.
+type Ink = labels | colors
+
+// Paints the whole picture, from the bands that were kept.
+fn paint(found: Floes, take start: Painter, ink: Ink, add: fn([u8]) fails io.Error) {
+  var painter = start
+  for band in found.bands {
+    match ink {
+      :labels => painter.paint(band, add)
+      :colors => painter.paint(colored(band), add)
+    }
+  }
+
+  add(painter.rest())
 }
 
+pub fn tiff_size(width: Length, height: Length) -> Size { tiff_header_size + 4 * width * height }
+
 // Returns a painter that makes a TIFF of the bands that it's given.
-pub fn label_painter(width: Length, height: Length) -> Painter {
+pub fn tiff_painter(width: Length, height: Length) -> Painter {
   Painter.new(tiff_header(width, height))
 }
 
-pub fn write_labels(found: Floes, add: fn([u8]) fails io.Error) {
-  var painter = label_painter(found.grid.width, found.grid.height)
-  for band in found.bands { painter.paint(band, add) }
-  add(painter.rest())
+pub fn write_tiff_labels(found: Floes, add: fn([u8]) fails io.Error) {
+  paint(found, tiff_painter(found.grid.width, found.grid.height), :labels, add)
 }
 
 // There are more floes than a PGM has grays.
@@ -37,13 +49,8 @@ pub fn pgm_white(floe_count: Size) -> u16 {
 pub fn write_pgm_labels(found: Floes, white: u16, add: fn([u8]) fails io.Error) {
   require found.census.size <= white
 
-  add("P5\n{found.grid.width} {found.grid.height}\n{white}\n")
-  var painter = Painter.new([])
-  for band in found.bands {
-    painter.paint(band, pixels => add(pgm_samples(pixels, white)))
-  }
-
-  add(pgm_samples(painter.rest(), white))
+  add(pictures.header_text(found.grid.width, found.grid.height, white))
+  paint(found, Painter.new([]), :labels, pixels => add(pgm_samples(pixels, white)))
 }
 
 // Narrows the painter's four bytes for each pixel to one or two.
@@ -64,20 +71,19 @@ fn pgm_samples(pixels: [u8], white: u16) -> List<u8> {
   samples
 }
 
-// Each region is painted with its color and a spare byte, which is then dropped.
 pub fn write_preview(found: Floes, add: fn([u8]) fails io.Error) {
   add("P6\n{found.grid.width} {found.grid.height}\n255\n")
-  var painter = Painter.new([])
-  for band in found.bands {
-    var colored = copy band
-    for edit tile in colored.tiles {
-      for edit label in tile.labels { label = u32(color(label).load_le64_padded()) }
-    }
+  paint(found, Painter.new([]), :colors, pixels => add(without_spare_bytes(pixels)))
+}
 
-    painter.paint(colored, pixels => add(without_spare_bytes(pixels)))
+// Replaces each label with its color and a spare byte.
+fn colored(band: Band) -> Band {
+  var recolored = copy band
+  for edit tile in recolored.tiles {
+    for edit label in tile.labels { label = u32(color(label).load_le64_padded()) }
   }
 
-  add(without_spare_bytes(painter.rest()))
+  recolored
 }
 
 fn without_spare_bytes(pixels: [u8]) -> List<u8> {

@@ -38,7 +38,7 @@ fn number_at(file: [u8], at: Int, size: Int) -> Int { Int(file[at..at + size].lo
 
 test "the TIFF has each pixel's label" {
   var file = List<u8>()
-  write_labels(separated(["9.9", "9.."]), bytes => file.extend(bytes))
+  write_tiff_labels(separated(["9.9", "9.."]), bytes => file.extend(bytes))
   fields = fields_of(file)
   expect [256, 257, 258, 259, 277, 278, 279, 339].map(tag => fields[tag])
     == [3, 2, 32, 1, 1, 2, 24, 1]
