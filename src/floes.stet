@@ -6,8 +6,7 @@ import ./bands { Band }
 import ./batches { Batch }
 import ./censuses { Census }
 import ./interrupts
-import ./landscapes
-import ./lowering { Slope }
+import ./landscapes { Landscape }
 import ./merging { Limit }
 import ./parts { Part, Workspace }
 import ./plateaus
@@ -18,7 +17,7 @@ import ./slopes { Shortcut }
 import ./sources { Source }
 import ./tiles { Grid, TileSize }
 
-pub data Settings { water: u16, crack_limit: Limit, tile_size: TileSize, slope: Slope? = none }
+pub data Settings { crack_limit: Limit, tile_size: TileSize }
 
 // Labels count from 1, in the reading order of each floe's first pixel. Water's label is 0. `bands`
 // is empty if they weren't kept.
@@ -37,14 +36,14 @@ fn SpareDesks.borrow(edit self) -> Desk? { @desks.pop() }
 fn SpareDesks.give_back(edit self, take desk: Desk) { @desks.push(desk) }
 
 // Keeps the whole labeled picture if `keeps_bands` is true.
-pub fn separate(source: Source, settings: Settings, keeps_bands: Bool) -> Floes {
-  separate_into(source, settings, keeps_bands, (), (_, _) => {}).0
+pub fn separate(landscape: Landscape, settings: Settings, keeps_bands: Bool) -> Floes {
+  separate_into(landscape, settings, keeps_bands, (), (_, _) => {}).0
 }
 
 // Also calls `write` with each band in order, as soon as its labels are certain. That may be on any
 // thread, so what it writes to is passed along as `output`, and returned at the end.
 pub inline fn separate_into<T: Owned>(
-  source: Source,
+  landscape: Landscape,
   settings: Settings,
   keeps_bands: Bool,
   take output: T,
@@ -52,12 +51,8 @@ pub inline fn separate_into<T: Owned>(
 ) -> (Floes, T) {
   claim if succeeds { Source.check_unchanged returned _ }
 
-  grid = Grid {
-    width: source.header.width,
-    height: source.header.height,
-    tile_size: settings.tile_size,
-  }
-
+  header = landscape.source.header
+  grid = Grid { width: header.width, height: header.height, tile_size: settings.tile_size }
   jobs = batches.cut(grid, probes.reach)
   pace = max_catch_up * F64(grid.rows()) / F64(jobs.size)
   with Surveying = Relay.new(Survey.new(grid, settings.crack_limit)), Desks = SpareDesks {} {
@@ -73,7 +68,7 @@ pub inline fn separate_into<T: Owned>(
         batch => {
           interrupts.check()
           if Surveying.is_stalled() { return List<Band>() }
-          survey(batch, divide(source, settings, grid, batch, shortcuts))
+          survey(batch, divide(landscape, settings.crack_limit, grid, batch, shortcuts))
         },
         (edit so_far, take finished) => {
           for band in take finished { so_far.waiting.push_back(band) }
@@ -83,10 +78,10 @@ pub inline fn separate_into<T: Owned>(
       )
 
       if not Surveying.is_stalled() { break }
-      shortcuts = measure_plateaus(source, settings, grid, jobs)
+      shortcuts = measure_plateaus(landscape, grid, jobs)
     }
 
-    source.check_unchanged()
+    landscape.source.check_unchanged()
     while outbox.send_next(write) {}
     (Floes { grid, census: Surveying.take_census(), bands: take outbox.kept }, take outbox.output)
   }
@@ -128,28 +123,16 @@ fn survey(batch: Batch, take found: List<Part>?) -> List<Band> {
 }
 
 // Returns each tile's shortcuts.
-fn measure_plateaus(
-  source: Source,
-  settings: Settings,
-  grid: Grid,
-  jobs: [Batch],
-) -> List<List<Shortcut>> {
+fn measure_plateaus(landscape: Landscape, grid: Grid, jobs: [Batch]) -> List<List<Shortcut>> {
   found = cores.map(jobs, batch => {
     interrupts.check()
     var planes = Box.of(plateaus.Planes {}), scratch = landscapes.Scratch {}
-    landscapes.with_window(
-      source,
-      settings.water,
-      settings.slope,
-      batch.window,
-      edit scratch,
-      window => {
-        List.filled_by(batch.tile_count, i => {
-          tile = window.locate(grid.tile(batch.first_tile + i))
-          plateaus.find(window.picture, tile, settings.water, edit planes)
-        })
-      },
-    )
+    landscape.with_window(batch.window, edit scratch, window => {
+      List.filled_by(batch.tile_count, i => {
+        tile = window.locate(grid.tile(batch.first_tile + i))
+        plateaus.find(window.picture, tile, landscape.water, edit planes)
+      })
+    })
   })
 
   var all = List<plateaus.Plateaus>()
@@ -158,30 +141,22 @@ fn measure_plateaus(
 }
 
 fn divide(
-  source: Source,
-  settings: Settings,
+  landscape: Landscape,
+  crack_limit: Limit,
   grid: Grid,
   batch: Batch,
   shortcuts: List<List<Shortcut>>?,
 ) -> List<Part>? {
   var desk = Desks.borrow() else Desk { workspace: Workspace.new(), scratch: landscapes.Scratch {} }
   var found = List<Part>()
-  landscapes.with_window(
-    source,
-    settings.water,
-    settings.slope,
-    batch.window,
-    edit desk.scratch,
-    window => {
-      for number in batch.first_tile..batch.first_tile + batch.tile_count {
-        known: [Shortcut]? = if shortcuts is some(all) { all[number][..] } else { none }
-        tile = grid.tile(number)
-        part = desk.workspace.divide(window, tile, settings.water, settings.crack_limit, known)
-          else break
-        found.push(part)
-      }
-    },
-  )
+  landscape.with_window(batch.window, edit desk.scratch, window => {
+    for number in batch.first_tile..batch.first_tile + batch.tile_count {
+      known: [Shortcut]? = if shortcuts is some(all) { all[number][..] } else { none }
+      tile = grid.tile(number)
+      part = desk.workspace.divide(window, tile, landscape.water, crack_limit, known) else break
+      found.push(part)
+    }
+  })
 
   Desks.give_back(desk)
   if found.size == batch.tile_count { found } else { none }

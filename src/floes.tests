@@ -6,7 +6,7 @@ import ./shapes { Shape }
 type SmallLimit = Int where 1 <= it <= 14
 
 fn separated(scene: Scene, water: u16, crack_limit: Limit, tile_size: TileSize) -> Floes {
-  separate(scene.source(), Settings { water, crack_limit, tile_size }, true)
+  separate(scene.landscape(water), Settings { crack_limit, tile_size }, true)
 }
 
 fn Floes.labels(self) -> List<u32> {
@@ -128,7 +128,7 @@ test "with a slope, labels match the model's on its landscape" (
   tile_size: TileUpTo<26>,
 ) {
   Sloping { scene, water, slope } = scenes.sloping(seed, 24)
-  found = separate(scene.source(), Settings { water, crack_limit, tile_size, slope }, true)
+  found = separate(scene.landscape(water, slope), Settings { crack_limit, tile_size }, true)
   expect found.labels() == model.labels(model.landscape(scene, water, slope), water, crack_limit)
 }
 
@@ -136,9 +136,9 @@ test "with a slope, labels match the model's on its landscape" (
 test "borders are exchanged on the landscape, whatever the order of the threads" {
   scene = scenes.drawn(["99{"3".repeat(60)}99999999", "99{".".repeat(66)}99"])
   expected = model.labels(model.landscape(scene, 0, 3), 0, 1)
-  settings = Settings { water: 0, crack_limit: 1, tile_size: 3, slope: 3 }
+  settings = Settings { crack_limit: 1, tile_size: 3 }
   simulate(() => {
-    expect separate(scene.source(), settings, true).labels() == expected
+    expect separate(scene.landscape(0, 3), settings, true).labels() == expected
   })
 }
 

@@ -10,27 +10,28 @@ import ./pictures { Header, Picture }
 import ./sources { Source }
 import ./tiles { Area, Grid, TileSize, Window }
 
+// Pixels that are no brighter than `water` are water.
+pub data Landscape { source: Source, water: u16, slope: Slope? = none }
+
 // Space to work in, which grows if it has to and is reused from window to window.
 pub data Scratch { read: List<u8> = [], kept: List<u16> = [], lowered: List<u8> = [] }
 
-pub inline fn with_window<T: Owned>(
-  source: Source,
-  water: u16,
-  slope: Slope?,
+pub inline fn Landscape.with_window<T: Owned>(
+  self,
   area: Area,
   edit scratch: Scratch,
   f: fn(Window) -> T,
 ) -> T {
-  some(rise) = slope else return source.with_window(area, edit scratch.read, f)
+  slope = @slope else return @source.with_window(area, edit scratch.read, f)
 
-  white = source.header.white
+  white = @source.header.white
   size = area.width * area.height * pictures.sample_size(white)
   scratch.lowered.grow_to(size, 0)
   edit samples = scratch.lowered[..size]
-  around = widened(area, lowering.reach(white, water, rise), source.header)
-  source.with_window(around, edit scratch.read, window => {
+  around = widened(area, lowering.reach(white, @water, slope), @source.header)
+  @source.with_window(around, edit scratch.read, window => {
     inside = Area { ..area, left: area.left - window.left, top: area.top - window.top }
-    lowering.lower(window.picture, inside, water, rise, edit scratch.kept, edit samples)
+    lowering.lower(window.picture, inside, @water, slope, edit scratch.kept, edit samples)
   })
 
   picture = Picture { width: area.width, height: area.height, white, samples }
@@ -52,31 +53,25 @@ const band_pixels = 32 << 20
 const batches_at_once = 4
 
 // Writes the landscape as a PGM file, and fails at the end if the picture has changed.
-pub fn write(source: Source, water: u16, slope: Slope?, add: fn([u8]) fails io.Error) {
+pub fn Landscape.write(self, add: fn([u8]) fails io.Error) {
   claim if succeeds { Source.check_unchanged returned _ }
 
-  tile_size = (band_pixels / source.header.width).clamp(1, tiles.max_tile_size)
-  write_in_tiles(source, water, slope, tile_size, add)
-  source.check_unchanged()
+  tile_size = (band_pixels / @source.header.width).clamp(1, tiles.max_tile_size)
+  @write_in_tiles(tile_size, add)
+  @source.check_unchanged()
 }
 
 data Patch { area: Area, samples: List<u8> }
 
-fn write_in_tiles(
-  source: Source,
-  water: u16,
-  slope: Slope?,
-  tile_size: TileSize,
-  add: fn([u8]) fails io.Error,
-) {
-  Header { width, height, white, .. } = source.header
+fn Landscape.write_in_tiles(self, tile_size: TileSize, add: fn([u8]) fails io.Error) {
+  Header { width, height, white, .. } = @source.header
   add(pictures.header_text(width, height, white))
 
   jobs = batches.cut(Grid { width, height, tile_size }, 0)
   var band = List<Patch>()
   for group in jobs.chunks(batches_at_once * cores.count()) {
     add([])  // This fails if the run has been interrupted.
-    for patch in take cores.map(group, batch => patch_of(source, water, slope, batch.window)) {
+    for patch in take cores.map(group, batch => @patch_of(batch.window)) {
       can_be_written = patch.area.left + patch.area.width == width or patch.area.height == 1
       band.push(patch)
       if can_be_written {
@@ -87,9 +82,9 @@ fn write_in_tiles(
   }
 }
 
-fn patch_of(source: Source, water: u16, slope: Slope?, area: Area) -> Patch {
+fn Landscape.patch_of(self, area: Area) -> Patch {
   var scratch = Scratch {}
-  with_window(source, water, slope, area, edit scratch, window => {
+  @with_window(area, edit scratch, window => {
     Patch { area, samples: window.picture.samples.list() }
   })
 }

@@ -3,9 +3,8 @@ import ./scenes { Scene, Sloping, TileUpTo }
 
 fn samples_in(scene: Scene, water: u16, slope: Slope?, area: Area) -> List<u8> {
   var scratch = Scratch {}
-  with_window(scene.source(), water, slope, area, edit scratch, window => {
-    window.picture.samples.list()
-  })
+  scene.landscape(water, slope)
+    .with_window(area, edit scratch, window => { window.picture.samples.list() })
 }
 
 test "a window is its part of the whole landscape" (seed: u64) {
@@ -41,7 +40,7 @@ test "the file is the model's landscape, whatever tiles and threads it's made by
   expected = concat([header, model.landscape(scene, water, slope).samples()])
   simulate(() => {
     var file = List<u8>()
-    write_in_tiles(scene.source(), water, slope, tile_size, bytes => file.extend(bytes))
+    scene.landscape(water, slope).write_in_tiles(tile_size, bytes => file.extend(bytes))
     expect file == expected
   })
 }

@@ -24,7 +24,7 @@ fn run(options: Options) {
       and after find_and_save_labels returned _ { clashes.check returned _ }
   }
 
-  claim before save_landscape(_, _, path) {
+  claim before save_landscape(_, path) {
     path == options.landscape?.path()
       and clashes.check returned _
       and after find_and_save_labels returned _ { clashes.check returned _ }
@@ -41,13 +41,13 @@ fn run(options: Options) {
 
   clashes.check(options)
   if options.threads is some(threads) { cores.at_most(threads) }
-  source = sources.open(options.picture.path())
-  settings = options.settings_for(source.header)
+  landscape = options.landscape_of(sources.open(options.picture.path()))
+  settings = options.settings_for(landscape.source.header)
   keeps_bands = options.preview is not none
   found = if options.labels is some(file) {
-    find_and_save_labels(source, settings, keeps_bands, options.label_format, file.path())
+    find_and_save_labels(landscape, settings, keeps_bands, options.label_format, file.path())
   } else {
-    floes.separate(source, settings, keeps_bands)
+    floes.separate(landscape, settings, keeps_bands)
   }
 
   if options.preview is some(file) {
@@ -57,11 +57,11 @@ fn run(options: Options) {
 
   if options.landscape is some(file) {
     clashes.check(options)
-    save_landscape(source, settings, file.path())
+    save_landscape(landscape, file.path())
   }
 
   print_table(found, options.pixel_size)
-  if found.census.size == 0 { warn_of_no_ice(options, settings.water) }
+  if found.census.size == 0 { warn_of_no_ice(options, landscape.water) }
 }
 
 fn run_and_report(options: Options) -> u8 {

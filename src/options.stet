@@ -1,8 +1,10 @@
 // The command line, and the defaults that depend on the picture.
 import cli
 import ./floes { Settings }
+import ./landscapes { Landscape }
 import ./lowering { Slope }
 import ./pictures { Header }
+import ./sources { Source }
 import ./tiles { WantedSize }
 
 type Threads = Int where it >= 1
@@ -36,24 +38,22 @@ pub fn Options.output_files(self) -> List<Path> {
 
 pub data SlopeTooGentle { gentlest: Slope }
 
-pub fn Options.settings_for(self, header: Header) -> Settings {
-  claim if succeeds {
-    result.tile_size == tiles.size_for(header.width, header.height, @tile)
-  }
+pub fn Options.landscape_of(self, take source: Source) -> Landscape {
+  water = @water else source.header.white / 2
+  gentlest = lowering.gentlest_slope(source.header.white, water)
+  if @slope is some(slope) and slope < gentlest { fail SlopeTooGentle { gentlest } }
+  Landscape { source, water, slope: @slope }
+}
 
-  water = @water else header.white / 2
+pub fn Options.settings_for(self, header: Header) -> Settings {
+  claim result.tile_size == tiles.size_for(header.width, header.height, @tile)
+
   var default_limit: Int = header.white / 8
-  if @slope is some(slope) {
-    gentlest = lowering.gentlest_slope(header.white, water)
-    if slope < gentlest { fail SlopeTooGentle { gentlest } }
-    default_limit = min(default_limit, 3 * slope)
-  }
+  if @slope is some(slope) { default_limit = min(default_limit, 3 * slope) }
 
   Settings {
-    water,
     // A crack is at least 1 deep, so limits of 0 and 1 both merge nothing.
     crack_limit: max(@crack_limit else default_limit, 1),
     tile_size: tiles.size_for(header.width, header.height, @tile),
-    slope: @slope,
   }
 }

@@ -4,43 +4,48 @@ import ./bands { Painter }
 import ./drafts { Draft }
 import ./floes { Floes, Settings }
 import ./interrupts
-import ./landscapes
+import ./landscapes { Landscape }
 import ./options { LabelFormat, PixelSize }
 import ./rasters
 import ./sizes
-import ./sources { Source }
 
 pub fn find_and_save_labels(
-  source: Source,
+  landscape: Landscape,
   settings: Settings,
   keeps_bands: Bool,
   format: LabelFormat,
   path: Path,
 ) -> Floes {
   match format {
-    :tiff => find_and_save_tiff(source, settings, keeps_bands, path)
-    :pgm => find_and_save_pgm(source, settings, path)
+    :tiff => find_and_save_tiff(landscape, settings, keeps_bands, path)
+    :pgm => find_and_save_pgm(landscape, settings, path)
   }
 }
 
 // A PGM's header and depth depend on how many floes there are, so it can't be begun any sooner.
-fn find_and_save_pgm(source: Source, settings: Settings, path: Path) -> Floes {
-  found = floes.separate(source, settings, keeps_bands: true)
+fn find_and_save_pgm(landscape: Landscape, settings: Settings, path: Path) -> Floes {
+  found = floes.separate(landscape, settings, keeps_bands: true)
   white = rasters.pgm_white(found.census.size)
   save_or_send(path, add => rasters.write_pgm_labels(found, white, add))
   found
 }
 
-fn find_and_save_tiff(source: Source, settings: Settings, keeps_bands: Bool, path: Path) -> Floes {
-  size = rasters.tiff_size(source.header.width, source.header.height)
+fn find_and_save_tiff(
+  landscape: Landscape,
+  settings: Settings,
+  keeps_bands: Bool,
+  path: Path,
+) -> Floes {
+  header = landscape.source.header
+  size = rasters.tiff_size(header.width, header.height)
   streamed = interrupts.catch_during(trap => {
-    drafts.save(path, size, trap, draft => stream_tiff(source, settings, keeps_bands, draft))
+    drafts.save(path, size, trap, draft => stream_tiff(landscape, settings, keeps_bands, draft))
   })
 
   if take streamed is some(found) { return found }
 
   // This handles every other kind of path, or says what's wrong with it.
-  found = floes.separate(source, settings, keeps_bands: true)
+  found = floes.separate(landscape, settings, keeps_bands: true)
   save_or_send(path, add => rasters.write_tiff_labels(found, add))
   found
 }
@@ -48,10 +53,11 @@ fn find_and_save_tiff(source: Source, settings: Settings, keeps_bands: Bool, pat
 data TiffFile { painter: Painter, written: Size = 0 }
 
 // Writes each band while the ones below it are being divided, which keeps the disk busy throughout.
-fn stream_tiff(source: Source, settings: Settings, keeps_bands: Bool, draft: Draft) -> Floes {
-  start = TiffFile { painter: rasters.tiff_painter(source.header.width, source.header.height) }
+fn stream_tiff(landscape: Landscape, settings: Settings, keeps_bands: Bool, draft: Draft) -> Floes {
+  header = landscape.source.header
+  start = TiffFile { painter: rasters.tiff_painter(header.width, header.height) }
   (found, end) = take floes.separate_into(
-    source,
+    landscape,
     settings,
     keeps_bands,
     start,
@@ -71,8 +77,8 @@ pub fn save_preview(found: Floes, path: Path) {
   save_or_send(path, add => rasters.write_preview(found, add))
 }
 
-pub fn save_landscape(source: Source, settings: Settings, path: Path) {
-  save_or_send(path, add => landscapes.write(source, settings.water, settings.slope, add))
+pub fn save_landscape(landscape: Landscape, path: Path) {
+  save_or_send(path, add => landscape.write(add))
 }
 
 pub fn print_table(found: Floes, pixel_size: PixelSize) {

@@ -2,8 +2,8 @@ import ./model
 import ./scenes { Scene, TileUpTo }
 
 fn separated(rows: [Str]) -> Floes {
-  settings = floes.Settings { water: 0, crack_limit: 1, tile_size: 2 }
-  floes.separate(scenes.drawn(rows).source(), settings, true)
+  settings = floes.Settings { crack_limit: 1, tile_size: 2 }
+  floes.separate(scenes.drawn(rows).landscape(), settings, true)
 }
 
 // Reads a TIFF's fields, each of which has one value, by the offsets in the file.
@@ -83,9 +83,9 @@ test "the PGM has the model's labels, whatever tiles and threads it's made by" (
   white = max(labels.max() else panic("a scene has a pixel"), 1)
   header = "P5\n{scene.width} {scene.height}\n{white}\n"
   expected = concat([header, Scene { ..scene, white, brightness: labels }.samples()])
-  settings = floes.Settings { water: 0, crack_limit: 2, tile_size }
+  settings = floes.Settings { crack_limit: 2, tile_size }
   simulate(() => {
-    expect pgm_of(floes.separate(scene.source(), settings, true)) == expected
+    expect pgm_of(floes.separate(scene.landscape(), settings, true)) == expected
   })
 }
 

@@ -1,5 +1,7 @@
 // Small pictures for tests.
 import random
+import ./landscapes { Landscape }
+import ./lowering { Slope }
 import ./pictures { Picture }
 import ./sources { Source }
 import ./tiles { Area, Grid, Tile, TileSize }
@@ -166,4 +168,8 @@ pub fn Scene.with_picture<R: Owned>(self, f: fn(Picture) -> R) -> R {
 
 pub fn Scene.source(self) -> Source {
   sources.of_bytes(concat(["P5 {@width} {@height} {@white}\n", @samples()]))
+}
+
+pub fn Scene.landscape(self, water: u16 = 0, slope: Slope? = none) -> Landscape {
+  Landscape { source: @source(), water, slope }
 }

@@ -1,8 +1,8 @@
 import ./scenes { Scene }
 
 fn table_of(scene: Scene, pixel_size: F64) -> Text {
-  settings = floes.Settings { water: 0, crack_limit: 1, tile_size: 64 }
-  found = floes.separate(scene.source(), settings, false)
+  settings = floes.Settings { crack_limit: 1, tile_size: 64 }
+  found = floes.separate(scene.landscape(), settings, false)
   var table = List<u8>()
   write_table(found, pixel_size, bytes => table.extend(bytes)) catch _ { panic("it can't fail") }
   table.into_text_lossy()

@@ -2,7 +2,7 @@ import random
 import system { FakeDisk, FakeStdin }
 import tasks
 import ./floes
-import ./landscapes
+import ./landscapes { Landscape }
 
 with Fs, Disk, FileInfo, FileControl = FakeDisk.new(), Stdin = FakeStdin.new([])
 
@@ -36,8 +36,9 @@ test "a file that's rewritten at the same size is refused before any floes are r
   source = of_file(io.open("in.pgm"))
   _ = tasks.sleep(1s)
   io.open_to_write("in.pgm").write_at(11, "z")
-  settings = floes.Settings { water: 0, crack_limit: 1, tile_size: 2 }
-  expect floes.separate(source, settings, false) fails io.Error { reason: :changed, .. }
+  settings = floes.Settings { crack_limit: 1, tile_size: 2 }
+  landscape = Landscape { source, water: 0 }
+  expect floes.separate(landscape, settings, false) fails io.Error { reason: :changed, .. }
 }
 
 test "a file that's rewritten at the same size is refused before its landscape is finished" {
@@ -45,7 +46,8 @@ test "a file that's rewritten at the same size is refused before its landscape i
   source = of_file(io.open("in.pgm"))
   _ = tasks.sleep(1s)
   io.open_to_write("in.pgm").write_at(11, "z")
-  expect landscapes.write(source, 0, 1, _ => {}) fails io.Error { reason: :changed, .. }
+  landscape = Landscape { source, water: 0, slope: 1 }
+  expect landscape.write(_ => {}) fails io.Error { reason: :changed, .. }
 }
 
 test "a pixel that's too bright is found at either end of any chunk" {
