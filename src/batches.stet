@@ -91,10 +91,10 @@ fn batch_of(grid: Grid, span: Area, margin: Size) -> Batch {
   }
 
   (first, last) = (grid.tile(first_tile), grid.tile(last_tile))
-  (left, top) = (max(first.left - margin, 0), max(first.top - margin, 0))
-  width = min(last.left + last.width + margin, grid.width) - left
-  height = min(last.top + last.height + margin, grid.height) - top
-  Batch { first_tile, tile_count, window: Area { left, top, width, height } }
+  width = last.left + last.width - first.left
+  height = last.top + last.height - first.top
+  area = Area { left: first.left, top: first.top, width, height }
+  Batch { first_tile, tile_count, window: area.widened(margin, grid.width, grid.height) }
 }
 
 type Small = Int where 1 <= it <= 40

@@ -24,11 +24,11 @@ pub inline fn Landscape.with_window<T: Owned>(
 ) -> T {
   slope = @slope else return @source.with_window(area, edit scratch.read, f)
 
-  white = @source.header.white
+  Header { width, height, white, .. } = @source.header
   size = area.width * area.height * pictures.sample_size(white)
   scratch.lowered.grow_to(size, 0)
   edit samples = scratch.lowered[..size]
-  around = widened(area, lowering.reach(white, @water, slope), @source.header)
+  around = area.widened(lowering.reach(white, @water, slope), width, height)
   @source.with_window(around, edit scratch.read, window => {
     inside = Area { ..area, left: area.left - window.left, top: area.top - window.top }
     lowering.lower(window.picture, inside, @water, slope, edit scratch.kept, edit samples)
@@ -36,14 +36,6 @@ pub inline fn Landscape.with_window<T: Owned>(
 
   picture = Picture { width: area.width, height: area.height, white, samples }
   f(Window { left: area.left, top: area.top, picture })
-}
-
-// Adds as much of a margin as is in the picture.
-fn widened(area: Area, margin: Size, header: Header) -> Area {
-  (left, top) = (max(area.left - margin, 0), max(area.top - margin, 0))
-  width = min(area.left + area.width + margin, header.width) - left
-  height = min(area.top + area.height + margin, header.height) - top
-  Area { left, top, width, height }
 }
 
 // A row of tiles is held until it's written, so a wide picture's are made small enough to fit this.

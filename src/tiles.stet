@@ -21,6 +21,14 @@ pub data Tile { left: Coordinate, top: Coordinate, width: TileSize, height: Tile
 
 pub data Area { left: Coordinate, top: Coordinate, width: Length, height: Length }
 
+// Adds as much of a margin as lies in a picture of that size.
+pub fn Area.widened(self, margin: Size, picture_width: Length, picture_height: Length) -> Area {
+  (left, top) = (max(@left - margin, 0), max(@top - margin, 0))
+  width = min(@left + @width + margin, picture_width) - left
+  height = min(@top + @height + margin, picture_height) - top
+  Area { left, top, width, height }
+}
+
 // A part of the picture that has been read, as a picture of its own, and where that begins.
 pub data Window { left: Coordinate, top: Coordinate, picture: Picture }
 
