@@ -8,6 +8,7 @@ import ./censuses { Census }
 import ./interrupts
 import ./landscapes { Landscape }
 import ./merging { Limit }
+import ./outboxes
 import ./parts { Part, Workspace }
 import ./plateaus
 import ./probes
@@ -54,9 +55,9 @@ pub inline fn separate_into<T: Owned>(
   header = landscape.source.header
   grid = Grid { width: header.width, height: header.height, tile_size: settings.tile_size }
   jobs = batches.cut(grid, probes.reach)
-  pace = max_catch_up * F64(grid.rows()) / F64(jobs.size)
   with Surveying = Relay.new(Survey.new(grid, settings.crack_limit)), Desks = SpareDesks {} {
-    var outbox = Outbox { output, keeps_bands }, shortcuts: List<List<Shortcut>>? = none
+    var outbox = outboxes.new(output, keeps_bands, grid.rows(), jobs.size)
+    var shortcuts: List<List<Shortcut>>? = none
 
     // The second time round, if there is one, the shortcuts are known and nothing can stall.
     loop {
@@ -70,11 +71,7 @@ pub inline fn separate_into<T: Owned>(
           if Surveying.is_stalled() { return List<Band>() }
           survey(batch, divide(landscape, settings.crack_limit, grid, batch, shortcuts))
         },
-        (edit so_far, take finished) => {
-          for band in take finished { so_far.waiting.push_back(band) }
-          so_far.allowance = min(so_far.allowance + pace, 1.0 + pace)
-          while so_far.allowance >= 1.0 and so_far.send_next(write) { so_far.allowance -= 1.0 }
-        },
+        (edit so_far, take finished) => so_far.add(finished, write),
       )
 
       if not Surveying.is_stalled() { break }
@@ -82,29 +79,9 @@ pub inline fn separate_into<T: Owned>(
     }
 
     landscape.source.check_unchanged()
-    while outbox.send_next(write) {}
-    (Floes { grid, census: Surveying.take_census(), bands: take outbox.kept }, take outbox.output)
+    (kept, written) = take outbox.finish(write)
+    (Floes { grid, census: Surveying.take_census(), bands: kept }, written)
   }
-}
-
-// When a large floe ends, many bands become certain at once, and no thread can get far ahead while
-// they're written. So they're written at most this much faster than bands are being divided.
-const max_catch_up = 1.4
-
-data Outbox<T> {
-  output: T,
-  keeps_bands: Bool,
-  waiting: Deque<Band> = Deque(),
-  allowance: F64 = 0.0,  // how many bands may be written now
-  kept: List<Band> = [],
-}
-
-// Returns false if no band is waiting.
-inline fn Outbox.send_next<T: Owned>(edit self, write: fn(edit T, Band) fails io.Error) -> Bool {
-  band = @waiting.pop_front() else return false
-  write(edit @output, band)
-  if @keeps_bands { @kept.push(band) }
-  true
 }
 
 // Hands in a batch, and returns the bands that this completes, which come after any earlier
