@@ -63,7 +63,7 @@ pub inline fn edge_cell(tile: Tile, side: Side, along: Int) -> Int {
 }
 
 // How many cells of each row are in blocks. Those cover the margin too.
-pub fn row_size(tile: Tile) -> Int { (tile.width + 2 * margin).round_up(block_size) }
+pub fn padded_row_cells(tile: Tile) -> Int { (tile.width + 2 * margin).round_up(block_size) }
 
 // Whether a cell is in a block of the tile's rows, or of `extra_rows` above and below them.
 pub spec fn is_in_blocks(tile: Tile, extra_rows: Int, cell: Int) -> Bool {
@@ -73,7 +73,7 @@ pub spec fn is_in_blocks(tile: Tile, extra_rows: Int, cell: Int) -> Bool {
 
 // Visits the blocks of the tile's rows in reading order, with `extra_rows` above and below.
 pub inline fn each_block(tile: Tile, extra_rows: Int, visit: fn(Int)) {
-  size = row_size(tile)
+  size = padded_row_cells(tile)
   for row in margin - extra_rows..margin + tile.height + extra_rows {
     for column in 0..size by block_size { visit(row * stride + column) }
   }
@@ -200,7 +200,7 @@ spec fn has_row(picture: Picture, tile: Tile, water: u16, levels: Plane, y: Int)
 
 // Gives each cell its *level*, which is its brightness if it's ice. Water is 0, and so is anything
 // outside the picture. Pixels that are no brighter than `water` are water.
-pub fn read_levels(picture: Picture, tile: Tile, water: u16, edit levels: Plane) {
+pub fn read_ice_levels(picture: Picture, tile: Tile, water: u16, edit levels: Plane) {
   claim every y in -margin..tile.height + margin { has_row(picture, tile, water, levels, y) }
 
   from_x = max(tile.left - margin, 0)

@@ -1,6 +1,6 @@
 fn levels_of(picture: Picture, tile: Tile, water: u16) -> Box<Plane> {
   var levels = Box.of([u16(77); plane_size])
-  read_levels(picture, tile, water, edit levels)
+  read_ice_levels(picture, tile, water, edit levels)
   levels
 }
 

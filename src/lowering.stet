@@ -111,7 +111,7 @@ pub fn lower(
     invariant row.size == width and terrain.is_swept(y - 1, previous, :up)
     invariant kept.size >= area.height * width and terrain.has_kept(area.top, y, kept)
 
-    read_levels(picture, y, water, edit row)
+    read_flooded_levels(picture, y, water, edit row)
     spec before = row
     lower_toward(edit row, previous, slope)
     proof read_row_starts_a_sweep(terrain, y, before)
@@ -121,14 +121,14 @@ pub fn lower(
   }
 
   previous.fill(highest)
-  row_size = area.width * pictures.sample_size(picture.white)
+  row_bytes = area.width * pictures.sample_size(picture.white)
   for y in reverse area.top..picture.height {
     // Now it heeds all that's below it.
     invariant row.size == width and terrain.is_swept(y, previous, :down)
     invariant terrain.has_written(area, y, samples)
 
     if y >= bottom {
-      read_levels(picture, y, water, edit row)
+      read_flooded_levels(picture, y, water, edit row)
       spec before = row
       lower_toward(edit row, previous, slope)
       proof sweep_goes_on(terrain, y, :down, previous, before, row)
@@ -146,7 +146,7 @@ pub fn lower(
         picture,
         y * width + area.left,
         levels,
-        edit samples.chunk(y - area.top, row_size),
+        edit samples.chunk(y - area.top, row_bytes),
       )
     }
 
@@ -154,8 +154,8 @@ pub fn lower(
   }
 }
 
-// Reads the starting levels of a row.
-simd fn read_levels(picture: Picture, y: Size, water: u16, edit levels: [u16]) {
+// Reads the starting levels of a row, in which water is raised to the water level.
+simd fn read_flooded_levels(picture: Picture, y: Size, water: u16, edit levels: [u16]) {
   require y < picture.height, levels.size == picture.width
   claim every x, level in levels { level == max(picture.pixel(x, y), water) }
 

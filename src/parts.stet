@@ -112,7 +112,9 @@ pub type Workspace { planes: Box<Planes>, tables: Box<joining.Tables>, links: Li
 data Planes {
   levels: Plane = [0; plane_size],
   steps: Plane = [0; plane_size],
-  piece_of: Plane = [0; plane_size],
+  // To keep the planes in the cache, this one has three jobs in turn. It holds the plateaus' exits,
+  // then each cell's piece, and then each cell's region.
+  marks: Plane = [0; plane_size],
   scratch: Plane = [0; plane_size],
   more_scratch: Plane = [0; plane_size],
 }
@@ -144,11 +146,13 @@ pub fn Workspace.divide(
 
   edit planes = @planes
   in_window = window.locate(tile)
-  cells.read_levels(window.picture, in_window, water, edit planes.levels)
+  cells.read_ice_levels(window.picture, in_window, water, edit planes.levels)
+
+  // The marks are the exits, which only this call needs.
   count = slopes.first_steps(
     tile,
     planes.levels,
-    edit planes.piece_of,
+    edit planes.marks,
     edit planes.steps,
     edit planes.scratch,
   )
@@ -168,21 +172,23 @@ pub fn Workspace.divide(
     shortcuts,
   )
   seams = pieces.cut_out(tile, edit planes.levels, edit planes.steps)
-  peaks = pieces.find(tile, planes.levels, planes.steps, edit planes.piece_of, edit planes.scratch)
 
-  ceilings = ceilings_of(tile, planes.piece_of, peaks, seams, window.picture.white)
+  // From here, the marks are pieces.
+  peaks = pieces.find(tile, planes.levels, planes.steps, edit planes.marks, edit planes.scratch)
+
+  ceilings = ceilings_of(tile, planes.marks, peaks, seams, window.picture.white)
   link_count = crossings.find(
     tile,
     planes.levels,
     planes.steps,
-    planes.piece_of,
+    planes.marks,
     edit planes.scratch,
     edit planes.more_scratch,
     edit @links,
     edit @tables.best,
   )
 
-  spec piece_of = planes.piece_of
+  spec piece_of = planes.marks
   spec links = @links[..link_count]
   spec work = Divided {
     tile,
@@ -199,22 +205,17 @@ pub fn Workspace.divide(
   joined = joining.join(peaks, ceilings, edit @links[..link_count], limit, edit @tables)
   proof charts.water_stays_apart(chart, joined.chart, joining.as_ints(joined.region_of), limit)
   proof regions_cover_the_ice(tile, planes.levels, piece_of, peaks, joined.region_of, joined.peaks)
-  (found, shapes) = runs.encode(
-    tile,
-    edit planes.piece_of,
-    joined.region_of,
-    joined.peaks.size,
-    edit planes.scratch,
-  )
-  proof no_crack_in_the_plane_is_bridged(
-    work, joined.chart, joined.region_of, planes.piece_of, limit,
-  )
+
+  // This replaces each piece with its region, so from here the marks are regions.
+  (found, shapes) =
+    runs.encode(tile, edit planes.marks, joined.region_of, joined.peaks.size, edit planes.scratch)
+  proof no_crack_in_the_plane_is_bridged(work, joined.chart, joined.region_of, planes.marks, limit)
   prove every link in joined.links {
     crossings.contacts(joined.links).has(crossings.contact(link))
       and is_on_ice(link, joined.peaks.size)
   }
 
-  edges = edges_of(tile, planes.piece_of, seams)
+  edges = edges_of(tile, planes.marks, seams)
   prove every i, edge in edges { edge.is_on_ice(joined.peaks.size) } by {
     prove every along in 0..edge.levels.size {
       cells.is_inside(tile, cells.edge_cell(tile, Side.all[i], along))
@@ -234,7 +235,7 @@ pub fn Workspace.divide(
 
   proof the_plane_is_the_picture(window, tile, water, planes.levels)
   proof no_crack_in_the_picture_is_bridged(
-    part, window, tile, water, limit, planes.levels, planes.piece_of,
+    part, window, tile, water, limit, planes.levels, planes.marks,
   )
   part
 }

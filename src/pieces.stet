@@ -41,6 +41,10 @@ inline fn cut_off(tile: Tile, side: Side, edit levels: Plane, edit steps: Plane)
 
     cell = cells.edge_cell(tile, side, along)
     beyond = replace(edit levels[cell + cells.offset(side)], 0)
+
+    // `leaves` is 1 if the pixel steps across the seam, and otherwise 0. Multiplying by it takes
+    // the place of a branch, which noise would make unpredictable. A step that leaves gets the
+    // direction `stay` and keeps its `on_peak` bit, and its crossing is raised to `no_crack`.
     step = steps[cell]
     leaves = u16(step & direction_bits == slopes.step_toward(side))
     steps[cell] = step + leaves * (stay - slopes.step_toward(side))
@@ -351,7 +355,10 @@ simd fn sweep(
   kept
 }
 
-const offsets = [0, -stride, -1, 1, stride, 0, 0, 0]
+// What to add to a cell to take its step, by the step's direction bits. The first is for `no_step`,
+// and the next four are up, left, right and down. `stay` goes nowhere, and the last two only fill
+// the table, so that any three bits are an index.
+const step_offsets = [0, -stride, -1, 1, stride, 0, 0, 0]
 
 // Walks to a cell whose piece is known, and gives that to every cell on the way.
 inline fn follow_path(climb: ProofOnly<Climb>, steps: Plane, edit piece_of: Plane, start: u16) {
@@ -371,7 +378,7 @@ inline fn follow_path(climb: ProofOnly<Climb>, steps: Plane, edit piece_of: Plan
       piece_of[path[i]] == unknown and path[i + 1] == target(path[i], steps[path[i]])
     }
 
-    end = u16(end + offsets[steps[end] & direction_bits])
+    end = u16(end + step_offsets[steps[end] & direction_bits])
     spec path = path + [end]
   }
 
@@ -394,6 +401,6 @@ inline fn follow_path(climb: ProofOnly<Climb>, steps: Plane, edit piece_of: Plan
     spec walked += 1
     proof a_step_up_rises(climb.tile, climb.levels, cell, target(cell, steps[cell]))
     piece_of[cell] = piece_of[end]
-    cell = u16(cell + offsets[steps[cell] & direction_bits])
+    cell = u16(cell + step_offsets[steps[cell] & direction_bits])
   }
 }

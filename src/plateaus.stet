@@ -40,7 +40,7 @@ pub data Planes {
 
 // Measures the ways off that stay inside the tile, or end one step outside it.
 pub simd fn find(picture: Picture, tile: Tile, water: u16, edit planes: Planes) -> Plateaus {
-  cells.read_levels(picture, tile, water, edit planes.levels)
+  cells.read_ice_levels(picture, tile, water, edit planes.levels)
   count =
     slopes.first_steps(tile, planes.levels, edit planes.exits, edit planes.steps, edit planes.front)
   var far_from_exits = List<u32>()
@@ -135,10 +135,10 @@ fn read_borders(grid: Grid, number: Size, all: [Plateaus]) -> Borders {
 // Where a cell is in a tile's distances. They're laid out like a plane with no room to spare, and
 // the margin is left at 0, which keeps the search out of it.
 fn index(tile: Tile, cell: Int) -> Int {
-  cell / cells.stride * row_size(tile) + cell % cells.stride
+  cell / cells.stride * unpadded_row_cells(tile) + cell % cells.stride
 }
 
-fn row_size(tile: Tile) -> Int { tile.width + 2 * cells.margin }
+fn unpadded_row_cells(tile: Tile) -> Int { tile.width + 2 * cells.margin }
 
 // Brings the edges up to date with all of the tile's shortcuts.
 fn Plateaus.follow(edit self, tile: Tile, shortcuts: [Shortcut]) {
@@ -162,7 +162,7 @@ fn Plateaus.follow(edit self, tile: Tile, shortcuts: [Shortcut]) {
 
 // Gives the pixels that are far from exits the distance `no_exit`, and the rest 0.
 simd fn unsearched(tile: Tile, far_from_exits: [u32]) -> List<u32> {
-  size = row_size(tile) * (tile.height + 2 * cells.margin) + block_size
+  size = unpadded_row_cells(tile) * (tile.height + 2 * cells.margin) + block_size
   var distances = List<u32>.filled(size, 0), block = 0
   cells.each_block(tile, 0, at => {
     mask = far_from_exits[block]
@@ -179,7 +179,7 @@ simd fn unsearched(tile: Tile, far_from_exits: [u32]) -> List<u32> {
 
 // A breadth-first search from pixels whose distance is 1, and from shortcuts, nearest first.
 fn spread(tile: Tile, edit distances: [u32], take beside_exits: List<u32>, shortcuts: [Shortcut]) {
-  stride = row_size(tile)
+  stride = unpadded_row_cells(tile)
   var front = beside_exits, next_front = List<u32>(), distance: u32 = 1, used = 0
   while not front.is_empty() or used < shortcuts.size {
     if front.is_empty() { distance = shortcuts[used].distance }

@@ -47,7 +47,8 @@ pub spec fn measured(tile: Tile, region_of: Plane, region: Int, end: Int) -> Mea
 }
 
 // Returns the runs, and the shape of each region, in the picture's coordinates. That of region 0,
-// which is the water, is empty. `region_of` is for pieces.
+// which is the water, is empty. `region_of` is for pieces, and `piece_of` is left holding each
+// cell's region in place of its piece.
 pub fn encode(
   tile: Tile,
   edit piece_of: Plane,
@@ -159,7 +160,7 @@ simd fn list_starts(tile: Tile, region_of: Plane, edit starts: Plane) -> List<u1
   cells.each_block(tile, 0, at => {
     invariant 0 <= count <= at and lists_starts(tile, region_of, starts[..count], at)
     invariant every y, first in row_starts {
-      if (y + margin - 1) * stride + cells.row_size(tile) <= at {
+      if (y + margin - 1) * stride + cells.padded_row_cells(tile) <= at {
         begins_row(starts[..count], y, first)
       }
     }

@@ -275,7 +275,7 @@ fn Source.read_window(self, area: Area, edit buffer: List<u8>) {
     }
   }
 
-  size = area.height * row_size(area, @header)
+  size = area.height * row_bytes(area, @header)
   buffer.grow_to(size, 0)
   @read_area(area, edit buffer[..size])
   prove every contents: List<u8> {
@@ -289,14 +289,14 @@ fn Source.read_window(self, area: Area, edit buffer: List<u8>) {
 
 spec fn has_room(buffer: [u8], area: Area, header: Header) -> Bool {
   area.width * area.height <= pictures.max_pixels
-    and area.height * row_size(area, header) <= buffer.size
+    and area.height * row_bytes(area, header) <= buffer.size
 }
 
 fn window_in(buffer: [u8], area: Area, header: Header) -> Window {
   proved require has_room(buffer, area, header)
   claim never panics
 
-  samples = buffer[..area.height * row_size(area, header)]
+  samples = buffer[..area.height * row_bytes(area, header)]
   picture = Picture { width: area.width, height: area.height, white: header.white, samples }
   Window { left: area.left, top: area.top, picture }
 }
@@ -313,7 +313,7 @@ spec fn shows(window: Window, area: Area, contents: [u8], header: Header) -> Boo
 
 fn Source.read_area(self, area: Area, edit samples: [u8]) {
   proved require area.left + area.width <= @header.width, area.top + area.height <= @header.height
-  proved require samples.size == area.height * row_size(area, @header)
+  proved require samples.size == area.height * row_bytes(area, @header)
   claim never panics
   claim every contents: List<u8> {
     if succeeds and @holds(contents) { has_rows(samples, area, contents, @header, area.height) }
@@ -325,13 +325,13 @@ fn Source.read_area(self, area: Area, edit samples: [u8]) {
     return
   }
 
-  size = row_size(area, @header)
+  size = row_bytes(area, @header)
   for y in 0..area.height {
     @read_at(row_start(area, @header, y), edit samples[y * size..y * size + size])
   }
 }
 
-fn row_size(area: Area, header: Header) -> Int { area.width * pictures.sample_size(header.white) }
+fn row_bytes(area: Area, header: Header) -> Int { area.width * pictures.sample_size(header.white) }
 
 // Where one of the area's rows is in the file.
 fn row_start(area: Area, header: Header, y: Int) -> Int {

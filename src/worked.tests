@@ -33,7 +33,7 @@ pub data Begun { tile: Tile, levels: Box<Plane>, steps: Box<Plane>, queue: Box<P
 
 pub fn begun(scene: Scene, tile: Tile) -> Begun {
   var levels = used_plane(), exits = used_plane(), steps = used_plane(), queue = used_plane()
-  scene.with_picture(picture => cells.read_levels(picture, tile, 0, edit levels))
+  scene.with_picture(picture => cells.read_ice_levels(picture, tile, 0, edit levels))
   count = slopes.first_steps(tile, levels, edit exits, edit steps, edit queue)
   Begun { tile, levels, steps, queue, count }
 }

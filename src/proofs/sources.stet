@@ -6,7 +6,7 @@ spec fn has_rows(samples: [u8], area: Area, contents: [u8], header: Header, coun
 }
 
 spec fn has_row(samples: [u8], area: Area, contents: [u8], header: Header, y: Int) -> Bool {
-  size = row_size(area, header)
+  size = row_bytes(area, header)
   at = header.size
     + ((area.top + y) * header.width + area.left) * pictures.sample_size(header.white)
   0 <= y * size
