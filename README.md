@@ -1,27 +1,51 @@
 # floes
 
-Divides a huge picture of sea ice into individual floes, even where they touch, by a parallel
-watershed. It prints a table of floe sizes, and can save a labeled picture.
+This program measures the ice floes in a huge picture of the sea. Floes that touch look like one white
+mass, so it lets each ice pixel climb toward a peak of brightness, which is called a watershed, and then
+joins the regions that only a faint crack divides. It prints a table of the floes' sizes, and can save a
+picture in which each floe has its own number.
+
+The main steps are proved one at a time, such as reading the picture and deciding which regions to join.
+That a whole run gives the right floes, with any tile size and thread count, is only tested.
+[What's proved, and what's tested](#whats-proved-and-whats-tested) has the details.
+
+## Measuring the floes in a picture
+From the top of this project, these commands build the program, make a synthetic picture of sea ice, and
+measure its floes.
 
     stet build -o tmp/floes
-    python3 test/sea_ice.py 2000 1500 > tmp/sea.pgm    # a synthetic picture to try
+    python3 test/sea_ice.py 2000 1500 > tmp/sea.pgm
     tmp/floes tmp/sea.pgm --labels tmp/labels.tif --preview tmp/floes.ppm > tmp/sizes.csv
-    tmp/floes tmp/sea.pgm --water 100 --crack-limit 20 --pixel-size 0.5 | head
+    head -n 4 tmp/sizes.csv
 
+The last one prints the first three of the 3,521 floes.
+
+    floe,pixels,area,diameter,center_x,center_y,left,top,width,height,clipped
+    1,195,195.0000,15.7570,4.82,8.11,0,0,12,20,1
+    2,372,372.0000,21.7634,29.01,10.31,19,0,21,23,1
+    3,891,891.0000,33.6817,64.66,9.64,42,0,47,25,1
+
+Open tmp/floes.ppm to see the floes in color. Each pixel's floe number is in tmp/labels.tif.
+
+The table is CSV, with a row for each floe, in the reading order of their first pixels.
+
+| Columns | Meaning |
+|-|-|
+| `floe`, `pixels` | Its label, from 1, and how many pixels it has |
+| `area`, `diameter` | Its area, and the diameter of a circle as large, in the unit of `--pixel-size` |
+| `center_x`, `center_y` | The mean position of its pixels. The top left pixel is at 0, 0 |
+| `left`, `top`, `width`, `height` | Its bounding box, in pixels |
+| `clipped` | 1 if it touches the picture's edge, and so may be larger than it looks |
+
+Areas and diameters have four decimals. For each of 0.1, 0.01, 0.001 and so on that the pixel size is
+below, areas get two more and diameters one more, so all have at least three significant digits.
+
+## The picture and the options
 The picture is a binary PGM file (P5) of 8 or 16 bits and fewer than 2^32 pixels, or `-` for standard
-input. "White" below is the maximum that its header declares, so set `--water` and `--crack-limit`
-yourself if the picture uses only part of that range. **For a 12-bit picture that declares a white of
-65,535, use `--water 2047 --crack-limit 511`.** With `--water` alone, the crack limit stays 8,191, and
-every floe joins those that it touches.
+input. "White" below is the maximum that its header declares. This run sets its own water level and crack
+limit, and gives the sizes in meters for pixels that are half a meter wide.
 
-A successful run that finds no ice says so in one line on standard error, after the table, and gives the
-water level that it used. It still exits with 0, even if that line can't be written. The line is left
-out if standard error is a file that an output was saved in. A successful run that finds ice prints no
-message.
-
-**A sheet of gray ice can make one floe look huge.** Gray ice above the water level is ice like any
-other, so the sheet may join a floe beside it, which is then listed with the whole sheet's area. To
-prevent that, set `--water` above the gray ice's brightness.
+    tmp/floes tmp/sea.pgm --water 100 --crack-limit 20 --pixel-size 0.5 > tmp/sizes.csv
 
 | Option | Meaning | Default |
 |-|-|-|
@@ -39,54 +63,17 @@ prevent that, set `--water` above the gray ice's brightness.
 If `--tile N` would cut the picture into more than 100,000 tiles, the run silently uses the least larger
 size that doesn't, but never more than 252. For 6,000 by 4,000 pixels, that's 16. It changes no output.
 
-The table is CSV, with a row for each floe, in the reading order of their first pixels.
+### If the floes look wrong
+Set `--water` and `--crack-limit` yourself if the picture uses only part of its range. **For a 12-bit
+picture that declares a white of 65,535, use `--water 2047 --crack-limit 511`.** With `--water` alone, the
+crack limit stays 8,191, and every floe joins those that it touches.
 
-| Columns | Meaning |
-|-|-|
-| `floe`, `pixels` | Its label, from 1, and how many pixels it has |
-| `area`, `diameter` | Its area, and the diameter of a circle as large, in the unit of `--pixel-size` |
-| `center_x`, `center_y` | The mean position of its pixels. The top left pixel is at 0, 0 |
-| `left`, `top`, `width`, `height` | Its bounding box, in pixels |
-| `clipped` | 1 if it touches the picture's edge, and so may be larger than it looks |
+A successful run that finds no ice says so in one line on standard error, after the table, and gives the
+water level that it used. A successful run that finds ice prints no message.
 
-Areas and diameters have four decimals. For each of 0.1, 0.01, 0.001 and so on that the pixel size is
-below, areas get two more and diameters one more, so all have at least three significant digits.
-
-The exit code is 1 for a damaged picture, 2 for a wrong command line, a file that's given two jobs or
-too many floes for a PGM, and 3 if a file can't be read or written, or if the picture changes while it's
-being read. **Only a change of its size or modification time is noticed.** One that keeps both, as a
-write through a memory map can, may give exit 0 and a table that fits neither picture.
-
-A pipe can have two jobs too. If standard input is a pipe, no output may name it, as `--labels /dev/stdin`
-does, and the table may not go into the pipe that the picture comes from. A terminal or a socket may be
-both input and output.
-
-If standard error is the picture's own file, as in `floes sea.pgm &>> sea.pgm`, the run exits with 2, and
-prints and saves nothing, since any message would damage the picture. **That takes a command line that's
-understood.** The complaint about one that isn't, or the text of `--help`, is printed wherever it's sent,
-even into the picture.
-
-Ctrl-C, SIGTERM or SIGHUP ends a run by that signal, within about two seconds. The labels, the preview
-and the landscape are each left as they were, or else whole and new, and no hidden file remains. What's
-printed or piped, such as the table, just stops where it is. Ending can take longer if the disk is slow,
-if over 10 GB has been written and has to be freed, or if one row of tiles has tens of millions of floes.
-
-A run that's killed outright, or by a second Ctrl-C, may leave a hidden file as large as the output, such
-as `.labels.tif.*.saving~`. You can remove it, and the next save under the same name does. So a file of
-your own that's named exactly like one, such as `.labels.tif.2bba6eaa87d517ca.saving~`, may be removed,
-even if it's the picture.
-
-## Labels as a PGM
-`--label-format pgm` saves a half or a quarter as much as the TIFF, in the picture's own format.
-
-    tmp/floes tmp/sea.pgm --labels tmp/labels.pgm --label-format pgm > tmp/sizes.csv
-
-Its white is the number of floes, or 1 if there are none, so a viewer uses its whole range of grays. A
-pixel takes one byte if white is below 256, and otherwise two, with the high byte first.
-
-**A PGM can't number more than 65,535 floes.** With more, the run exits with 2 and says how many there
-are, once it has found them all. It saves nothing and prints no table, so use `tiff` for such a picture.
-The synthetic ice has that many in about 7,500 by 7,500 pixels.
+**A sheet of gray ice can make one floe look huge.** Gray ice above the water level is ice like any
+other, so the sheet may join a floe beside it, which is then listed with the whole sheet's area. To
+prevent that, set `--water` above the gray ice's brightness.
 
 ## Floes that touch with no dark crack
 By default, floes are parted only where a dark crack runs the whole way between them. `--slope N` lowers
@@ -109,6 +96,59 @@ It has two costs:
 - **A floe that's too small to rise by the crack limit joins one that it touches,** even across a dark
   crack.
 
+## Labels as a PGM
+`--label-format pgm` saves a half or a quarter as much as the TIFF, in the picture's own format.
+
+    tmp/floes tmp/sea.pgm --labels tmp/labels.pgm --label-format pgm > tmp/sizes.csv
+
+Its white is the number of floes, or 1 if there are none, so a viewer uses its whole range of grays. A
+pixel takes one byte if white is below 256, and otherwise two, with the high byte first.
+
+**A PGM can't number more than 65,535 floes.** With more, the run exits with 2 and says how many there
+are, once it has found them all. It saves nothing and prints no table, so use `tiff` for such a picture.
+The synthetic ice has that many in about 7,500 by 7,500 pixels.
+
+## Exit codes
+| Code | Meaning |
+|-|-|
+| 0 | The run succeeded, even if it found no ice. |
+| 1 | The picture is damaged. |
+| 2 | The command line is wrong, a file is given two jobs, or there are too many floes for a PGM. |
+| 3 | A file can't be read or written, or the picture changed while it was being read. |
+| 102 | The run ran out of memory, or couldn't start a thread. |
+
+**A change to the picture is only noticed by its size or modification time.** One that keeps both, as a
+write through a memory map can, may give exit 0 and a table that fits neither picture.
+
+## Rare cases
+### Streams
+A run also exits with 2 if it would write into a pipe that it should read. If standard input is a pipe, no
+output may name it, as `--labels /dev/stdin` does, and the table may not go into the pipe that the picture
+comes from. A terminal or a socket may be both input and output.
+
+If standard error is the picture's own file, as in `floes sea.pgm &>> sea.pgm`, the run exits with 2, and
+prints and saves nothing, since any message would damage the picture. **That takes a command line that's
+understood.** The complaint about one that isn't, or the text of `--help`, is printed wherever it's sent,
+even into the picture.
+
+The warning that there's no ice is left out if standard error is a file that an output was saved in, since
+it would damage that output. The run still exits with 0, as it does if the warning can't be written.
+
+### Signals
+Ctrl-C, SIGTERM or SIGHUP ends a run by that signal, within about two seconds. The labels, the preview
+and the landscape are each left as they were, or else whole and new, and no hidden file remains. What's
+printed or piped, such as the table, just stops where it is. Ending can take longer if the disk is slow,
+if over 10 GB has been written and has to be freed, or if one row of tiles has tens of millions of floes.
+
+### Hidden files
+An output is saved under a hidden name until it's whole. That file, which can be as large as the output,
+may be left behind by a run that exits with 102, is killed outright, or is ended by a second Ctrl-C or by
+any signal other than the three above, such as SIGQUIT.
+
+For labels.tif, the hidden file is `.labels.tif.cf29b16ed8c3028f.saving~`. You can remove it, and the next
+save under the same name does. So a file of your own that's named exactly like one may be removed, even
+if it's the picture.
+
 ## How it works
 Threads take batches of tiles from the top of the picture down, and read just those from the file
 (src/floes.stet, src/parts.stet). With `--slope`, a batch also reads all around it that could lower it,
@@ -126,9 +166,10 @@ and is lowered first (src/landscapes.stet, src/lowering.stet). Saving the landsc
 5. **Seams** (src/seams.stet). What's left, along with the paths that leave tiles, is settled a row of
    tiles at a time, from the borders that the tiles pass on.
 6. **Labels** (src/ledgers.stet). A row of tiles is kept as runs until its labels are certain, and is
-   then written while the rows below are still being divided (src/drafts.stet). A PGM has to wait for
-   the number of floes, so it's written at the end, and takes about as long as the preview.
+   then written while the rows below are still being divided (src/outboxes.stet, src/drafts.stet). A PGM
+   has to wait for the number of floes, so it's written at the end, and takes about as long as the preview.
 
+## Speed and memory
 On four cores, 30,000 by 30,000 pixels of synthetic ice with a million floes take about 3 seconds and
 70 MB, in 8 or 16 bits, and about 2.2 seconds overexposed. That includes saving 3.6 GB of labels, which
 takes the disk nearly 2 seconds by itself. To make those scenes, pass `8-bit`, `16-bit` or
